@@ -1,0 +1,57 @@
+import json
+
+fn define(definition: Str) -> Questionnaire {
+  Questionnaire(json.decode_strict<Definition>(definition))
+}
+
+// Returns what's wrong with a questionnaire that has these questions.
+fn mistake_in(questions: Str) -> Text {
+  _ = define(`{"questions":[` + questions + "]}") catch Rejection(rejection) {
+    return rejection.message
+  }
+
+  "nothing"
+}
+
+test "a question accepts its range or its choices" {
+  definition = `
+    {"questions":[
+      {"name":"age","min":0,"max":120},
+      {"name":"tenure","scope":"household","choices":{"own":1,"rent":3}}]}
+    `
+  [age, tenure] = define(definition).questions else panic("there are two questions")
+  expect age.scope is :person and tenure.scope is :household
+  expect age.accepts(each(0, 120)) and not age.accepts(each(-1, 121))
+  expect tenure.accepts(each(1, 3)) and not tenure.accepts(each(0, 2, 4))
+}
+
+test "a mistake in a question is reported with its name" {
+  expect mistake_in("") == "questions: there must be 1 to 1000"
+  expect mistake_in(`{"name":"a","min":0,"max":1},{"name":"a","min":0,"max":1}`)
+    == "a: two questions have this name"
+  expect mistake_in(`{"name":"a","min":2,"max":1}`) == "a: its min is over its max"
+  expect mistake_in(
+    each(`{"name":"a"}`, `{"name":"a","min":0}`, `{"name":"a","min":0,"max":1,"choices":{"x":1}}`)
+  ) == "a: it needs either a min and a max, or choices"
+  expect mistake_in(`{"name":"a","choices":{}}`) == "a: it must have 1 to 1000 choices"
+  expect mistake_in(`{"name":"a","choices":{"x":1,"y":1}}`) == "a: two choices have the code 1"
+  expect mistake_in(`{"name":"a","choices":{"refused":1}}`) == "a: a choice can't be called refused"
+}
+
+test "a question can't accept a reserved code" {
+  code = each(-1, -7, -8, -9)
+  values =
+    each("\"min\":{code},\"max\":{code}", "\"choices\":\{\"x\":{code}}", `"min":-100,"max":100`)
+  expect mistake_in(`{"name":"profit",` + values + "}")
+    == `profit: it accepts a number that's reserved in "codes"`
+}
+
+test "a questionnaire can choose its own codes, if they all differ" {
+  questions = `{"questions":[{"name":"profit","min":-100,"max":100}],`
+  expect define(
+    questions + `"codes":{"refused":997,"unknown":998,"skipped":996,"missing":999}}`
+  ).codes.skipped == 996
+  expect define(
+    questions + `"codes":{"refused":997,"unknown":998,"skipped":999,"missing":999}}`
+  ) fails json.Error { .. }
+}

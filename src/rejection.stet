@@ -1,0 +1,13 @@
+// Why a request was turned down. A rejected request changes nothing.
+
+// The client is sent the case's name.
+pub type Reason =
+  | bad_request        // The line isn't one of the protocol's requests.
+  | bad_questionnaire  // The questionnaire has a mistake in it.
+  | exists             // That id is taken by something different.
+  | full               // One of the server's limits has been reached.
+  | unavailable        // The server can't do it now, and closes the connection.
+
+pub data Rejection { reason: Reason, message: Text }
+
+pub fn Rejection.new(reason: Reason, message: Str) -> Rejection { Rejection { reason, message } }

@@ -1,0 +1,45 @@
+// Handles one connection: it reads each request, and sends the reply.
+import error
+import net
+import server/listener
+import ./commands
+import ./protocol { Reply }
+import ./rejection { Reason, Rejection }
+
+const max_line_size = 1 << 20
+
+pub const options: listener.Options = listener.Options {
+  idle_timeout: 1h,  // A connection may be quiet between calls.
+  request_read_timeout: 30s,
+  shutdown_timeout: 4s,
+}
+
+pub fn handle_connection(edit connection: listener.Connection) {
+  loop {
+    connection.mark_idle()  // A shutdown doesn't wait for a connection that is between requests.
+    line = connection.read_line(max_line_size)
+    reply = commands.run(protocol.parse(line)) catch e {
+      match e {
+        Rejection(rejection) => Reply.of(rejection)
+
+        // The requests behind this one may rely on it, so they mustn't run.
+        error.Error(failure) => {
+          Log.line("can't save a change: {failure}")
+          return connection.send(error_line(:unavailable, "the change may not have been saved"))
+        }
+      }
+    }
+
+    connection.send(reply.line())
+  }
+}
+
+pub fn send_goodbye(socket: net.Conn, reason: listener.EndReason) {
+  match reason {
+    :full => _ = Net.write(socket, error_line(:unavailable, "the server is too busy"))
+    :too_long => _ = Net.write(socket, error_line(:bad_request, "the line is too long"))
+    :draining | :idle | :stopped(_) | :closed | :aborted => {}
+  }
+}
+
+fn error_line(reason: Reason, message: Str) -> Text { Reply.of(Rejection(reason, message)).line() }
