@@ -7,6 +7,14 @@ with scenarios
 const ok = `{"type":"ok"}`
 const ages = `{"questions":[{"name":"age","min":0,"max":120}]}`
 
+const homes = `
+  {"questions":[
+    {"name":"tenure","scope":"household","choices":{"own":1,"rent":2}},
+    {"name":"age","min":0,"max":120},
+    {"name":"income","min":0,"max":999999}]}
+  `.replace("\n", "")
+const finish = `{"type":"finish","interview":"h"}`
+
 fn with_server(scenario: fn()) {
   scenarios.run(main, settings: ["--listen", "127.0.0.1:8090"], scenario)
 }
@@ -20,6 +28,21 @@ fn send(request: Str, on: Str = "client") -> Text {
 fn define(id: Str, definition: Str) -> Text {
   `{"type":"define","questionnaire":"` + id + `","definition":` + definition + "}"
 }
+
+// Starts the interview "h", of Ann and Bo.
+fn start_interview(definition: Str) {
+  expect send(define("survey", definition)) == ok
+  expect send(`{"type":"start","interview":"h","questionnaire":"survey","people":["ann","bo"]}`)
+    == ok
+}
+
+// `value` is JSON. A question for the household has "" as its person.
+fn answer(person: Str, question: Str, value: Str) -> Text {
+  whose = if person.is_empty() { "" } else { ",\"person\":\"{person}\"" }
+  "\{\"type\":\"answer\",\"interview\":\"h\"{whose},\"question\":\"{question}\",\"value\":{value}}"
+}
+
+fn records_in(reply: Str) -> Text { json.parse(reply).at("records").json() }
 
 fn reason_of(reply: Str) -> Text { json.parse(reply).at("reason").text() }
 
@@ -61,5 +84,84 @@ test "a shutdown doesn't wait for an idle client" {
     send_sigterm()
     expect since.exit_codes() == [0]
     expect checkpoint().at - since.at < 1000
+  })
+}
+
+test "a finished interview has a record for each person, with the latest answers" {
+  with_server(() => {
+    start_interview(homes)
+    for request in [
+      answer("", "tenure", `"rent"`),
+      answer("ann", "age", "4"),
+      answer("ann", "age", "45"),
+      answer("ann", "income", `"refused"`),
+      answer("bo", "age", `"unknown"`),
+      answer("bo", "income", "7"),
+      `{"type":"clear","interview":"h","person":"bo","question":"income"}`,
+    ] {
+      expect send(request) == ok
+    }
+
+    ann = `{"person":"ann","codes":{"tenure":2,"age":45,"income":-7}}`
+    bo = `{"person":"bo","codes":{"tenure":2,"age":-8,"income":-9}}`
+    expect records_in(send(finish)) == "[{ann},{bo}]"
+
+    expect reason_of(send(answer("ann", "age", "46"))) == "finished"
+    expect records_in(send(finish)) == "[{ann},{bo}]"
+  })
+}
+
+test "an answer that doesn't fit its question is rejected" {
+  with_server(() => {
+    start_interview(homes)
+    for value in [
+      "121",
+      "-7",
+      "4.5",
+      "null",
+      `"45"`,
+      `"skipped"`,
+      `"missing"`,
+      "9223372036854775807",
+    ] {
+      expect reason_of(send(answer("ann", "age", value))) == "bad_answer"
+    }
+
+    for value in ["3", `"lease"`] {
+      expect reason_of(send(answer("", "tenure", value))) == "bad_answer"
+    }
+
+    expect reason_of(send(answer("ann", "tenure", "1"))) == "bad_request"
+    expect reason_of(send(answer("", "age", "1"))) == "bad_request"
+    expect reason_of(send(answer("cy", "age", "1"))) == "not_found"
+    expect reason_of(send(answer("ann", "height", "1"))) == "not_found"
+  })
+}
+
+test "an interview needs a new id, a questionnaire and different people" {
+  with_server(() => {
+    expect reason_of(send(finish)) == "not_found"
+    start_interview(homes)
+    for (fields, reason) in [
+      (`"interview":"h","questionnaire":"survey","people":["cy"]`, "exists"),
+      (`"interview":"i","questionnaire":"other","people":["cy"]`, "not_found"),
+      (`"interview":"i","questionnaire":"survey","people":[]`, "bad_request"),
+      (`"interview":"i","questionnaire":"survey","people":["cy","cy"]`, "exists"),
+    ] {
+      expect reason_of(send(`{"type":"start",` + fields + "}")) == reason
+    }
+  })
+}
+
+// This runs many times, with a crash, a power loss or a disk fault at each write and sync in turn.
+test "whatever fails, a confirmed correction is kept" {
+  with_server(() => {
+    start_interview(ages)
+    _ = send(answer("ann", "age", "4"))
+    reply = simulate(() => send(answer("ann", "age", "45")))
+
+    is_confirmed = reply == ok
+    records = records_in(send(finish, on: "later"))
+    expect records.contains(`"age":45}`) or (records.contains(`"age":4}`) and not is_confirmed)
   })
 }

@@ -1,17 +1,24 @@
 // The messages. Each is one line of JSON, and every request gets one reply, in order.
 import json { Json }
-import ./names { Id }
+import ./interview { Given }
+import ./names { Id, Name }
 import ./questionnaire { Definition }
 import ./rejection { Reason, Rejection }
+import ./sheet { Record }
 
-pub type Request = define(Define)
+pub type Request = define(Define) | start(Start) | answer(Answer) | clear(Clear) | finish(Finish)
 
 pub data Define { questionnaire: Id, definition: Definition }
+pub data Start { interview: Id, questionnaire: Id, people: List<Id> }
+pub data Answer { interview: Id, person: Id?, question: Name, value: json.RawJson }
+pub data Clear { interview: Id, person: Id?, question: Name }
+pub data Finish { interview: Id }
 
 pub Request is Json { tag = :member("type") }
 
-pub type Reply = ok | error(Error)
+pub type Reply = ok | records(Records) | error(Error)
 
+pub data Records { records: List<Record> }
 pub data Error { reason: Reason, message: Text }
 
 pub Reply is Json { tag = :member("type") }
@@ -19,6 +26,12 @@ pub Reply is Json { tag = :member("type") }
 // This is strict, because a misspelled field that was ignored could leave out a rule.
 pub fn parse(line: [u8]) -> Request fails Rejection {
   json.decode_strict<Request>(line) catch e { fail Rejection(:bad_request, "{e}") }
+}
+
+pub fn Answer.given(self) -> Given fails Rejection {
+  if json.try_decode<Int>(@value.text()) is some(number) { return :number(number) }
+  if json.try_decode<Text>(@value.text()) is some(word) { return :word(word) }
+  fail Rejection(:bad_answer, "a value must be a whole number or a string")
 }
 
 pub fn Reply.of(rejection: Rejection) -> Reply {

@@ -31,3 +31,8 @@ pub fn Question.accepts_any_of(self, codes: Codes) -> Bool {
     or @accepts(codes.skipped)
     or @accepts(codes.missing)
 }
+
+pub fn Question.code_of(self, label: Str) -> Number? {
+  :choices(choices) = @values else return none
+  choices.first_where(choice => choice.label == label)?.code
+}

@@ -54,6 +54,11 @@ pub fn Questionnaire.new(definition: Definition) -> Questionnaire fails Rejectio
   Questionnaire { questions, codes: definition.codes }
 }
 
+pub fn Questionnaire.position_of(self, name: Name) -> Size {
+  @questions.find_where(question => question.name == name)
+    else fail Rejection(:not_found, "there's no question {name}")
+}
+
 fn values_of(given: QuestionDefinition) -> Values {
   match (given.min, given.max, given.choices) {
     (some(low), some(high), none) if low <= high => :range(low, high)

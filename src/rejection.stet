@@ -4,6 +4,9 @@
 pub type Reason =
   | bad_request        // The line isn't one of the protocol's requests.
   | bad_questionnaire  // The questionnaire has a mistake in it.
+  | bad_answer         // The question doesn't accept that answer.
+  | not_found          // There's no such questionnaire, interview, person or question.
+  | finished           // The interview has finished, so it can't be changed.
   | exists             // That id is taken by something different.
   | full               // One of the server's limits has been reached.
   | unavailable        // The server can't do it now, and closes the connection.

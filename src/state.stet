@@ -1,15 +1,18 @@
 // The stored data. Its methods edit a draft, which is discarded if they fail.
 import server/saved_state
 import server/store
+import ./interview { Interview }
 import ./names { Id }
 import ./questionnaire { Questionnaire }
 import ./rejection { Rejection }
 
 const max_questionnaires = 1_000
+const max_interviews = 1_000_000
 
 pub type State {
   questionnaires: store.Table<Id, Frozen<Questionnaire>> =
     store.Table(max_rows: max_questionnaires),
+  interviews: store.Table<Id, Interview> = store.Table(max_rows: max_interviews),
 }
 
 pub State is store.Tables
@@ -21,8 +24,13 @@ pub State is saved_state.Stored {
   fn rules(before: State, after: State, edit tx: saved_state.Tx) {
     questionnaires_are_fixed = after.questionnaires.all_old_rows(before.questionnaires, _ => false)
     tx.guard_rule("a questionnaire never changes", questionnaires_are_fixed)
+
+    records_are_fixed = after.interviews.all_old_rows(before.interviews, row => not row.is_finished)
+    tx.guard_rule("a finished interview never changes", records_are_fixed)
   }
 }
+
+// ## Questionnaires
 
 // Defining the same thing again does nothing, so a client can send it whenever it connects.
 pub fn State.define(edit self, id: Id, questionnaire: Frozen<Questionnaire>) {
@@ -36,4 +44,42 @@ pub fn State.define(edit self, id: Id, questionnaire: Frozen<Questionnaire>) {
   }
 
   @questionnaires.insert(id, questionnaire)
+}
+
+// ## Interviews
+
+// An interview, with the questionnaire that it follows.
+pub data Case { questionnaire: Frozen<Questionnaire>, interview: Interview }
+
+pub fn State.case(self, id: Id) -> Case {
+  found = @interviews.get(id) else fail Rejection(:not_found, "there's no interview {id}")
+  questionnaire =
+    @questionnaires.get(found.questionnaire) else panic("an interview's questionnaire is kept")
+  Case { questionnaire, interview: found }
+}
+
+pub fn State.start(edit self, id: Id, started: Interview) {
+  if not @questionnaires.has(started.questionnaire) {
+    fail Rejection(:not_found, "there's no questionnaire {started.questionnaire}")
+  }
+
+  if @interviews.has(id) { fail Rejection(:exists, "there's already an interview {id}") }
+  if @interviews.size() >= max_interviews {
+    fail Rejection(:full, "there are already {max_interviews} interviews")
+  }
+
+  @interviews.insert(id, started)
+}
+
+// Edits an interview, and returns it as it then is.
+pub fn State.revise(
+  edit self,
+  id: Id,
+  make_edit: fn(Questionnaire, edit Interview) fails Rejection,
+) -> Case {
+  before = @case(id)
+  var after = before.interview
+  make_edit(before.questionnaire, edit after)
+  if after != before.interview { @interviews.put(id, after) }
+  Case { ..before, interview: after }
 }

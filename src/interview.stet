@@ -1,0 +1,135 @@
+// One household's interview: who is in it, and the latest answer that was entered for each
+// question.
+import server/store
+import ./codes { Cell, Number }
+import ./names { Id, Name }
+import ./question { Question }
+import ./questionnaire { Questionnaire }
+import ./rejection { Rejection }
+
+pub const max_people = 50
+
+pub type Entry = value(Number) | refused | unknown
+
+pub fn Entry.cell(self) -> Cell {
+  match self {
+    :value(number) => :value(number)
+    :refused => :refused
+    :unknown => :unknown
+  }
+}
+
+// Where an entry goes, by positions in the questionnaire and the household. A question for the
+// household has no person.
+pub data Slot { question: Size, person: Size? }
+
+// The entries are keyed by the question's position.
+pub data Person { id: Id, entries: Map<Size, Entry> = Map() }
+
+pub type Interview {
+  pub readonly questionnaire: Id,
+  pub readonly people: List<Person>,
+  household: Map<Size, Entry> = Map(),
+  pub readonly is_finished: Bool = false,
+}
+  claim 1 <= @people.size <= max_people
+  // allow(slow-guard): a household is small.
+  claim every a in 0..@people.size {
+    every b in 0..a { @people[a].id != @people[b].id }
+  }
+
+pub Interview is store.Row
+
+pub fn Interview.new(questionnaire: Id, people: [Id]) -> Interview fails Rejection {
+  [respondent, ..] = people else fail Rejection(:bad_request, "an interview needs a person")
+  var interview = Interview { questionnaire, people: [Person { id: respondent }] }
+  for id in people[1..] { interview.add_person(id) }
+
+  interview
+}
+
+fn Interview.check_not_finished(self) {
+  if @is_finished { fail Rejection(:finished, "the interview has finished") }
+}
+
+pub fn Interview.finish(edit self) { @is_finished = true }
+
+// ## People
+
+fn Interview.position_of(self, id: Id) -> Size {
+  @people.find_where(person => person.id == id)
+    else fail Rejection(:not_found, "there's no person {id}")
+}
+
+pub fn Interview.add_person(edit self, id: Id) {
+  @check_not_finished()
+  if @people.any(person => person.id == id) {
+    fail Rejection(:exists, "there's already a person {id}")
+  }
+
+  if @people.size >= max_people {
+    fail Rejection(:full, "a household can have {max_people} people")
+  }
+
+  @people.push(Person { id })
+}
+
+// ## Entries
+
+pub fn Interview.slot(self, questionnaire: Questionnaire, name: Name, person: Id?) -> Slot {
+  question = questionnaire.position_of(name)
+  match (questionnaire.questions[question].scope, person) {
+    (:household, none) => Slot { question, person: none }
+    (:person, some(id)) => Slot { question, person: @position_of(id) }
+    (:household, some(_)) =>
+      fail Rejection(:bad_request, "{name} is for the household, not a person")
+    (:person, none) => fail Rejection(:bad_request, "{name} needs a person")
+  }
+}
+
+pub fn Interview.entry(self, slot: Slot) -> Entry? {
+  person = slot.person else return @household.get(slot.question)
+  try @people.get(person)?.entries.get(slot.question)
+}
+
+// Enters or corrects an answer, or with none, takes it back.
+pub fn Interview.enter(edit self, slot: Slot, entry: Entry?) {
+  claim succeeds == not old @is_finished
+  claim if succeeds { @entry(slot) == entry }
+  claim every other: Slot {
+    if other != slot or fails { @entry(other) == (old self).entry(other) }
+  }
+
+  @check_not_finished()
+  edit entries = if slot.person is some(person) { @people[person].entries } else { @household }
+  match entry {
+    some(given) => entries[slot.question] = given
+    none => _ = entries.swap_remove(slot.question)
+  }
+}
+
+// An answer as the interviewer gave it: a number, a choice's label, "refused" or "unknown".
+pub type Given = number(Int) | word(Text)
+
+pub fn entry_for(question: Question, given: Given) -> Entry fails Rejection {
+  claim if succeeds and result is :value(number) { question.accepts(number) }
+
+  match given {
+    :word(word) if word == "refused" => :refused
+    :word(word) if word == "unknown" => :unknown
+    :word(label) => :value(question.code_of(label) else fail not_accepted(question))
+    :number(number) => {
+      if Number.of(number) is some(value) and question.accepts(value) { return :value(value) }
+      fail not_accepted(question)
+    }
+  }
+}
+
+fn not_accepted(question: Question) -> Rejection {
+  accepted = match question.values {
+    :range(low, high) => "a whole number from {low} to {high}"
+    :choices(_) => "one of its choices"
+  }
+
+  Rejection(:bad_answer, "{question.name} takes {accepted}, \"refused\" or \"unknown\"")
+}
