@@ -1,0 +1,176 @@
+// The conditions that skip rules and checks are made of, and whether they hold.
+import ./codes { Cell, Number }
+
+// A question's cell for each person. If it's for the household, they all get the same one.
+pub type Column = List<Cell>
+
+// The subject is the person who's being asked or checked, and the member is the one being counted.
+pub type Whose = subject | member
+
+pub data Reference { question: Size, whose: Whose }
+
+pub type Term = constant(Number) | answer(Reference) | count(Condition)
+
+pub data Sum { added: List<Term>, subtracted: List<Term> = [] }
+
+pub type Operator = equal | unequal | less | at_most | greater | at_least
+
+// What can follow `is`.
+pub type Pattern = answered | exactly(Cell)
+
+pub type Condition =
+  | all_of(List<Condition>)
+  | any_of(List<Condition>)
+  | compare(left: Sum, operator: Operator, right: Sum)
+  | matches(Reference, Pattern)
+  | differs(Reference, Pattern)
+
+// A condition is undecided while it turns on an answer that's missing.
+pub type Truth = yes | no | undecided
+
+// The positions in the household that a Reference can mean.
+data Viewpoint { subject: Size, member: Size }
+
+// `columns` has to include every question that the condition mentions.
+pub fn Condition.truth(self, columns: [Column], people: Size, subject: Size) -> Truth {
+  @truth_in(Household { columns, people }, Viewpoint { subject, member: subject })
+}
+
+data Household { columns: [Column], people: Size }
+
+fn Household.cell(self, reference: Reference, viewpoint: Viewpoint) -> Cell {
+  person = match reference.whose {
+    :subject => viewpoint.subject
+    :member => viewpoint.member
+  }
+
+  @columns[reference.question][person]
+}
+
+fn Condition.truth_in(self, household: Household, viewpoint: Viewpoint) -> Truth {
+  match self {
+    :all_of(parts) => combine(parts, household, viewpoint, decisive: :no)
+    :any_of(parts) => combine(parts, household, viewpoint, decisive: :yes)
+    :matches(reference, pattern) => pattern.fits(household.cell(reference, viewpoint))
+    :differs(reference, pattern) => pattern.fits(household.cell(reference, viewpoint)).opposite()
+    :compare(left, operator, right) => {
+      match left.amount(household, viewpoint).minus(right.amount(household, viewpoint)) {
+        :between(low, high) => operator.truth(low, high)
+        :absent => :no
+        :awaited => :undecided
+      }
+    }
+  }
+}
+
+// One part that's `decisive` settles the whole, even if others are undecided.
+fn combine(
+  parts: [Condition],
+  household: Household,
+  viewpoint: Viewpoint,
+  decisive: Truth,
+) -> Truth {
+  var whole = decisive.opposite()
+  for part in parts {
+    truth = part.truth_in(household, viewpoint)
+    if truth == decisive { return decisive }
+    if truth is :undecided { whole = :undecided }
+  }
+
+  whole
+}
+
+table Truth.opposite(self) -> Truth {
+  :yes       => :no
+  :no        => :yes
+  :undecided => :undecided
+}
+
+fn Pattern.fits(self, cell: Cell) -> Truth {
+  if cell is :missing { return :undecided }
+  fits = match self {
+    :answered => cell is :value(_)
+    :exactly(wanted) => cell == wanted
+  }
+
+  if fits { :yes } else { :no }
+}
+
+// ## Numbers
+
+type Amount =
+  | between(low: Int, high: Int)  // Only a count can be a range, while some members are undecided.
+  | absent                        // An answer in it is refused, unknown or skipped.
+  | awaited                       // An answer in it is missing.
+
+fn Amount.plus(self, other: Amount) -> Amount {
+  match (self, other) {
+    (:between(a, b), :between(c, d)) => :between(a + c, b + d)
+    (:absent, _) | (_, :absent) => :absent
+    (:awaited, _) | (_, :awaited) => :awaited
+  }
+}
+
+fn Amount.minus(self, other: Amount) -> Amount {
+  @plus(if other is :between(low, high) { :between(-high, -low) } else { other })
+}
+
+fn Sum.amount(self, household: Household, viewpoint: Viewpoint) -> Amount {
+  var total = Amount.between(0, 0)
+  for term in @added { total = total.plus(term.amount(household, viewpoint)) }
+  for term in @subtracted { total = total.minus(term.amount(household, viewpoint)) }
+  total
+}
+
+fn Term.amount(self, household: Household, viewpoint: Viewpoint) -> Amount {
+  match self {
+    :constant(number) => :between(number, number)
+    :answer(reference) => match household.cell(reference, viewpoint) {
+      :value(number) => :between(number, number)
+      :refused | :unknown | :skipped => :absent
+      :missing => :awaited
+    }
+    :count(condition) => {
+      var certain = 0, possible = 0
+      for member in 0..household.people {
+        truth = condition.truth_in(household, Viewpoint { ..viewpoint, member })
+        if truth is :yes { certain += 1 }
+        if truth is not :no { possible += 1 }
+      }
+
+      :between(certain, possible)
+    }
+  }
+}
+
+// Compares two sides, given the least and the most that left minus right could be.
+fn Operator.truth(self, low: Int, high: Int) -> Truth {
+  // It's only decided if whatever is answered later couldn't overturn it.
+  claim every difference in low..=high {
+    result is :undecided or (result is :yes) == holds(self, difference)
+  }
+
+  claim if low == high { result is not :undecided }
+
+  (always, not_ever) = match self {
+    :equal => (low == 0 and high == 0, low > 0 or high < 0)
+    :unequal => (low > 0 or high < 0, low == 0 and high == 0)
+    :less => (high < 0, low >= 0)
+    :at_most => (high <= 0, low > 0)
+    :greater => (low > 0, high <= 0)
+    :at_least => (low >= 0, high < 0)
+  }
+
+  if always { :yes } else if not_ever { :no } else { :undecided }
+}
+
+spec fn holds(operator: Operator, difference: Int) -> Bool {
+  match operator {
+    :equal => difference == 0
+    :unequal => difference != 0
+    :less => difference < 0
+    :at_most => difference <= 0
+    :greater => difference > 0
+    :at_least => difference >= 0
+  }
+}
