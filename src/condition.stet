@@ -1,5 +1,6 @@
 // The conditions that skip rules and checks are made of, and whether they hold.
 import ./codes { Cell, Number }
+import ./limits { max_people }
 
 // A question's cell for each person. If it's for the household, they all get the same one.
 pub type Column = List<Cell>
@@ -24,6 +25,8 @@ pub type Condition =
   | compare(left: Sum, operator: Operator, right: Sum)
   | matches(Reference, Pattern)
   | differs(Reference, Pattern)
+
+pub const always: Condition = :all_of([])
 
 // A condition is undecided while it turns on an answer that's missing.
 pub type Truth = yes | no | undecided
@@ -152,7 +155,7 @@ fn Operator.truth(self, low: Int, high: Int) -> Truth {
 
   claim if low == high { result is not :undecided }
 
-  (always, not_ever) = match self {
+  (is_certain, is_impossible) = match self {
     :equal => (low == 0 and high == 0, low > 0 or high < 0)
     :unequal => (low > 0 or high < 0, low == 0 and high == 0)
     :less => (high < 0, low >= 0)
@@ -161,7 +164,7 @@ fn Operator.truth(self, low: Int, high: Int) -> Truth {
     :at_least => (low >= 0, high < 0)
   }
 
-  if always { :yes } else if not_ever { :no } else { :undecided }
+  if is_certain { :yes } else if is_impossible { :no } else { :undecided }
 }
 
 spec fn holds(operator: Operator, difference: Int) -> Bool {
@@ -173,4 +176,23 @@ spec fn holds(operator: Operator, difference: Int) -> Bool {
     :greater => difference > 0
     :at_least => difference >= 0
   }
+}
+
+// ## Cost
+
+// How many terms it takes to evaluate this for one person, in the largest household.
+pub fn Condition.cost(self) -> Int {
+  match self {
+    :all_of(parts) | :any_of(parts) => parts.sum(part => part.cost())
+    :compare(left, _, right) => left.cost() + right.cost()
+    :matches(_, _) | :differs(_, _) => 1
+  }
+}
+
+fn Sum.cost(self) -> Int {
+  @added.sum(term => term.cost()) + @subtracted.sum(term => term.cost())
+}
+
+fn Term.cost(self) -> Int {
+  if self is :count(counted) { max_people * counted.cost() } else { 1 }
 }

@@ -51,6 +51,7 @@ fn Parser.word(edit self) -> (Text, Size) {
   (word, @input.offset() - word.size)
 }
 
+// allow(may-not-terminate): it recurs only through `enclosed`, which limits the nesting.
 fn Parser.condition(edit self) -> Condition fails ParseError {
   var parts: List<Condition> = [@all()]
   while @eat_keyword("or") { parts.push(@all()) }

@@ -2,12 +2,11 @@
 // question.
 import server/store
 import ./codes { Cell, Number }
+import ./limits { max_people }
 import ./names { Id, Name }
 import ./question { Question }
 import ./questionnaire { Questionnaire }
 import ./rejection { Rejection }
-
-pub const max_people = 50
 
 pub type Entry = value(Number) | refused | unknown
 

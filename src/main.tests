@@ -165,3 +165,16 @@ test "whatever fails, a confirmed correction is kept" {
     expect records.contains(`"age":45}`) or (records.contains(`"age":4}`) and not is_confirmed)
   })
 }
+
+test "the deepest condition is read back after a restart" {
+  with_server(() => {
+    nested = "age > 1 or age > 2 and (".repeat(15)
+      + "count(age > 1 or age > 2 and age > 3) > 0"
+      + ")".repeat(15)
+    definition = ages.replace("]", `,{"name":"b","min":0,"max":1,"ask_if":"` + nested + `"}]`)
+    expect send(define("deep", definition)) == ok
+    power_loss()
+    start([])
+    expect send(define("deep", definition), on: "later") == ok
+  })
+}

@@ -1,6 +1,7 @@
 // One question, and the answers that it accepts.
 import json { Json }
 import ./codes { Codes, Number }
+import ./condition { Condition }
 import ./names { Name }
 
 // A question is asked once for the household, or once for each person in it.
@@ -12,7 +13,7 @@ pub data Choice { label: Name, code: Number }
 
 pub type Values = range(min: Number, max: Number) | choices(List<Choice>)
 
-pub data Question { name: Name, scope: Scope, values: Values }
+pub data Question { name: Name, scope: Scope, values: Values, ask_if: Condition = condition.always }
 
 pub fn Question.accepts(self, number: Number) -> Bool {
   match @values {

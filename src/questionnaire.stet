@@ -2,12 +2,12 @@
 import json { Json }
 import server/store
 import ./codes { Codes, Number }
+import ./condition { Condition }
+import ./condition_parser { Parsed }
+import ./limits { max_choices, max_cost, max_questions }
 import ./names { Name }
 import ./question { Choice, Question, Scope, Values }
 import ./rejection { Rejection }
-
-const max_questions = 1_000
-const max_choices = 1_000
 
 // These stand where a choice's label could, so a choice can't have one.
 const reserved_labels: List<Text> = ["refused", "unknown", "skipped", "missing", "answered", "not"]
@@ -20,6 +20,7 @@ pub data QuestionDefinition {
   min: Number?,
   max: Number?,
   choices: Map<Name, Number>?,
+  ask_if: Text?,
 }
 
 pub Definition is Json
@@ -43,12 +44,22 @@ pub fn Questionnaire.new(definition: Definition) -> Questionnaire fails Rejectio
       fail mistake(given.name, "two questions have this name")
     }
 
-    question = Question { name: given.name, scope: given.scope, values: values_of(given) }
+    question = Question {
+      name: given.name,
+      scope: given.scope,
+      values: values_of(given),
+      ask_if: skip_rule_of(given, questions),
+    }
+
     if question.accepts_any_of(definition.codes) {
       fail mistake(given.name, "it accepts a number that's reserved in \"codes\"")
     }
 
     questions.push(question)
+  }
+
+  if questions.sum(question => question.ask_if.cost()) > max_cost {
+    fail mistake("conditions", "they have over {max_cost} terms in all")
   }
 
   Questionnaire { questions, codes: definition.codes }
@@ -57,6 +68,22 @@ pub fn Questionnaire.new(definition: Definition) -> Questionnaire fails Rejectio
 pub fn Questionnaire.position_of(self, name: Name) -> Size {
   @questions.find_where(question => question.name == name)
     else fail Rejection(:not_found, "there's no question {name}")
+}
+
+// A skip rule can only look back, so no question's being asked can depend on itself.
+fn skip_rule_of(given: QuestionDefinition, earlier: [Question]) -> Condition {
+  parsed = parse_condition(given.name, given.ask_if else return condition.always, earlier)
+  if parsed.scope is :person and given.scope is :household {
+    fail mistake(given.name, "it's for the household, so it can't depend on one person's answer")
+  }
+
+  parsed.condition
+}
+
+fn parse_condition(owner: Name, text: Str, questions: [Question]) -> Parsed {
+  condition_parser.parse(text, questions) catch e {
+    fail mistake(owner, "{e.message}, at column {e.column} of its condition")
+  }
 }
 
 fn values_of(given: QuestionDefinition) -> Values {

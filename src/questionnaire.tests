@@ -19,9 +19,9 @@ test "a question accepts its range or its choices" {
       {"name":"age","min":0,"max":120},
       {"name":"tenure","scope":"household","choices":{"own":1,"rent":3}}]}
     `
-  [age, tenure] = define(definition).questions else panic("there are two questions")
-  expect age.scope is :person and tenure.scope is :household
-  expect age.accepts(each(0, 120)) and not age.accepts(each(-1, 121))
+  [years, tenure] = define(definition).questions else panic("there are two questions")
+  expect years.scope is :person and tenure.scope is :household
+  expect years.accepts(each(0, 120)) and not years.accepts(each(-1, 121))
   expect tenure.accepts(each(1, 3)) and not tenure.accepts(each(0, 2, 4))
 }
 
@@ -54,4 +54,31 @@ test "a questionnaire can choose its own codes, if they all differ" {
   expect define(
     questions + `"codes":{"refused":997,"unknown":998,"skipped":999,"missing":999}}`
   ) fails json.Error { .. }
+}
+
+const age = `{"name":"age","min":0,"max":120}`
+
+fn asked_if(text: Str, scope: Str = "person") -> Text {
+  "\{\"name\":\"b\",\"scope\":\"{scope}\",\"min\":0,\"max\":1,\"ask_if\":\"{text}\"}"
+}
+
+test "a skip rule can only look back" {
+  expect mistake_in("{age},{asked_if("age > 1")}") == "nothing"
+  expect mistake_in("{asked_if("age > 1")},{age}")
+    == "b: there's no earlier question age, at column 1 of its condition"
+  expect mistake_in(asked_if("1 < b"))
+    == "b: there's no earlier question b, at column 5 of its condition"
+}
+
+test "a question for the household can depend on its members only through a count" {
+  expect mistake_in("{age},{asked_if("count(member.age < 5) > 0", "household")}") == "nothing"
+  expect mistake_in("{age},{asked_if("age < 5", "household")}")
+    == "b: it's for the household, so it can't depend on one person's answer"
+}
+
+test "conditions that would take too long to evaluate are rejected" {
+  counts = "count(age > 1) + ".repeat(499)
+  expect mistake_in("{age},{asked_if("{counts}1 > 1")}") == "nothing"
+  expect mistake_in("{age},{asked_if("{counts}count(age > 1) > 1")}")
+    == "conditions: they have over 50000 terms in all"
 }

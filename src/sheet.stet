@@ -1,24 +1,70 @@
-// What an interview's entries amount to: a cell for each question and person.
+// What an interview's entries amount to under the skip rules: a cell for each question and person.
+// Records and warnings are made from these cells, and all of it is worked out afresh after each
+// change, so nothing is left over from an answer that has been corrected.
 import json { Json }
 import ./codes { Cell, Number }
-import ./interview { Interview, Slot }
+import ./condition { Column, Truth }
+import ./interview { Entry, Interview, Slot }
 import ./names { Id, Name }
 import ./questionnaire { Questionnaire }
 
-// A question's cell for each person. If it's for the household, they all get the same one.
-pub type Column = List<Cell>
-
+// Returns a column for each question. A skip rule sees the cells before it and never the entries,
+// so closing a branch also closes every branch that hangs from it.
 pub fn fill(questionnaire: Questionnaire, interview: Interview) -> List<Column> {
+  claim result.size == questionnaire.questions.size
+  claim is_filled(questionnaire, interview, result)
+
   var columns = List<Column>()
-  for at, question in questionnaire.questions {
+  for at in 0..questionnaire.questions.size {
+    invariant columns.size == at and is_filled(questionnaire, interview, columns)
+
     columns.push(List.filled_by(interview.people.size, person => {
-      slot = Slot { question: at, person: if question.scope is :person { person } else { none } }
-      interview.entry(slot).map(entry => entry.cell()) else :missing
+      settle(
+        is_asked(questionnaire, interview, columns, person),
+        interview.entry(slot_of(questionnaire, at, person)),
+      )
     }))
   }
 
   columns
 }
+
+// Says whether a person is asked the question that follows the columns in `earlier`.
+pub fn is_asked(
+  questionnaire: Questionnaire,
+  interview: Interview,
+  earlier: [Column],
+  person: Size,
+) -> Truth {
+  questionnaire.questions[earlier.size].ask_if.truth(earlier, interview.people.size, person)
+}
+
+pub fn slot_of(questionnaire: Questionnaire, question: Size, person: Size) -> Slot {
+  match questionnaire.questions[question].scope {
+    :household => Slot { question, person: none }
+    :person => Slot { question, person }
+  }
+}
+
+table settle(is_asked: Truth, entry: Entry?) -> Cell {
+  :yes       | some(given) => given.cell()
+  :yes       | none        => :missing
+  :no        | _           => :skipped
+  :undecided | _           => :missing
+}
+
+spec fn is_filled(questionnaire: Questionnaire, interview: Interview, columns: [Column]) -> Bool {
+  every at in 0..columns.size {
+    columns[at].size == interview.people.size and every person in 0..interview.people.size {
+      columns[at][person] == settle(
+        is_asked(questionnaire, interview, columns[..at], person),
+        interview.entry(slot_of(questionnaire, at, person)),
+      )
+    }
+  }
+}
+
+// ## Records
 
 // One person's answers and the household's, in the questionnaire's order.
 pub data Record { person: Id, codes: Map<Name, Number> }

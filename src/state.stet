@@ -2,12 +2,10 @@
 import server/saved_state
 import server/store
 import ./interview { Interview }
+import ./limits { max_interviews, max_questionnaires }
 import ./names { Id }
 import ./questionnaire { Questionnaire }
 import ./rejection { Rejection }
-
-const max_questionnaires = 1_000
-const max_interviews = 1_000_000
 
 pub type State {
   questionnaires: store.Table<Id, Frozen<Questionnaire>> =

@@ -3,10 +3,9 @@ import error
 import net
 import server/listener
 import ./commands
+import ./limits { max_line_size }
 import ./protocol { Reply }
 import ./rejection { Reason, Rejection }
-
-const max_line_size = 1 << 20
 
 pub const options: listener.Options = listener.Options {
   idle_timeout: 1h,  // A connection may be quiet between calls.
