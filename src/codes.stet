@@ -29,17 +29,21 @@ pub fn Codes.reserves(self, number: Number) -> Bool {
   number == @refused or number == @unknown or number == @skipped or number == @missing
 }
 
-fn Codes.can_encode(self, cell: Cell) -> Bool { not (cell is :value(number) and @reserves(number)) }
+// Each reserved code has one meaning, and a value is written as itself.
+pub spec fn Codes.stands_for(self, code: Number, cell: Cell) -> Bool {
+  match cell {
+    :value(number) => code == number and not @reserves(code)
+    :refused => code == @refused
+    :unknown => code == @unknown
+    :skipped => code == @skipped
+    :missing => code == @missing
+  }
+}
 
 pub fn Codes.encode(self, cell: Cell) -> Number {
-  require @can_encode(cell)
+  require not (cell is :value(number) and @reserves(number))
 
-  // Each reserved code has one meaning, and a value is written as itself.
-  claim (result == @refused) == (cell is :refused)
-  claim (result == @unknown) == (cell is :unknown)
-  claim (result == @skipped) == (cell is :skipped)
-  claim (result == @missing) == (cell is :missing)
-  claim if cell is :value(number) { result == number }
+  claim @stands_for(result, cell)
 
   match cell {
     :value(number) => number
@@ -51,8 +55,8 @@ pub fn Codes.encode(self, cell: Cell) -> Number {
 }
 
 // Whoever reads a record can never take one kind of cell for another.
-pub proof fn different_cells_have_different_codes(codes: Codes, a: Cell, b: Cell) {
-  require codes.can_encode(a), codes.can_encode(b), a != b
+pub proof fn a_code_has_one_meaning(codes: Codes, code: Number, a: Cell, b: Cell) {
+  require codes.stands_for(code, a), codes.stands_for(code, b)
 
-  claim codes.encode(a) != codes.encode(b)
+  claim a == b
 }

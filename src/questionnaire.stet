@@ -29,6 +29,11 @@ pub type Questionnaire { pub readonly questions: List<Question>, pub readonly co
   // No question accepts an answer that would look like refused, unknown, skipped or missing.
   claim every question in @questions { not question.accepts_any_of(@codes) }
 
+  // allow(slow-guard): there are at most max_questions.
+  claim every a in 0..@questions.size {
+    every b in 0..a { @questions[a].name != @questions[b].name }
+  }
+
 pub Questionnaire is store.Row
 
 pub fn Questionnaire.new(definition: Definition) -> Questionnaire fails Rejection {

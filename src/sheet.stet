@@ -56,11 +56,59 @@ table settle(is_asked: Truth, entry: Entry?) -> Cell {
 spec fn is_filled(questionnaire: Questionnaire, interview: Interview, columns: [Column]) -> Bool {
   every at in 0..columns.size {
     columns[at].size == interview.people.size and every person in 0..interview.people.size {
-      columns[at][person] == settle(
+      is_right(
+        columns[at][person],
         is_asked(questionnaire, interview, columns[..at], person),
         interview.entry(slot_of(questionnaire, at, person)),
       )
     }
+  }
+}
+
+// Says what each kind of cell means.
+spec fn is_right(cell: Cell, is_asked: Truth, entry: Entry?) -> Bool {
+  match cell {
+    :value(number) => is_asked is :yes and entry is some(:value(given)) and given == number
+    :refused => is_asked is :yes and entry is some(:refused)
+    :unknown => is_asked is :yes and entry is some(:unknown)
+    :skipped => is_asked is :no
+    :missing => is_asked is :undecided or (is_asked is :yes and entry is none)
+  }
+}
+
+// An answer on a branch that isn't open has no effect on any cell. If `other` has different answers
+// there, or none, it's filled in just the same.
+pub proof fn closed_answers_have_no_effect(
+  questionnaire: Questionnaire,
+  interview: Interview,
+  other: Interview,
+  columns: [Column],
+  other_columns: [Column],
+) {
+  require columns.size == other_columns.size <= questionnaire.questions.size
+  require is_filled(questionnaire, interview, columns),
+    is_filled(questionnaire, other, other_columns)
+  require other.people.size == interview.people.size
+  require every at in 0..columns.size {
+    every person in 0..interview.people.size {
+      if is_asked(questionnaire, interview, columns[..at], person) is :yes {
+        other.entry(slot_of(questionnaire, at, person))
+          == interview.entry(slot_of(questionnaire, at, person))
+      }
+    }
+  }
+
+  claim columns == other_columns
+
+  if columns.size > 0 {
+    last = columns.size - 1
+    closed_answers_have_no_effect(
+      questionnaire,
+      interview,
+      other,
+      columns[..last],
+      other_columns[..last],
+    )
   }
 }
 
@@ -75,6 +123,13 @@ pub fn records(questionnaire: Questionnaire, interview: Interview) -> List<Recor
   claim result.size == interview.people.size
   claim every at, person in interview.people { result[at].person == person.id }
 
+  claim every person, record in result {
+    every at, question in questionnaire.questions {
+      record.codes.get(question.name) is some(code)
+        and questionnaire.codes.stands_for(code, fill(questionnaire, interview)[at][person])
+    }
+  }
+
   columns = fill(questionnaire, interview)
   List.filled_by(interview.people.size, person => {
     Record { person: interview.people[person].id, codes: codes_of(questionnaire, columns, person) }
@@ -82,8 +137,18 @@ pub fn records(questionnaire: Questionnaire, interview: Interview) -> List<Recor
 }
 
 fn codes_of(questionnaire: Questionnaire, columns: [Column], person: Size) -> Map<Name, Number> {
+  claim every at, question in questionnaire.questions {
+    result.get(question.name) is some(code)
+      and questionnaire.codes.stands_for(code, columns[at][person])
+  }
+
   var coded = Map<Name, Number>()
   for at, question in questionnaire.questions {
+    invariant every done in 0..at {
+      coded.get(questionnaire.questions[done].name) is some(code)
+        and questionnaire.codes.stands_for(code, columns[done][person])
+    }
+
     coded[question.name] = questionnaire.codes.encode(columns[at][person])
   }
 
