@@ -1,57 +1,68 @@
 // Carries out requests. A change is on disk before its reply is returned.
+import cores
+import server/listener
 import server/rules
 import ./interview { Interview }
 import ./names { Id }
-import ./protocol { Answer, Records, Reply, Request }
+import ./protocol { Answer, Progress, Records, Reply, Request }
 import ./questionnaire { Questionnaire }
 import ./rejection { Rejection }
+import ./review { Review }
 import ./sheet
-import ./state { database, Case }
+import ./state { database, Revision }
 
 pub fn run(request: Request) -> Reply {
   match request {
     :define(define) => {
-      questionnaire = Frozen.of(Questionnaire(define.definition))
-      database.change(
-        rules.no_caller(),
-        (state, _) => state.define(define.questionnaire, questionnaire),
-      )
+      checked = compute(() => Frozen.of(Questionnaire(define.definition)))
+      database.change(rules.no_caller(), (state, _) => state.define(define.questionnaire, checked))
       :ok
     }
     :start(start) => {
       started = Interview(start.questionnaire, start.people)
-      database.change(rules.no_caller(), (state, _) => state.start(start.interview, started))
-      :ok
-    }
-    :answer(answer) => {
-      _ = revise(
-        answer.interview,
-        (questionnaire, draft) => enter(questionnaire, edit draft, answer),
+      report(
+        database.change(rules.no_caller(), (state, _) => state.start(start.interview, started))
       )
-      :ok
     }
-    :clear(clear) => {
-      _ = revise(clear.interview, (questionnaire, draft) => {
-        draft.enter(draft.slot(questionnaire, clear.question, clear.person), none)
-      })
-
-      :ok
-    }
+    :answer(answer) => report(revise(answer.interview, (questionnaire, draft) => {
+      slot = draft.slot(questionnaire, answer.question, answer.person)
+      draft.enter(slot, interview.entry_for(questionnaire.questions[slot.question], answer.given()))
+    }))
+    :clear(clear) => report(revise(clear.interview, (questionnaire, draft) => {
+      draft.enter(draft.slot(questionnaire, clear.question, clear.person), none)
+    }))
     :finish(finish) => {
-      case = revise(finish.interview, (_, draft) => draft.finish())
-      :records(Records { records: sheet.records(case.questionnaire, case.interview) })
+      revision = revise(finish.interview, (_, draft) => draft.finish())
+      compute(() => records_of(revision.questionnaire, revision.after))
     }
   }
-}
-
-fn enter(questionnaire: Questionnaire, edit draft: Interview, answer: Answer) {
-  slot = draft.slot(questionnaire, answer.question, answer.person)
-  draft.enter(slot, interview.entry_for(questionnaire.questions[slot.question], answer.given()))
 }
 
 fn revise(
   id: Id,
   make_edit: pure fn(Questionnaire, edit Interview) fails Rejection uses nothing,
-) -> Case {
+) -> Revision {
   database.change(rules.no_caller(), (state, _) => state.revise(id, make_edit))
+}
+
+// Runs `work` without holding up other connections.
+fn compute<T: Copy + Owned, E: Copy>(work: pure fn() -> T fails E) -> T {
+  cores.compute(work) else fail listener.EndReason.aborted  // The connection has been canceled.
+}
+
+fn report(revision: Revision) -> Reply { compute(() => :progress(progress_of(revision))) }
+
+fn progress_of(revision: Revision) -> Progress {
+  now = Review(revision.questionnaire, revision.after)
+  earlier =
+    revision.before.map(before => Review(revision.questionnaire, before).warnings) else Set()
+  changes = review.changes(earlier, now.warnings)
+  Progress { raised: changes.raised, withdrawn: changes.withdrawn, warnings: now.warnings }
+}
+
+fn records_of(questionnaire: Questionnaire, finished: Interview) -> Reply {
+  :records(Records {
+    records: sheet.records(questionnaire, finished),
+    warnings: Review(questionnaire, finished).warnings,
+  })
 }

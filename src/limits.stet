@@ -5,6 +5,7 @@ pub const max_questionnaires = 1_000
 pub const max_interviews = 1_000_000
 pub const max_questions = 1_000
 pub const max_choices = 1_000
+pub const max_checks = 1_000
 pub const max_people = 50
 
 // Every condition is evaluated for every person after every answer, so this bounds that work. It

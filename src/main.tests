@@ -1,6 +1,8 @@
 // These tests run the real main on a simulated network, disk and clock.
 import json
+import tasks
 import server/scenarios { checkpoint, power_loss, send_sigterm, set_disk_fault, start, write_bytes }
+import ./sample
 
 with scenarios
 
@@ -13,6 +15,8 @@ const homes = `
     {"name":"age","min":0,"max":120},
     {"name":"income","min":0,"max":999999}]}
   `.replace("\n", "")
+const labor = sample.definition.replace("\n", "")
+const too_long = `{"type":"conflict","check":"worked_too_long","person":"ann"}`
 const finish = `{"type":"finish","interview":"h"}`
 
 fn with_server(scenario: fn()) {
@@ -32,8 +36,9 @@ fn define(id: Str, definition: Str) -> Text {
 // Starts the interview "h", of Ann and Bo.
 fn start_interview(definition: Str) {
   expect send(define("survey", definition)) == ok
-  expect send(`{"type":"start","interview":"h","questionnaire":"survey","people":["ann","bo"]}`)
-    == ok
+  expect is_progress(
+    send(`{"type":"start","interview":"h","questionnaire":"survey","people":["ann","bo"]}`)
+  )
 }
 
 // `value` is JSON. A question for the household has "" as its person.
@@ -42,7 +47,11 @@ fn answer(person: Str, question: Str, value: Str) -> Text {
   "\{\"type\":\"answer\",\"interview\":\"h\"{whose},\"question\":\"{question}\",\"value\":{value}}"
 }
 
-fn records_in(reply: Str) -> Text { json.parse(reply).at("records").json() }
+fn is_progress(reply: Str) -> Bool { reply.starts_with(`{"type":"progress",`) }
+
+fn field(reply: Str, name: Str) -> Text { json.parse(reply).at(name).json() }
+
+fn records_in(reply: Str) -> Text { field(reply, "records") }
 
 fn reason_of(reply: Str) -> Text { json.parse(reply).at("reason").text() }
 
@@ -99,7 +108,7 @@ test "a finished interview has a record for each person, with the latest answers
       answer("bo", "income", "7"),
       `{"type":"clear","interview":"h","person":"bo","question":"income"}`,
     ] {
-      expect send(request) == ok
+      expect is_progress(send(request))
     }
 
     ann = `{"person":"ann","codes":{"tenure":2,"age":45,"income":-7}}`
@@ -160,7 +169,7 @@ test "whatever fails, a confirmed correction is kept" {
     _ = send(answer("ann", "age", "4"))
     reply = simulate(() => send(answer("ann", "age", "45")))
 
-    is_confirmed = reply == ok
+    is_confirmed = is_progress(reply)
     records = records_in(send(finish, on: "later"))
     expect records.contains(`"age":45}`) or (records.contains(`"age":4}`) and not is_confirmed)
   })
@@ -176,5 +185,45 @@ test "the deepest condition is read back after a restart" {
     power_loss()
     start([])
     expect send(define("deep", definition), on: "later") == ok
+  })
+}
+
+fn enter_ann_as_worker() {
+  for request in [
+    answer("", "tenure", "1"),
+    answer("ann", "age", "24"),
+    answer("ann", "works", "1"),
+  ] {
+    expect is_progress(send(request))
+  }
+}
+
+test "a contradiction is raised once, and withdrawn when it's corrected, even after a restart" {
+  with_server(() => {
+    start_interview(labor)
+    enter_ann_as_worker()
+    expect field(send(answer("ann", "years", "30")), "raised") == "[{too_long}]"
+
+    still = send(answer("ann", "years", "25"))
+    expect field(still, "raised") == "[]" and field(still, "warnings") == "[{too_long}]"
+
+    power_loss()
+    start([])
+    corrected = send(answer("ann", "age", "42"), on: "later")
+    expect field(corrected, "withdrawn") == "[{too_long}]" and field(corrected, "warnings") == "[]"
+  })
+}
+
+test "when clients correct one interview at once, none is lost and just one sees the withdrawal" {
+  with_server(() => {
+    start_interview(labor)
+    enter_ann_as_worker()
+    _ = send(answer("ann", "years", "30"))
+    requests = [answer("ann", "age", "42"), answer("ann", "years", "3"), answer("bo", "age", "9")]
+    replies = simulate(only: [], () => tasks.map_index(3, i => send(requests[i], on: "client-{i}")))
+
+    expect replies.count(reply => field(reply, "withdrawn") == "[{too_long}]") == 1
+    records = records_in(send(finish))
+    expect records.contains(`"age":42,"works":1,"years":3`) and records.contains(`"age":9`)
   })
 }

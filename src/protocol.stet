@@ -4,6 +4,7 @@ import ./interview { Given }
 import ./names { Id, Name }
 import ./questionnaire { Definition }
 import ./rejection { Reason, Rejection }
+import ./review { Warning }
 import ./sheet { Record }
 
 pub type Request = define(Define) | start(Start) | answer(Answer) | clear(Clear) | finish(Finish)
@@ -16,9 +17,10 @@ pub data Finish { interview: Id }
 
 pub Request is Json { tag = :member("type") }
 
-pub type Reply = ok | records(Records) | error(Error)
+pub type Reply = ok | progress(Progress) | records(Records) | error(Error)
 
-pub data Records { records: List<Record> }
+pub data Progress { raised: Set<Warning>, withdrawn: Set<Warning>, warnings: Set<Warning> }
+pub data Records { records: List<Record>, warnings: Set<Warning> }
 pub data Error { reason: Reason, message: Text }
 
 pub Reply is Json { tag = :member("type") }

@@ -4,7 +4,7 @@ import server/store
 import ./codes { Codes, Number }
 import ./condition { Condition }
 import ./condition_parser { Parsed }
-import ./limits { max_choices, max_cost, max_questions }
+import ./limits { max_checks, max_choices, max_cost, max_questions }
 import ./names { Name }
 import ./question { Choice, Question, Scope, Values }
 import ./rejection { Rejection }
@@ -12,7 +12,11 @@ import ./rejection { Rejection }
 // These stand where a choice's label could, so a choice can't have one.
 const reserved_labels: List<Text> = ["refused", "unknown", "skipped", "missing", "answered", "not"]
 
-pub data Definition { questions: List<QuestionDefinition>, codes: Codes = codes.usual }
+pub data Definition {
+  questions: List<QuestionDefinition>,
+  checks: List<CheckDefinition> = [],
+  codes: Codes = codes.usual,
+}
 
 pub data QuestionDefinition {
   name: Name,
@@ -23,9 +27,18 @@ pub data QuestionDefinition {
   ask_if: Text?,
 }
 
+pub data CheckDefinition { name: Name, conflict_if: Text }
+
 pub Definition is Json
 
-pub type Questionnaire { pub readonly questions: List<Question>, pub readonly codes: Codes }
+// A check is made for each person if it uses a person's answers, and otherwise for the household.
+pub data Check { name: Name, scope: Scope, conflict_if: Condition }
+
+pub type Questionnaire {
+  pub readonly questions: List<Question>,
+  pub readonly checks: List<Check>,
+  pub readonly codes: Codes,
+}
   // No question accepts an answer that would look like refused, unknown, skipped or missing.
   claim every question in @questions { not question.accepts_any_of(@codes) }
 
@@ -63,11 +76,14 @@ pub fn Questionnaire.new(definition: Definition) -> Questionnaire fails Rejectio
     questions.push(question)
   }
 
-  if questions.sum(question => question.ask_if.cost()) > max_cost {
+  checks = checks_of(definition.checks, questions)
+  cost = questions.sum(question => question.ask_if.cost())
+    + checks.sum(check => check.conflict_if.cost())
+  if cost > max_cost {
     fail mistake("conditions", "they have over {max_cost} terms in all")
   }
 
-  Questionnaire { questions, codes: definition.codes }
+  Questionnaire { questions, checks, codes: definition.codes }
 }
 
 pub fn Questionnaire.position_of(self, name: Name) -> Size {
@@ -83,6 +99,16 @@ fn skip_rule_of(given: QuestionDefinition, earlier: [Question]) -> Condition {
   }
 
   parsed.condition
+}
+
+fn checks_of(definitions: [CheckDefinition], questions: [Question]) -> List<Check> {
+  if definitions.size > max_checks { fail mistake("checks", "there can be {max_checks} at most") }
+  var names = Set<Name>()
+  definitions.map(given => {
+    if not names.add(given.name) { fail mistake(given.name, "two checks have this name") }
+    parsed = parse_condition(given.name, given.conflict_if, questions)
+    Check { name: given.name, scope: parsed.scope, conflict_if: parsed.condition }
+  })
 }
 
 fn parse_condition(owner: Name, text: Str, questions: [Question]) -> Parsed {

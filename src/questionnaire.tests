@@ -82,3 +82,11 @@ test "conditions that would take too long to evaluate are rejected" {
   expect mistake_in("{age},{asked_if("{counts}count(age > 1) > 1")}")
     == "conditions: they have over 50000 terms in all"
 }
+
+test "a check needs a name of its own, and a condition that can be read" {
+  check = `{"name":"old","conflict_if":"age > 110"}`
+  checks = age + `],"checks":[` + check
+  expect mistake_in(checks) == "nothing"
+  expect mistake_in("{checks},{check}") == "old: two checks have this name"
+  expect mistake_in(checks.replace(">", "is")).starts_with("old: expected a choice of age")
+}

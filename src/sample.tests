@@ -12,7 +12,10 @@ pub const definition = `
     {"name":"works","choices":{"yes":1,"no":2},"ask_if":"age >= 15"},
     {"name":"years","min":0,"max":120,"ask_if":"works is yes"},
     {"name":"childcare","scope":"household","choices":{"yes":1,"no":2},
-     "ask_if":"count(member.age < 6) > 0"}]}
+     "ask_if":"count(member.age < 6) > 0"}],
+   "checks":[
+    {"name":"worked_too_long","conflict_if":"years > age"},
+    {"name":"no_adult","conflict_if":"count(member.age >= 18 or member.age is not answered) == 0"}]}
   `
 
 pub data Call { questionnaire: Questionnaire, interview: Interview }

@@ -49,6 +49,9 @@ pub fn State.define(edit self, id: Id, questionnaire: Frozen<Questionnaire>) {
 // An interview, with the questionnaire that it follows.
 pub data Case { questionnaire: Frozen<Questionnaire>, interview: Interview }
 
+// An interview on each side of one change. There's nothing before the change that starts it.
+pub data Revision { questionnaire: Frozen<Questionnaire>, before: Interview?, after: Interview }
+
 pub fn State.case(self, id: Id) -> Case {
   found = @interviews.get(id) else fail Rejection(:not_found, "there's no interview {id}")
   questionnaire =
@@ -56,28 +59,26 @@ pub fn State.case(self, id: Id) -> Case {
   Case { questionnaire, interview: found }
 }
 
-pub fn State.start(edit self, id: Id, started: Interview) {
-  if not @questionnaires.has(started.questionnaire) {
-    fail Rejection(:not_found, "there's no questionnaire {started.questionnaire}")
-  }
-
+pub fn State.start(edit self, id: Id, started: Interview) -> Revision {
+  questionnaire = @questionnaires.get(started.questionnaire)
+    else fail Rejection(:not_found, "there's no questionnaire {started.questionnaire}")
   if @interviews.has(id) { fail Rejection(:exists, "there's already an interview {id}") }
   if @interviews.size() >= max_interviews {
     fail Rejection(:full, "there are already {max_interviews} interviews")
   }
 
   @interviews.insert(id, started)
+  Revision { questionnaire, before: none, after: started }
 }
 
-// Edits an interview, and returns it as it then is.
 pub fn State.revise(
   edit self,
   id: Id,
   make_edit: fn(Questionnaire, edit Interview) fails Rejection,
-) -> Case {
-  before = @case(id)
-  var after = before.interview
-  make_edit(before.questionnaire, edit after)
-  if after != before.interview { @interviews.put(id, after) }
-  Case { ..before, interview: after }
+) -> Revision {
+  Case { questionnaire, interview: before } = @case(id)
+  var after = before
+  make_edit(questionnaire, edit after)
+  if after != before { @interviews.put(id, after) }
+  Revision { questionnaire, before, after }
 }

@@ -20,6 +20,7 @@ pub fn handle_connection(edit connection: listener.Connection) {
     reply = commands.run(protocol.parse(line)) catch e {
       match e {
         Rejection(rejection) => Reply.of(rejection)
+        listener.EndReason(reason) => fail reason
 
         // The requests behind this one may rely on it, so they mustn't run.
         error.Error(failure) => {
