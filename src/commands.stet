@@ -32,9 +32,23 @@ pub fn run(request: Request) -> Reply {
       draft.enter(draft.slot(questionnaire, clear.question, clear.person), none)
     }))
     :finish(finish) => {
-      revision = revise(finish.interview, (_, draft) => draft.finish())
+      revision = revise(finish.interview, (questionnaire, draft) => {
+        if not finish.force and not draft.is_finished {
+          check_is_clean(Review(questionnaire, draft))
+        }
+
+        draft.finish()
+      })
+
       compute(() => records_of(revision.questionnaire, revision.after))
     }
+  }
+}
+
+// This is the last chance to put something right while the respondent is still on the phone.
+fn check_is_clean(last_look: Review) {
+  if not last_look.is_clean() {
+    fail Rejection(:unresolved, "there are warnings or unanswered questions")
   }
 }
 
@@ -57,7 +71,13 @@ fn progress_of(revision: Revision) -> Progress {
   earlier =
     revision.before.map(before => Review(revision.questionnaire, before).warnings) else Set()
   changes = review.changes(earlier, now.warnings)
-  Progress { raised: changes.raised, withdrawn: changes.withdrawn, warnings: now.warnings }
+  Progress {
+    raised: changes.raised,
+    withdrawn: changes.withdrawn,
+    warnings: now.warnings,
+    next: now.next,
+    set_aside: now.set_aside,
+  }
 }
 
 fn records_of(questionnaire: Questionnaire, finished: Interview) -> Reply {

@@ -18,6 +18,7 @@ const homes = `
 const labor = sample.definition.replace("\n", "")
 const too_long = `{"type":"conflict","check":"worked_too_long","person":"ann"}`
 const finish = `{"type":"finish","interview":"h"}`
+const force_finish = `{"type":"finish","interview":"h","force":true}`
 
 fn with_server(scenario: fn()) {
   scenarios.run(main, settings: ["--listen", "127.0.0.1:8090"], scenario)
@@ -113,7 +114,7 @@ test "a finished interview has a record for each person, with the latest answers
 
     ann = `{"person":"ann","codes":{"tenure":2,"age":45,"income":-7}}`
     bo = `{"person":"bo","codes":{"tenure":2,"age":-8,"income":-9}}`
-    expect records_in(send(finish)) == "[{ann},{bo}]"
+    expect records_in(send(force_finish)) == "[{ann},{bo}]"
 
     expect reason_of(send(answer("ann", "age", "46"))) == "finished"
     expect records_in(send(finish)) == "[{ann},{bo}]"
@@ -170,7 +171,7 @@ test "whatever fails, a confirmed correction is kept" {
     reply = simulate(() => send(answer("ann", "age", "45")))
 
     is_confirmed = is_progress(reply)
-    records = records_in(send(finish, on: "later"))
+    records = records_in(send(force_finish, on: "later"))
     expect records.contains(`"age":45}`) or (records.contains(`"age":4}`) and not is_confirmed)
   })
 }
@@ -223,7 +224,34 @@ test "when clients correct one interview at once, none is lost and just one sees
     replies = simulate(only: [], () => tasks.map_index(3, i => send(requests[i], on: "client-{i}")))
 
     expect replies.count(reply => field(reply, "withdrawn") == "[{too_long}]") == 1
-    records = records_in(send(finish))
+    records = records_in(send(force_finish))
     expect records.contains(`"age":42,"works":1,"years":3`) and records.contains(`"age":9`)
+  })
+}
+
+test "an interview finishes once nothing is left to ask or to put right" {
+  with_server(() => {
+    start_interview(labor)
+    enter_ann_as_worker()
+    _ = send(answer("ann", "years", "3"))
+    expect reason_of(send(finish)) == "unresolved"
+
+    _ = send(answer("ann", "years", "30"))
+    expect field(send(answer("bo", "age", "9")), "next") == "[]"
+    expect reason_of(send(finish)) == "unresolved"
+
+    corrected = send(answer("ann", "works", `"no"`))
+    expect field(corrected, "set_aside") == `[{"question":"years","person":"ann"}]`
+    expect records_in(send(finish)).contains(`"age":24,"works":2,"years":-1`)
+  })
+}
+
+test "an interview that's cut short comes back with what's wrong in it" {
+  with_server(() => {
+    start_interview(labor)
+    enter_ann_as_worker()
+    _ = send(answer("ann", "years", "30"))
+    missed = `{"type":"missed","question":"age","person":"bo"}`
+    expect field(send(force_finish), "warnings") == "[{too_long},{missed}]"
   })
 }

@@ -4,7 +4,7 @@ import ./interview { Given }
 import ./names { Id, Name }
 import ./questionnaire { Definition }
 import ./rejection { Reason, Rejection }
-import ./review { Warning }
+import ./review { Place, Warning }
 import ./sheet { Record }
 
 pub type Request = define(Define) | start(Start) | answer(Answer) | clear(Clear) | finish(Finish)
@@ -13,13 +13,20 @@ pub data Define { questionnaire: Id, definition: Definition }
 pub data Start { interview: Id, questionnaire: Id, people: List<Id> }
 pub data Answer { interview: Id, person: Id?, question: Name, value: json.RawJson }
 pub data Clear { interview: Id, person: Id?, question: Name }
-pub data Finish { interview: Id }
+pub data Finish { interview: Id, force: Bool = false }
 
 pub Request is Json { tag = :member("type") }
 
 pub type Reply = ok | progress(Progress) | records(Records) | error(Error)
 
-pub data Progress { raised: Set<Warning>, withdrawn: Set<Warning>, warnings: Set<Warning> }
+pub data Progress {
+  raised: Set<Warning>,
+  withdrawn: Set<Warning>,
+  warnings: Set<Warning>,
+  next: List<Place>,
+  set_aside: List<Place>,
+}
+
 pub data Records { records: List<Record>, warnings: Set<Warning> }
 pub data Error { reason: Reason, message: Text }
 

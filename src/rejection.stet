@@ -7,6 +7,7 @@ pub type Reason =
   | bad_answer         // The question doesn't accept that answer.
   | not_found          // There's no such questionnaire, interview, person or question.
   | finished           // The interview has finished, so it can't be changed.
+  | unresolved         // The interview has warnings or unanswered questions, so it can't finish.
   | exists             // That id is taken by something different.
   | full               // One of the server's limits has been reached.
   | unavailable        // The server can't do it now, and closes the connection.

@@ -1,7 +1,7 @@
 // What an interviewer needs to be told about an interview as it stands.
 import json { Json }
 import ./condition { Column }
-import ./interview { Interview }
+import ./interview { Interview, Slot }
 import ./names { Id, Name }
 import ./question { Scope }
 import ./questionnaire { Check, Questionnaire }
@@ -9,16 +9,44 @@ import ./sheet
 
 // There's no person if it's about the whole household.
 pub data Conflict { check: Name, person: Id? }
+pub data Place { question: Name, person: Id? }
 
-pub type Warning = conflict(Conflict)
+pub Place is Json
+
+pub type Warning = conflict(Conflict) | missed(Place)
 
 pub Warning is Json { tag = :member("type") }
 
-pub data Review { warnings: Set<Warning> }
+pub data Review {
+  warnings: Set<Warning>,
+  next: List<Place>,       // The first unanswered question for each person, and for the household.
+  set_aside: List<Place>,  // The answers that are left out, because their branch isn't open.
+}
 
 pub fn Review.new(questionnaire: Questionnaire, interview: Interview) -> Review {
   columns = sheet.fill(questionnaire, interview)
-  Review { warnings: conflicts(questionnaire.checks, interview, columns) }
+  unanswered = unanswered_slots(questionnaire, interview, columns)
+  var warnings = conflicts(questionnaire.checks, interview, columns)
+  for slot in passed_over(questionnaire, interview, columns, unanswered) {
+    warnings.add(:missed(place_of(questionnaire, interview, slot)))
+  }
+
+  Review {
+    warnings,
+    next: first_for_each(unanswered).map(slot => place_of(questionnaire, interview, slot)),
+    set_aside: set_aside_slots(questionnaire, interview, columns)
+      .map(slot => place_of(questionnaire, interview, slot)),
+  }
+}
+
+// There's nothing left to ask or to put right.
+pub fn Review.is_clean(self) -> Bool { @warnings.is_empty() and @next.is_empty() }
+
+fn place_of(questionnaire: Questionnaire, interview: Interview, slot: Slot) -> Place {
+  Place {
+    question: questionnaire.questions[slot.question].name,
+    person: slot.person.map(person => interview.people[person].id),
+  }
 }
 
 // What's for the household is looked at once, from its first person's point of view.
@@ -46,6 +74,87 @@ fn conflicts(checks: [Check], interview: Interview, columns: [Column]) -> Set<Wa
   }
 
   found
+}
+
+// ## Questions
+
+// Returns the slots that `wanted` picks, given each one's question and subject, in the order that
+// they're asked.
+fn slots_where(
+  questionnaire: Questionnaire,
+  interview: Interview,
+  wanted: fn(Size, Size) -> Bool,
+) -> List<Slot> {
+  var found = List<Slot>()
+  for at, question in questionnaire.questions {
+    for subject in 0..subjects(question.scope, interview) {
+      if wanted(at, subject) { found.push(sheet.slot_of(questionnaire, at, subject)) }
+    }
+  }
+
+  found
+}
+
+fn unanswered_slots(
+  questionnaire: Questionnaire,
+  interview: Interview,
+  columns: [Column],
+) -> List<Slot> {
+  slots_where(questionnaire, interview, (at, subject) => {
+    columns[at][subject] is :missing
+      and sheet.is_asked(questionnaire, interview, columns[..at], subject) is :yes
+  })
+}
+
+fn set_aside_slots(
+  questionnaire: Questionnaire,
+  interview: Interview,
+  columns: [Column],
+) -> List<Slot> {
+  slots_where(questionnaire, interview, (at, subject) => {
+    columns[at][subject] is :skipped | :missing
+      and interview.entry(sheet.slot_of(questionnaire, at, subject)) is not none
+  })
+}
+
+fn first_for_each(slots: [Slot]) -> List<Slot> {
+  var seen = Set<Size?>()
+  slots.filter(slot => seen.add(slot.person))
+}
+
+// A question is missed once the interview has gone past it. One person's answers don't go past
+// another's questions, since an interviewer may take the people in turn.
+fn passed_over(
+  questionnaire: Questionnaire,
+  interview: Interview,
+  columns: [Column],
+  unanswered: [Slot],
+) -> List<Slot> {
+  if interview.is_finished { return copy unanswered }
+  reached = List.filled_by(
+    interview.people.size,
+    person => furthest_question(questionnaire, interview, columns, person),
+  )
+  unanswered.filter(slot => match slot.person {
+    some(person) => reached[person] > slot.question
+    none => reached.any(furthest => furthest > slot.question)
+  })
+}
+
+// Returns the last question that was answered by this person or the household, or else the first.
+// An answer on a closed branch doesn't count, so a branch that's opened in its place isn't missed.
+fn furthest_question(
+  questionnaire: Questionnaire,
+  interview: Interview,
+  columns: [Column],
+  person: Size,
+) -> Size {
+  for at in reverse 0..columns.size {
+    is_entered = interview.entry(sheet.slot_of(questionnaire, at, person)) is not none
+    if is_entered and columns[at][person] is not :skipped { return at }
+  }
+
+  0
 }
 
 // ## What a change did
