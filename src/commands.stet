@@ -4,12 +4,12 @@ import server/listener
 import server/rules
 import ./interview { Interview }
 import ./names { Id }
-import ./protocol { Answer, Progress, Records, Reply, Request }
+import ./protocol { Answer, Progress, Records, Reply, Request, Status }
 import ./questionnaire { Questionnaire }
 import ./rejection { Rejection }
 import ./review { Review }
 import ./sheet
-import ./state { database, Revision }
+import ./state { database, Case, Revision }
 
 pub fn run(request: Request) -> Reply {
   match request {
@@ -24,6 +24,10 @@ pub fn run(request: Request) -> Reply {
         database.change(rules.no_caller(), (state, _) => state.start(start.interview, started))
       )
     }
+    :add_person(member) =>
+      report(revise(member.interview, (_, draft) => draft.add_person(member.person)))
+    :remove_person(member) =>
+      report(revise(member.interview, (_, draft) => draft.remove_person(member.person)))
     :answer(answer) => report(revise(answer.interview, (questionnaire, draft) => {
       slot = draft.slot(questionnaire, answer.question, answer.person)
       draft.enter(slot, interview.entry_for(questionnaire.questions[slot.question], answer.given()))
@@ -31,6 +35,10 @@ pub fn run(request: Request) -> Reply {
     :clear(clear) => report(revise(clear.interview, (questionnaire, draft) => {
       draft.enter(draft.slot(questionnaire, clear.question, clear.person), none)
     }))
+    :status(target) => {
+      case = database.state().case(target.interview)
+      compute(() => status_of(case))
+    }
     :finish(finish) => {
       revision = revise(finish.interview, (questionnaire, draft) => {
         if not finish.force and not draft.is_finished {
@@ -78,6 +86,12 @@ fn progress_of(revision: Revision) -> Progress {
     next: now.next,
     set_aside: now.set_aside,
   }
+}
+
+fn status_of(case: Case) -> Reply {
+  Review { warnings, next, set_aside } = Review(case.questionnaire, case.interview)
+  draft = sheet.records(case.questionnaire, case.interview)
+  :status(Status { finished: case.interview.is_finished, warnings, next, set_aside, draft })
 }
 
 fn records_of(questionnaire: Questionnaire, finished: Interview) -> Reply {

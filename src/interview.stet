@@ -61,6 +61,8 @@ fn Interview.position_of(self, id: Id) -> Size {
 }
 
 pub fn Interview.add_person(edit self, id: Id) {
+  claim if succeeds { @people == old @people + [Person { id }] }
+
   @check_not_finished()
   if @people.any(person => person.id == id) {
     fail Rejection(:exists, "there's already a person {id}")
@@ -71,6 +73,20 @@ pub fn Interview.add_person(edit self, id: Id) {
   }
 
   @people.push(Person { id })
+}
+
+// The person's answers go too.
+pub fn Interview.remove_person(edit self, id: Id) {
+  claim if succeeds {
+    every person in @people { person.id != id }
+  }
+
+  claim every person in old @people { person.id == id or @people.has(person) }
+
+  @check_not_finished()
+  position = @position_of(id)
+  if @people.size == 1 { fail Rejection(:bad_request, "an interview needs a person") }
+  _ = @people.remove(position)
 }
 
 // ## Entries

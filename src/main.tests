@@ -255,3 +255,46 @@ test "an interview that's cut short comes back with what's wrong in it" {
     expect field(send(force_finish), "warnings") == "[{too_long},{missed}]"
   })
 }
+
+fn roster(change: Str, person: Str) -> Text {
+  "\{\"type\":\"{change}_person\",\"interview\":\"h\",\"person\":\"{person}\"}"
+}
+
+test "people can join and leave, and their answers and warnings leave with them" {
+  with_server(() => {
+    start_interview(labor)
+    enter_ann_as_worker()
+    _ = send(answer("ann", "years", "30"))
+    _ = send(answer("bo", "age", "50"))
+    expect field(send(roster("add", "cy")), "next").contains(`{"question":"age","person":"cy"}`)
+    expect reason_of(send(roster("add", "cy"))) == "exists"
+
+    removed = send(roster("remove", "ann"))
+    expect field(removed, "withdrawn") == "[{too_long}]" and field(removed, "raised") == "[]"
+    expect reason_of(send(roster("remove", "ann"))) == "not_found"
+    expect is_progress(send(roster("remove", "cy")))
+    expect reason_of(send(roster("remove", "bo"))) == "bad_request"
+
+    _ = send(roster("add", "ann"))
+    bo =
+      `{"person":"bo","codes":{"tenure":1,"rent":-1,"age":50,"works":-9,"years":-9,"childcare":-9}}`
+    ann = bo.replace("bo", "ann").replace("50", "-9")
+    expect records_in(send(force_finish)) == "[{bo},{ann}]"
+    for request in [roster("add", "cy"), roster("remove", "bo")] {
+      expect reason_of(send(request)) == "finished"
+    }
+  })
+}
+
+test "another client can pick an interview up from its status" {
+  with_server(() => {
+    start_interview(labor)
+    enter_ann_as_worker()
+    _ = send(answer("ann", "years", "30"))
+
+    status = send(`{"type":"status","interview":"h"}`, on: "other")
+    expect field(status, "finished") == "false" and field(status, "warnings") == "[{too_long}]"
+    expect field(status, "next") == `[{"question":"age","person":"bo"}]`
+    expect field(status, "draft") == records_in(send(force_finish))
+  })
+}

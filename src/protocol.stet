@@ -7,17 +7,27 @@ import ./rejection { Reason, Rejection }
 import ./review { Place, Warning }
 import ./sheet { Record }
 
-pub type Request = define(Define) | start(Start) | answer(Answer) | clear(Clear) | finish(Finish)
+pub type Request =
+  | define(Define)
+  | start(Start)
+  | add_person(Member)
+  | remove_person(Member)
+  | answer(Answer)
+  | clear(Clear)
+  | status(Target)
+  | finish(Finish)
 
 pub data Define { questionnaire: Id, definition: Definition }
 pub data Start { interview: Id, questionnaire: Id, people: List<Id> }
+pub data Member { interview: Id, person: Id }
 pub data Answer { interview: Id, person: Id?, question: Name, value: json.RawJson }
 pub data Clear { interview: Id, person: Id?, question: Name }
+pub data Target { interview: Id }
 pub data Finish { interview: Id, force: Bool = false }
 
 pub Request is Json { tag = :member("type") }
 
-pub type Reply = ok | progress(Progress) | records(Records) | error(Error)
+pub type Reply = ok | progress(Progress) | status(Status) | records(Records) | error(Error)
 
 pub data Progress {
   raised: Set<Warning>,
@@ -25,6 +35,15 @@ pub data Progress {
   warnings: Set<Warning>,
   next: List<Place>,
   set_aside: List<Place>,
+}
+
+// `draft` has the records as they'd be if the interview finished now.
+pub data Status {
+  finished: Bool,
+  warnings: Set<Warning>,
+  next: List<Place>,
+  set_aside: List<Place>,
+  draft: List<Record>,
 }
 
 pub data Records { records: List<Record>, warnings: Set<Warning> }
