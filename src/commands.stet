@@ -9,7 +9,7 @@ import ./questionnaire { Questionnaire }
 import ./rejection { Rejection }
 import ./review { Review }
 import ./sheet
-import ./state { database, Case, Revision }
+import ./state { database, Case, Revision, State }
 
 pub fn run(request: Request) -> Reply {
   match request {
@@ -50,6 +50,9 @@ pub fn run(request: Request) -> Reply {
 
       compute(() => records_of(revision.questionnaire, revision.after))
     }
+    :delete_interview(target) => delete(state => state.delete_interview(target.interview))
+    :delete_questionnaire(target) =>
+      delete(state => state.delete_questionnaire(target.questionnaire))
   }
 }
 
@@ -65,6 +68,15 @@ fn revise(
   make_edit: pure fn(Questionnaire, edit Interview) fails Rejection uses nothing,
 ) -> Revision {
   database.change(rules.no_caller(), (state, _) => state.revise(id, make_edit))
+}
+
+fn delete(remove: pure fn(edit State) fails Rejection uses nothing) -> Reply {
+  database.change(rules.no_caller(), (state, tx) => {
+    tx.allow_when_full()  // This is how a client makes room.
+    remove(edit state)
+  })
+
+  :ok
 }
 
 // Runs `work` without holding up other connections.

@@ -298,3 +298,20 @@ test "another client can pick an interview up from its status" {
     expect field(status, "draft") == records_in(send(force_finish))
   })
 }
+
+test "an interview can be deleted, finished or not, and then its questionnaire can" {
+  delete_interview = `{"type":"delete_interview","interview":"h"}`
+  delete_questionnaire = `{"type":"delete_questionnaire","questionnaire":"survey"}`
+  with_server(() => {
+    for is_finished in [true, false] {
+      start_interview(if is_finished { labor } else { ages })
+      if is_finished { _ = records_in(send(force_finish)) }
+      expect reason_of(send(delete_questionnaire)) == "in_use"
+      expect send(delete_interview) == ok
+      expect send(delete_questionnaire) == ok
+      for request in [finish, delete_interview, delete_questionnaire] {
+        expect reason_of(send(request)) == "not_found"
+      }
+    }
+  })
+}

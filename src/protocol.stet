@@ -16,8 +16,11 @@ pub type Request =
   | clear(Clear)
   | status(Target)
   | finish(Finish)
+  | delete_interview(Target)
+  | delete_questionnaire(QuestionnaireTarget)
 
 pub data Define { questionnaire: Id, definition: Definition }
+pub data QuestionnaireTarget { questionnaire: Id }
 pub data Start { interview: Id, questionnaire: Id, people: List<Id> }
 pub data Member { interview: Id, person: Id }
 pub data Answer { interview: Id, person: Id?, question: Name, value: json.RawJson }

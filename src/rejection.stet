@@ -9,6 +9,7 @@ pub type Reason =
   | finished           // The interview has finished, so it can't be changed.
   | unresolved         // The interview has warnings or unanswered questions, so it can't finish.
   | exists             // That id is taken by something different.
+  | in_use             // The questionnaire has interviews, so it can't be deleted.
   | full               // One of the server's limits has been reached.
   | unavailable        // The server can't do it now, and closes the connection.
 

@@ -7,10 +7,17 @@ import ./names { Id }
 import ./questionnaire { Questionnaire }
 import ./rejection { Rejection }
 
+data InterviewIndexes { questionnaire: store.Index<Id> }
+
+InterviewIndexes is store.Indexes<Id, Interview> {
+  fn add_keys(edit self, _id: Id, row: Interview) { @questionnaire.add(row.questionnaire) }
+}
+
 pub type State {
   questionnaires: store.Table<Id, Frozen<Questionnaire>> =
     store.Table(max_rows: max_questionnaires),
-  interviews: store.Table<Id, Interview> = store.Table(max_rows: max_interviews),
+  interviews: store.Table<Id, Interview, store.InMemory, InterviewIndexes> =
+    store.Table(max_rows: max_interviews),
 }
 
 pub State is store.Tables
@@ -20,11 +27,20 @@ pub const database = saved_state.Database<State>.new()
 pub State is saved_state.Stored {
   // This runs after every change, and nothing is saved if a rule is broken.
   fn rules(before: State, after: State, edit tx: saved_state.Tx) {
-    questionnaires_are_fixed = after.questionnaires.all_old_rows(before.questionnaires, _ => false)
-    tx.guard_rule("a questionnaire never changes", questionnaires_are_fixed)
+    questionnaires_are_fixed = after.questionnaires.all_changes(
+      before.questionnaires,
+      (id, _, _) => { before.interviews.count_by(it => it.questionnaire, id) == 0 },
+    )
+    tx.guard_rule(
+      "a questionnaire that's in use is never changed or deleted",
+      questionnaires_are_fixed,
+    )
 
-    records_are_fixed = after.interviews.all_old_rows(before.interviews, row => not row.is_finished)
-    tx.guard_rule("a finished interview never changes", records_are_fixed)
+    records_are_fixed = after.interviews.all_changes(before.interviews, (_, earlier, later) => {
+      later is none or not (earlier is some(row) and row.is_finished)
+    })
+
+    tx.guard_rule("a finished interview never changes until it's deleted", records_are_fixed)
   }
 }
 
@@ -42,6 +58,15 @@ pub fn State.define(edit self, id: Id, questionnaire: Frozen<Questionnaire>) {
   }
 
   @questionnaires.insert(id, questionnaire)
+}
+
+pub fn State.delete_questionnaire(edit self, id: Id) {
+  if not @questionnaires.has(id) { fail Rejection(:not_found, "there's no questionnaire {id}") }
+  if @interviews.count_by(it => it.questionnaire, id) > 0 {
+    fail Rejection(:in_use, "there are still interviews that follow {id}")
+  }
+
+  @questionnaires.remove(id)
 }
 
 // ## Interviews
@@ -81,4 +106,9 @@ pub fn State.revise(
   make_edit(questionnaire, edit after)
   if after != before { @interviews.put(id, after) }
   Revision { questionnaire, before, after }
+}
+
+pub fn State.delete_interview(edit self, id: Id) {
+  if not @interviews.has(id) { fail Rejection(:not_found, "there's no interview {id}") }
+  @interviews.remove(id)
 }
