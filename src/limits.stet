@@ -1,5 +1,6 @@
 // The server's sizes and quotas. SPEC.md gives none, so they're well above what a survey needs.
 
+pub const max_sign_in_size = 1 << 10
 pub const max_line_size = 1 << 20
 pub const max_questionnaires = 1_000
 pub const max_interviews = 1_000_000

@@ -1,11 +1,14 @@
 // These tests run the real main on a simulated network, disk and clock.
 import json
 import tasks
-import server/scenarios { checkpoint, power_loss, send_sigterm, set_disk_fault, start, write_bytes }
+import server/scenarios {
+  checkpoint, power_loss, send_sigterm, set_disk_fault, start, wait, write_bytes,
+}
 import ./sample
 
 with scenarios
 
+const token = "0123456789abcdef0123456789abcdef"
 const ok = `{"type":"ok"}`
 const ages = `{"questions":[{"name":"age","min":0,"max":120}]}`
 
@@ -21,7 +24,14 @@ const finish = `{"type":"finish","interview":"h"}`
 const force_finish = `{"type":"finish","interview":"h","force":true}`
 
 fn with_server(scenario: fn()) {
-  scenarios.run(main, settings: ["--listen", "127.0.0.1:8090"], scenario)
+  scenarios.run(main, settings: ["--listen", "127.0.0.1:8090", "TOKENS=center:{token}"], () => {
+    sign_in("client")
+    scenario()
+  })
+}
+
+fn sign_in(connection: Str) {
+  expect send(`{"type":"sign_in","token":"` + token + `"}`, on: connection) == ok
 }
 
 // Sends a request on the named connection, which stays open. Returns the reply, which is empty if
@@ -61,6 +71,7 @@ test "a questionnaire can be sent again but not changed, even after a power fail
     expect send(define("ages", ages)) == ok
     power_loss()
     start([])
+    sign_in("later")
     expect reason_of(send(define("ages", ages.replace("120", "99")), on: "later")) == "exists"
     expect send(define("ages", ages), on: "later") == ok
   })
@@ -170,6 +181,7 @@ test "whatever fails, a confirmed correction is kept" {
     _ = send(answer("ann", "age", "4"))
     reply = simulate(() => send(answer("ann", "age", "45")))
 
+    sign_in("later")
     is_confirmed = is_progress(reply)
     records = records_in(send(force_finish, on: "later"))
     expect records.contains(`"age":45}`) or (records.contains(`"age":4}`) and not is_confirmed)
@@ -185,6 +197,7 @@ test "the deepest condition is read back after a restart" {
     expect send(define("deep", definition)) == ok
     power_loss()
     start([])
+    sign_in("later")
     expect send(define("deep", definition), on: "later") == ok
   })
 }
@@ -210,6 +223,7 @@ test "a contradiction is raised once, and withdrawn when it's corrected, even af
 
     power_loss()
     start([])
+    sign_in("later")
     corrected = send(answer("ann", "age", "42"), on: "later")
     expect field(corrected, "withdrawn") == "[{too_long}]" and field(corrected, "warnings") == "[]"
   })
@@ -221,6 +235,7 @@ test "when clients correct one interview at once, none is lost and just one sees
     enter_ann_as_worker()
     _ = send(answer("ann", "years", "30"))
     requests = [answer("ann", "age", "42"), answer("ann", "years", "3"), answer("bo", "age", "9")]
+    for i in 0..3 { sign_in("client-{i}") }
     replies = simulate(only: [], () => tasks.map_index(3, i => send(requests[i], on: "client-{i}")))
 
     expect replies.count(reply => field(reply, "withdrawn") == "[{too_long}]") == 1
@@ -292,6 +307,7 @@ test "another client can pick an interview up from its status" {
     enter_ann_as_worker()
     _ = send(answer("ann", "years", "30"))
 
+    sign_in("other")
     status = send(`{"type":"status","interview":"h"}`, on: "other")
     expect field(status, "finished") == "false" and field(status, "warnings") == "[{too_long}]"
     expect field(status, "next") == `[{"question":"age","person":"bo"}]`
@@ -313,5 +329,25 @@ test "an interview can be deleted, finished or not, and then its questionnaire c
         expect reason_of(send(request)) == "not_found"
       }
     }
+  })
+}
+
+test "a client that doesn't sign in is turned away, and its later lines aren't run" {
+  greeting = each(`{"type":"sign_in","token":"guess"}`, `{"type":"sign_in"}`, "hello", force_finish)
+  with_server(() => {
+    start_interview(ages)
+    reply = write_bytes("stranger", "{greeting}\n{force_finish}\n", 1s)
+    expect reason_of(reply.bytes().utf8_lossy()) == "unauthorized"
+    expect reply.is_closed()
+    expect is_progress(send(answer("ann", "age", "40")))
+  })
+}
+
+test "only a client that has signed in can keep a quiet connection" {
+  with_server(() => {
+    expect not write_bytes("stranger", "", 1s).is_closed()
+    wait(2m)
+    expect write_bytes("stranger", "", 1s).is_closed()
+    expect send(define("ages", ages)) == ok
   })
 }

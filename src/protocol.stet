@@ -7,6 +7,13 @@ import ./rejection { Reason, Rejection }
 import ./review { Place, Warning }
 import ./sheet { Record }
 
+// A connection's first line.
+type Greeting = sign_in(SignIn)
+
+data SignIn { token: Text }
+
+Greeting is Json { tag = :member("type") }
+
 pub type Request =
   | define(Define)
   | start(Start)
@@ -53,6 +60,11 @@ pub data Records { records: List<Record>, warnings: Set<Warning> }
 pub data Error { reason: Reason, message: Text }
 
 pub Reply is Json { tag = :member("type") }
+
+pub fn parse_token(line: [u8]) -> Text? {
+  :sign_in(sign_in) = try json.try_decode<Greeting>(try line.utf8())
+  sign_in.token
+}
 
 // This is strict, because a misspelled field that was ignored could leave out a rule.
 pub fn parse(line: [u8]) -> Request fails Rejection {

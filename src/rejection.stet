@@ -2,6 +2,7 @@
 
 // The client is sent the case's name.
 pub type Reason =
+  | unauthorized       // The connection didn't begin with a valid token, and is closed.
   | bad_request        // The line isn't one of the protocol's requests.
   | bad_questionnaire  // The questionnaire has a mistake in it.
   | bad_answer         // The question doesn't accept that answer.

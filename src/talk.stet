@@ -1,19 +1,42 @@
 // Handles one connection: it reads each request, and sends the reply.
 import error
 import net
+import server/auth_throttle
+import server/config
 import server/listener
 import ./commands
-import ./limits { max_line_size }
+import ./limits { max_line_size, max_sign_in_size }
 import ./protocol { Reply }
 import ./rejection { Reason, Rejection }
 
 pub const options: listener.Options = listener.Options {
-  idle_timeout: 1h,  // A connection may be quiet between calls.
+  idle_timeout: 30s,  // until the client has signed in
+  read_timeout: 30s,
   request_read_timeout: 30s,
   shutdown_timeout: 4s,
 }
 
-pub fn handle_connection(edit connection: listener.Connection) {
+pub fn handle_connection(edit connection: listener.Connection, tokens: config.Tokens) {
+  // Nobody reads or changes anything without a valid token.
+  claim before commands.run(_) { auth_throttle.verify_token_text returned :valid(_) }
+
+  if not signs_in(edit connection, tokens) {
+    return connection.send(
+      error_line(:unauthorized, "the first line must be a sign_in with a valid token")
+    )
+  }
+
+  connection.idle_timeout = 1h  // A connection may be quiet between calls.
+  connection.send(Reply.ok.line())
+  serve_requests(edit connection)
+}
+
+fn signs_in(edit connection: listener.Connection, tokens: config.Tokens) -> Bool {
+  token = protocol.parse_token(connection.read_line(max_sign_in_size)) else return false
+  auth_throttle.verify_token_text(connection.socket, token, tokens) is :valid(_)
+}
+
+fn serve_requests(edit connection: listener.Connection) {
   loop {
     connection.mark_idle()  // A shutdown doesn't wait for a connection that is between requests.
     line = connection.read_line(max_line_size)
