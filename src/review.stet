@@ -24,6 +24,12 @@ pub data Review {
 }
 
 pub fn Review.new(questionnaire: Questionnaire, interview: Interview) -> Review {
+  // A contradiction is flagged for just as long as the answers conflict.
+  claim every conflict: Conflict {
+    result.warnings.has(:conflict(conflict))
+      == stands(conflict, questionnaire.checks, interview, sheet.fill(questionnaire, interview))
+  }
+
   columns = sheet.fill(questionnaire, interview)
   unanswered = unanswered_slots(questionnaire, interview, columns)
   var warnings = conflicts(questionnaire.checks, interview, columns)
@@ -61,9 +67,26 @@ fn id_of(scope: Scope, interview: Interview, subject: Size) -> Id? {
 // ## Contradictions
 
 fn conflicts(checks: [Check], interview: Interview, columns: [Column]) -> Set<Warning> {
+  claim every warning: Warning {
+    result.has(warning)
+      == (warning is :conflict(conflict) and stands(conflict, checks, interview, columns))
+  }
+
   var found = Set<Warning>()
-  for check in checks {
+  for at, check in checks {
+    invariant every warning: Warning {
+      found.has(warning)
+        == (warning is :conflict(conflict) and stands(conflict, checks[..at], interview, columns))
+    }
+
     for subject in 0..subjects(check.scope, interview) {
+      invariant every warning: Warning {
+        found.has(warning)
+          == (warning is :conflict(conflict)
+            and (stands(conflict, checks[..at], interview, columns)
+              or is_found_by(conflict, check, interview, columns, subject)))
+      }
+
       if check.conflict_if.truth(columns, interview.people.size, subject) is :yes {
         found.add(:conflict(Conflict {
           check: check.name,
@@ -74,6 +97,31 @@ fn conflicts(checks: [Check], interview: Interview, columns: [Column]) -> Set<Wa
   }
 
   found
+}
+
+spec fn stands(
+  conflict: Conflict,
+  checks: [Check],
+  interview: Interview,
+  columns: [Column],
+) -> Bool {
+  checks.any(check => is_found_by(conflict, check, interview, columns, interview.people.size))
+}
+
+// Says whether `check` finds this conflict by looking at the first `people` people.
+spec fn is_found_by(
+  conflict: Conflict,
+  check: Check,
+  interview: Interview,
+  columns: [Column],
+  people: Size,
+) -> Bool {
+  conflict.check == check.name and range_list(0, people).any(at => {
+    check.conflict_if.truth(columns, interview.people.size, at) is :yes and match check.scope {
+      :household => conflict.person is none and at == 0
+      :person => conflict.person == interview.people[at].id
+    }
+  })
 }
 
 // ## Questions
