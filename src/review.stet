@@ -30,10 +30,26 @@ pub fn Review.new(questionnaire: Questionnaire, interview: Interview) -> Review 
       == stands(conflict, questionnaire.checks, interview, sheet.fill(questionnaire, interview))
   }
 
+  // A question is only flagged as missed while it should be asked and has no answer.
+  claim every place: Place {
+    if result.warnings.has(:missed(place)) {
+      unanswered_slots(questionnaire, interview, sheet.fill(questionnaire, interview)).any(slot => {
+        place == place_of(questionnaire, interview, slot)
+          and is_owed(slot, questionnaire, interview)
+      })
+    }
+  }
+
   columns = sheet.fill(questionnaire, interview)
   unanswered = unanswered_slots(questionnaire, interview, columns)
   var warnings = conflicts(questionnaire.checks, interview, columns)
   for slot in passed_over(questionnaire, interview, columns, unanswered) {
+    invariant every place: Place {
+      if warnings.has(:missed(place)) {
+        unanswered.any(owed => place == place_of(questionnaire, interview, owed))
+      }
+    }
+
     warnings.add(:missed(place_of(questionnaire, interview, slot)))
   }
 
@@ -126,6 +142,13 @@ spec fn is_found_by(
 
 // ## Questions
 
+// The question should be asked, and has no answer.
+spec fn is_owed(slot: Slot, questionnaire: Questionnaire, interview: Interview) -> Bool {
+  earlier = sheet.fill(questionnaire, interview)[..slot.question]
+  interview.entry(slot) is none
+    and sheet.is_asked(questionnaire, interview, earlier, slot.person else 0) is :yes
+}
+
 // Returns the slots that `wanted` picks, given each one's question and subject, in the order that
 // they're asked.
 fn slots_where(
@@ -133,6 +156,8 @@ fn slots_where(
   interview: Interview,
   wanted: fn(Size, Size) -> Bool,
 ) -> List<Slot> {
+  claim every slot in result { is_picked(slot, questionnaire, interview, wanted) }
+
   var found = List<Slot>()
   for at, question in questionnaire.questions {
     for subject in 0..subjects(question.scope, interview) {
@@ -143,11 +168,28 @@ fn slots_where(
   found
 }
 
+spec fn is_picked(
+  slot: Slot,
+  questionnaire: Questionnaire,
+  interview: Interview,
+  wanted: fn(Size, Size) -> Bool,
+) -> Bool {
+  subject = slot.person else 0
+  slot.question < questionnaire.questions.size
+    and subject < interview.people.size
+    and slot == sheet.slot_of(questionnaire, slot.question, subject)
+    and wanted(slot.question, subject)
+}
+
 fn unanswered_slots(
   questionnaire: Questionnaire,
   interview: Interview,
   columns: [Column],
 ) -> List<Slot> {
+  proved require columns == sheet.fill(questionnaire, interview)
+
+  claim every slot in result { is_owed(slot, questionnaire, interview) }
+
   slots_where(questionnaire, interview, (at, subject) => {
     columns[at][subject] is :missing
       and sheet.is_asked(questionnaire, interview, columns[..at], subject) is :yes
@@ -178,6 +220,8 @@ fn passed_over(
   columns: [Column],
   unanswered: [Slot],
 ) -> List<Slot> {
+  claim every slot in result { unanswered.has(slot) }
+
   if interview.is_finished { return copy unanswered }
   reached = List.filled_by(
     interview.people.size,
