@@ -1,44 +1,41 @@
-// Carries out requests. A change is on disk before its reply is returned.
+// Carries out requests. A change is on disk before its outcome is returned.
 import cores
 import server/listener
 import server/rules
 import ./interview { Interview }
 import ./names { Id }
-import ./protocol { Answer, Progress, Records, Reply, Request, Status }
+import ./outcome { Outcome }
+import ./protocol { Request }
 import ./questionnaire { Questionnaire }
 import ./rejection { Rejection }
 import ./review { Review }
-import ./sheet
-import ./state { database, Case, Revision, State }
+import ./state { database, Revision, State }
 
-pub fn run(request: Request) -> Reply {
+pub fn run(request: Request) -> Outcome {
   match request {
     :define(define) => {
       checked = compute(() => Frozen.of(Questionnaire(define.definition)))
       database.change(rules.no_caller(), (state, _) => state.define(define.questionnaire, checked))
-      :ok
+      :done
     }
     :start(start) => {
       started = Interview(start.questionnaire, start.people)
-      report(
+      :revised(
         database.change(rules.no_caller(), (state, _) => state.start(start.interview, started))
       )
     }
     :add_person(member) =>
-      report(revise(member.interview, (_, draft) => draft.add_person(member.person)))
+      :revised(revise(member.interview, (_, draft) => draft.add_person(member.person)))
     :remove_person(member) =>
-      report(revise(member.interview, (_, draft) => draft.remove_person(member.person)))
-    :answer(answer) => report(revise(answer.interview, (questionnaire, draft) => {
+      :revised(revise(member.interview, (_, draft) => draft.remove_person(member.person)))
+    :answer(answer) => :revised(revise(answer.interview, (questionnaire, draft) => {
       slot = draft.slot(questionnaire, answer.question, answer.person)
       draft.enter(slot, interview.entry_for(questionnaire.questions[slot.question], answer.given()))
     }))
-    :clear(clear) => report(revise(clear.interview, (questionnaire, draft) => {
+    :clear(clear) => :revised(revise(clear.interview, (questionnaire, draft) => {
       draft.enter(draft.slot(questionnaire, clear.question, clear.person), none)
     }))
-    :status(target) => {
-      case = database.state().case(target.interview)
-      compute(() => status_of(case))
-    }
+    :status(target) => :inspected(database.state().case(target.interview))
     :finish(finish) => {
       revision = revise(finish.interview, (questionnaire, draft) => {
         if not finish.force and not draft.is_finished {
@@ -48,7 +45,7 @@ pub fn run(request: Request) -> Reply {
         draft.finish()
       })
 
-      compute(() => records_of(revision.questionnaire, revision.after))
+      :finished(revision.case())
     }
     :delete_interview(target) => delete(state => state.delete_interview(target.interview))
     :delete_questionnaire(target) =>
@@ -70,45 +67,16 @@ fn revise(
   database.change(rules.no_caller(), (state, _) => state.revise(id, make_edit))
 }
 
-fn delete(remove: pure fn(edit State) fails Rejection uses nothing) -> Reply {
+fn delete(remove: pure fn(edit State) fails Rejection uses nothing) -> Outcome {
   database.change(rules.no_caller(), (state, tx) => {
     tx.allow_when_full()  // This is how a client makes room.
     remove(edit state)
   })
 
-  :ok
+  :done
 }
 
 // Runs `work` without holding up other connections.
-fn compute<T: Copy + Owned, E: Copy>(work: pure fn() -> T fails E) -> T {
+pub fn compute<T: Copy + Owned, E: Copy>(work: pure fn() -> T fails E) -> T {
   cores.compute(work) else fail listener.EndReason.aborted  // The connection has been canceled.
-}
-
-fn report(revision: Revision) -> Reply { compute(() => :progress(progress_of(revision))) }
-
-fn progress_of(revision: Revision) -> Progress {
-  now = Review(revision.questionnaire, revision.after)
-  earlier =
-    revision.before.map(before => Review(revision.questionnaire, before).warnings) else Set()
-  changes = review.changes(earlier, now.warnings)
-  Progress {
-    raised: changes.raised,
-    withdrawn: changes.withdrawn,
-    warnings: now.warnings,
-    next: now.next,
-    set_aside: now.set_aside,
-  }
-}
-
-fn status_of(case: Case) -> Reply {
-  Review { warnings, next, set_aside } = Review(case.questionnaire, case.interview)
-  draft = sheet.records(case.questionnaire, case.interview)
-  :status(Status { finished: case.interview.is_finished, warnings, next, set_aside, draft })
-}
-
-fn records_of(questionnaire: Questionnaire, finished: Interview) -> Reply {
-  :records(Records {
-    records: sheet.records(questionnaire, finished),
-    warnings: Review(questionnaire, finished).warnings,
-  })
 }

@@ -77,6 +77,8 @@ pub data Case { questionnaire: Frozen<Questionnaire>, interview: Interview }
 // An interview on each side of one change. There's nothing before the change that starts it.
 pub data Revision { questionnaire: Frozen<Questionnaire>, before: Interview?, after: Interview }
 
+pub fn Revision.case(self) -> Case { Case { questionnaire: @questionnaire, interview: @after } }
+
 pub fn State.case(self, id: Id) -> Case {
   found = @interviews.get(id) else fail Rejection(:not_found, "there's no interview {id}")
   questionnaire =

@@ -6,6 +6,7 @@ import server/config
 import server/listener
 import ./commands
 import ./limits { max_line_size, max_sign_in_size }
+import ./outcome { Outcome }
 import ./protocol { Reply }
 import ./rejection { Reason, Rejection }
 
@@ -40,9 +41,9 @@ fn serve_requests(edit connection: listener.Connection) {
   loop {
     connection.mark_idle()  // A shutdown doesn't wait for a connection that is between requests.
     line = connection.read_line(max_line_size)
-    reply = commands.run(protocol.parse(line)) catch e {
+    outcome = commands.run(protocol.parse(line)) catch e {
       match e {
-        Rejection(rejection) => Reply.of(rejection)
+        Rejection(rejection) => Outcome.rejected(rejection)
         listener.EndReason(reason) => fail reason
 
         // The requests behind this one may rely on it, so they mustn't run.
@@ -53,7 +54,8 @@ fn serve_requests(edit connection: listener.Connection) {
       }
     }
 
-    connection.send(reply.line())
+    connection.reserve_memory(outcome.memory_needed())
+    connection.send(commands.compute(() => outcome.reply().line()))
   }
 }
 
