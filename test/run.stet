@@ -1,0 +1,180 @@
+// Checks the built server for what a simulation can't show: real sockets, many clients, the
+// largest sizes, and a kill. It starts in an empty folder, with PROGRAM and PORT set.
+import exec
+import json
+import net
+import settings
+import streams
+import tasks
+
+const token = "0123456789abcdef0123456789abcdef"
+const ok = `{"type":"ok"}`
+const max_line_size = 1 << 20
+
+fn main() {
+  first = start_server()
+  check_many_clients()
+  check_longest_line()
+  check_costliest_counts()
+  records = finish_largest_interview()
+  _ = exec.stop(first, :kill, 10s)
+
+  second = start_server()
+  var client = Client()
+  insist(client.send("finish", `"interview":"big"`) == records, "the records survive a kill")
+  insist(client.send("delete_interview", `"interview":"big"`) == ok, "the interview is deleted")
+  insist(client.send("delete_questionnaire", `"questionnaire":"big"`) == ok, "so is its survey")
+  insist(exec.stop(second, :term, 10s) is :exited(0), "the server stops cleanly")
+}
+
+fn insist(is_true: Bool, what: Str) {
+  if not is_true { panic("expected that {what}") }
+}
+
+fn port() -> net.Port { settings.port("PORT") else panic("PORT isn't set") }
+
+fn start_server() -> exec.Child {
+  program = Env.get("PROGRAM") else panic("PROGRAM isn't set")
+  command = exec.any_program(program, ["--listen", "127.0.0.1:{port()}"])
+  env: List<exec.Variable> = [exec.Variable { name: "TOKENS", value: "center:{token}" }]
+  :started(server) = exec.start(command, exec.Start { output: :pipe, error: :inherit, env })
+    else panic("the server didn't start")
+  insist(Exec.stream(server, :output)?.next() is not none, "the server is listening")
+  server
+}
+
+// ## A client
+
+type Client { socket: net.Conn, lines: streams.LineReader }
+
+fn Client.new() -> Client {
+  var client = Client {
+    socket: net.connect("127.0.0.1", port()),
+    lines: streams.LineReader.new_fail_fast(max_line_bytes: 64 << 20),
+  }
+
+  insist(client.send("sign_in", "\"token\":\"{token}\"") == ok, "the token is accepted")
+  client
+}
+
+fn request(kind: Str, fields: Str) -> Text { "\{\"type\":\"{kind}\",{fields}}" }
+
+fn Client.send(edit self, kind: Str, fields: Str) -> Text { @send_line(request(kind, fields)) }
+
+fn Client.send_line(edit self, line: Str) -> Text {
+  @socket.add("{line}\n".bytes)
+  insist(@socket.next_line(edit @lines), "there's a reply")
+  @lines.line().utf8_lossy()
+}
+
+fn Client.define(edit self, id: Str, questions: [Text], checks: [Text] = []) -> Text {
+  @send_line(definition(id, questions, checks))
+}
+
+fn definition(id: Str, questions: [Text], checks: [Text] = []) -> Text {
+  lists = "\"questions\":[{questions.join(",")}],\"checks\":[{checks.join(",")}]"
+  request("define", "\"questionnaire\":\"{id}\",\"definition\":\{{lists}}")
+}
+
+fn Client.start(edit self, id: Str, questionnaire: Str, people: List<Text>) -> Text {
+  @send(
+    "start",
+    "\"interview\":\"{id}\",\"questionnaire\":\"{questionnaire}\",\"people\":{json.encode(people)}",
+  )
+}
+
+fn place(interview: Str, person: Str, name: Str) -> Text {
+  "\"interview\":\"{interview}\",\"person\":\"{person}\",\"question\":\"{name}\""
+}
+
+fn Client.answer(edit self, interview: Str, person: Str, name: Str, value: Int) -> Text {
+  @send("answer", "{place(interview, person, name)},\"value\":{value}")
+}
+
+fn question(name: Str) -> Text { "\{\"name\":\"{name}\",\"min\":0,\"max\":999999999999}" }
+
+fn rule(name: Str, condition: Str) -> Text {
+  "\{\"name\":\"{name}\",\"conflict_if\":\"{condition}\"}"
+}
+
+fn size_of(reply: Str, list: Str) -> Int { json.parse(reply).at(list).items().count() }
+
+fn is_error(reply: Str, reason: Str) -> Bool {
+  reply.starts_with("\{\"type\":\"error\",\"reason\":\"{reason}\"")
+}
+
+// ## The checks
+
+fn check_many_clients() {
+  _ = tasks.map_index(100, i => {
+    var client = Client()
+    questions: List<Text> = [question("age"), question("years")]
+    insist(client.define("work", questions, [rule("long", "years > age")]) == ok, "it's defined")
+
+    id = "call-{i}"
+    _ = client.start(id, "work", ["ann"])
+    _ = client.answer(id, "ann", "age", i)
+    insist(size_of(client.answer(id, "ann", "years", 100), "raised") == 1, "a warning is raised")
+    insist(size_of(client.answer(id, "ann", "years", 0), "withdrawn") == 1, "it's withdrawn")
+    records = client.send("finish", "\"interview\":\"{id}\"")
+    insist(records.contains("\{\"age\":{i},\"years\":0}"), "each call has its own answers")
+  })
+}
+
+fn check_longest_line() {
+  choices = List.filled_by(1_000, i => "\"{long_name("choice", i)}\":{i}").join(",")
+  questions = List.filled_by(25, i => "\{\"name\":\"q{i}\",\"choices\":\{{choices}}}")
+  longest = definition("choices", questions).pad_end(max_line_size)
+
+  var client = Client()
+  insist(client.send_line(longest) == ok, "the longest line is accepted")
+  insist(is_error(client.send_line("{longest} "), "bad_request"), "a longer one isn't")
+}
+
+// Each check costs 50 terms, and is evaluated for each of 50 people.
+fn check_costliest_counts() {
+  checks = List.filled_by(1_000, i => rule("c{i}", "count(member.age is refused) > age"))
+  var client = Client()
+  insist(
+    is_error(client.define("counts", [question("age")], checks), "bad_questionnaire"),
+    "51,000 terms are too many",
+  )
+  insist(client.define("counts", [question("age")], checks[..980]) == ok, "49,980 aren't")
+  _ = client.start("counts", "counts", household())
+  _ = client.answer("counts", long_id(0), "age", 0)
+  refusal = client.send("answer", "{place("counts", long_id(1), "age")},\"value\":\"refused\"")
+  insist(size_of(refusal, "raised") == 980, "every check is made")
+}
+
+fn long_name(prefix: Str, number: Int) -> Text { "{prefix}{number}".pad_end(32, '_') }
+
+fn long_id(number: Int) -> Text { "{number}".pad_end(64, '_') }
+
+fn household() -> List<Text> { List.filled_by(50, i => long_id(i)) }
+
+// Each person answers only the last question, which misses all the others and fails every check.
+fn finish_largest_interview() -> Text {
+  questions = List.filled_by(999, i => question(long_name("q", i))) + [question("last")]
+  condition = List.filled_by(25, _ => "last > 0").join(" and ")
+  checks = List.filled_by(1_000, i => rule(long_name("c", i), condition))
+
+  var client = Client()
+  insist(client.define("big", questions, checks) == ok, "the largest questionnaire is accepted")
+  _ = client.start("big", "big", household())
+  for person in household() { _ = client.answer("big", person, "last", 1) }
+
+  all_warnings = 50 * (999 + 1_000)
+  status = client.send("status", `"interview":"big"`)
+  insist(size_of(status, "warnings") == all_warnings, "everything is flagged")
+  insist(is_error(client.send("add_person", `"interview":"big","person":"x"`), "full"), "it's full")
+
+  cleared = client.send("clear", place("big", long_id(0), "last"))
+  insist(size_of(cleared, "withdrawn") == 999 + 1_000, "a person's warnings are withdrawn")
+  member = "\"interview\":\"big\",\"person\":\"{long_id(0)}\""
+  insist(size_of(client.send("remove_person", member), "next") == 49, "a person leaves")
+  insist(size_of(client.send("add_person", member), "next") == 50, "a person joins")
+
+  records = client.send("finish", `"interview":"big","force":true`)
+  insist(size_of(records, "records") == 50, "there's a record for each person")
+  records
+}
