@@ -40,6 +40,14 @@ pub fn is_asked(
 }
 
 pub fn slot_of(questionnaire: Questionnaire, question: Size, person: Size) -> Slot {
+  // Nobody is given another person's answer, or another question's.
+  claim result.question == question
+  claim if questionnaire.questions[question].scope is :person {
+    result.person == person
+  } else {
+    result.person is none
+  }
+
   match questionnaire.questions[question].scope {
     :household => Slot { question, person: none }
     :person => Slot { question, person }
