@@ -12,6 +12,10 @@ SPEC.md leaves these open. Each says what the server does for now.
   count again, so that a slip of the finger doesn't cost the respondent ten questions.
 - **May an interview finish with warnings?** Only when the client insists, as after a hang-up. The
   answers that conflict then stay in the records, and the warnings are returned beside them.
+- **When is a question "missed"?** When it should be asked and has no answer, and a later question
+  has been answered by that person or for the household. One person's answers don't go past
+  another's questions, and an answer to a skipped question goes past nothing. Once an interview has
+  finished, every question that should have been asked and wasn't is missed.
 
 ## Rules that must always hold
 1. Refused, unknown, skipped by design and missing are always coded differently, and none of them
@@ -21,5 +25,23 @@ SPEC.md leaves these open. Each says what the server does for now.
 3. Every contradiction and missed question is flagged, and every warning is withdrawn once the
    answers behind it no longer conflict.
 4. A finished interview comes back as one record for each person, with that person's latest answers.
-5. A finished interview's records never change.
+5. A finished interview's records never change, until the interview is deleted.
 6. An answer that the server has confirmed is never lost, even if the server crashes.
+
+## Other rules
+- An answer to a question that isn't being asked is accepted, and set aside until its branch opens.
+- Removing a person removes their answers. The last person can't be removed.
+- A household's answers are repeated in each person's record.
+- A household question's skip rule can only use people's answers through `count`, and counts can't
+  be nested.
+- The name of a question, a choice or a check is a letter and then up to 31 letters, digits or
+  underscores. A choice can't be called refused, unknown, skipped, missing, answered or not.
+- Numbers are whole, with at most 12 digits.
+- Defining the same questionnaire again does nothing. Defining a different one under its id is
+  rejected, and it can only be deleted once its interviews have been.
+- Interviews are kept until a client deletes them.
+- If several clients answer one question, the last answer to arrive wins. Only the client that made
+  a change is told what it raised and withdrew, so the others should go by `warnings`.
+- A request with a field that the protocol doesn't have is rejected.
+- The connection is closed after a failed sign-in, a line that's too long or an `unavailable`, and
+  after 30 seconds of silence before signing in or an hour of it afterward.

@@ -1,2 +1,94 @@
 # Interview answers, checked live
-A TCP server that checks survey answers as they're entered, and returns a coded record for each person.
+A TCP server for household surveys. A call center's software sends it a questionnaire, and then each answer as it's entered. It follows the skip rules for each person, flags contradictions and missed questions, reconsiders after every correction, and returns one coded record per person. Interviews are kept on disk.
+
+## Running it
+    stet build -o tmp/interviews
+    TOKENS=center:0123456789abcdef tmp/interviews --listen 127.0.0.1:7070 --data data
+
+`TOKENS` has comma-separated `name:token` pairs, so make up your own. Every token gives access to every interview. Connections aren't encrypted, so keep them on a private network or put a TLS proxy in front.
+
+Here's a call, for bash in another terminal:
+
+```bash
+exec 3<>/dev/tcp/127.0.0.1/7070
+while read -r request; do echo "$request" >&3; read -r reply <&3; echo "$reply"; done <<'END'
+{"type":"sign_in","token":"0123456789abcdef"}
+{"type":"define","questionnaire":"work","definition":{"questions":[{"name":"age","min":0,"max":120},{"name":"years","min":0,"max":120,"ask_if":"age >= 15"}],"checks":[{"name":"too_long","conflict_if":"years > age"}]}}
+{"type":"start","interview":"h1","questionnaire":"work","people":["ann","bo"]}
+{"type":"answer","interview":"h1","person":"ann","question":"age","value":24}
+{"type":"answer","interview":"h1","person":"ann","question":"years","value":30}
+{"type":"answer","interview":"h1","person":"ann","question":"age","value":54}
+{"type":"answer","interview":"h1","person":"bo","question":"age","value":9}
+{"type":"finish","interview":"h1"}
+END
+```
+
+Ann's 30 years of work raise `too_long`, and correcting her age withdraws it. Bo is too young to be asked, so the last reply is:
+
+    {"type":"records","records":[{"person":"ann","codes":{"age":54,"years":30}},{"person":"bo","codes":{"age":9,"years":-1}}],"warnings":[]}
+
+## The protocol
+Each message is one line of JSON with a `type`, and every request gets one reply, in order. A change is on disk before its reply is sent. A connection can carry any number of interviews, and an interview can move between connections.
+
+| Request | Fields | Reply |
+|-|-|-|
+| `sign_in`, which comes first | `token` | `ok` |
+| `define` | `questionnaire`, `definition` | `ok` |
+| `start` | `interview`, `questionnaire`, `people` | `progress` |
+| `answer`, which also corrects | `interview`, `person`, `question`, `value` | `progress` |
+| `clear`, which takes an answer back | `interview`, `person`, `question` | `progress` |
+| `add_person`, `remove_person` | `interview`, `person` | `progress` |
+| `status` | `interview` | `status` |
+| `finish` | `interview`, and optionally `force` | `records` |
+| `delete_interview` | `interview` | `ok` |
+| `delete_questionnaire` | `questionnaire` | `ok` |
+
+You choose the ids of questionnaires, interviews and people: 1 to 64 ASCII characters, with no spaces. A `value` is a whole number, a choice's label, `"refused"` or `"unknown"`. Whatever is about the whole household has no `person`, in requests and in replies.
+
+- **`progress`** has the `warnings` that stand, those that this change `raised` and `withdrawn`, the `next` question for each person and for the household, and the answers that are `set_aside` because their branch isn't open. A warning is `{"type":"conflict","check":…,"person":…}` or `{"type":"missed","question":…,"person":…}`.
+- **`status`** has `finished`, `warnings`, `next`, `set_aside`, and a `draft` of the records.
+- **`records`** has the `records`, and any `warnings` that were left. `finish` is rejected while there's a warning or an unanswered question, unless `force` is true. Send it again to get the same records.
+- **`error`** has a `message`, and a `reason` from [src/rejection.stet](src/rejection.stet). Nothing has changed, unless the reason is `unavailable`. Then the change may have been saved, so connect again and ask for the `status`.
+
+### Questionnaires
+A definition has `questions`, and optionally `checks` and `codes`. [src/sample.tests](src/sample.tests) has a fuller example.
+
+- A question has a `name`, and either a `min` and a `max`, or `choices` such as `{"yes":1,"no":2}`. It's asked of each person, unless its `scope` is `"household"`. Its skip rule, `ask_if`, is a condition on earlier questions.
+- A check has a `name`, and a condition called `conflict_if`. It's made for each person if it uses a person's answers outside a `count`, and otherwise once.
+- `codes` replaces `{"refused":-7,"unknown":-8,"skipped":-1,"missing":-9}`. The four must differ, and no question may accept one as an answer.
+
+| Condition | Meaning |
+|-|-|
+| `years + 14 > age` | Compares sums and differences, with `==`, `!=`, `<`, `<=`, `>` or `>=`. It's false if an answer in it is refused, unknown or skipped. |
+| `works is yes`, `age is not refused` | Tests for a choice's label, or for `answered` (it has a value), `refused`, `unknown` or `skipped`. |
+| `count(member.age > age) == 0` | Counts the household's members. `member.age` is each member's answer, and `age` is this person's. |
+| `age < 15 or (age < 25 and works is no)` | `and` binds tighter than `or`. |
+
+A condition is undecided while it turns on a missing answer. An undecided check raises nothing, and a question with an undecided skip rule is coded as missing.
+
+[NOTES.md](NOTES.md) has the finer rules, and [src/limits.stet](src/limits.stet) has the sizes, such as 1,000 questions, 50 people and 1 MiB to a line.
+
+## What's proved, and what isn't
+These are proved of the code that works out records and warnings. They take each condition's truth as given: reading and evaluating conditions is only tested.
+
+- There's one record for each person, with a code for each question. It's that person's or the household's entered answer if the question is asked, skipped if it isn't, and missing if it's unanswered or undecided.
+- An answer on a branch that isn't open has no effect on any code.
+- No question accepts a reserved code as an answer, and a code can only mean one thing.
+- Entering a valid answer replaces the earlier one, changes no other, and is refused just when the interview has finished.
+- A contradiction is flagged for just as long as its check holds. A question is only flagged as missed while it should be asked and has no answer. That every missed question is flagged is only tested.
+- `raised` and `withdrawn` are exactly the difference between the warnings before and after.
+
+It's also proved that a connection's requests are only run once its token has been accepted.
+
+**Checked at run time:** the four codes differ; no value is written as a reserved code; a finished interview never changes until it's deleted; a questionnaire that's in use never changes.
+
+**Only tested:** everything between that code and the socket, such as finding the question and person that a request names, naming a missed question in its warning, and writing the JSON; `next`, `set_aside`, and when an interview may finish; that confirmed answers survive crashes and disk faults; and clients that act at once. Random interviews are compared with a model that's written by hand, and test/run.stet runs the built server at its largest sizes.
+
+## The code
+| In src/ | |
+|-|-|
+| `main`, `talk`, `protocol` | Starting, connections, and the messages |
+| `commands`, `state`, `outcome` | Carrying out a request, storing it, and making its reply |
+| `questionnaire`, `question`, `codes`, `condition`, `condition_parser` | What's asked, and of whom |
+| `interview` | What was entered |
+| `sheet`, `review` | What that amounts to: records and warnings |
