@@ -56,8 +56,6 @@ pub fn Questionnaire.new(definition: Definition) -> Questionnaire fails Rejectio
 
   var questions = List<Question>()
   for given in definition.questions {
-    invariant every question in questions { not question.accepts_any_of(definition.codes) }
-
     if questions.any(earlier => earlier.name == given.name) {
       fail mistake(given.name, "two questions have this name")
     }

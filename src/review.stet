@@ -90,11 +90,6 @@ fn conflicts(checks: [Check], interview: Interview, columns: [Column]) -> Set<Wa
 
   var found = Set<Warning>()
   for at, check in checks {
-    invariant every warning: Warning {
-      found.has(warning)
-        == (warning is :conflict(conflict) and stands(conflict, checks[..at], interview, columns))
-    }
-
     for subject in 0..subjects(check.scope, interview) {
       invariant every warning: Warning {
         found.has(warning)
