@@ -78,6 +78,25 @@ test "a questionnaire can be sent again but not changed, even after a power fail
   })
 }
 
+test "a questionnaire that differs in any part is refused under an id that's taken" {
+  (part, other) = each(
+    ("years > age", "years >= age"),
+    ("worked_too_long", "too_long"),
+    (`{"name":"worked_too_long","conflict_if":"years > age"},`, ""),
+    (`"checks"`, `"codes":{"refused":-8,"unknown":-7,"skipped":-1,"missing":-9},"checks"`),
+    ("age >= 15", "age >= 16"),
+    (`"own":1`, `"own":3`),
+    (`"name":"childcare","scope":"household"`, `"name":"childcare"`),
+  )
+  with_server(() => {
+    changed = labor.replace(part, other)
+    expect send(define("labor", labor)) == ok
+    expect reason_of(send(define("labor", changed))) == "exists"
+    expect send(define("labor", labor)) == ok
+    expect send(define("changed", changed)) == ok
+  })
+}
+
 test "a bad request is explained, and the connection carries on" {
   with_server(() => {
     for request in ["", "hello", "\{}", `{"type":"dance"}`, define("a b", ages)] {

@@ -48,6 +48,18 @@ pub State is saved_state.Stored {
 
 // Defining the same thing again does nothing, so a client can send it whenever it connects.
 pub fn State.define(edit self, id: Id, questionnaire: Frozen<Questionnaire>) {
+  // A client that's told "ok" can rely on every part of what it sent.
+  claim if succeeds {
+    @questionnaires.row(id) is some(kept) and kept == questionnaire
+  }
+
+  claim succeeds == match (old self).questionnaires.row(id) {
+    some(existing) => existing == questionnaire
+    none => (old self).questionnaires.size() < max_questionnaires
+  }
+
+  claim @questionnaires.differs_only_at(old @questionnaires, id)
+
   if @questionnaires.get(id) is some(existing) {
     if existing == questionnaire { return }
     fail Rejection(:exists, "a different questionnaire is called {id}")
