@@ -22,6 +22,7 @@ const homes = `
 const labor = sample.definition.replace("\n", "")
 const too_long = `{"type":"conflict","check":"worked_too_long","person":"ann"}`
 const finish = `{"type":"finish","interview":"h"}`
+const status = `{"type":"status","interview":"h"}`
 const force_finish = `{"type":"finish","interview":"h","force":true}`
 
 fn with_server(scenario: fn()) {
@@ -328,10 +329,27 @@ test "another client can pick an interview up from its status" {
     _ = send(answer("ann", "years", "30"))
 
     sign_in("other")
-    status = send(`{"type":"status","interview":"h"}`, on: "other")
-    expect field(status, "finished") == "false" and field(status, "warnings") == "[{too_long}]"
-    expect field(status, "next") == `[{"question":"age","person":"bo"}]`
-    expect field(status, "draft") == records_in(send(force_finish))
+    seen = send(status, on: "other")
+    expect field(seen, "finished") == "false" and field(seen, "warnings") == "[{too_long}]"
+    expect field(seen, "next") == `[{"question":"age","person":"bo"}]`
+    expect field(seen, "draft") == records_in(send(force_finish))
+  })
+}
+
+test "the status says whether an interview has finished, even after a restart" {
+  with_server(() => {
+    start_interview(labor)
+    expect reason_of(send(finish)) == "unresolved"
+    expect field(send(status), "finished") == "false"
+
+    finished = send(force_finish)
+    power_loss()
+    start([])
+    sign_in("later")
+    seen = send(status, on: "later")
+    expect field(seen, "finished") == "true"
+    expect field(seen, "draft") == records_in(finished)
+    expect field(seen, "warnings") == field(finished, "warnings")
   })
 }
 
@@ -431,7 +449,7 @@ test "any run of answers and corrections agrees with a model" (is_primed: Bool, 
         expect set_in(reply, "withdrawn") == before.difference(expected.warnings())
       }
 
-      expect field(send(`{"type":"status","interview":"h"}`), "draft") == expected.records()
+      expect field(send(status), "draft") == expected.records()
     }
 
     is_clean = expected.warnings().is_empty() and not expected.has_missing()

@@ -1,7 +1,7 @@
 // What came of a request, and the reply that tells the client.
 import ./protocol { Progress, Records, Reply, Status }
 import ./rejection { Rejection }
-import ./review { Review }
+import ./review { Review, Warning }
 import ./sheet
 import ./state { Case, Revision }
 
@@ -26,6 +26,15 @@ fn memory_for(case: Case) -> Int {
 }
 
 pub fn Outcome.reply(self) -> Reply {
+  // The client is told just what the sheet and the review say of the interview as it now stands.
+  claim match self {
+    :done => result is :ok
+    :rejected(rejection) => result is :error(error) and error.reason == rejection.reason
+    :revised(revision) => result is :progress(progress) and is_progress_of(progress, revision)
+    :inspected(case) => result is :status(status) and is_status_of(status, case)
+    :finished(case) => result is :records(records) and are_records_of(records, case)
+  }
+
   match self {
     :done => :ok
     :rejected(rejection) => Reply.of(rejection)
@@ -33,6 +42,34 @@ pub fn Outcome.reply(self) -> Reply {
     :inspected(case) => :status(status_of(case))
     :finished(case) => :records(records_of(case))
   }
+}
+
+spec fn is_progress_of(progress: Progress, revision: Revision) -> Bool {
+  now = Review(revision.questionnaire, revision.after)
+  progress.warnings == now.warnings
+    and progress.next == now.next
+    and progress.set_aside == now.set_aside
+    and every warning: Warning {
+      stands = now.warnings.has(warning)
+      stood = revision.before is some(before)
+        and Review(revision.questionnaire, before).warnings.has(warning)
+      progress.raised.has(warning) == (stands and not stood)
+        and progress.withdrawn.has(warning) == (stood and not stands)
+    }
+}
+
+spec fn is_status_of(status: Status, case: Case) -> Bool {
+  now = Review(case.questionnaire, case.interview)
+  status.finished == case.interview.is_finished
+    and status.warnings == now.warnings
+    and status.next == now.next
+    and status.set_aside == now.set_aside
+    and identical(status.draft, sheet.records(case.questionnaire, case.interview))
+}
+
+spec fn are_records_of(records: Records, case: Case) -> Bool {
+  identical(records.records, sheet.records(case.questionnaire, case.interview))
+    and records.warnings == Review(case.questionnaire, case.interview).warnings
 }
 
 fn progress_of(revision: Revision) -> Progress {
