@@ -2,16 +2,28 @@
 import cores
 import server/listener
 import server/rules
-import ./interview { Interview }
-import ./names { Id }
+import ./interview { Entry, Interview }
+import ./names { Id, Name }
 import ./outcome { Outcome }
-import ./protocol { Request }
+import ./protocol { Answer, Clear, Request }
 import ./questionnaire { Questionnaire }
 import ./rejection { Rejection }
 import ./review { Review }
 import ./state { database, Revision, State }
 
 pub fn run(request: Request) -> Outcome {
+  claim if succeeds and request is :answer(answer) {
+    result is :revised(revision)
+      and revision.before is some(before)
+      and is_answered(answer, revision.questionnaire, before, revision.after)
+  }
+
+  claim if succeeds and request is :clear(clear) {
+    result is :revised(revision)
+      and revision.before is some(before)
+      and is_cleared(clear, revision.questionnaire, before, revision.after)
+  }
+
   match request {
     :define(define) => {
       checked = compute(() => Frozen.of(Questionnaire(define.definition)))
@@ -29,11 +41,10 @@ pub fn run(request: Request) -> Outcome {
     :remove_person(member) =>
       :revised(revise(member.interview, (_, draft) => draft.remove_person(member.person)))
     :answer(answer) => :revised(revise(answer.interview, (questionnaire, draft) => {
-      slot = draft.slot(questionnaire, answer.question, answer.person)
-      draft.enter(slot, interview.entry_for(questionnaire.questions[slot.question], answer.given()))
+      enter_answer(questionnaire, edit draft, answer)
     }))
     :clear(clear) => :revised(revise(clear.interview, (questionnaire, draft) => {
-      draft.enter(draft.slot(questionnaire, clear.question, clear.person), none)
+      clear_answer(questionnaire, edit draft, clear)
     }))
     :status(target) => :inspected(database.state().case(target.interview))
     :finish(finish) => {
@@ -50,6 +61,67 @@ pub fn run(request: Request) -> Outcome {
     :delete_interview(target) => delete(state => state.delete_interview(target.interview))
     :delete_questionnaire(target) =>
       delete(state => state.delete_questionnaire(target.questionnaire))
+  }
+}
+
+fn enter_answer(questionnaire: Questionnaire, edit draft: Interview, answer: Answer) {
+  claim if succeeds { is_answered(answer, questionnaire, old draft, draft) }
+
+  // A valid answer is only refused once the interview has finished.
+  claim if answer.given() returns given {
+    every question in questionnaire.questions {
+      every entry: Entry {
+        if question.name == answer.question and given.means(entry, question) {
+          succeeds
+            == (not old draft.is_finished
+              and (old draft).can_ask(questionnaire, answer.question, answer.person))
+        }
+      }
+    }
+  }
+
+  slot = draft.slot(questionnaire, answer.question, answer.person)
+  draft.enter(slot, interview.entry_for(questionnaire.questions[slot.question], answer.given()))
+}
+
+fn clear_answer(questionnaire: Questionnaire, edit draft: Interview, clear: Clear) {
+  claim if succeeds { is_cleared(clear, questionnaire, old draft, draft) }
+  claim succeeds
+    == (not old draft.is_finished
+      and (old draft).can_ask(questionnaire, clear.question, clear.person))
+
+  draft.enter(draft.slot(questionnaire, clear.question, clear.person), none)
+}
+
+// The question and the person that the request names have its answer, and nothing else has changed.
+spec fn is_answered(
+  answer: Answer,
+  questionnaire: Questionnaire,
+  before: Interview,
+  after: Interview,
+) -> Bool {
+  answer.given() returns given
+    and questionnaire.questions.find_where(question => question.name == answer.question) is some(at)
+    and after.entered(at, answer.person) is some(entry)
+    and given.means(entry, questionnaire.questions[at])
+    and differ_only_at(before, after, at, answer.person)
+}
+
+spec fn is_cleared(
+  clear: Clear,
+  questionnaire: Questionnaire,
+  before: Interview,
+  after: Interview,
+) -> Bool {
+  questionnaire.questions.find_where(question => question.name == clear.question) is some(at)
+    and after.entered(at, clear.person) is none
+    and differ_only_at(before, after, at, clear.person)
+}
+
+spec fn differ_only_at(before: Interview, after: Interview, question: Size, person: Id?) -> Bool {
+  after.has_same_roster(before) and every other_question: Size, other_person: Id? {
+    (other_question == question and other_person == person)
+      or after.entered(other_question, other_person) == before.entered(other_question, other_person)
   }
 }
 

@@ -91,7 +91,32 @@ pub fn Interview.remove_person(edit self, id: Id) {
 
 // ## Entries
 
+// What has been entered for a question, by a person or else for the household. Unlike a Slot, an
+// id still means the same person after others have left.
+pub spec fn Interview.entered(self, question: Size, person: Id?) -> Entry? {
+  id = person else return @household.get(question)
+  try @people.first_where(member => member.id == id)?.entries.get(question)
+}
+
+// The question that's called `name` can be put to this person, or with none, to the household.
+pub spec fn Interview.can_ask(self, questionnaire: Questionnaire, name: Name, person: Id?) -> Bool {
+  questionnaire.questions.any(
+    question => question.name == name and match question.scope {
+      :household => person is none
+      :person => @people.any(member => person == member.id)
+    }
+  )
+}
+
 pub fn Interview.slot(self, questionnaire: Questionnaire, name: Name, person: Id?) -> Slot {
+  claim succeeds == @can_ask(questionnaire, name, person)
+  claim if succeeds {
+    questionnaire.questions.get(result.question)?.name == name and match result.person {
+      some(at) => at < @people.size and person == @people[at].id
+      none => person is none
+    }
+  }
+
   question = questionnaire.position_of(name)
   match (questionnaire.questions[question].scope, person) {
     (:household, none) => Slot { question, person: none }
@@ -103,8 +128,21 @@ pub fn Interview.slot(self, questionnaire: Questionnaire, name: Name, person: Id
 }
 
 pub fn Interview.entry(self, slot: Slot) -> Entry? {
+  claim match slot.person {
+    some(at) => if at < @people.size { result == @entered(slot.question, @people[at].id) }
+    none => result == @entered(slot.question, none)
+  }
+
   person = slot.person else return @household.get(slot.question)
   try @people.get(person)?.entries.get(slot.question)
+}
+
+// Nothing but the entries differs.
+pub spec fn Interview.has_same_roster(self, other: Interview) -> Bool {
+  @questionnaire == other.questionnaire
+    and @is_finished == other.is_finished
+    and @people.size == other.people.size
+    and every at, person in @people { person.id == other.people[at].id }
 }
 
 // Enters or corrects an answer, or with none, takes it back.
@@ -114,6 +152,8 @@ pub fn Interview.enter(edit self, slot: Slot, entry: Entry?) {
   claim every other: Slot {
     if other != slot or fails { @entry(other) == (old self).entry(other) }
   }
+
+  claim @has_same_roster(old self)
 
   @check_not_finished()
   edit entries = if slot.person is some(person) { @people[person].entries } else { @household }
@@ -126,7 +166,26 @@ pub fn Interview.enter(edit self, slot: Slot, entry: Entry?) {
 // An answer as the interviewer gave it: a number, a choice's label, "refused" or "unknown".
 pub type Given = number(Int) | word(Text)
 
+pub spec fn Given.means(self, entry: Entry, question: Question) -> Bool {
+  match entry {
+    :refused => self is :word(word) and word == "refused"
+    :unknown => self is :word(word) and word == "unknown"
+    :value(value) => match self {
+      :number(number) => number == value and question.accepts(value)
+      :word(word) => word != "refused"
+        and word != "unknown"
+        and question.values is :choices(choices)
+        and choices.any(choice => choice.label == word and choice.code == value)
+    }
+  }
+}
+
 pub fn entry_for(question: Question, given: Given) -> Entry fails Rejection {
+  claim if succeeds { given.means(result, question) }
+  claim if fails {
+    every entry: Entry { not given.means(entry, question) }
+  }
+
   claim if succeeds and result is :value(number) { question.accepts(number) }
 
   match given {
