@@ -12,6 +12,14 @@ import ./review { Review }
 import ./state { database, Revision, State }
 
 pub fn run(request: Request) -> Outcome {
+  // A request only reaches the interview that it names.
+  claim before State.revise(_, id, _) { interview_of(request) == id }
+  claim before State.start(_, id, _) { interview_of(request) == id }
+  claim before State.case(_, id) { interview_of(request) == id }
+  claim before State.delete_interview(_, id) {
+    request is :delete_interview(target) and target.interview == id
+  }
+
   claim if succeeds and request is :answer(answer) {
     result is :revised(revision)
       and revision.before is some(before)
@@ -61,6 +69,18 @@ pub fn run(request: Request) -> Outcome {
     :delete_interview(target) => delete(state => state.delete_interview(target.interview))
     :delete_questionnaire(target) =>
       delete(state => state.delete_questionnaire(target.questionnaire))
+  }
+}
+
+spec fn interview_of(request: Request) -> Id? {
+  match request {
+    :define(_) | :delete_questionnaire(_) => none
+    :start(start) => start.interview
+    :add_person(member) | :remove_person(member) => member.interview
+    :answer(answer) => answer.interview
+    :clear(clear) => clear.interview
+    :finish(finish) => finish.interview
+    :status(target) | :delete_interview(target) => target.interview
   }
 }
 

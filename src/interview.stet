@@ -40,9 +40,20 @@ pub type Interview {
 pub Interview is store.Row
 
 pub fn Interview.new(questionnaire: Id, people: [Id]) -> Interview fails Rejection {
+  claim if succeeds {
+    result.questionnaire == questionnaire
+      and not result.is_finished
+      and result.household.is_empty()
+      and result.people == people.map(id => Person { id })
+  }
+
   [respondent, ..] = people else fail Rejection(:bad_request, "an interview needs a person")
   var interview = Interview { questionnaire, people: [Person { id: respondent }] }
-  for id in people[1..] { interview.add_person(id) }
+  for at, id in people[1..] {
+    invariant interview.people == people[..at + 1].map(earlier => Person { id: earlier })
+
+    interview.add_person(id)
+  }
 
   interview
 }
@@ -51,7 +62,11 @@ fn Interview.check_not_finished(self) {
   if @is_finished { fail Rejection(:finished, "the interview has finished") }
 }
 
-pub fn Interview.finish(edit self) { @is_finished = true }
+pub fn Interview.finish(edit self) {
+  claim identical(self, Interview { ..old self, is_finished: true })
+
+  @is_finished = true
+}
 
 // ## People
 
@@ -62,6 +77,11 @@ fn Interview.position_of(self, id: Id) -> Size {
 
 pub fn Interview.add_person(edit self, id: Id) {
   claim if succeeds { @people == old @people + [Person { id }] }
+  claim identical(self, Interview { ..old self, people: @people })
+  claim succeeds
+    == (not @is_finished
+      and old @people.size < max_people
+      and (old @people).all(person => person.id != id))
 
   @check_not_finished()
   if @people.any(person => person.id == id) {
@@ -82,6 +102,10 @@ pub fn Interview.remove_person(edit self, id: Id) {
   }
 
   claim every person in old @people { person.id == id or @people.has(person) }
+  claim every person in @people { (old @people).has(person) }
+  claim identical(self, Interview { ..old self, people: @people })
+  claim succeeds
+    == (not @is_finished and old @people.size > 1 and (old @people).any(person => person.id == id))
 
   @check_not_finished()
   position = @position_of(id)

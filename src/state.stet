@@ -91,7 +91,16 @@ pub data Revision { questionnaire: Frozen<Questionnaire>, before: Interview?, af
 
 pub fn Revision.case(self) -> Case { Case { questionnaire: @questionnaire, interview: @after } }
 
+// The case is what's stored under `id`.
+spec fn State.holds(self, id: Id, case: Case) -> Bool {
+  @interviews.row(id) == case.interview
+    and @questionnaires.row(case.interview.questionnaire) == case.questionnaire
+}
+
 pub fn State.case(self, id: Id) -> Case {
+  claim succeeds == (@interviews.row(id) is not none)
+  claim if succeeds { @holds(id, result) }
+
   found = @interviews.get(id) else fail Rejection(:not_found, "there's no interview {id}")
   questionnaire =
     @questionnaires.get(found.questionnaire) else panic("an interview's questionnaire is kept")
@@ -99,6 +108,13 @@ pub fn State.case(self, id: Id) -> Case {
 }
 
 pub fn State.start(edit self, id: Id, started: Interview) -> Revision {
+  claim if succeeds {
+    result.before is none and result.after == started and @holds(id, result.case())
+  }
+
+  claim if (old self).interviews.row(id) is not none { fails }
+  claim @interviews.differs_only_at(old @interviews, id)
+
   questionnaire = @questionnaires.get(started.questionnaire)
     else fail Rejection(:not_found, "there's no questionnaire {started.questionnaire}")
   if @interviews.has(id) { fail Rejection(:exists, "there's already an interview {id}") }
@@ -115,6 +131,15 @@ pub fn State.revise(
   id: Id,
   make_edit: fn(Questionnaire, edit Interview) fails Rejection,
 ) -> Revision {
+  // The reply is made from what was stored and what now is, and no other interview changes.
+  claim if succeeds {
+    result.before is some(before)
+      and (old self).holds(id, Case { questionnaire: result.questionnaire, interview: before })
+      and @interviews.row(id) == result.after
+  }
+
+  claim @interviews.differs_only_at(old @interviews, id)
+
   Case { questionnaire, interview: before } = @case(id)
   var after = before
   make_edit(questionnaire, edit after)
@@ -123,6 +148,9 @@ pub fn State.revise(
 }
 
 pub fn State.delete_interview(edit self, id: Id) {
+  claim @interviews.row(id) is none
+  claim @interviews.differs_only_at(old @interviews, id)
+
   if not @interviews.has(id) { fail Rejection(:not_found, "there's no interview {id}") }
   @interviews.remove(id)
 }
