@@ -1,6 +1,7 @@
 // The conditions that skip rules and checks are made of, and whether they hold.
 import ./codes { Cell, Number }
 import ./limits { max_people }
+import ./meaning { truth_of, View }
 
 // A question's cell for each person. If it's for the household, they all get the same one.
 pub type Column = List<Cell>
@@ -36,10 +37,16 @@ data Viewpoint { subject: Size, member: Size }
 
 // `columns` has to include every question that the condition mentions.
 pub fn Condition.truth(self, columns: [Column], people: Size, subject: Size) -> Truth {
+  claim result == truth_of(self, meaning.view_of(columns, people, subject))
+
   @truth_in(Household { columns, people }, Viewpoint { subject, member: subject })
 }
 
 data Household { columns: [Column], people: Size }
+
+spec fn Household.view(self, viewpoint: Viewpoint) -> View {
+  View { columns: @columns, people: @people, subject: viewpoint.subject, member: viewpoint.member }
+}
 
 fn Household.cell(self, reference: Reference, viewpoint: Viewpoint) -> Cell {
   person = match reference.whose {
@@ -51,6 +58,8 @@ fn Household.cell(self, reference: Reference, viewpoint: Viewpoint) -> Cell {
 }
 
 fn Condition.truth_in(self, household: Household, viewpoint: Viewpoint) -> Truth {
+  claim result == truth_of(self, household.view(viewpoint))
+
   match self {
     :all_of(parts) => combine(parts, household, viewpoint, decisive: :no)
     :any_of(parts) => combine(parts, household, viewpoint, decisive: :yes)
@@ -73,8 +82,25 @@ fn combine(
   viewpoint: Viewpoint,
   decisive: Truth,
 ) -> Truth {
+  claim if decisive is not :undecided {
+    (result == decisive) == parts.any(part => truth_of(part, household.view(viewpoint)) == decisive)
+  }
+
+  claim if decisive is not :undecided and result != decisive {
+    (result is :undecided)
+      == parts.any(part => truth_of(part, household.view(viewpoint)) is :undecided)
+  }
+
   var whole = decisive.opposite()
-  for part in parts {
+  for at, part in parts {
+    invariant every done in parts[..at] { truth_of(done, household.view(viewpoint)) != decisive }
+    invariant whole
+      == if parts[..at].any(done => truth_of(done, household.view(viewpoint)) is :undecided) {
+        :undecided
+      } else {
+        decisive.opposite()
+      }
+
     truth = part.truth_in(household, viewpoint)
     if truth == decisive { return decisive }
     if truth is :undecided { whole = :undecided }
@@ -118,14 +144,57 @@ fn Amount.minus(self, other: Amount) -> Amount {
   @plus(if other is :between(low, high) { :between(-high, -low) } else { other })
 }
 
+spec fn Amount.is_total_of(self, added: [Term], subtracted: [Term], view: View) -> Bool {
+  is_absent = added.any(term => meaning.is_absent(term, view))
+    or subtracted.any(term => meaning.is_absent(term, view))
+  is_awaited = added.any(term => meaning.is_awaited(term, view))
+    or subtracted.any(term => meaning.is_awaited(term, view))
+  match self {
+    :absent => is_absent
+    :awaited => is_awaited and not is_absent
+    :between(low, high) => not is_absent
+      and not is_awaited
+      and low <= high
+      and low
+        == added.sum(term => meaning.least_of(term, view))
+          - subtracted.sum(term => meaning.most_of(term, view))
+      and high
+        == added.sum(term => meaning.most_of(term, view))
+          - subtracted.sum(term => meaning.least_of(term, view))
+  }
+}
+
 fn Sum.amount(self, household: Household, viewpoint: Viewpoint) -> Amount {
+  claim result.is_total_of(@added, @subtracted, household.view(viewpoint))
+
   var total = Amount.between(0, 0)
-  for term in @added { total = total.plus(term.amount(household, viewpoint)) }
-  for term in @subtracted { total = total.minus(term.amount(household, viewpoint)) }
+  for at, term in @added {
+    invariant total.is_total_of(@added[..at], [], household.view(viewpoint))
+
+    total = total.plus(term.amount(household, viewpoint))
+  }
+
+  for at, term in @subtracted {
+    invariant total.is_total_of(@added, @subtracted[..at], household.view(viewpoint))
+
+    total = total.minus(term.amount(household, viewpoint))
+  }
+
   total
 }
 
 fn Term.amount(self, household: Household, viewpoint: Viewpoint) -> Amount {
+  spec view = household.view(viewpoint)
+  claim match result {
+    :absent => meaning.is_absent(self, view)
+    :awaited => meaning.is_awaited(self, view)
+    :between(low, high) => not meaning.is_absent(self, view)
+      and not meaning.is_awaited(self, view)
+      and low == meaning.least_of(self, view)
+      and high == meaning.most_of(self, view)
+      and low <= high
+  }
+
   match self {
     :constant(number) => :between(number, number)
     :answer(reference) => match household.cell(reference, viewpoint) {
@@ -136,6 +205,9 @@ fn Term.amount(self, household: Household, viewpoint: Viewpoint) -> Amount {
     :count(condition) => {
       var certain = 0, possible = 0
       for member in 0..household.people {
+        invariant certain == meaning.members_with(:yes, condition, view, member)
+        invariant possible == certain + meaning.members_with(:undecided, condition, view, member)
+
         truth = condition.truth_in(household, Viewpoint { ..viewpoint, member })
         if truth is :yes { certain += 1 }
         if truth is not :no { possible += 1 }
