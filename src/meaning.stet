@@ -12,10 +12,14 @@ pub spec fn view_of(columns: [Column], people: Int, subject: Int) -> View {
 
 pub spec fn View.counting(self, member: Int) -> View { View { ..self, member } }
 
+// Evaluating a condition panics if it names a cell that isn't there, so any value will do for one.
+pub spec fn View.cell_at(self, question: Int, person: Int) -> Cell {
+  column = @columns.get(question) else return :skipped
+  column.get(person) else :skipped
+}
+
 pub spec fn View.cell(self, reference: Reference) -> Cell {
-  person = if reference.whose is :member { @member } else { @subject }
-  column = @columns.get(reference.question) else return :missing
-  column.get(person) else :missing
+  @cell_at(reference.question, if reference.whose is :member { @member } else { @subject })
 }
 
 pub spec fn truth_of(condition: Condition, view: View) -> Truth {
@@ -130,4 +134,142 @@ pub spec fn members_with(truth: Truth, condition: Condition, view: View, people:
   if people <= 0 { return 0 }
   last = if truth_of(condition, view.counting(people - 1)) == truth { 1 } else { 0 }
   members_with(truth, condition, view, people - 1) + last
+}
+
+// ## Missing answers
+
+// `later` is the same, except that some of the missing cells may have been filled in.
+pub spec fn View.leads_to(self, later: View) -> Bool {
+  (later.people, later.subject, later.member) == (@people, @subject, @member)
+    and later.columns.size == @columns.size
+    and every at, column in @columns {
+      later.columns[at].size == column.size
+        and every person, cell in column { cell is :missing or later.columns[at][person] == cell }
+    }
+}
+
+// There are no false alarms, and nobody is sent down a branch on a guess. Whatever the missing
+// answers turn out to be, they can't overturn a condition that has been decided.
+pub proof fn decided_is_final(condition: Condition, view: View, later: View) {
+  require view.leads_to(later)
+
+  claim truth_of(condition, view) is :undecided
+    or truth_of(condition, later) == truth_of(condition, view)
+
+  match condition {
+    :all_of(parts) | :any_of(parts) => prove every part in parts {
+      truth_of(part, view) is :undecided or truth_of(part, later) == truth_of(part, view)
+    } by {
+      decided_is_final(part, view, later)
+    }
+    :compare(left, _, right) => {
+      sum_narrows(left, view, later)
+      sum_narrows(right, view, later)
+    }
+    :matches(_, _) | :differs(_, _) => {}
+  }
+}
+
+spec fn narrows(term: Term, view: View, later: View) -> Bool {
+  least_of(term, view) <= least_of(term, later) <= most_of(term, later) <= most_of(term, view)
+}
+
+proof fn sum_narrows(sum: Sum, view: View, later: View) {
+  require view.leads_to(later)
+
+  claim if lacks_number(sum, view) { lacks_number(sum, later) }
+  claim if not lacks_number(sum, view) and not awaits_number(sum, view) {
+    not lacks_number(sum, later)
+      and not awaits_number(sum, later)
+      and least(sum, view) <= least(sum, later) <= most(sum, later) <= most(sum, view)
+  }
+
+  prove every term in sum.added { is_awaited(term, view) or narrows(term, view, later) } by {
+    term_narrows(term, view, later)
+  }
+
+  prove every term in sum.subtracted { is_awaited(term, view) or narrows(term, view, later) } by {
+    term_narrows(term, view, later)
+  }
+}
+
+proof fn term_narrows(term: Term, view: View, later: View) {
+  require view.leads_to(later)
+
+  claim is_awaited(term, view) or narrows(term, view, later)
+
+  if term is :count(counted) { count_narrows(counted, view, later, view.people) }
+}
+
+proof fn count_narrows(counted: Condition, view: View, later: View, people: Int) {
+  require view.leads_to(later)
+
+  claim members_with(:yes, counted, view, people) <= members_with(:yes, counted, later, people)
+  claim members_with(:yes, counted, later, people)
+      + members_with(:undecided, counted, later, people)
+    <= members_with(:yes, counted, view, people) + members_with(:undecided, counted, view, people)
+
+  if people > 0 {
+    decided_is_final(counted, view.counting(people - 1), later.counting(people - 1))
+    count_narrows(counted, view, later, people - 1)
+  }
+}
+
+pub spec fn has_no_gaps(columns: [Column]) -> Bool {
+  every column in columns {
+    every cell in column { cell is not :missing }
+  }
+}
+
+// Only a missing answer can leave a condition undecided.
+pub proof fn is_decided_without_gaps(condition: Condition, view: View) {
+  require has_no_gaps(view.columns)
+
+  claim truth_of(condition, view) is not :undecided
+
+  match condition {
+    :all_of(parts) | :any_of(parts) => prove every part in parts {
+      truth_of(part, view) is not :undecided
+    } by {
+      is_decided_without_gaps(part, view)
+    }
+    :compare(left, _, right) => {
+      sum_is_exact(left, view)
+      sum_is_exact(right, view)
+    }
+    :matches(_, _) | :differs(_, _) => {}
+  }
+}
+
+proof fn sum_is_exact(sum: Sum, view: View) {
+  require has_no_gaps(view.columns)
+
+  claim not awaits_number(sum, view) and least(sum, view) == most(sum, view)
+
+  prove every term in sum.added { least_of(term, view) == most_of(term, view) } by {
+    term_is_exact(term, view)
+  }
+
+  prove every term in sum.subtracted { least_of(term, view) == most_of(term, view) } by {
+    term_is_exact(term, view)
+  }
+}
+
+proof fn term_is_exact(term: Term, view: View) {
+  require has_no_gaps(view.columns)
+
+  claim least_of(term, view) == most_of(term, view)
+
+  if term is :count(counted) { count_is_exact(counted, view, view.people) }
+}
+
+proof fn count_is_exact(counted: Condition, view: View, people: Int) {
+  require has_no_gaps(view.columns)
+
+  claim members_with(:undecided, counted, view, people) == 0
+
+  if people > 0 {
+    is_decided_without_gaps(counted, view.counting(people - 1))
+    count_is_exact(counted, view, people - 1)
+  }
 }
