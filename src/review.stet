@@ -2,6 +2,7 @@
 import json { Json }
 import ./condition { Column }
 import ./interview { Interview, Slot }
+import ./meaning { truth_of, view_of }
 import ./names { Id, Name }
 import ./question { Scope }
 import ./questionnaire { Check, Questionnaire }
@@ -128,10 +129,11 @@ spec fn is_found_by(
   people: Size,
 ) -> Bool {
   conflict.check == check.name and range_list(0, people).any(at => {
-    check.conflict_if.truth(columns, interview.people.size, at) is :yes and match check.scope {
-      :household => conflict.person is none and at == 0
-      :person => conflict.person == interview.people[at].id
-    }
+    truth_of(check.conflict_if, view_of(columns, interview.people.size, at)) is :yes
+      and match check.scope {
+        :household => conflict.person is none and at == 0
+        :person => conflict.person == interview.people[at].id
+      }
   })
 }
 
@@ -139,9 +141,10 @@ spec fn is_found_by(
 
 // The question should be asked, and has no answer.
 spec fn is_owed(slot: Slot, questionnaire: Questionnaire, interview: Interview) -> Bool {
-  earlier = sheet.fill(questionnaire, interview)[..slot.question]
-  interview.entry(slot) is none
-    and sheet.is_asked(questionnaire, interview, earlier, slot.person else 0) is :yes
+  (at, person) = (slot.question, slot.person else 0)
+  columns = sheet.fill(questionnaire, interview)
+  sheet.entry_at(questionnaire, interview, at, person) is none
+    and sheet.should_ask(questionnaire, interview, columns, at, person) is :yes
 }
 
 // Returns the slots that `wanted` picks, given each one's question and subject, in the order that

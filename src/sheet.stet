@@ -5,6 +5,7 @@ import json { Json }
 import ./codes { Cell, Number }
 import ./condition { Column, Truth }
 import ./interview { Entry, Interview, Slot }
+import ./meaning { truth_of, view_of }
 import ./names { Id, Name }
 import ./questionnaire { Questionnaire }
 
@@ -61,13 +62,42 @@ table settle(is_asked: Truth, entry: Entry?) -> Cell {
   :undecided | _           => :missing
 }
 
-spec fn is_filled(questionnaire: Questionnaire, interview: Interview, columns: [Column]) -> Bool {
+// What a question's skip rule says for a person, given the cells before that question.
+pub spec fn should_ask(
+  questionnaire: Questionnaire,
+  interview: Interview,
+  columns: [Column],
+  at: Size,
+  person: Size,
+) -> Truth {
+  truth_of(
+    questionnaire.questions[at].ask_if,
+    view_of(columns[..at], interview.people.size, person),
+  )
+}
+
+// What this person, or the household if the question is for it, has entered.
+pub spec fn entry_at(
+  questionnaire: Questionnaire,
+  interview: Interview,
+  at: Size,
+  person: Size,
+) -> Entry? {
+  is_personal = questionnaire.questions[at].scope is :person
+  interview.entered(at, if is_personal { interview.people[person].id } else { none })
+}
+
+pub spec fn is_filled(
+  questionnaire: Questionnaire,
+  interview: Interview,
+  columns: [Column],
+) -> Bool {
   every at in 0..columns.size {
     columns[at].size == interview.people.size and every person in 0..interview.people.size {
       is_right(
         columns[at][person],
-        is_asked(questionnaire, interview, columns[..at], person),
-        interview.entry(slot_of(questionnaire, at, person)),
+        should_ask(questionnaire, interview, columns, at, person),
+        entry_at(questionnaire, interview, at, person),
       )
     }
   }
@@ -99,9 +129,8 @@ pub proof fn closed_answers_have_no_effect(
   require other.people.size == interview.people.size
   require every at in 0..columns.size {
     every person in 0..interview.people.size {
-      if is_asked(questionnaire, interview, columns[..at], person) is :yes {
-        other.entry(slot_of(questionnaire, at, person))
-          == interview.entry(slot_of(questionnaire, at, person))
+      if should_ask(questionnaire, interview, columns, at, person) is :yes {
+        entry_at(questionnaire, other, at, person) == entry_at(questionnaire, interview, at, person)
       }
     }
   }
