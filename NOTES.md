@@ -32,8 +32,8 @@ SPEC.md leaves these open. Each says what the server does for now.
 - An answer to a question that isn't being asked is accepted, and set aside until its branch opens.
 - Removing a person removes their answers. The last person can't be removed.
 - A household's answers are repeated in each person's record.
-- A household question's skip rule can only use people's answers through `count`, and counts can't
-  be nested.
+- A household question's skip rule can only use people's answers through `member.` in a `count`,
+  and counts can't be nested.
 - The name of a question, a choice or a check is a letter and then up to 31 letters, digits or
   underscores. A choice can't be called refused, unknown, skipped, missing, answered or not.
 - Numbers are whole, with at most 12 digits.

@@ -54,7 +54,7 @@ You choose the ids of questionnaires, interviews and people: 1 to 64 ASCII chara
 A definition has `questions`, and optionally `checks` and `codes`. [src/sample.tests](src/sample.tests) has a fuller example.
 
 - A question has a `name`, and either a `min` and a `max`, or `choices` such as `{"yes":1,"no":2}`. It's asked of each person, unless its `scope` is `"household"`. Its skip rule, `ask_if`, is a condition on earlier questions.
-- A check has a `name`, and a condition called `conflict_if`. It's made for each person if it uses a person's answers outside a `count`, and otherwise once.
+- A check has a `name`, and a condition called `conflict_if`. It's made for each person if it names a personal question without `member.`, even inside a `count`, and otherwise once. So `count(member.age > age) == 0` is made for each person, and `count(member.age > 17) == 0` is made once.
 - `codes` replaces `{"refused":-7,"unknown":-8,"skipped":-1,"missing":-9}`. The four must differ, and no question may accept one as an answer.
 
 | Condition | Meaning |

@@ -9,6 +9,7 @@
 import scan { ParseError }
 import ./codes { Number }
 import ./condition { Condition, Operator, Pattern, Reference, Sum, Term }
+import ./meaning { is_impersonal, is_impersonal_sum, is_impersonal_term }
 import ./names { name_letters }
 import ./question { Question, Scope }
 
@@ -29,6 +30,10 @@ pub data Parsed { condition: Condition, scope: Scope }
 
 // The condition may mention only `questions`.
 pub fn parse(text: Str, questions: [Question]) -> Parsed fails ParseError {
+  claim if succeeds {
+    (result.scope is :household) == is_impersonal(result.condition, questions, false)
+  }
+
   var parser = Parser { input: scan.new(text), questions }
   condition = parser.condition()
   parser.input.expect_end()
@@ -43,6 +48,13 @@ type Parser {
   is_counting: Bool = false,
 }
 
+// Since `earlier`, the scope has become :person just if something personal was read.
+spec fn Parser.has_read(self, earlier: Parser, is_all_impersonal: Bool) -> Bool {
+  identical(@questions, earlier.questions)
+    and @is_counting == earlier.is_counting
+    and (@scope is :household) == (earlier.scope is :household and is_all_impersonal)
+}
+
 fn Parser.eat_keyword(edit self, keyword: Str) -> Bool { @input.eat_keyword(keyword, name_letters) }
 
 // Returns the next word, and where it starts.
@@ -53,19 +65,41 @@ fn Parser.word(edit self) -> (Text, Size) {
 
 // allow(may-not-terminate): it recurs only through `enclosed`, which limits the nesting.
 fn Parser.condition(edit self) -> Condition fails ParseError {
+  claim if succeeds {
+    @has_read(old self, is_impersonal(result, @questions, @is_counting))
+  }
+
   var parts: List<Condition> = [@all()]
-  while @eat_keyword("or") { parts.push(@all()) }
+  while @eat_keyword("or") {
+    invariant @has_read(old self, parts.all(part => is_impersonal(part, @questions, @is_counting)))
+
+    parts.push(@all())
+  }
+
   if parts.size == 1 { parts.remove(0) } else { :any_of(parts) }
 }
 
 fn Parser.all(edit self) -> Condition fails ParseError {
+  claim if succeeds {
+    @has_read(old self, is_impersonal(result, @questions, @is_counting))
+  }
+
   var parts: List<Condition> = [@test()]
-  while @eat_keyword("and") { parts.push(@test()) }
+  while @eat_keyword("and") {
+    invariant @has_read(old self, parts.all(part => is_impersonal(part, @questions, @is_counting)))
+
+    parts.push(@test())
+  }
+
   if parts.size == 1 { parts.remove(0) } else { :all_of(parts) }
 }
 
 // Reads what follows an opening parenthesis.
 fn Parser.enclosed(edit self) -> Condition fails ParseError {
+  claim if succeeds {
+    @has_read(old self, is_impersonal(result, @questions, @is_counting))
+  }
+
   if @nesting == max_nesting {
     fail @input.error("parentheses can be {max_nesting} deep at most")
   }
@@ -78,6 +112,10 @@ fn Parser.enclosed(edit self) -> Condition fails ParseError {
 }
 
 fn Parser.test(edit self) -> Condition fails ParseError {
+  claim if succeeds {
+    @has_read(old self, is_impersonal(result, @questions, @is_counting))
+  }
+
   if @input.eat_token("(") { return @enclosed() }
   left = @sum()
   if left.added is [:answer(reference)] and left.subtracted.is_empty() and @eat_keyword("is") {
@@ -111,8 +149,14 @@ fn Parser.pattern(edit self, reference: Reference) -> Pattern fails ParseError {
 }
 
 fn Parser.sum(edit self) -> Sum fails ParseError {
+  claim if succeeds {
+    @has_read(old self, is_impersonal_sum(result, @questions, @is_counting))
+  }
+
   var sum = Sum { added: [@term()] }
   loop {
+    invariant @has_read(old self, is_impersonal_sum(sum, @questions, @is_counting))
+
     if @input.eat_token("+") {
       sum.added.push(@term())
     } else if @input.eat_token("-") {
@@ -124,6 +168,10 @@ fn Parser.sum(edit self) -> Sum fails ParseError {
 }
 
 fn Parser.term(edit self) -> Term fails ParseError {
+  claim if succeeds {
+    @has_read(old self, is_impersonal_term(result, @questions, @is_counting))
+  }
+
   sign = if @input.eat_token("-") { "-" } else { "" }
   (word, start) = @word()
   if sign == "-" or (word.get(0) is some(first) and first.is_digit()) {
@@ -150,6 +198,8 @@ fn Parser.term(edit self) -> Term fails ParseError {
 }
 
 fn Parser.counted(edit self, start: Size) -> Condition fails ParseError {
+  claim if succeeds { @has_read(old self, is_impersonal(result, @questions, true)) }
+
   if @is_counting {
     fail @input.error_at(start, "one count can't be inside another")
   }

@@ -2,6 +2,7 @@
 // code that evaluates conditions, so that a slip there can't change both.
 import ./codes { Cell }
 import ./condition { Column, Condition, Operator, Pattern, Reference, Sum, Term, Truth }
+import ./question { Question }
 
 // A household's cells, with the positions of the person who's asked and the one who's counted.
 pub spec data View { columns: List<Column>, people: Int, subject: Int, member: Int }
@@ -134,6 +135,145 @@ pub spec fn members_with(truth: Truth, condition: Condition, view: View, people:
   if people <= 0 { return 0 }
   last = if truth_of(condition, view.counting(people - 1)) == truth { 1 } else { 0 }
   members_with(truth, condition, view, people - 1) + last
+}
+
+// ## Conditions for the household
+
+// It uses no answer of the subject's own, even inside a count. Outside a count, the member is the
+// subject.
+pub spec fn is_impersonal(condition: Condition, questions: [Question], is_counting: Bool) -> Bool {
+  match condition {
+    :all_of(parts) | :any_of(parts) =>
+      parts.all(part => is_impersonal(part, questions, is_counting))
+    :matches(reference, _) | :differs(reference, _) =>
+      is_impersonal_reference(reference, questions, is_counting)
+    :compare(left, _, right) => is_impersonal_sum(left, questions, is_counting)
+      and is_impersonal_sum(right, questions, is_counting)
+  }
+}
+
+pub spec fn is_impersonal_sum(sum: Sum, questions: [Question], is_counting: Bool) -> Bool {
+  sum.added.all(term => is_impersonal_term(term, questions, is_counting))
+    and sum.subtracted.all(term => is_impersonal_term(term, questions, is_counting))
+}
+
+pub spec fn is_impersonal_term(term: Term, questions: [Question], is_counting: Bool) -> Bool {
+  match term {
+    :constant(_) => true
+    :answer(reference) => is_impersonal_reference(reference, questions, is_counting)
+    :count(counted) => is_impersonal(counted, questions, true)
+  }
+}
+
+pub spec fn is_impersonal_reference(
+  reference: Reference,
+  questions: [Question],
+  is_counting: Bool,
+) -> Bool {
+  match reference.whose {
+    :member => is_counting
+    :subject => questions.get(reference.question)?.scope is some(:household)
+  }
+}
+
+// The views differ only in their subject, and everyone has the same cells for the household.
+pub spec fn View.is_beside(self, other: View, questions: [Question], is_counting: Bool) -> Bool {
+  other.columns == @columns
+    and other.people == @people
+    and (other.member == @member or not is_counting)
+    and every at, question in questions {
+      question.scope is :person or @cell_at(at, @subject) == @cell_at(at, other.subject)
+    }
+}
+
+pub proof fn is_same_for_everyone(
+  condition: Condition,
+  view: View,
+  other: View,
+  questions: [Question],
+  is_counting: Bool,
+) {
+  require is_impersonal(condition, questions, is_counting),
+    view.is_beside(other, questions, is_counting)
+
+  claim truth_of(condition, view) == truth_of(condition, other)
+
+  match condition {
+    :all_of(parts) | :any_of(parts) => prove every part in parts {
+      truth_of(part, view) == truth_of(part, other)
+    } by {
+      is_same_for_everyone(part, view, other, questions, is_counting)
+    }
+    :compare(left, _, right) => {
+      sum_is_same(left, view, other, questions, is_counting)
+      sum_is_same(right, view, other, questions, is_counting)
+    }
+    :matches(_, _) | :differs(_, _) => {}
+  }
+}
+
+spec fn is_alike(term: Term, view: View, other: View) -> Bool {
+  is_absent(term, view) == is_absent(term, other)
+    and is_awaited(term, view) == is_awaited(term, other)
+    and least_of(term, view) == least_of(term, other)
+    and most_of(term, view) == most_of(term, other)
+}
+
+proof fn sum_is_same(sum: Sum, view: View, other: View, questions: [Question], is_counting: Bool) {
+  require is_impersonal_sum(sum, questions, is_counting),
+    view.is_beside(other, questions, is_counting)
+
+  claim lacks_number(sum, view) == lacks_number(sum, other)
+  claim awaits_number(sum, view) == awaits_number(sum, other)
+  claim least(sum, view) == least(sum, other) and most(sum, view) == most(sum, other)
+
+  prove every term in sum.added { is_alike(term, view, other) } by {
+    term_is_same(term, view, other, questions, is_counting)
+  }
+
+  prove every term in sum.subtracted { is_alike(term, view, other) } by {
+    term_is_same(term, view, other, questions, is_counting)
+  }
+}
+
+proof fn term_is_same(
+  term: Term,
+  view: View,
+  other: View,
+  questions: [Question],
+  is_counting: Bool,
+) {
+  require is_impersonal_term(term, questions, is_counting),
+    view.is_beside(other, questions, is_counting)
+
+  claim is_alike(term, view, other)
+
+  if term is :count(counted) { count_is_same(counted, view, other, questions, view.people) }
+}
+
+proof fn count_is_same(
+  counted: Condition,
+  view: View,
+  other: View,
+  questions: [Question],
+  people: Int,
+) {
+  require is_impersonal(counted, questions, true), view.is_beside(other, questions, false)
+
+  claim every truth: Truth {
+    members_with(truth, counted, view, people) == members_with(truth, counted, other, people)
+  }
+
+  if people > 0 {
+    is_same_for_everyone(
+      counted,
+      view.counting(people - 1),
+      other.counting(people - 1),
+      questions,
+      true,
+    )
+    count_is_same(counted, view, other, questions, people - 1)
+  }
 }
 
 // ## Missing answers

@@ -5,6 +5,7 @@ import ./codes { Codes, Number }
 import ./condition { Condition }
 import ./condition_parser { Parsed }
 import ./limits { max_checks, max_choices, max_cost, max_questions }
+import ./meaning { is_impersonal }
 import ./names { Name }
 import ./question { Choice, Question, Scope, Values }
 import ./rejection { Rejection }
@@ -31,7 +32,8 @@ pub data CheckDefinition { name: Name, conflict_if: Text }
 
 pub Definition is Json
 
-// A check is made for each person if it uses a person's answers, and otherwise for the household.
+// A check is made for each person if it uses that person's answers, and otherwise for the
+// household.
 pub data Check { name: Name, scope: Scope, conflict_if: Condition }
 
 pub type Questionnaire {
@@ -49,13 +51,45 @@ pub type Questionnaire {
 
 pub Questionnaire is store.Row
 
+// What's asked or checked once for the household doesn't turn on any one person's answers. This
+// can't be a claim of the type, since reading a saved value can't test a recursive one.
+pub spec fn Questionnaire.is_well_scoped(self) -> Bool {
+  are_well_scoped(@questions) and every check in @checks { check.is_well_scoped(@questions) }
+}
+
+pub spec fn are_well_scoped(questions: [Question]) -> Bool {
+  every at, question in questions {
+    question.scope is :person or is_impersonal(question.ask_if, questions[..at], false)
+  }
+}
+
+pub spec fn Check.is_well_scoped(self, questions: [Question]) -> Bool {
+  (@scope is :household) == is_impersonal(@conflict_if, questions, false)
+}
+
 pub fn Questionnaire.new(definition: Definition) -> Questionnaire fails Rejection {
+  claim if succeeds { result.is_well_scoped() }
+
+  // Nothing that was defined is dropped.
+  claim if succeeds {
+    result.codes == definition.codes
+      and result.questions.map(kept => (kept.name, kept.scope))
+        == definition.questions.map(given => (given.name, given.scope))
+      and result.checks.map(kept => kept.name) == definition.checks.map(given => given.name)
+  }
+
   if not 1 <= definition.questions.size <= max_questions {
     fail mistake("questions", "there must be 1 to {max_questions}")
   }
 
   var questions = List<Question>()
-  for given in definition.questions {
+  for done, given in definition.questions {
+    invariant are_well_scoped(questions)
+    invariant questions.size == done and every at in 0..done {
+      questions[at].name == definition.questions[at].name
+        and questions[at].scope == definition.questions[at].scope
+    }
+
     if questions.any(earlier => earlier.name == given.name) {
       fail mistake(given.name, "two questions have this name")
     }
@@ -100,6 +134,12 @@ fn skip_rule_of(given: QuestionDefinition, earlier: [Question]) -> Condition {
 }
 
 fn checks_of(definitions: [CheckDefinition], questions: [Question]) -> List<Check> {
+  claim if succeeds {
+    result.size == definitions.size and every at, check in result {
+      check.name == definitions[at].name and check.is_well_scoped(questions)
+    }
+  }
+
   if definitions.size > max_checks { fail mistake("checks", "there can be {max_checks} at most") }
   var names = Set<Name>()
   definitions.map(given => {

@@ -149,6 +149,46 @@ pub proof fn closed_answers_have_no_effect(
   }
 }
 
+// A question for the household is put to all of it or to none of it, and has one cell for all.
+pub proof fn household_is_treated_alike(
+  questionnaire: Questionnaire,
+  interview: Interview,
+  columns: [Column],
+) {
+  require questionnaire.is_well_scoped(), columns.size <= questionnaire.questions.size
+  require is_filled(questionnaire, interview, columns)
+
+  claim every at in 0..columns.size {
+    every person in 0..interview.people.size {
+      if questionnaire.questions[at].scope is :household {
+        columns[at][person] == columns[at][0]
+          and should_ask(questionnaire, interview, columns, at, person)
+            == should_ask(questionnaire, interview, columns, at, 0)
+      }
+    }
+  }
+
+  if columns.size > 0 {
+    last = columns.size - 1
+    question = questionnaire.questions[last]
+    household_is_treated_alike(questionnaire, interview, columns[..last])
+    prove every person in 0..interview.people.size {
+      if question.scope is :household {
+        should_ask(questionnaire, interview, columns, last, person)
+          == should_ask(questionnaire, interview, columns, last, 0)
+      }
+    } by {
+      meaning.is_same_for_everyone(
+        question.ask_if,
+        view_of(columns[..last], interview.people.size, person),
+        view_of(columns[..last], interview.people.size, 0),
+        questionnaire.questions[..last],
+        false,
+      )
+    }
+  }
+}
+
 // ## Records
 
 // One person's answers and the household's, in the questionnaire's order.
