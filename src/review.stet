@@ -25,30 +25,31 @@ pub data Review {
 }
 
 pub fn Review.new(questionnaire: Questionnaire, interview: Interview) -> Review {
+  spec cells = sheet.fill(questionnaire, interview)
+
   // A contradiction is flagged for just as long as the answers conflict.
   claim every conflict: Conflict {
     result.warnings.has(:conflict(conflict))
-      == stands(conflict, questionnaire.checks, interview, sheet.fill(questionnaire, interview))
+      == stands(conflict, questionnaire.checks, interview, cells)
   }
 
-  // A question is only flagged as missed while it should be asked and has no answer.
+  // A question is flagged as missed just while it's owed an answer, and has been passed.
   claim every place: Place {
-    if result.warnings.has(:missed(place)) {
-      unanswered_slots(questionnaire, interview, sheet.fill(questionnaire, interview)).any(slot => {
-        place == place_of(questionnaire, interview, slot)
-          and is_owed(slot, questionnaire, interview)
-      })
+    result.warnings.has(:missed(place)) == any slot: Slot {
+      is_owed(slot, questionnaire, interview, cells)
+        and is_passed(slot, questionnaire, interview, cells)
+        and place.names(slot, questionnaire, interview)
     }
   }
 
   columns = sheet.fill(questionnaire, interview)
   unanswered = unanswered_slots(questionnaire, interview, columns)
   var warnings = conflicts(questionnaire.checks, interview, columns)
-  for slot in passed_over(questionnaire, interview, columns, unanswered) {
+  missed = passed_over(questionnaire, interview, columns, unanswered)
+  for done, slot in missed {
     invariant every place: Place {
-      if warnings.has(:missed(place)) {
-        unanswered.any(owed => place == place_of(questionnaire, interview, owed))
-      }
+      warnings.has(:missed(place))
+        == missed[..done].any(earlier => place.names(earlier, questionnaire, interview))
     }
 
     warnings.add(:missed(place_of(questionnaire, interview, slot)))
@@ -65,7 +66,18 @@ pub fn Review.new(questionnaire: Questionnaire, interview: Interview) -> Review 
 // There's nothing left to ask or to put right.
 pub fn Review.is_clean(self) -> Bool { @warnings.is_empty() and @next.is_empty() }
 
+spec fn Place.names(self, slot: Slot, questionnaire: Questionnaire, interview: Interview) -> Bool {
+  questionnaire.questions.get(slot.question)?.name == @question and match slot.person {
+    some(at) => at < interview.people.size and @person == interview.people[at].id
+    none => @person is none
+  }
+}
+
 fn place_of(questionnaire: Questionnaire, interview: Interview, slot: Slot) -> Place {
+  claim every place: Place {
+    place.names(slot, questionnaire, interview) == (place == result)
+  }
+
   Place {
     question: questionnaire.questions[slot.question].name,
     person: slot.person.map(person => interview.people[person].id),
@@ -139,12 +151,53 @@ spec fn is_found_by(
 
 // ## Questions
 
+// The slot is for one of the questions, and has a person just if that's a question for each.
+pub spec fn is_slot(slot: Slot, questionnaire: Questionnaire, interview: Interview) -> Bool {
+  questionnaire.questions.get(slot.question) is some(question) and match slot.person {
+    some(person) => question.scope is :person and person < interview.people.size
+    none => question.scope is :household
+  }
+}
+
 // The question should be asked, and has no answer.
-spec fn is_owed(slot: Slot, questionnaire: Questionnaire, interview: Interview) -> Bool {
+pub spec fn is_owed(
+  slot: Slot,
+  questionnaire: Questionnaire,
+  interview: Interview,
+  columns: [Column],
+) -> Bool {
   (at, person) = (slot.question, slot.person else 0)
-  columns = sheet.fill(questionnaire, interview)
-  sheet.entry_at(questionnaire, interview, at, person) is none
+  is_slot(slot, questionnaire, interview)
+    and sheet.entry_at(questionnaire, interview, at, person) is none
     and sheet.should_ask(questionnaire, interview, columns, at, person) is :yes
+}
+
+// The interview has finished, or a later question has been answered. For a person's question, that
+// has to be by them or for the household.
+spec fn is_passed(
+  slot: Slot,
+  questionnaire: Questionnaire,
+  interview: Interview,
+  columns: [Column],
+) -> Bool {
+  interview.is_finished or any person in 0..interview.people.size {
+    (slot.person is none or slot.person == person)
+      and any later in 0..questionnaire.questions.size {
+        later > slot.question and is_reached(questionnaire, interview, columns, later, person)
+      }
+  }
+}
+
+// It has an answer, and isn't skipped.
+spec fn is_reached(
+  questionnaire: Questionnaire,
+  interview: Interview,
+  columns: [Column],
+  at: Size,
+  person: Size,
+) -> Bool {
+  sheet.entry_at(questionnaire, interview, at, person) is not none
+    and sheet.should_ask(questionnaire, interview, columns, at, person) is not :no
 }
 
 // Returns the slots that `wanted` picks, given each one's question and subject, in the order that
@@ -154,11 +207,23 @@ fn slots_where(
   interview: Interview,
   wanted: fn(Size, Size) -> Bool,
 ) -> List<Slot> {
-  claim every slot in result { is_picked(slot, questionnaire, interview, wanted) }
+  claim every slot: Slot {
+    result.has(slot) == is_picked(slot, questionnaire, interview, wanted)
+  }
 
   var found = List<Slot>()
   for at, question in questionnaire.questions {
+    invariant every slot: Slot {
+      found.has(slot) == (slot.question < at and is_picked(slot, questionnaire, interview, wanted))
+    }
+
     for subject in 0..subjects(question.scope, interview) {
+      invariant every slot: Slot {
+        found.has(slot)
+          == ((slot.question < at or (slot.question == at and (slot.person else 0) < subject))
+            and is_picked(slot, questionnaire, interview, wanted))
+      }
+
       if wanted(at, subject) { found.push(sheet.slot_of(questionnaire, at, subject)) }
     }
   }
@@ -172,11 +237,7 @@ spec fn is_picked(
   interview: Interview,
   wanted: fn(Size, Size) -> Bool,
 ) -> Bool {
-  subject = slot.person else 0
-  slot.question < questionnaire.questions.size
-    and subject < interview.people.size
-    and slot == sheet.slot_of(questionnaire, slot.question, subject)
-    and wanted(slot.question, subject)
+  is_slot(slot, questionnaire, interview) and wanted(slot.question, slot.person else 0)
 }
 
 fn unanswered_slots(
@@ -184,14 +245,16 @@ fn unanswered_slots(
   interview: Interview,
   columns: [Column],
 ) -> List<Slot> {
-  proved require columns == sheet.fill(questionnaire, interview)
+  proved require sheet.is_sheet(questionnaire, interview, columns)
 
-  claim every slot in result { is_owed(slot, questionnaire, interview) }
+  claim every slot: Slot {
+    result.has(slot) == is_owed(slot, questionnaire, interview, columns)
+  }
 
-  slots_where(questionnaire, interview, (at, subject) => {
-    columns[at][subject] is :missing
-      and sheet.is_asked(questionnaire, interview, columns[..at], subject) is :yes
-  })
+  slots_where(questionnaire, interview, (at, subject) => columns[at][subject] is :missing)
+    .filter(slot => {
+      sheet.is_asked(questionnaire, interview, columns[..slot.question], slot.person else 0) is :yes
+    })
 }
 
 fn set_aside_slots(
@@ -218,7 +281,12 @@ fn passed_over(
   columns: [Column],
   unanswered: [Slot],
 ) -> List<Slot> {
-  claim every slot in result { unanswered.has(slot) }
+  proved require sheet.is_sheet(questionnaire, interview, columns)
+
+  claim every slot: Slot {
+    result.has(slot)
+      == (unanswered.has(slot) and is_passed(slot, questionnaire, interview, columns))
+  }
 
   if interview.is_finished { return copy unanswered }
   reached = List.filled_by(
@@ -239,7 +307,20 @@ fn furthest_question(
   columns: [Column],
   person: Size,
 ) -> Size {
+  proved require sheet.is_sheet(questionnaire, interview, columns)
+    and person < interview.people.size
+
+  claim result == 0
+    or (result < columns.size and is_reached(questionnaire, interview, columns, result, person))
+  claim every later in 0..columns.size {
+    later <= result or not is_reached(questionnaire, interview, columns, later, person)
+  }
+
   for at in reverse 0..columns.size {
+    invariant every later in at..columns.size {
+      not is_reached(questionnaire, interview, columns, later, person)
+    }
+
     is_entered = interview.entry(sheet.slot_of(questionnaire, at, person)) is not none
     if is_entered and columns[at][person] is not :skipped { return at }
   }

@@ -87,6 +87,15 @@ pub spec fn entry_at(
   interview.entered(at, if is_personal { interview.people[person].id } else { none })
 }
 
+// These are the interview's cells, for all of the questions.
+pub spec fn is_sheet(
+  questionnaire: Questionnaire,
+  interview: Interview,
+  columns: [Column],
+) -> Bool {
+  columns.size == questionnaire.questions.size and is_filled(questionnaire, interview, columns)
+}
+
 pub spec fn is_filled(
   questionnaire: Questionnaire,
   interview: Interview,
