@@ -42,6 +42,21 @@ pub fn Review.new(questionnaire: Questionnaire, interview: Interview) -> Review 
     }
   }
 
+  // Each person, and the household, is next asked the first question that they owe an answer to.
+  claim every place: Place {
+    result.next.has(place) == any slot: Slot {
+      is_next(slot, questionnaire, interview, cells) and place.names(slot, questionnaire, interview)
+    }
+  }
+
+  // No answer is left out of the records without the interviewer being told.
+  claim every place: Place {
+    result.set_aside.has(place) == any slot: Slot {
+      is_set_aside(slot, questionnaire, interview, cells)
+        and place.names(slot, questionnaire, interview)
+    }
+  }
+
   columns = sheet.fill(questionnaire, interview)
   unanswered = unanswered_slots(questionnaire, interview, columns)
   var warnings = conflicts(questionnaire.checks, interview, columns)
@@ -57,9 +72,12 @@ pub fn Review.new(questionnaire: Questionnaire, interview: Interview) -> Review 
 
   Review {
     warnings,
-    next: first_for_each(unanswered).map(slot => place_of(questionnaire, interview, slot)),
-    set_aside: set_aside_slots(questionnaire, interview, columns)
-      .map(slot => place_of(questionnaire, interview, slot)),
+    next: places_of(questionnaire, interview, first_for_each(unanswered)),
+    set_aside: places_of(
+      questionnaire,
+      interview,
+      set_aside_slots(questionnaire, interview, columns),
+    ),
   }
 }
 
@@ -82,6 +100,14 @@ fn place_of(questionnaire: Questionnaire, interview: Interview, slot: Slot) -> P
     question: questionnaire.questions[slot.question].name,
     person: slot.person.map(person => interview.people[person].id),
   }
+}
+
+fn places_of(questionnaire: Questionnaire, interview: Interview, slots: [Slot]) -> List<Place> {
+  claim every place: Place {
+    result.has(place) == slots.any(slot => place.names(slot, questionnaire, interview))
+  }
+
+  slots.map(slot => place_of(questionnaire, interview, slot))
 }
 
 // What's for the household is looked at once, from its first person's point of view.
@@ -172,6 +198,32 @@ pub spec fn is_owed(
     and sheet.should_ask(questionnaire, interview, columns, at, person) is :yes
 }
 
+spec fn is_next(
+  slot: Slot,
+  questionnaire: Questionnaire,
+  interview: Interview,
+  columns: [Column],
+) -> Bool {
+  is_owed(slot, questionnaire, interview, columns) and every other: Slot {
+    if other.person == slot.person and other.question < slot.question {
+      not is_owed(other, questionnaire, interview, columns)
+    }
+  }
+}
+
+// It has an answer, but isn't known to be asked.
+spec fn is_set_aside(
+  slot: Slot,
+  questionnaire: Questionnaire,
+  interview: Interview,
+  columns: [Column],
+) -> Bool {
+  (at, person) = (slot.question, slot.person else 0)
+  is_slot(slot, questionnaire, interview)
+    and sheet.entry_at(questionnaire, interview, at, person) is not none
+    and sheet.should_ask(questionnaire, interview, columns, at, person) is not :yes
+}
+
 // The interview has finished, or a later question has been answered. For a person's question, that
 // has to be by them or for the household.
 spec fn is_passed(
@@ -211,13 +263,17 @@ fn slots_where(
     result.has(slot) == is_picked(slot, questionnaire, interview, wanted)
   }
 
+  claim is_in_order(result)
+
   var found = List<Slot>()
   for at, question in questionnaire.questions {
+    invariant is_in_order(found)
     invariant every slot: Slot {
       found.has(slot) == (slot.question < at and is_picked(slot, questionnaire, interview, wanted))
     }
 
     for subject in 0..subjects(question.scope, interview) {
+      invariant is_in_order(found)
       invariant every slot: Slot {
         found.has(slot)
           == ((slot.question < at or (slot.question == at and (slot.person else 0) < subject))
@@ -229,6 +285,12 @@ fn slots_where(
   }
 
   found
+}
+
+spec fn is_in_order(slots: [Slot]) -> Bool {
+  every later in 0..slots.size {
+    every earlier in 0..later { slots[earlier].question <= slots[later].question }
+  }
 }
 
 spec fn is_picked(
@@ -251,6 +313,8 @@ fn unanswered_slots(
     result.has(slot) == is_owed(slot, questionnaire, interview, columns)
   }
 
+  claim is_in_order(result)
+
   slots_where(questionnaire, interview, (at, subject) => columns[at][subject] is :missing)
     .filter(slot => {
       sheet.is_asked(questionnaire, interview, columns[..slot.question], slot.person else 0) is :yes
@@ -262,6 +326,12 @@ fn set_aside_slots(
   interview: Interview,
   columns: [Column],
 ) -> List<Slot> {
+  proved require sheet.is_sheet(questionnaire, interview, columns)
+
+  claim every slot: Slot {
+    result.has(slot) == is_set_aside(slot, questionnaire, interview, columns)
+  }
+
   slots_where(questionnaire, interview, (at, subject) => {
     columns[at][subject] is :skipped | :missing
       and interview.entry(sheet.slot_of(questionnaire, at, subject)) is not none
@@ -269,8 +339,28 @@ fn set_aside_slots(
 }
 
 fn first_for_each(slots: [Slot]) -> List<Slot> {
-  var seen = Set<Size?>()
-  slots.filter(slot => seen.add(slot.person))
+  proved require is_in_order(slots)
+
+  claim every slot: Slot { result.has(slot) == is_first(slot, slots) }
+
+  var seen = Set<Size?>(), firsts = List<Slot>()
+  for done, slot in slots {
+    invariant every person: Size? {
+      seen.has(person) == slots[..done].any(earlier => earlier.person == person)
+    }
+
+    invariant every first: Slot { firsts.has(first) == is_first(first, slots[..done]) }
+
+    if seen.add(slot.person) { firsts.push(slot) }
+  }
+
+  firsts
+}
+
+spec fn is_first(slot: Slot, slots: [Slot]) -> Bool {
+  slots.has(slot) and every other in slots {
+    other.person != slot.person or other.question >= slot.question
+  }
 }
 
 // A question is missed once the interview has gone past it. One person's answers don't go past
