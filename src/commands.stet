@@ -9,6 +9,7 @@ import ./protocol { Answer, Clear, Request }
 import ./questionnaire { Questionnaire }
 import ./rejection { Rejection }
 import ./review { Review }
+import ./sheet
 import ./state { database, Revision, State }
 
 pub fn run(request: Request) -> Outcome {
@@ -30,6 +31,14 @@ pub fn run(request: Request) -> Outcome {
     result is :revised(revision)
       and revision.before is some(before)
       and is_cleared(clear, revision.questionnaire, before, revision.after)
+  }
+
+  claim before finish_interview(_, _, force) {
+    request is :finish(finish) and force == finish.force
+  }
+
+  claim if succeeds and result is :finished(case) {
+    case.interview.is_finished and finish_interview called
   }
 
   match request {
@@ -57,11 +66,7 @@ pub fn run(request: Request) -> Outcome {
     :status(target) => :inspected(database.state().case(target.interview))
     :finish(finish) => {
       revision = revise(finish.interview, (questionnaire, draft) => {
-        if not finish.force and not draft.is_finished {
-          check_is_clean(Review(questionnaire, draft))
-        }
-
-        draft.finish()
+        finish_interview(questionnaire, edit draft, finish.force)
       })
 
       :finished(revision.case())
@@ -146,10 +151,40 @@ spec fn differ_only_at(before: Interview, after: Interview, question: Size, pers
 }
 
 // This is the last chance to put something right while the respondent is still on the phone.
-fn check_is_clean(last_look: Review) {
-  if not last_look.is_clean() {
+fn finish_interview(questionnaire: Questionnaire, edit draft: Interview, force: Bool) {
+  claim if succeeds { draft.is_finished }
+  claim if force or old draft.is_finished {
+    succeeds
+  } else {
+    succeeds == review.is_resolved(questionnaire, old draft, sheet.fill(questionnaire, old draft))
+  }
+
+  // Without `force`, nobody is sent a record with a hole or a contradiction in it.
+  claim if succeeds and not force and not old draft.is_finished and questionnaire.is_well_scoped() {
+    if sheet.fill(questionnaire, old draft) returns _
+        and sheet.fill(questionnaire, draft) returns columns {
+      review.passes_every_check(questionnaire, draft, columns)
+        and every record in sheet.records(questionnaire, draft) {
+          every _, code in record.codes { code != questionnaire.codes.missing }
+        }
+    }
+  } by {
+    before = sheet.fill(questionnaire, old draft)
+    review.resolved_is_sound(questionnaire, old draft, before)
+    sheet.closed_answers_have_no_effect(
+      questionnaire,
+      old draft,
+      draft,
+      before,
+      sheet.fill(questionnaire, draft),
+    )
+  }
+
+  if not force and not draft.is_finished and not Review(questionnaire, draft).is_clean() {
     fail Rejection(:unresolved, "there are warnings or unanswered questions")
   }
+
+  draft.finish()
 }
 
 fn revise(

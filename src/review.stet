@@ -57,6 +57,8 @@ pub fn Review.new(questionnaire: Questionnaire, interview: Interview) -> Review 
     }
   }
 
+  claim result.is_clean() == is_resolved(questionnaire, interview, cells)
+
   columns = sheet.fill(questionnaire, interview)
   unanswered = unanswered_slots(questionnaire, interview, columns)
   var warnings = conflicts(questionnaire.checks, interview, columns)
@@ -70,9 +72,15 @@ pub fn Review.new(questionnaire: Questionnaire, interview: Interview) -> Review 
     warnings.add(:missed(place_of(questionnaire, interview, slot)))
   }
 
+  next = places_of(questionnaire, interview, first_for_each(unanswered))
+  prove next.is_empty() == unanswered.is_empty()
+  prove if unanswered.size > 0 { is_owed(unanswered[0], questionnaire, interview, columns) }
+  prove if missed.size > 0 { unanswered.has(missed[0]) }
+  prove if warnings.size > 0 { warnings.has(warnings.keys()[0]) }
+
   Review {
     warnings,
-    next: places_of(questionnaire, interview, first_for_each(unanswered)),
+    next,
     set_aside: places_of(
       questionnaire,
       interview,
@@ -342,6 +350,7 @@ fn first_for_each(slots: [Slot]) -> List<Slot> {
   proved require is_in_order(slots)
 
   claim every slot: Slot { result.has(slot) == is_first(slot, slots) }
+  claim result.is_empty() == slots.is_empty()
 
   var seen = Set<Size?>(), firsts = List<Slot>()
   for done, slot in slots {
@@ -416,6 +425,111 @@ fn furthest_question(
   }
 
   0
+}
+
+// ## Finishing
+
+// No question is owed an answer, and no contradiction stands.
+pub spec fn is_resolved(
+  questionnaire: Questionnaire,
+  interview: Interview,
+  columns: [Column],
+) -> Bool {
+  (every slot: Slot { not is_owed(slot, questionnaire, interview, columns) })
+    and every conflict: Conflict {
+      not stands(conflict, questionnaire.checks, interview, columns)
+    }
+}
+
+// While any cell is missing, there's a question that can be asked. So an interview is never stuck
+// behind a skip rule that can't be decided.
+pub proof fn gaps_are_owed(
+  questionnaire: Questionnaire,
+  interview: Interview,
+  columns: [Column],
+  size: Size,
+) {
+  require questionnaire.is_well_scoped(),
+    sheet.is_sheet(questionnaire, interview, columns),
+    size <= columns.size
+  require every slot: Slot { not is_owed(slot, questionnaire, interview, columns) }
+
+  claim meaning.has_no_gaps(columns[..size])
+
+  if size > 0 {
+    at = size - 1
+    question = questionnaire.questions[at]
+    gaps_are_owed(questionnaire, interview, columns, at)
+    sheet.household_is_treated_alike(questionnaire, interview, columns)
+    prove every person in 0..interview.people.size { columns[at][person] is not :missing } by {
+      meaning.is_decided_without_gaps(
+        question.ask_if,
+        view_of(columns[..at], interview.people.size, person),
+      )
+      prove not is_owed(Slot { question: at, person: none }, questionnaire, interview, columns)
+      prove not is_owed(Slot { question: at, person }, questionnaire, interview, columns)
+    }
+  }
+}
+
+// Every check is known to pass for every person, though one for the household is only made once.
+pub spec fn passes_every_check(
+  questionnaire: Questionnaire,
+  interview: Interview,
+  columns: [Column],
+) -> Bool {
+  every check in questionnaire.checks {
+    every person in 0..interview.people.size {
+      truth_of(check.conflict_if, view_of(columns, interview.people.size, person)) is :no
+    }
+  }
+}
+
+pub proof fn resolved_is_sound(
+  questionnaire: Questionnaire,
+  interview: Interview,
+  columns: [Column],
+) {
+  require questionnaire.is_well_scoped(), sheet.is_sheet(questionnaire, interview, columns)
+  require is_resolved(questionnaire, interview, columns)
+
+  claim meaning.has_no_gaps(columns) and passes_every_check(questionnaire, interview, columns)
+
+  people = interview.people.size
+  gaps_are_owed(questionnaire, interview, columns, columns.size)
+  sheet.household_is_treated_alike(questionnaire, interview, columns)
+  prove every check in questionnaire.checks {
+    every person in 0..people {
+      truth_of(check.conflict_if, view_of(columns, people, person)) is :no
+    }
+  } by {
+    view = view_of(columns, people, person)
+    meaning.is_decided_without_gaps(check.conflict_if, view)
+    if check.scope is :household {
+      meaning.is_same_for_everyone(
+        check.conflict_if,
+        view,
+        view_of(columns, people, 0),
+        questionnaire.questions,
+        false,
+      )
+      prove not is_found_by(
+        Conflict { check: check.name, person: none },
+        check,
+        interview,
+        columns,
+        people,
+      )
+    } else {
+      prove not is_found_by(
+        Conflict { check: check.name, person: interview.people[person].id },
+        check,
+        interview,
+        columns,
+        people,
+      )
+    }
+  }
 }
 
 // ## What a change did

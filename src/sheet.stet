@@ -216,10 +216,19 @@ pub fn records(questionnaire: Questionnaire, interview: Interview) -> List<Recor
     }
   }
 
+  // A record has nothing else in it.
+  claim every record in result { has_only_questions(record.codes, questionnaire) }
+
   columns = fill(questionnaire, interview)
   List.filled_by(interview.people.size, person => {
     Record { person: interview.people[person].id, codes: codes_of(questionnaire, columns, person) }
   })
+}
+
+spec fn has_only_questions(codes: Map<Name, Number>, questionnaire: Questionnaire) -> Bool {
+  every name, _ in codes {
+    questionnaire.questions.any(question => question.name == name)
+  }
 }
 
 fn codes_of(questionnaire: Questionnaire, columns: [Column], person: Size) -> Map<Name, Number> {
@@ -227,6 +236,8 @@ fn codes_of(questionnaire: Questionnaire, columns: [Column], person: Size) -> Ma
     result.get(question.name) is some(code)
       and questionnaire.codes.stands_for(code, columns[at][person])
   }
+
+  claim has_only_questions(result, questionnaire)
 
   var coded = Map<Name, Number>()
   for at, question in questionnaire.questions {
