@@ -41,8 +41,36 @@ pub State is saved_state.Stored {
     })
 
     tx.guard_rule("a finished interview never changes until it's deleted", records_are_fixed)
+
+    // Entries are kept by position, so they'd mean something else under another questionnaire.
+    keeps_its_questionnaire = after.interviews.all_changes(
+      before.interviews,
+      (_, earlier, later) => {
+        row = later else return true
+        after.questionnaires.has(row.questionnaire)
+          and (earlier is none or earlier?.questionnaire == row.questionnaire)
+      },
+    )
+
+    tx.guard_rule("an interview follows one stored questionnaire", keeps_its_questionnaire)
+
+    if not tx.skips_proof {
+      proved require records_are_fixed
+      proved require if before.is_valid() {
+        questionnaires_are_fixed and keeps_its_questionnaire and after.is_valid()
+      }
+    }
   }
 }
+
+// Every interview's questionnaire is stored.
+spec fn State.is_valid(self) -> Bool {
+  every id: Id {
+    if @interviews.row(id) is some(row) { @questionnaires.row(row.questionnaire) is not none }
+  }
+}
+
+pub proof fn new_state_is_valid() { claim State {}.is_valid() }
 
 // ## Questionnaires
 
@@ -59,6 +87,15 @@ pub fn State.define(edit self, id: Id, questionnaire: Frozen<Questionnaire>) {
   }
 
   claim @questionnaires.differs_only_at(old @questionnaires, id)
+  claim if (old self).is_valid() and (old self).questionnaires.row(id) is none {
+    @interviews.count_by(it => it.questionnaire, id) == 0
+  } by {
+    followers = @interviews.rows_with(it => it.questionnaire, id)
+    prove every key: Id { not followers.has(key) }
+    prove followers.size() == 0
+  }
+
+  claim if (old self).questionnaires.row(id) is not none { identical(self, old self) }
 
   if @questionnaires.get(id) is some(existing) {
     if existing == questionnaire { return }

@@ -1,0 +1,45 @@
+// No request can break a rule, so these edit the tables directly to see that each rule would
+// notice.
+import server/saved_state { fake_tx, run_rules }
+import ./sample { call_with }
+
+// Has two questionnaires, and an open and a finished interview that follow the first.
+fn stored() -> State {
+  call = call_with(["ann"])
+  var state = State {}
+  state.define("survey", Frozen.of(call.questionnaire))
+  state.define("spare", Frozen.of(call.questionnaire))
+  _ = state.start("open", call.interview)
+  _ = state.start("done", call.interview)
+  _ = state.revise("done", (_, draft) => draft.finish())
+  state
+}
+
+fn rule_broken_by(change: fn(edit State) fails Rejection) -> Text {
+  before = stored()
+  var after = copy before, tx = fake_tx("", Moment.epoch())
+  change(edit after)
+  run_rules(before, after, edit tx)
+  tx.broken_rule?.text() else "none"
+}
+
+test "a finished interview can be deleted, but not changed or reopened" {
+  expect rule_broken_by(state => state.delete_interview("done")) == "none"
+  expect rule_broken_by(state => state.interviews.put("open", Interview("survey", ["bo"])))
+    == "none"
+  expect rule_broken_by(state => state.interviews.put("done", Interview("survey", ["ann"])))
+    == "a finished interview never changes until it's deleted"
+}
+
+test "a questionnaire can only be removed while it has no interviews" {
+  expect rule_broken_by(state => state.delete_questionnaire("spare")) == "none"
+  expect rule_broken_by(state => { state.questionnaires.remove("survey") })
+    == "a questionnaire that's in use is never changed or deleted"
+}
+
+test "an interview can't follow a questionnaire that isn't stored, or move to another" {
+  (id, questionnaire) = each(("new", "lost"), ("open", "spare"))
+  expect rule_broken_by(
+    state => state.interviews.put(Id(id), Interview(Id(questionnaire), ["ann"]))
+  ) == "an interview follows one stored questionnaire"
+}
