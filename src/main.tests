@@ -1,11 +1,14 @@
 // These tests run the real main on a simulated network, disk and clock.
 import json
+import random { Rng }
 import tasks
 import server/scenarios {
   checkpoint, power_loss, send_sigterm, set_disk_fault, start, wait, write_bytes,
 }
 import ./model { Model, Question, Said, Who }
 import ./sample
+import ./survey { pick, Survey }
+import ./survey_model { Expected, Held, place, places, Spot, SurveyModel }
 
 with scenarios
 
@@ -457,5 +460,97 @@ test "any run of answers and corrections agrees with a model" (is_primed: Bool, 
     finished = send(force_finish)
     expect records_in(finished) == expected.records()
     expect set_in(finished, "warnings") == expected.warnings(is_finished: true)
+  })
+}
+
+// ## Against a model of any survey
+
+// Each of these changes the model, and returns the request that does the same.
+
+fn SurveyModel.answer_at_random(edit self, edit rng: Rng, spot: Spot) -> Text {
+  (label, code) = pick(edit rng, survey.choices)
+  number = if @survey.questions[spot.0].has_choices {
+    code
+  } else {
+    pick(edit rng, @survey.numbers())
+  }
+
+  (held, value): (Held, Text) = match rng.below(10) {
+    0 => (:refused, `"refused"`)
+    1 => (:unknown, `"unknown"`)
+    2..=5 if @survey.questions[spot.0].has_choices => (:number(code), "\"{label}\"")
+    else => (:number(number), "{number}")
+  }
+
+  @answers[spot] = held
+  answer(spot.1, "q{spot.0}", value)
+}
+
+fn SurveyModel.change_at_random(edit self, edit rng: Rng) -> Text {
+  spot = pick(edit rng, @spots())
+  person: Text = pick(edit rng, ["ann", "bo", "cy", "di"])
+  match rng.below(10) {
+    0 if not @people.has(person) => {
+      @people.push(person)
+      roster("add", person)
+    }
+    1 if @people.has(person) and @people.size > 1 => {
+      @people.retain(other => other != person)
+      @answers.retain(((_, owner), _) => owner != person)
+      roster("remove", person)
+    }
+    2 => {
+      _ = @answers.swap_remove(spot)
+      "\{\"type\":\"clear\",\"interview\":\"h\",{place(spot)}}"
+    }
+    else => @answer_at_random(edit rng, spot)
+  }
+}
+
+fn expect_progress(request: Str, before: Expected, after: Expected) {
+  reply = send(request)
+  expect set_in(reply, "raised") == after.warnings.difference(before.warnings)
+  expect set_in(reply, "withdrawn") == before.warnings.difference(after.warnings)
+
+  seen = send(status)
+  expect field(seen, "draft") == after.records and field(seen, "finished") == "false"
+  for told in [reply, seen] {
+    expect set_in(told, "warnings") == after.warnings
+    expect field(told, "next") == places(after.next)
+    expect field(told, "set_aside") == places(after.set_aside)
+  }
+}
+
+// A seed gives deeper conditions and longer calls than generated values would.
+test "interviews on made-up questionnaires agree with a model" (seed: u64, is_thorough: Bool) {
+  with_server(() => {
+    var rng = random.new(seed)
+    var call = SurveyModel { survey: Survey(edit rng) }
+    start_interview(call.survey.definition())
+    for _ in 0..rng.below(30) {
+      before = call.expected()
+      request = call.change_at_random(edit rng)
+      expect_progress(request, before, call.expected())
+    }
+
+    // A thorough interviewer goes on until there's nothing left to ask.
+    while is_thorough and call.expected().next.first() is some(spot) {
+      before = call.expected()
+      request = call.answer_at_random(edit rng, spot)
+      expect_progress(request, before, call.expected())
+    }
+
+    last_look = call.expected()
+    if last_look.warnings.is_empty() and last_look.next.is_empty() {
+      expect records_in(send(finish)) == last_look.records
+      expect not last_look.records.contains(":{call.survey.codes.missing}")
+    } else {
+      expect reason_of(send(finish)) == "unresolved"
+    }
+
+    call.is_finished = true
+    finished = send(force_finish)
+    expect records_in(finished) == last_look.records
+    expect set_in(finished, "warnings") == call.expected().warnings
   })
 }

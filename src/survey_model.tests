@@ -1,0 +1,216 @@
+// An interview on any made-up survey, worked out from README.md and NOTES.md. This calls none of
+// the server's code.
+import ./survey { Mention, Operand, Part, Rule, Survey }
+
+pub type Held = number(Int) | refused | unknown | skipped | missing
+
+// A question's position, with the person who answers it. That's "" for the household.
+pub type Spot = (Int, Text)
+
+pub data SurveyModel {
+  survey: Survey,
+  people: List<Text> = ["ann", "bo"],
+  answers: Map<Spot, Held> = Map(),
+  is_finished: Bool = false,
+}
+
+fn SurveyModel.spot(self, question: Int, person: Str) -> Spot {
+  (question, if @survey.questions[question].is_for_household { "" } else { person })
+}
+
+// They're in the order that they're asked.
+pub fn SurveyModel.spots(self) -> List<Spot> {
+  var spots = List<Spot>()
+  for question in 0..@survey.questions.size {
+    for person in @people { spots.push_unique(@spot(question, person)) }
+  }
+
+  spots
+}
+
+// ## Rules. A truth is none while it's undecided.
+
+// Each spot's cell, filled in one after another.
+data Sheet {
+  model: read SurveyModel,
+  cells: Map<Spot, Held> = Map(),
+  is_asked: Map<Spot, Bool?> = Map(),
+}
+
+fn SurveyModel.sheet(self) -> Sheet {
+  var sheet = Sheet { model: self }
+  for spot in @spots() {
+    is_asked: Bool? = if @survey.questions[spot.0].rule is some(rule) {
+      sheet.truth(rule, spot.1, "")
+    } else {
+      true
+    }
+
+    sheet.is_asked[spot] = is_asked
+    sheet.cells[spot] = match is_asked {
+      some(true) => @answers.get(spot) else :missing
+      some(false) => :skipped
+      none => :missing
+    }
+  }
+
+  sheet
+}
+
+fn Sheet.cell(self, mention: Mention, subject: Str, member: Str) -> Held {
+  @cells[@model.spot(mention.question, if mention.is_member { member } else { subject })]
+}
+
+fn Sheet.truth(self, rule: Rule, subject: Str, member: Str) -> Bool? {
+  match rule {
+    :both(left, right) | :either(left, right) => {
+      (first, second) = (@truth(left, subject, member), @truth(right, subject, member))
+      decisive = rule is :either(_, _)
+      if first == decisive or second == decisive {
+        decisive
+      } else if first == second {
+        first
+      } else {
+        none
+      }
+    }
+    :test(mention, word, is_negated) => {
+      words: List<Text> = match @cell(mention, subject, member) {
+        :number(number) => [
+          "answered",
+          survey.choices.first_where(((_, code)) => code == number)?.0 else "",
+        ]
+        :refused => ["refused"]
+        :unknown => ["unknown"]
+        :skipped => ["skipped"]
+        :missing => return none
+      }
+
+      words.has(word) != is_negated
+    }
+    :compare(left, symbol, right) => @comparison(
+      left + right.map(part => Part { ..part, sign: -part.sign }),
+      symbol,
+      subject,
+      member,
+    )
+  }
+}
+
+// Compares with 0 every total that the parts could come to.
+fn Sheet.comparison(self, parts: [Part], symbol: Str, subject: Str, member: Str) -> Bool? {
+  cells = parts.filter_map(part => {
+    :answer(mention) = part.operand else return none
+    @cell(mention, subject, member)
+  })
+
+  if cells.any(cell => cell is :refused | :unknown | :skipped) { return false }
+  if cells.has(:missing) { return none }
+
+  var totals: List<Int> = [0]
+  for part in parts {
+    values = @values(part.operand, subject, member)
+    totals = totals.flat_map(total => values.map(value => total + part.sign * value))
+  }
+
+  outcomes = totals.map(total => match symbol {
+    "==" => total == 0
+    "!=" => total != 0
+    "<" => total < 0
+    "<=" => total <= 0
+    ">" => total > 0
+    else => total >= 0
+  })
+
+  if outcomes.has(true) and outcomes.has(false) { none } else { outcomes[0] }
+}
+
+fn Sheet.values(self, operand: Operand, subject: Str, member: Str) -> List<Int> {
+  match operand {
+    :literal(number) => [number]
+    :answer(mention) => if @cell(mention, subject, member) is :number(number) {
+      [number]
+    } else {
+      []
+    }
+    :count(rule) => {
+      truths = @model.people.map(each_member => @truth(rule, subject, each_member))
+      certain = truths.count(truth => truth == true)
+      List.filled_by(truths.count(truth => truth is none) + 1, more => certain + more)
+    }
+  }
+}
+
+fn SurveyModel.is_personal(self, rule: Rule) -> Bool {
+  match rule {
+    :both(left, right) | :either(left, right) => @is_personal(left) or @is_personal(right)
+    :test(mention, _, _) => @is_own_answer(mention)
+    :compare(left, _, right) => (left + right).any(part => match part.operand {
+      :literal(_) => false
+      :answer(mention) => @is_own_answer(mention)
+      :count(counted) => @is_personal(counted)
+    })
+  }
+}
+
+fn SurveyModel.is_own_answer(self, mention: Mention) -> Bool {
+  not mention.is_member and not @survey.questions[mention.question].is_for_household
+}
+
+// ## What the server should say. The texts are JSON.
+
+pub data Expected { records: Text, warnings: Set<Text>, next: List<Spot>, set_aside: List<Spot> }
+
+pub fn SurveyModel.expected(self) -> Expected {
+  sheet = @sheet()
+  owed = @spots().filter(spot => sheet.is_asked[spot] == true and not @answers.has(spot))
+  reached = @spots().filter(spot => sheet.is_asked[spot] != false and @answers.has(spot))
+
+  var warnings = Set<Text>()
+  for spot in owed {
+    is_passed = reached.any(
+      later => later.0 > spot.0 and (later.1 == spot.1 or later.1 == "" or spot.1 == "")
+    )
+    if is_passed or @is_finished { warnings.add("\{\"type\":\"missed\",{place(spot)}}") }
+  }
+
+  for at, rule in @survey.checks {
+    subjects: List<Text> = if @is_personal(rule) { @people } else { [""] }
+    for subject in subjects.filter(subject => sheet.truth(rule, subject, "") == true) {
+      warnings.add("\{\"type\":\"conflict\",\"check\":\"c{at}\"{whose(subject)}}")
+    }
+  }
+
+  Expected {
+    records: "[{@people.map(person => sheet.record(person)).join(",")}]",
+    warnings,
+    next: owed.filter(spot => not owed.any(other => other.1 == spot.1 and other.0 < spot.0)),
+    set_aside: @spots().filter(spot => sheet.is_asked[spot] != true and @answers.has(spot)),
+  }
+}
+
+fn Sheet.record(self, person: Str) -> Text {
+  reserved = @model.survey.codes
+  codes = List.filled_by(@model.survey.questions.size, question => {
+    code = match @cells[@model.spot(question, person)] {
+      :number(number) => number
+      :refused => reserved.refused
+      :unknown => reserved.unknown
+      :skipped => reserved.skipped
+      :missing => reserved.missing
+    }
+
+    "\"q{question}\":{code}"
+  })
+
+  "\{\"person\":\"{person}\",\"codes\":\{{codes.join(",")}}}"
+}
+
+// The members that name a spot, in a request or a reply.
+pub fn place(spot: Spot) -> Text { "\"question\":\"q{spot.0}\"{whose(spot.1)}" }
+
+pub fn places(spots: [Spot]) -> Text { "[{spots.map(spot => "\{{place(spot)}}").join(",")}]" }
+
+fn whose(person: Str) -> Text {
+  if person.is_empty() { "" } else { ",\"person\":\"{person}\"" }
+}
