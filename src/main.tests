@@ -212,6 +212,43 @@ test "whatever fails, a confirmed correction is kept" {
   })
 }
 
+// The second of these changes nothing, but mustn't be confirmed before the first is on disk.
+test "whatever fails, an answer that two clients send at once is kept if either is told so" {
+  with_server(() => {
+    start_interview(ages)
+    for i in 0..2 { sign_in("client-{i}") }
+    replies =
+      simulate(() => tasks.map_index(2, i => send(answer("ann", "age", "45"), on: "client-{i}")))
+
+    power_loss()
+    start([])
+    sign_in("later")
+    draft = field(send(status, on: "later"), "draft")
+    is_confirmed = replies.any(reply => is_progress(reply))
+    expect draft.contains(`"age":45}`) or (not draft.contains("45") and not is_confirmed)
+  })
+}
+
+test "whatever fails, records that were handed over never change" {
+  with_server(() => {
+    start_interview(ages)
+    _ = send(answer("ann", "age", "4"))
+    reply = simulate(() => send(force_finish))
+
+    power_loss()
+    start([])
+    sign_in("later")
+    correction = send(answer("ann", "age", "45"), on: "later")
+    if reply.starts_with(`{"type":"records",`) {
+      expect reason_of(correction) == "finished"
+      expect send(finish, on: "later") == reply
+    } else {
+      expect records_in(send(force_finish, on: "later")).contains(`"age":45}`)
+        == is_progress(correction)
+    }
+  })
+}
+
 test "the deepest condition is read back after a restart" {
   with_server(() => {
     nested = "age > 1 or age > 2 and (".repeat(15)
@@ -265,6 +302,26 @@ test "when clients correct one interview at once, none is lost and just one sees
     expect replies.count(reply => field(reply, "withdrawn") == "[{too_long}]") == 1
     records = records_in(send(force_finish))
     expect records.contains(`"age":42,"works":1,"years":3`) and records.contains(`"age":9`)
+  })
+}
+
+test "when a contradiction races with a finish, just one of them is accepted" {
+  with_server(() => {
+    start_interview(labor)
+    enter_ann_as_worker()
+    _ = send(answer("ann", "years", "3"))
+    _ = send(answer("bo", "age", "9"))
+    requests: List<Text> = [answer("ann", "years", "30"), finish]
+    for i in 0..2 { sign_in("client-{i}") }
+    replies = simulate(only: [], () => tasks.map_index(2, i => send(requests[i], on: "client-{i}")))
+
+    draft = field(send(status), "draft")
+    if is_progress(replies[0]) {
+      expect reason_of(replies[1]) == "unresolved" and draft.contains(`"years":30,`)
+    } else {
+      expect reason_of(replies[0]) == "finished" and draft.contains(`"years":3,`)
+      expect records_in(replies[1]) == draft
+    }
   })
 }
 
