@@ -8,6 +8,7 @@ import tasks
 import server/config
 import server/listener
 import server/saved_state
+import ./commands
 import ./state { database }
 import ./talk
 
@@ -17,6 +18,11 @@ data Options is cli.Cli {
 }
 
 fn run_listener(address: net.Address, tokens: config.Tokens) {
+  // The only way to the data is through a connection's check of its token, so not even a refusal
+  // can depend on what's stored.
+  claim never uses saved_state.Store except [commands.run]
+  claim never uses commands.run except [talk.handle_connection]
+
   has_listened = listener.serve(
     address.host,
     address.port,

@@ -441,6 +441,16 @@ test "a client that doesn't sign in is turned away, and its later lines aren't r
   })
 }
 
+test "a stranger is told the same thing, whatever is stored and however close their guess" {
+  guess = each("", token.first_bytes(31), "{token}0", token.upper_ascii(), "center:{token}")
+  has_interview = each(true, false)
+  with_server(() => {
+    if has_interview { start_interview(ages) }
+    expect send("\{\"type\":\"sign_in\",\"token\":\"{guess}\"}\n{status}", on: "stranger")
+      == `{"type":"error","reason":"unauthorized","message":"the first line must be a sign_in with a valid token"}`
+  })
+}
+
 test "only a client that has signed in can keep a quiet connection" {
   with_server(() => {
     expect not write_bytes("stranger", "", 1s).is_closed()
