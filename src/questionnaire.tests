@@ -90,3 +90,17 @@ test "a check needs a name of its own, and a condition that can be read" {
   expect mistake_in("{checks},{check}") == "old: two checks have this name"
   expect mistake_in(checks.replace(">", "is")).starts_with("old: expected a choice of age")
 }
+
+test "there can be a thousand questions, checks and choices, and no more" {
+  size = each(1_000, 1_001)
+  questions = List.filled_by(size, i => age.replace("age", "q{i}")).join(",")
+  checks = List.filled_by(size, i => "\{\"name\":\"c{i}\",\"conflict_if\":\"age > 1\"}").join(",")
+  choices = List.filled_by(size, i => "\"c{i}\":{i}").join(",")
+  for (text, problem) in [
+    (questions, "questions: there must be 1 to 1000"),
+    (age + `],"checks":[` + checks, "checks: there can be 1000 at most"),
+    (`{"name":"a","choices":{` + choices + "}}", "a: it must have 1 to 1000 choices"),
+  ] {
+    expect mistake_in(text) == if size == 1_000 { "nothing" } else { problem }
+  }
+}

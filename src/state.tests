@@ -43,3 +43,14 @@ test "an interview can't follow a questionnaire that isn't stored, or move to an
     state => state.interviews.put(Id(id), Interview(Id(questionnaire), ["ann"]))
   ) == "an interview follows one stored questionnaire"
 }
+
+test "the quota of questionnaires can be filled but not passed, and deleting one makes room" {
+  questionnaire = Frozen.of(call_with(["ann"]).questionnaire)
+  var state = State {}
+  for i in 0..1_000 { state.define(Id("survey-{i}"), questionnaire) }
+
+  expect state.define("another", questionnaire) fails Rejection { reason: :full, .. }
+  expect state.define("survey-0", questionnaire) succeeds
+  state.delete_questionnaire("survey-0")
+  expect state.define("another", questionnaire) succeeds
+}
