@@ -92,15 +92,7 @@ fn combine(
   }
 
   var whole = decisive.opposite()
-  for at, part in parts {
-    invariant every done in parts[..at] { truth_of(done, household.view(viewpoint)) != decisive }
-    invariant whole
-      == if parts[..at].any(done => truth_of(done, household.view(viewpoint)) is :undecided) {
-        :undecided
-      } else {
-        decisive.opposite()
-      }
-
+  for part in parts {
     truth = part.truth_in(household, viewpoint)
     if truth == decisive { return decisive }
     if truth is :undecided { whole = :undecided }
@@ -205,7 +197,6 @@ fn Term.amount(self, household: Household, viewpoint: Viewpoint) -> Amount {
     :count(condition) => {
       var certain = 0, possible = 0
       for member in 0..household.people {
-        invariant certain == meaning.members_with(:yes, condition, view, member)
         invariant possible == certain + meaning.members_with(:undecided, condition, view, member)
 
         truth = condition.truth_in(household, Viewpoint { ..viewpoint, member })

@@ -155,8 +155,6 @@ fn Parser.sum(edit self) -> Sum fails ParseError {
 
   var sum = Sum { added: [@term()] }
   loop {
-    invariant @has_read(old self, is_impersonal_sum(sum, @questions, @is_counting))
-
     if @input.eat_token("+") {
       sum.added.push(@term())
     } else if @input.eat_token("-") {

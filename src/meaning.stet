@@ -375,6 +375,8 @@ pub proof fn is_decided_without_gaps(condition: Condition, view: View) {
     }
     :compare(left, _, right) => {
       sum_is_exact(left, view)
+
+      // With both sides exact, their difference is one number.
       sum_is_exact(right, view)
     }
     :matches(_, _) | :differs(_, _) => {}
@@ -390,6 +392,7 @@ proof fn sum_is_exact(sum: Sum, view: View) {
     term_is_exact(term, view)
   }
 
+  // A range in what's subtracted would widen the sum just as much.
   prove every term in sum.subtracted { least_of(term, view) == most_of(term, view) } by {
     term_is_exact(term, view)
   }

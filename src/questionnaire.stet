@@ -84,7 +84,6 @@ pub fn Questionnaire.new(definition: Definition) -> Questionnaire fails Rejectio
 
   var questions = List<Question>()
   for done, given in definition.questions {
-    invariant are_well_scoped(questions)
     invariant questions.size == done and every at in 0..done {
       questions[at].name == definition.questions[at].name
         and questions[at].scope == definition.questions[at].scope

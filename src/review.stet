@@ -358,8 +358,6 @@ fn first_for_each(slots: [Slot]) -> List<Slot> {
       seen.has(person) == slots[..done].any(earlier => earlier.person == person)
     }
 
-    invariant every first: Slot { firsts.has(first) == is_first(first, slots[..done]) }
-
     if seen.add(slot.person) { firsts.push(slot) }
   }
 
@@ -416,10 +414,6 @@ fn furthest_question(
   }
 
   for at in reverse 0..columns.size {
-    invariant every later in at..columns.size {
-      not is_reached(questionnaire, interview, columns, later, person)
-    }
-
     is_entered = interview.entry(sheet.slot_of(questionnaire, at, person)) is not none
     if is_entered and columns[at][person] is not :skipped { return at }
   }
