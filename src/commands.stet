@@ -3,7 +3,7 @@ import cores
 import server/listener
 import server/rules
 import ./interview { Entry, Interview }
-import ./names { Id, Name }
+import ./names { Id }
 import ./outcome { Outcome }
 import ./protocol { Answer, Clear, Request }
 import ./questionnaire { Questionnaire }

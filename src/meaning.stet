@@ -1,5 +1,7 @@
 // What a condition means, as README.md gives it. Only claims use this, and it calls none of the
 // code that evaluates conditions, so that a slip there can't change both.
+part proofs/meaning
+
 import ./codes { Cell }
 import ./condition { Column, Condition, Operator, Pattern, Reference, Sum, Term, Truth }
 import ./question { Question }
@@ -212,70 +214,6 @@ pub proof fn is_same_for_everyone(
   }
 }
 
-spec fn is_alike(term: Term, view: View, other: View) -> Bool {
-  is_absent(term, view) == is_absent(term, other)
-    and is_awaited(term, view) == is_awaited(term, other)
-    and least_of(term, view) == least_of(term, other)
-    and most_of(term, view) == most_of(term, other)
-}
-
-proof fn sum_is_same(sum: Sum, view: View, other: View, questions: [Question], is_counting: Bool) {
-  require is_impersonal_sum(sum, questions, is_counting),
-    view.is_beside(other, questions, is_counting)
-
-  claim lacks_number(sum, view) == lacks_number(sum, other)
-  claim awaits_number(sum, view) == awaits_number(sum, other)
-  claim least(sum, view) == least(sum, other) and most(sum, view) == most(sum, other)
-
-  prove every term in sum.added { is_alike(term, view, other) } by {
-    term_is_same(term, view, other, questions, is_counting)
-  }
-
-  prove every term in sum.subtracted { is_alike(term, view, other) } by {
-    term_is_same(term, view, other, questions, is_counting)
-  }
-}
-
-proof fn term_is_same(
-  term: Term,
-  view: View,
-  other: View,
-  questions: [Question],
-  is_counting: Bool,
-) {
-  require is_impersonal_term(term, questions, is_counting),
-    view.is_beside(other, questions, is_counting)
-
-  claim is_alike(term, view, other)
-
-  if term is :count(counted) { count_is_same(counted, view, other, questions, view.people) }
-}
-
-proof fn count_is_same(
-  counted: Condition,
-  view: View,
-  other: View,
-  questions: [Question],
-  people: Int,
-) {
-  require is_impersonal(counted, questions, true), view.is_beside(other, questions, false)
-
-  claim every truth: Truth {
-    members_with(truth, counted, view, people) == members_with(truth, counted, other, people)
-  }
-
-  if people > 0 {
-    is_same_for_everyone(
-      counted,
-      view.counting(people - 1),
-      other.counting(people - 1),
-      questions,
-      true,
-    )
-    count_is_same(counted, view, other, questions, people - 1)
-  }
-}
-
 // ## Missing answers
 
 // `later` is the same, except that some of the missing cells may have been filled in.
@@ -310,51 +248,6 @@ pub proof fn decided_is_final(condition: Condition, view: View, later: View) {
   }
 }
 
-spec fn narrows(term: Term, view: View, later: View) -> Bool {
-  least_of(term, view) <= least_of(term, later) <= most_of(term, later) <= most_of(term, view)
-}
-
-proof fn sum_narrows(sum: Sum, view: View, later: View) {
-  require view.leads_to(later)
-
-  claim if lacks_number(sum, view) { lacks_number(sum, later) }
-  claim if not lacks_number(sum, view) and not awaits_number(sum, view) {
-    not lacks_number(sum, later)
-      and not awaits_number(sum, later)
-      and least(sum, view) <= least(sum, later) <= most(sum, later) <= most(sum, view)
-  }
-
-  prove every term in sum.added { is_awaited(term, view) or narrows(term, view, later) } by {
-    term_narrows(term, view, later)
-  }
-
-  prove every term in sum.subtracted { is_awaited(term, view) or narrows(term, view, later) } by {
-    term_narrows(term, view, later)
-  }
-}
-
-proof fn term_narrows(term: Term, view: View, later: View) {
-  require view.leads_to(later)
-
-  claim is_awaited(term, view) or narrows(term, view, later)
-
-  if term is :count(counted) { count_narrows(counted, view, later, view.people) }
-}
-
-proof fn count_narrows(counted: Condition, view: View, later: View, people: Int) {
-  require view.leads_to(later)
-
-  claim members_with(:yes, counted, view, people) <= members_with(:yes, counted, later, people)
-  claim members_with(:yes, counted, later, people)
-      + members_with(:undecided, counted, later, people)
-    <= members_with(:yes, counted, view, people) + members_with(:undecided, counted, view, people)
-
-  if people > 0 {
-    decided_is_final(counted, view.counting(people - 1), later.counting(people - 1))
-    count_narrows(counted, view, later, people - 1)
-  }
-}
-
 pub spec fn has_no_gaps(columns: [Column]) -> Bool {
   every column in columns {
     every cell in column { cell is not :missing }
@@ -380,39 +273,5 @@ pub proof fn is_decided_without_gaps(condition: Condition, view: View) {
       sum_is_exact(right, view)
     }
     :matches(_, _) | :differs(_, _) => {}
-  }
-}
-
-proof fn sum_is_exact(sum: Sum, view: View) {
-  require has_no_gaps(view.columns)
-
-  claim not awaits_number(sum, view) and least(sum, view) == most(sum, view)
-
-  prove every term in sum.added { least_of(term, view) == most_of(term, view) } by {
-    term_is_exact(term, view)
-  }
-
-  // A range in what's subtracted would widen the sum just as much.
-  prove every term in sum.subtracted { least_of(term, view) == most_of(term, view) } by {
-    term_is_exact(term, view)
-  }
-}
-
-proof fn term_is_exact(term: Term, view: View) {
-  require has_no_gaps(view.columns)
-
-  claim least_of(term, view) == most_of(term, view)
-
-  if term is :count(counted) { count_is_exact(counted, view, view.people) }
-}
-
-proof fn count_is_exact(counted: Condition, view: View, people: Int) {
-  require has_no_gaps(view.columns)
-
-  claim members_with(:undecided, counted, view, people) == 0
-
-  if people > 0 {
-    is_decided_without_gaps(counted, view.counting(people - 1))
-    count_is_exact(counted, view, people - 1)
   }
 }

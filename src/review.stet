@@ -1,4 +1,6 @@
 // What an interviewer needs to be told about an interview as it stands.
+part review_terms, proofs/review
+
 import json { Json }
 import ./condition { Column }
 import ./interview { Interview, Slot }
@@ -57,6 +59,7 @@ pub fn Review.new(questionnaire: Questionnaire, interview: Interview) -> Review 
     }
   }
 
+  // Only an interview that's resolved looks clean, and every such interview does.
   claim result.is_clean() == is_resolved(questionnaire, interview, cells)
 
   columns = sheet.fill(questionnaire, interview)
@@ -73,6 +76,8 @@ pub fn Review.new(questionnaire: Questionnaire, interview: Interview) -> Review 
   }
 
   next = places_of(questionnaire, interview, first_for_each(unanswered))
+
+  // For `is_clean`: a list or a set that isn't empty has a first item to point to.
   prove next.is_empty() == unanswered.is_empty()
   prove if unanswered.size > 0 { is_owed(unanswered[0], questionnaire, interview, columns) }
   prove if missed.size > 0 { unanswered.has(missed[0]) }
@@ -91,13 +96,6 @@ pub fn Review.new(questionnaire: Questionnaire, interview: Interview) -> Review 
 
 // There's nothing left to ask or to put right.
 pub fn Review.is_clean(self) -> Bool { @warnings.is_empty() and @next.is_empty() }
-
-spec fn Place.names(self, slot: Slot, questionnaire: Questionnaire, interview: Interview) -> Bool {
-  questionnaire.questions.get(slot.question)?.name == @question and match slot.person {
-    some(at) => at < interview.people.size and @person == interview.people[at].id
-    none => @person is none
-  }
-}
 
 fn place_of(questionnaire: Questionnaire, interview: Interview, slot: Slot) -> Place {
   claim every place: Place {
@@ -157,108 +155,7 @@ fn conflicts(checks: [Check], interview: Interview, columns: [Column]) -> Set<Wa
   found
 }
 
-spec fn stands(
-  conflict: Conflict,
-  checks: [Check],
-  interview: Interview,
-  columns: [Column],
-) -> Bool {
-  checks.any(check => is_found_by(conflict, check, interview, columns, interview.people.size))
-}
-
-// Says whether `check` finds this conflict by looking at the first `people` people.
-spec fn is_found_by(
-  conflict: Conflict,
-  check: Check,
-  interview: Interview,
-  columns: [Column],
-  people: Size,
-) -> Bool {
-  conflict.check == check.name and range_list(0, people).any(at => {
-    truth_of(check.conflict_if, view_of(columns, interview.people.size, at)) is :yes
-      and match check.scope {
-        :household => conflict.person is none and at == 0
-        :person => conflict.person == interview.people[at].id
-      }
-  })
-}
-
 // ## Questions
-
-// The slot is for one of the questions, and has a person just if that's a question for each.
-pub spec fn is_slot(slot: Slot, questionnaire: Questionnaire, interview: Interview) -> Bool {
-  questionnaire.questions.get(slot.question) is some(question) and match slot.person {
-    some(person) => question.scope is :person and person < interview.people.size
-    none => question.scope is :household
-  }
-}
-
-// The question should be asked, and has no answer.
-pub spec fn is_owed(
-  slot: Slot,
-  questionnaire: Questionnaire,
-  interview: Interview,
-  columns: [Column],
-) -> Bool {
-  (at, person) = (slot.question, slot.person else 0)
-  is_slot(slot, questionnaire, interview)
-    and sheet.entry_at(questionnaire, interview, at, person) is none
-    and sheet.should_ask(questionnaire, interview, columns, at, person) is :yes
-}
-
-spec fn is_next(
-  slot: Slot,
-  questionnaire: Questionnaire,
-  interview: Interview,
-  columns: [Column],
-) -> Bool {
-  is_owed(slot, questionnaire, interview, columns) and every other: Slot {
-    if other.person == slot.person and other.question < slot.question {
-      not is_owed(other, questionnaire, interview, columns)
-    }
-  }
-}
-
-// It has an answer, but isn't known to be asked.
-spec fn is_set_aside(
-  slot: Slot,
-  questionnaire: Questionnaire,
-  interview: Interview,
-  columns: [Column],
-) -> Bool {
-  (at, person) = (slot.question, slot.person else 0)
-  is_slot(slot, questionnaire, interview)
-    and sheet.entry_at(questionnaire, interview, at, person) is not none
-    and sheet.should_ask(questionnaire, interview, columns, at, person) is not :yes
-}
-
-// The interview has finished, or a later question has been answered. For a person's question, that
-// has to be by them or for the household.
-spec fn is_passed(
-  slot: Slot,
-  questionnaire: Questionnaire,
-  interview: Interview,
-  columns: [Column],
-) -> Bool {
-  interview.is_finished or any person in 0..interview.people.size {
-    (slot.person is none or slot.person == person)
-      and any later in 0..questionnaire.questions.size {
-        later > slot.question and is_reached(questionnaire, interview, columns, later, person)
-      }
-  }
-}
-
-// It has an answer, and isn't skipped.
-spec fn is_reached(
-  questionnaire: Questionnaire,
-  interview: Interview,
-  columns: [Column],
-  at: Size,
-  person: Size,
-) -> Bool {
-  sheet.entry_at(questionnaire, interview, at, person) is not none
-    and sheet.should_ask(questionnaire, interview, columns, at, person) is not :no
-}
 
 // Returns the slots that `wanted` picks, given each one's question and subject, in the order that
 // they're asked.
@@ -419,111 +316,6 @@ fn furthest_question(
   }
 
   0
-}
-
-// ## Finishing
-
-// No question is owed an answer, and no contradiction stands.
-pub spec fn is_resolved(
-  questionnaire: Questionnaire,
-  interview: Interview,
-  columns: [Column],
-) -> Bool {
-  (every slot: Slot { not is_owed(slot, questionnaire, interview, columns) })
-    and every conflict: Conflict {
-      not stands(conflict, questionnaire.checks, interview, columns)
-    }
-}
-
-// While any cell is missing, there's a question that can be asked. So an interview is never stuck
-// behind a skip rule that can't be decided.
-pub proof fn gaps_are_owed(
-  questionnaire: Questionnaire,
-  interview: Interview,
-  columns: [Column],
-  size: Size,
-) {
-  require questionnaire.is_well_scoped(),
-    sheet.is_sheet(questionnaire, interview, columns),
-    size <= columns.size
-  require every slot: Slot { not is_owed(slot, questionnaire, interview, columns) }
-
-  claim meaning.has_no_gaps(columns[..size])
-
-  if size > 0 {
-    at = size - 1
-    question = questionnaire.questions[at]
-    gaps_are_owed(questionnaire, interview, columns, at)
-    sheet.household_is_treated_alike(questionnaire, interview, columns)
-    prove every person in 0..interview.people.size { columns[at][person] is not :missing } by {
-      meaning.is_decided_without_gaps(
-        question.ask_if,
-        view_of(columns[..at], interview.people.size, person),
-      )
-      prove not is_owed(Slot { question: at, person: none }, questionnaire, interview, columns)
-      prove not is_owed(Slot { question: at, person }, questionnaire, interview, columns)
-    }
-  }
-}
-
-// Every check is known to pass for every person, though one for the household is only made once.
-pub spec fn passes_every_check(
-  questionnaire: Questionnaire,
-  interview: Interview,
-  columns: [Column],
-) -> Bool {
-  every check in questionnaire.checks {
-    every person in 0..interview.people.size {
-      truth_of(check.conflict_if, view_of(columns, interview.people.size, person)) is :no
-    }
-  }
-}
-
-pub proof fn resolved_is_sound(
-  questionnaire: Questionnaire,
-  interview: Interview,
-  columns: [Column],
-) {
-  require questionnaire.is_well_scoped(), sheet.is_sheet(questionnaire, interview, columns)
-  require is_resolved(questionnaire, interview, columns)
-
-  claim meaning.has_no_gaps(columns) and passes_every_check(questionnaire, interview, columns)
-
-  people = interview.people.size
-  gaps_are_owed(questionnaire, interview, columns, columns.size)
-  sheet.household_is_treated_alike(questionnaire, interview, columns)
-  prove every check in questionnaire.checks {
-    every person in 0..people {
-      truth_of(check.conflict_if, view_of(columns, people, person)) is :no
-    }
-  } by {
-    view = view_of(columns, people, person)
-    meaning.is_decided_without_gaps(check.conflict_if, view)
-    if check.scope is :household {
-      meaning.is_same_for_everyone(
-        check.conflict_if,
-        view,
-        view_of(columns, people, 0),
-        questionnaire.questions,
-        false,
-      )
-      prove not is_found_by(
-        Conflict { check: check.name, person: none },
-        check,
-        interview,
-        columns,
-        people,
-      )
-    } else {
-      prove not is_found_by(
-        Conflict { check: check.name, person: interview.people[person].id },
-        check,
-        interview,
-        columns,
-        people,
-      )
-    }
-  }
 }
 
 // ## What a change did

@@ -1,0 +1,141 @@
+// The terms that a review's claims are made in, as NOTES.md gives them.
+part of review
+
+// ## Contradictions
+
+spec fn stands(
+  conflict: Conflict,
+  checks: [Check],
+  interview: Interview,
+  columns: [Column],
+) -> Bool {
+  checks.any(check => is_found_by(conflict, check, interview, columns, interview.people.size))
+}
+
+// Says whether `check` finds this conflict by looking at the first `people` people.
+spec fn is_found_by(
+  conflict: Conflict,
+  check: Check,
+  interview: Interview,
+  columns: [Column],
+  people: Size,
+) -> Bool {
+  conflict.check == check.name and range_list(0, people).any(at => {
+    truth_of(check.conflict_if, view_of(columns, interview.people.size, at)) is :yes
+      and match check.scope {
+        :household => conflict.person is none and at == 0
+        :person => conflict.person == interview.people[at].id
+      }
+  })
+}
+
+// ## Questions
+
+spec fn Place.names(self, slot: Slot, questionnaire: Questionnaire, interview: Interview) -> Bool {
+  questionnaire.questions.get(slot.question)?.name == @question and match slot.person {
+    some(at) => at < interview.people.size and @person == interview.people[at].id
+    none => @person is none
+  }
+}
+
+// The slot is for one of the questions, and has a person just if that's a question for each.
+pub spec fn is_slot(slot: Slot, questionnaire: Questionnaire, interview: Interview) -> Bool {
+  questionnaire.questions.get(slot.question) is some(question) and match slot.person {
+    some(person) => question.scope is :person and person < interview.people.size
+    none => question.scope is :household
+  }
+}
+
+// The question should be asked, and has no answer.
+pub spec fn is_owed(
+  slot: Slot,
+  questionnaire: Questionnaire,
+  interview: Interview,
+  columns: [Column],
+) -> Bool {
+  (at, person) = (slot.question, slot.person else 0)
+  is_slot(slot, questionnaire, interview)
+    and sheet.entry_at(questionnaire, interview, at, person) is none
+    and sheet.should_ask(questionnaire, interview, columns, at, person) is :yes
+}
+
+spec fn is_next(
+  slot: Slot,
+  questionnaire: Questionnaire,
+  interview: Interview,
+  columns: [Column],
+) -> Bool {
+  is_owed(slot, questionnaire, interview, columns) and every other: Slot {
+    if other.person == slot.person and other.question < slot.question {
+      not is_owed(other, questionnaire, interview, columns)
+    }
+  }
+}
+
+// It has an answer, but isn't known to be asked.
+spec fn is_set_aside(
+  slot: Slot,
+  questionnaire: Questionnaire,
+  interview: Interview,
+  columns: [Column],
+) -> Bool {
+  (at, person) = (slot.question, slot.person else 0)
+  is_slot(slot, questionnaire, interview)
+    and sheet.entry_at(questionnaire, interview, at, person) is not none
+    and sheet.should_ask(questionnaire, interview, columns, at, person) is not :yes
+}
+
+// The interview has finished, or a later question has been answered. For a person's question, that
+// has to be by them or for the household.
+spec fn is_passed(
+  slot: Slot,
+  questionnaire: Questionnaire,
+  interview: Interview,
+  columns: [Column],
+) -> Bool {
+  interview.is_finished or any person in 0..interview.people.size {
+    (slot.person is none or slot.person == person)
+      and any later in 0..questionnaire.questions.size {
+        later > slot.question and is_reached(questionnaire, interview, columns, later, person)
+      }
+  }
+}
+
+// It has an answer, and isn't skipped.
+spec fn is_reached(
+  questionnaire: Questionnaire,
+  interview: Interview,
+  columns: [Column],
+  at: Size,
+  person: Size,
+) -> Bool {
+  sheet.entry_at(questionnaire, interview, at, person) is not none
+    and sheet.should_ask(questionnaire, interview, columns, at, person) is not :no
+}
+
+// ## Finishing
+
+// No question is owed an answer, and no contradiction stands.
+pub spec fn is_resolved(
+  questionnaire: Questionnaire,
+  interview: Interview,
+  columns: [Column],
+) -> Bool {
+  (every slot: Slot { not is_owed(slot, questionnaire, interview, columns) })
+    and every conflict: Conflict {
+      not stands(conflict, questionnaire.checks, interview, columns)
+    }
+}
+
+// Every check is known to pass for every person, though one for the household is only made once.
+pub spec fn passes_every_check(
+  questionnaire: Questionnaire,
+  interview: Interview,
+  columns: [Column],
+) -> Bool {
+  every check in questionnaire.checks {
+    every person in 0..interview.people.size {
+      truth_of(check.conflict_if, view_of(columns, interview.people.size, person)) is :no
+    }
+  }
+}
