@@ -63,7 +63,7 @@ pub fn Review.new(questionnaire: Questionnaire, interview: Interview) -> Review 
   claim result.is_clean() == is_resolved(questionnaire, interview, cells)
 
   columns = sheet.fill(questionnaire, interview)
-  unanswered = unanswered_slots(questionnaire, interview, columns)
+  unanswered = slots_in(:unanswered, questionnaire, interview, columns)
   var warnings = conflicts(questionnaire.checks, interview, columns)
   missed = passed_over(questionnaire, interview, columns, unanswered)
   for done, slot in missed {
@@ -89,7 +89,7 @@ pub fn Review.new(questionnaire: Questionnaire, interview: Interview) -> Review 
     set_aside: places_of(
       questionnaire,
       interview,
-      set_aside_slots(questionnaire, interview, columns),
+      slots_in(:set_aside, questionnaire, interview, columns),
     ),
   }
 }
@@ -157,15 +157,19 @@ fn conflicts(checks: [Check], interview: Interview, columns: [Column]) -> Set<Wa
 
 // ## Questions
 
-// Returns the slots that `wanted` picks, given each one's question and subject, in the order that
-// they're asked.
-fn slots_where(
+type Listing = unanswered | set_aside
+
+// Returns the slots that belong in a listing, in the order that they're asked.
+fn slots_in(
+  listing: Listing,
   questionnaire: Questionnaire,
   interview: Interview,
-  wanted: fn(Size, Size) -> Bool,
+  columns: [Column],
 ) -> List<Slot> {
+  proved require sheet.is_sheet(questionnaire, interview, columns)
+
   claim every slot: Slot {
-    result.has(slot) == is_picked(slot, questionnaire, interview, wanted)
+    result.has(slot) == listing.has(slot, questionnaire, interview, columns)
   }
 
   claim is_in_order(result)
@@ -174,73 +178,48 @@ fn slots_where(
   for at, question in questionnaire.questions {
     invariant is_in_order(found)
     invariant every slot: Slot {
-      found.has(slot) == (slot.question < at and is_picked(slot, questionnaire, interview, wanted))
+      found.has(slot)
+        == (slot.question < at and listing.has(slot, questionnaire, interview, columns))
     }
 
     for subject in 0..subjects(question.scope, interview) {
       invariant is_in_order(found)
       invariant every slot: Slot {
-        found.has(slot)
-          == ((slot.question < at or (slot.question == at and (slot.person else 0) < subject))
-            and is_picked(slot, questionnaire, interview, wanted))
+        is_earlier = slot.question < at or (slot.question == at and (slot.person else 0) < subject)
+        found.has(slot) == (is_earlier and listing.has(slot, questionnaire, interview, columns))
       }
 
-      if wanted(at, subject) { found.push(sheet.slot_of(questionnaire, at, subject)) }
+      belongs = match listing {
+        :unanswered => columns[at][subject] is :missing
+          and sheet.is_asked(questionnaire, interview, columns[..at], subject) is :yes
+        :set_aside => columns[at][subject] is :skipped | :missing
+          and interview.entry(sheet.slot_of(questionnaire, at, subject)) is not none
+      }
+
+      if belongs { found.push(sheet.slot_of(questionnaire, at, subject)) }
     }
   }
 
   found
 }
 
+spec fn Listing.has(
+  self,
+  slot: Slot,
+  questionnaire: Questionnaire,
+  interview: Interview,
+  columns: [Column],
+) -> Bool {
+  match self {
+    :unanswered => is_owed(slot, questionnaire, interview, columns)
+    :set_aside => is_set_aside(slot, questionnaire, interview, columns)
+  }
+}
+
 spec fn is_in_order(slots: [Slot]) -> Bool {
   every later in 0..slots.size {
     every earlier in 0..later { slots[earlier].question <= slots[later].question }
   }
-}
-
-spec fn is_picked(
-  slot: Slot,
-  questionnaire: Questionnaire,
-  interview: Interview,
-  wanted: fn(Size, Size) -> Bool,
-) -> Bool {
-  is_slot(slot, questionnaire, interview) and wanted(slot.question, slot.person else 0)
-}
-
-fn unanswered_slots(
-  questionnaire: Questionnaire,
-  interview: Interview,
-  columns: [Column],
-) -> List<Slot> {
-  proved require sheet.is_sheet(questionnaire, interview, columns)
-
-  claim every slot: Slot {
-    result.has(slot) == is_owed(slot, questionnaire, interview, columns)
-  }
-
-  claim is_in_order(result)
-
-  slots_where(questionnaire, interview, (at, subject) => columns[at][subject] is :missing)
-    .filter(slot => {
-      sheet.is_asked(questionnaire, interview, columns[..slot.question], slot.person else 0) is :yes
-    })
-}
-
-fn set_aside_slots(
-  questionnaire: Questionnaire,
-  interview: Interview,
-  columns: [Column],
-) -> List<Slot> {
-  proved require sheet.is_sheet(questionnaire, interview, columns)
-
-  claim every slot: Slot {
-    result.has(slot) == is_set_aside(slot, questionnaire, interview, columns)
-  }
-
-  slots_where(questionnaire, interview, (at, subject) => {
-    columns[at][subject] is :skipped | :missing
-      and interview.entry(sheet.slot_of(questionnaire, at, subject)) is not none
-  })
 }
 
 fn first_for_each(slots: [Slot]) -> List<Slot> {
