@@ -27,6 +27,9 @@ SPEC.md leaves these open. Each says what the server does for now.
 4. A finished interview comes back as one record for each person, with that person's latest answers.
 5. A finished interview's records never change, until the interview is deleted.
 6. An answer that the server has confirmed is never lost, even if the server crashes.
+7. An interview finishes without `force` just when nothing is left to ask or to put right, and its
+   records then have no missing code.
+8. An interview follows the same questionnaire until it's deleted.
 
 ## Other rules
 - An answer to a question that isn't being asked is accepted, and set aside until its branch opens.

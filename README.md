@@ -69,20 +69,48 @@ A condition is undecided while it turns on a missing answer. An undecided check 
 [NOTES.md](NOTES.md) has the finer rules, and [src/limits.stet](src/limits.stet) has the sizes, such as 1,000 questions, 50 people and 1 MiB to a line.
 
 ## What's proved, and what isn't
-These are proved of the code that works out records and warnings. They take each condition's truth as given: reading and evaluating conditions is only tested.
+The proofs begin once a request has been read from its JSON, and a condition from its text. They end at the reply, before it's written as JSON. They cover the calls that return, so they don't rule out a panic, and they take the store's word for what it holds.
 
-- There's one record for each person, with a code for each question. It's that person's or the household's entered answer if the question is asked, skipped if it isn't, and missing if it's unanswered or undecided.
+**Conditions**
+- A condition is evaluated as the table above says. [src/meaning.stet](src/meaning.stet) states that apart from the code, and the other claims go by it.
+- Only a missing answer can leave a condition undecided. Once it's decided, no value of the missing answers could overturn it.
+- A check is made once just if it uses none of the subject's own answers. Such a check, or a household question's skip rule, comes out the same for every person.
+
+**Answers**
+- An `answer` or a `clear` changes the interview, question and person that it names, and no other answer. A number, a label, "refused" and "unknown" are each entered as what they say.
+- An interview turns down a valid answer just when it has finished.
+- A person joins with no answers. Joining, leaving and finishing change nobody else's answers, nor the household's.
+
+**Records**
+- There's one record for each person, with a code for each question and nothing else. It's that person's or the household's entered answer if the question is asked, skipped if it isn't, and missing if it's unanswered or undecided.
 - An answer on a branch that isn't open has no effect on any code.
 - No question accepts a reserved code as an answer, and a code can only mean one thing.
-- Entering a valid answer replaces the earlier one, changes no other, and is refused just when the interview has finished.
-- A contradiction is flagged for just as long as its check holds. A question is only flagged as missed while it should be asked and has no answer. That every missed question is flagged is only tested.
+
+**Warnings**
+- A contradiction is flagged for just as long as its check holds. A question is flagged as missed just while it should be asked, has no answer and has been passed, as NOTES.md defines that.
 - `raised` and `withdrawn` are exactly the difference between the warnings before and after.
+- `next` has the first question that each person and the household owe an answer to, and `set_aside` has the answers that are left out of the records. Neither has anything else.
+- Replies carry those same warnings, lists and records, and `status` says truly whether the interview has finished.
 
-It's also proved that a connection's requests are only run once its token has been accepted.
+**Finishing**
+- An open interview finishes without `force` just when no question is owed an answer and no contradiction stands.
+- Its records then have no missing code, and every check passes for every person. That's proved for a questionnaire as `define` makes it. That it's the same when it's read back from disk is only tested.
 
-**Checked at run time:** the four codes differ; no value is written as a reserved code; a finished interview never changes until it's deleted; a questionnaire that's in use never changes.
+**Stored data and access**
+- A questionnaire is only accepted under a taken id if all of it is the same.
+- No request changes a finished interview, except by deleting it. None changes or deletes a questionnaire that's in use, or moves an interview to another. These are also checked at run time, on every change.
+- A connection's requests are only run once its token has been accepted, and nothing else that a connection does can reach the stored data.
 
-**Only tested:** everything between that code and the socket, such as finding the question and person that a request names, naming a missed question in its warning, and writing the JSON; `next`, `set_aside`, and when an interview may finish; that confirmed answers survive crashes and disk faults; and clients that act at once. Random interviews are compared with a model that's written by hand, and test/run.stet runs the built server at its largest sizes.
+**Checked at run time:** the four codes differ, and no value is written as a reserved code.
+
+**Only tested:**
+- Reading and writing JSON, including an answer's `value`, and reading a condition's text.
+- Turning a definition's ranges and choices into the numbers that a question accepts. The claims about answers take those as given.
+- That `define`, `start`, `add_person`, `remove_person` and `delete_questionnaire` hand the right fields to the proved code, and that `status` reads the latest state.
+- The order of the items in `warnings`, `next`, `set_aside` and `codes`, and the `reason` of each error.
+- That confirmed answers and finished records survive crashes and disk faults, and what happens when clients act at once.
+
+Random interviews are compared with two models that call none of the server's code. One is of the sample survey, and the other is of made-up questionnaires, with their own codes, counts and checks. test/run.stet runs the built server at its largest sizes. The quota of 1,000,000 interviews isn't tested.
 
 ## The code
 | In src/ | |
@@ -92,3 +120,4 @@ It's also proved that a connection's requests are only run once its token has be
 | `questionnaire`, `question`, `codes`, `condition`, `condition_parser` | What's asked, and of whom |
 | `interview` | What was entered |
 | `sheet`, `review` | What that amounts to: records and warnings |
+| `meaning`, `review_terms`, `proofs/` | The terms that claims are made in, and the steps of their proofs. None of it runs |
