@@ -176,14 +176,7 @@ fn slots_in(
 
   var found = List<Slot>()
   for at, question in questionnaire.questions {
-    invariant is_in_order(found)
-    invariant every slot: Slot {
-      found.has(slot)
-        == (slot.question < at and listing.has(slot, questionnaire, interview, columns))
-    }
-
     for subject in 0..subjects(question.scope, interview) {
-      invariant is_in_order(found)
       invariant every slot: Slot {
         is_earlier = slot.question < at or (slot.question == at and (slot.person else 0) < subject)
         found.has(slot) == (is_earlier and listing.has(slot, questionnaire, interview, columns))

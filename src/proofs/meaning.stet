@@ -127,6 +127,7 @@ proof fn sum_is_exact(sum: Sum, view: View) {
 
   // A range in what's subtracted would widen the sum just as much.
   prove every term in sum.subtracted { least_of(term, view) == most_of(term, view) } by {
+    // It's exact for the same reason as a term that's added.
     term_is_exact(term, view)
   }
 }
