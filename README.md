@@ -94,12 +94,12 @@ The proofs begin once a request has been read from its JSON, and a condition fro
 
 **Finishing**
 - An open interview finishes without `force` just when no question is owed an answer and no contradiction stands.
-- Its records then have no missing code, and every check passes for every person. That's proved for a questionnaire as `define` makes it. That it's the same when it's read back from disk is only tested.
+- Its records then have no missing code, and every check passes for every person.
 
 **Stored data and access**
 - A questionnaire is only accepted under a taken id if all of it is the same.
 - No request changes a finished interview, except by deleting it. None changes or deletes a questionnaire that's in use, or moves an interview to another. These are also checked at run time, on every change.
-- A connection's requests are only run once its token has been accepted, and nothing else that a connection does can reach the stored data.
+- A connection's requests are only run once its token has been accepted, and nothing else that a connection does can reach the store.
 
 **Checked at run time:** the four codes differ, and no value is written as a reserved code.
 
@@ -107,6 +107,7 @@ The proofs begin once a request has been read from its JSON, and a condition fro
 - Reading and writing JSON, including an answer's `value`, and reading a condition's text.
 - Turning a definition's ranges and choices into the numbers that a question accepts. The claims about answers take those as given.
 - That `define`, `start`, `add_person`, `remove_person` and `delete_questionnaire` hand the right fields to the proved code, and that `status` reads the latest state.
+- That a questionnaire is the same when it's read back from disk. What's proved about a check that's made once, and about the records of an unforced finish, is for a questionnaire as `define` makes it.
 - The order of the items in `warnings`, `next`, `set_aside` and `codes`, and the `reason` of each error.
 - That confirmed answers and finished records survive crashes and disk faults, and what happens when clients act at once.
 
