@@ -352,6 +352,30 @@ test "an interview that's cut short comes back with what's wrong in it" {
   })
 }
 
+const hours = `
+  {"questions":[
+    {"name":"age","min":0,"max":120},
+    {"name":"works","choices":{"yes":1,"no":2},"ask_if":"age >= 15"},
+    {"name":"hours","min":0,"max":168,"ask_if":"works is not skipped"},
+    {"name":"grade","min":0,"max":12,"ask_if":"works is skipped"}],
+   "checks":[{"name":"overworked","conflict_if":"hours > 40 and age < 18"}]}
+  `.replace("\n", "")
+
+test "a rule on whether a question is skipped doesn't wait for that question's answer" {
+  with_server(() => {
+    start_interview(hours)
+    _ = send(answer("ann", "age", "15"))
+    reply = send(answer("ann", "hours", "60"))
+    expect field(reply, "set_aside") == "[]"
+    expect field(reply, "raised").contains("overworked")
+
+    // Bo has no age, so nobody knows whether he's asked about work.
+    ann = `{"person":"ann","codes":{"age":15,"works":-9,"hours":60,"grade":-1}}`
+    bo = `{"person":"bo","codes":{"age":-9,"works":-9,"hours":-9,"grade":-9}}`
+    expect records_in(send(force_finish)) == "[{ann},{bo}]"
+  })
+}
+
 fn roster(change: Str, person: Str) -> Text {
   "\{\"type\":\"{change}_person\",\"interview\":\"h\",\"person\":\"{person}\"}"
 }
