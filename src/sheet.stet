@@ -3,9 +3,9 @@
 // change, so nothing is left over from an answer that has been corrected.
 import json { Json }
 import ./codes { Cell, Number }
-import ./condition { Column, Truth }
+import ./condition { Column, Pattern, Reference, Truth }
 import ./interview { Entry, Interview, Slot }
-import ./meaning { truth_of, view_of }
+import ./meaning { truth_of, View, view_of }
 import ./names { Id, Name }
 import ./questionnaire { Questionnaire }
 
@@ -155,6 +155,29 @@ pub proof fn closed_answers_have_no_effect(
       columns[..last],
       other_columns[..last],
     )
+  }
+}
+
+// No answer is waited for in vain. Once a question is being asked, an `is` test of it stays
+// undecided only if one answer would pass the test and another would fail it.
+pub proof fn only_an_answer_that_matters_is_awaited(
+  questionnaire: Questionnaire,
+  interview: Interview,
+  columns: [Column],
+  view: View,
+  reference: Reference,
+  pattern: Pattern,
+) {
+  spec person = if reference.whose is :member { view.member } else { view.subject }
+
+  require is_sheet(questionnaire, interview, columns), view.columns == columns
+  require reference.question < columns.size, 0 <= person < interview.people.size
+  require should_ask(questionnaire, interview, columns, reference.question, person) is :yes
+
+  claim if truth_of(:matches(reference, pattern), view) is :undecided
+      or truth_of(:differs(reference, pattern), view) is :undecided {
+    (any entry: Entry { meaning.fits(entry.cell(), pattern) })
+      and any entry: Entry { meaning.misfits(entry.cell(), pattern) }
   }
 }
 

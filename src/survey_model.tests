@@ -57,8 +57,37 @@ fn SurveyModel.sheet(self) -> Sheet {
   sheet
 }
 
+fn Sheet.spot(self, mention: Mention, subject: Str, member: Str) -> Spot {
+  @model.spot(mention.question, if mention.is_member { member } else { subject })
+}
+
 fn Sheet.cell(self, mention: Mention, subject: Str, member: Str) -> Held {
-  @cells[@model.spot(mention.question, if mention.is_member { member } else { subject })]
+  @cells[@spot(mention, subject, member)]
+}
+
+// What a spot could hold once nothing is missing. No word tells one number of a range from another,
+// so the codes of the choices do for those too.
+fn Sheet.prospects(self, spot: Spot) -> List<Held> {
+  if @cells[spot] is not :missing { return [@cells[spot]] }
+  var prospects = survey.choices.map(((_, code)) => Held.number(code)) + [:refused, :unknown]
+  if @is_asked[spot] is none { prospects.push(:skipped) }
+  prospects
+}
+
+fn Held.is_called(self, word: Str) -> Bool {
+  match self {
+    :number(number) =>
+      word == "answered" or survey.choices.any(((label, code)) => label == word and code == number)
+    :refused => word == "refused"
+    :unknown => word == "unknown"
+    :skipped => word == "skipped"
+    :missing => false
+  }
+}
+
+// A rule is decided when it would come out the same in every case.
+fn agreed(outcomes: [Bool]) -> Bool? {
+  if outcomes.has(true) and outcomes.has(false) { none } else { outcomes[0] }
 }
 
 fn Sheet.truth(self, rule: Rule, subject: Str, member: Str) -> Bool? {
@@ -74,20 +103,9 @@ fn Sheet.truth(self, rule: Rule, subject: Str, member: Str) -> Bool? {
         none
       }
     }
-    :test(mention, word, is_negated) => {
-      words: List<Text> = match @cell(mention, subject, member) {
-        :number(number) => [
-          "answered",
-          survey.choices.first_where(((_, code)) => code == number)?.0 else "",
-        ]
-        :refused => ["refused"]
-        :unknown => ["unknown"]
-        :skipped => ["skipped"]
-        :missing => return none
-      }
-
-      words.has(word) != is_negated
-    }
+    :test(mention, word, is_negated) => agreed(
+      @prospects(@spot(mention, subject, member)).map(held => held.is_called(word) != is_negated)
+    )
     :compare(left, symbol, right) => @comparison(
       left + right.map(part => Part { ..part, sign: -part.sign }),
       symbol,
@@ -122,7 +140,7 @@ fn Sheet.comparison(self, parts: [Part], symbol: Str, subject: Str, member: Str)
     else => total >= 0
   })
 
-  if outcomes.has(true) and outcomes.has(false) { none } else { outcomes[0] }
+  agreed(outcomes)
 }
 
 fn Sheet.values(self, operand: Operand, subject: Str, member: Str) -> List<Int> {
