@@ -64,7 +64,7 @@ A definition has `questions`, and optionally `checks` and `codes`. [src/sample.t
 | `count(member.age > age) == 0` | Counts the household's members. `member.age` is each member's answer, and `age` is this person's. |
 | `age < 15 or (age < 25 and works is no)` | `and` binds tighter than `or`. |
 
-A condition is undecided while it turns on a missing answer. An undecided check raises nothing, and a question with an undecided skip rule is coded as missing.
+A condition is undecided while it turns on a missing answer. `works is skipped` goes by the skip rule of `works` alone, so it doesn't wait for that answer. An undecided check raises nothing, and a question with an undecided skip rule is coded as missing.
 
 [NOTES.md](NOTES.md) has the finer rules, and [src/limits.stet](src/limits.stet) has the sizes, such as 1,000 questions, 50 people and 1 MiB to a line.
 
@@ -73,7 +73,8 @@ The proofs begin once a request has been read from its JSON, and a condition fro
 
 **Conditions**
 - A condition is evaluated as the table above says. [src/meaning.stet](src/meaning.stet) states that apart from the code, and the other claims go by it.
-- Only a missing answer can leave a condition undecided. Once it's decided, no value of the missing answers could overturn it.
+- Only a missing answer can leave a condition undecided. Once it's decided, no value of the missing answers could overturn it, so answering more questions only ever replaces missing codes.
+- An `is` test of a question that's being asked waits for the answer only if that could make it go either way.
 - A check is made once just if it uses none of the subject's own answers. Such a check, or a household question's skip rule, comes out the same for every person.
 
 **Answers**

@@ -7,10 +7,13 @@ pub type Number = Int where -max_number <= it <= max_number
 
 pub type Cell =
   | value(Number)
-  | refused  // The respondent wouldn't say.
-  | unknown  // The respondent didn't know.
-  | skipped  // The skip rules say that it isn't asked.
-  | missing  // It should have been asked, or it can't be told whether it should.
+  | refused    // The respondent wouldn't say.
+  | unknown    // The respondent didn't know.
+  | skipped    // The skip rules say that it isn't asked.
+  | missing    // It's asked, and has no answer.
+  | undecided  // It can't be told whether it's asked. A record codes this as missing too.
+
+pub spec fn Cell.is_gap(self) -> Bool { self is :missing | :undecided }
 
 // The numbers that a questionnaire reserves for cells with no value.
 pub data Codes { refused: Number, unknown: Number, skipped: Number, missing: Number }
@@ -36,7 +39,7 @@ pub spec fn Codes.stands_for(self, code: Number, cell: Cell) -> Bool {
     :refused => code == @refused
     :unknown => code == @unknown
     :skipped => code == @skipped
-    :missing => code == @missing
+    :missing | :undecided => code == @missing
   }
 }
 
@@ -50,13 +53,13 @@ pub fn Codes.encode(self, cell: Cell) -> Number {
     :refused => @refused
     :unknown => @unknown
     :skipped => @skipped
-    :missing => @missing
+    :missing | :undecided => @missing
   }
 }
 
-// Whoever reads a record can never take one kind of cell for another.
+// Whoever reads a record can never take a value, refused, unknown, skipped or a gap for another.
 pub proof fn a_code_has_one_meaning(codes: Codes, code: Number, a: Cell, b: Cell) {
   require codes.stands_for(code, a), codes.stands_for(code, b)
 
-  claim a == b
+  claim a == b or (a.is_gap() and b.is_gap())
 }

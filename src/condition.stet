@@ -108,7 +108,17 @@ table Truth.opposite(self) -> Truth {
 }
 
 fn Pattern.fits(self, cell: Cell) -> Truth {
-  if cell is :missing { return :undecided }
+  if cell is :undecided { return :undecided }
+
+  // A question that's asked isn't skipped, whatever its answer turns out to be.
+  if cell is :missing {
+    return if self is :answered | :exactly(:value(_) | :refused | :unknown) {
+      :undecided
+    } else {
+      :no
+    }
+  }
+
   fits = match self {
     :answered => cell is :value(_)
     :exactly(wanted) => cell == wanted
@@ -192,7 +202,7 @@ fn Term.amount(self, household: Household, viewpoint: Viewpoint) -> Amount {
     :answer(reference) => match household.cell(reference, viewpoint) {
       :value(number) => :between(number, number)
       :refused | :unknown | :skipped => :absent
-      :missing => :awaited
+      :missing | :undecided => :awaited
     }
     :count(condition) => {
       var certain = 0, possible = 0

@@ -78,10 +78,17 @@ test "a missing answer leaves a condition undecided, unless the rest settles it"
       "age > 3 and rooms == 3",
       "age > 3 or rooms == 4",
     ),
-    [:missing],
+    [each(Cell.missing, Cell.undecided)],
   ) == :undecided
   expect truth("age > 3 and rooms == 4", [:missing]) == :no
   expect truth("age > 3 or rooms == 3", [:missing]) == :yes
+}
+
+test "a question that's asked isn't skipped, even before it has an answer" {
+  expect truth("age is skipped", [:missing]) == :no
+  expect truth("age is not skipped", [:missing]) == :yes
+  expect truth(each("age is skipped", "age is not skipped"), [:undecided]) == :undecided
+  expect truth("count(member.age is not skipped) == 2", [:missing, :skipped, :refused]) == :yes
 }
 
 test "a count is decided as soon as the missing answers can't change the outcome" {

@@ -62,12 +62,25 @@ pub spec fn verdict(is_true: Bool, is_false: Bool) -> Truth {
 pub spec fn fits(cell: Cell, pattern: Pattern) -> Bool {
   match pattern {
     :answered => cell is :value(_)
-    :exactly(wanted) => cell is not :missing and cell == wanted
+    :exactly(wanted) => not cell.is_gap() and cell == wanted
   }
 }
 
+// Nothing that the cell could become would fit.
 pub spec fn misfits(cell: Cell, pattern: Pattern) -> Bool {
-  cell is not :missing and not fits(cell, pattern)
+  match pattern {
+    :answered => not cell.is_gap() and cell is not :value(_)
+    :exactly(wanted) => cell is not :undecided and (wanted.is_gap() or not can_become(cell, wanted))
+  }
+}
+
+// What more answers could make of a cell. A question that's asked stays asked.
+pub spec fn can_become(cell: Cell, later: Cell) -> Bool {
+  match cell {
+    :undecided => true
+    :missing => later is not :skipped | :undecided
+    :value(_) | :refused | :unknown | :skipped => later == cell
+  }
 }
 
 // ## Comparisons
@@ -94,7 +107,7 @@ pub spec fn is_absent(term: Term, view: View) -> Bool {
 }
 
 pub spec fn is_awaited(term: Term, view: View) -> Bool {
-  term is :answer(reference) and view.cell(reference) is :missing
+  term is :answer(reference) and view.cell(reference).is_gap()
 }
 
 pub spec fn lacks_number(sum: Sum, view: View) -> Bool {
@@ -216,13 +229,13 @@ pub proof fn is_same_for_everyone(
 
 // ## Missing answers
 
-// `later` is the same, except that some of the missing cells may have been filled in.
+// `later` is the same, except that some of the gaps may have been filled in.
 pub spec fn View.leads_to(self, later: View) -> Bool {
   (later.people, later.subject, later.member) == (@people, @subject, @member)
     and later.columns.size == @columns.size
     and every at, column in @columns {
       later.columns[at].size == column.size
-        and every person, cell in column { cell is :missing or later.columns[at][person] == cell }
+        and every person, cell in column { can_become(cell, later.columns[at][person]) }
     }
 }
 
@@ -250,7 +263,7 @@ pub proof fn decided_is_final(condition: Condition, view: View, later: View) {
 
 pub spec fn has_no_gaps(columns: [Column]) -> Bool {
   every column in columns {
-    every cell in column { cell is not :missing }
+    every cell in column { not cell.is_gap() }
   }
 }
 

@@ -184,8 +184,7 @@ fn slots_in(
 
       belongs = match listing {
         :unanswered => columns[at][subject] is :missing
-          and sheet.is_asked(questionnaire, interview, columns[..at], subject) is :yes
-        :set_aside => columns[at][subject] is :skipped | :missing
+        :set_aside => columns[at][subject] is :skipped | :undecided
           and interview.entry(sheet.slot_of(questionnaire, at, subject)) is not none
       }
 

@@ -31,7 +31,7 @@ pub fn fill(questionnaire: Questionnaire, interview: Interview) -> List<Column> 
 }
 
 // Says whether a person is asked the question that follows the columns in `earlier`.
-pub fn is_asked(
+fn is_asked(
   questionnaire: Questionnaire,
   interview: Interview,
   earlier: [Column],
@@ -59,7 +59,7 @@ table settle(is_asked: Truth, entry: Entry?) -> Cell {
   :yes       | some(given) => given.cell()
   :yes       | none        => :missing
   :no        | _           => :skipped
-  :undecided | _           => :missing
+  :undecided | _           => :undecided
 }
 
 // What a question's skip rule says for a person, given the cells before that question.
@@ -119,7 +119,8 @@ spec fn is_right(cell: Cell, is_asked: Truth, entry: Entry?) -> Bool {
     :refused => is_asked is :yes and entry is some(:refused)
     :unknown => is_asked is :yes and entry is some(:unknown)
     :skipped => is_asked is :no
-    :missing => is_asked is :undecided or (is_asked is :yes and entry is none)
+    :missing => is_asked is :yes and entry is none
+    :undecided => is_asked is :undecided
   }
 }
 
@@ -158,6 +159,55 @@ pub proof fn closed_answers_have_no_effect(
   }
 }
 
+// Answering more questions only fills gaps. It never changes a code, or closes a branch that's
+// open.
+pub proof fn more_answers_only_fill_gaps(
+  questionnaire: Questionnaire,
+  interview: Interview,
+  later: Interview,
+  columns: [Column],
+  later_columns: [Column],
+) {
+  spec people = interview.people.size
+
+  require columns.size == later_columns.size <= questionnaire.questions.size
+  require is_filled(questionnaire, interview, columns),
+    is_filled(questionnaire, later, later_columns)
+  require later.people.size == people
+  require every at in 0..columns.size {
+    every person in 0..people {
+      entry = entry_at(questionnaire, interview, at, person)
+      entry is none or entry_at(questionnaire, later, at, person) == entry
+    }
+  }
+
+  claim every at in 0..columns.size {
+    every person in 0..people {
+      meaning.can_become(columns[at][person], later_columns[at][person])
+    }
+  }
+
+  if columns.size > 0 {
+    last = columns.size - 1
+    more_answers_only_fill_gaps(
+      questionnaire,
+      interview,
+      later,
+      columns[..last],
+      later_columns[..last],
+    )
+    prove every person in 0..people {
+      meaning.can_become(columns[last][person], later_columns[last][person])
+    } by {
+      meaning.decided_is_final(
+        questionnaire.questions[last].ask_if,
+        view_of(columns[..last], people, person),
+        view_of(later_columns[..last], people, person),
+      )
+    }
+  }
+}
+
 // No answer is waited for in vain. Once a question is being asked, an `is` test of it stays
 // undecided only if one answer would pass the test and another would fail it.
 pub proof fn only_an_answer_that_matters_is_awaited(
@@ -178,6 +228,14 @@ pub proof fn only_an_answer_that_matters_is_awaited(
       or truth_of(:differs(reference, pattern), view) is :undecided {
     (any entry: Entry { meaning.fits(entry.cell(), pattern) })
       and any entry: Entry { meaning.misfits(entry.cell(), pattern) }
+  }
+
+  // One of these passes the test, and one fails it.
+  number: Number = if pattern is :exactly(:value(wanted)) { wanted } else { 0 }
+  entries = [Entry.value(number), Entry.refused, Entry.unknown]
+  prove if truth_of(:matches(reference, pattern), view) is :undecided {
+    entries.any(entry => meaning.fits(entry.cell(), pattern))
+      and entries.any(entry => meaning.misfits(entry.cell(), pattern))
   }
 }
 

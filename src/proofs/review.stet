@@ -21,7 +21,7 @@ pub proof fn gaps_are_owed(
     question = questionnaire.questions[at]
     gaps_are_owed(questionnaire, interview, columns, at)
     sheet.household_is_treated_alike(questionnaire, interview, columns)
-    prove every person in 0..interview.people.size { columns[at][person] is not :missing } by {
+    prove every person in 0..interview.people.size { not columns[at][person].is_gap() } by {
       meaning.is_decided_without_gaps(
         question.ask_if,
         view_of(columns[..at], interview.people.size, person),
