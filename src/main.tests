@@ -122,6 +122,18 @@ test "when a change can't be saved, the requests behind it aren't run" {
   })
 }
 
+test "a reply doesn't wait for the requests that were sent behind it" {
+  with_server(() => {
+    start_interview(ages)
+    set_disk_fault(:slow(1s))
+    requests = List.filled_by(3, age => answer("ann", "age", "{age}") + "\n").join("")
+    for sent in [requests, "", ""] {
+      replies = write_bytes("client", sent, 10s).bytes().utf8_lossy().lines().map(is_progress)
+      expect replies == [true]
+    }
+  })
+}
+
 test "a shutdown doesn't wait for an idle client" {
   with_server(() => {
     expect send(define("ages", ages)) == ok
