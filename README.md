@@ -28,7 +28,7 @@ Ann's 30 years of work raise `too_long`, and correcting her age withdraws it. Bo
     {"type":"records","records":[{"person":"ann","codes":{"age":54,"years":30}},{"person":"bo","codes":{"age":9,"years":-1}}],"warnings":[]}
 
 ## The protocol
-Each message is one line of JSON with a `type`, and every request gets one reply, in order. A change is on disk before its reply is sent. A connection can carry any number of interviews, and an interview can move between connections.
+Each message is one line of JSON with a `type`, and every request gets one reply, in order. A change is on disk before its reply is sent, and a reply never waits for a later request. A connection can carry any number of interviews, and an interview can move between connections.
 
 | Request | Fields | Reply |
 |-|-|-|

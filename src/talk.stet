@@ -39,6 +39,7 @@ fn signs_in(edit connection: listener.Connection, tokens: config.Tokens) -> Bool
 
 fn serve_requests(edit connection: listener.Connection) {
   loop {
+    connection.flush()      // The last reply mustn't wait for a request that has already arrived.
     connection.mark_idle()  // A shutdown doesn't wait for a connection that is between requests.
     line = connection.read_line(max_line_size)
     outcome = commands.run(protocol.parse(line)) catch e {
