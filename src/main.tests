@@ -477,6 +477,20 @@ test "a client that doesn't sign in is turned away, and its later lines aren't r
   })
 }
 
+test "a sign_in is read like any other request, with no unknown or repeated field" {
+  extra = each(`"read_only":true`, `"token":"guess"`)
+  with_server(() => {
+    expect reason_of(send("\{\"type\":\"sign_in\",\"token\":\"{token}\",{extra}}", on: "other"))
+      == "unauthorized"
+  })
+}
+
+test "a client can begin its stream with a byte-order mark" {
+  with_server(() => {
+    expect send("\u{feff}\{\"type\":\"sign_in\",\"token\":\"{token}\"}", on: "other") == ok
+  })
+}
+
 test "a stranger is told the same thing, whatever is stored and however close their guess" {
   guess = each("", token.first_bytes(31), "{token}0", token.upper_ascii(), "center:{token}")
   has_interview = each(true, false)
