@@ -45,6 +45,7 @@ SPEC.md leaves these open. Each says what the server does for now.
 - Interviews are kept until a client deletes them.
 - If several clients answer one question, the last answer to arrive wins. Only the client that made
   a change is told what it raised and withdrew, so the others should go by `warnings`.
-- A request with a field that the protocol doesn't have is rejected.
+- A request with a repeated field, or one that the protocol doesn't have, is rejected. For a
+  `sign_in`, the reason is `unauthorized`.
 - The connection is closed after a failed sign-in, a line that's too long or an `unavailable`, and
   after 30 seconds of silence before signing in or an hour of it afterward.

@@ -62,7 +62,7 @@ pub data Error { reason: Reason, message: Text }
 pub Reply is Json { tag = :member("type") }
 
 pub fn parse_token(line: [u8]) -> Text? {
-  :sign_in(sign_in) = try json.try_decode<Greeting>(try line.utf8())
+  :sign_in(sign_in) = json.decode_strict<Greeting>(line) catch _ { return none }
   sign_in.token
 }
 
