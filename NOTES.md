@@ -3,6 +3,21 @@
 ## Open questions
 SPEC.md leaves these open. Each says what the server does for now.
 
+- **Should records be stored when an interview finishes?** They aren't. Its answers are, and the
+  records are worked out from those each time. So a new version of the server that evaluates a
+  condition differently also changes old records. Storing them would prevent that, but would keep
+  any mistake in them too.
+- **Should a refusal be able to raise a contradiction?** In a `count` it can. A member who refused
+  their age isn't counted by `member.age > 17`, so `count(member.age > 17) == 0` flags a household
+  that may well have an adult. The check has to add `or member.age is not answered`. The alternative
+  is to treat such a member as one who may or may not count.
+- **Should a forced finish list the answers that it leaves out?** It doesn't, though `status` does.
+  If someone joins just before a hang-up and has no age, a rule such as `count(member.age < 6) == 0`
+  is undecided again, and the answers behind it are coded as missing. Only the age is flagged.
+- **How hard should the server try to decide a condition?** It judges each comparison and each `is`
+  by itself, and a comparison waits for every answer in it. So `count(member.age > age) > 0` is
+  undecided for someone who lives alone and has no age, though no age could make it true. After a
+  forced finish, the question behind it is then missing rather than skipped.
 - **Is a question "skipped" or "missing" when the answer that its skip rule needs was never
   entered?** It's missing, since nobody knows that it wasn't meant to be asked. Any answer that it
   has stays out of the record until the rule can be decided.
@@ -42,7 +57,11 @@ SPEC.md leaves these open. Each says what the server does for now.
 - Numbers are whole, with at most 12 digits.
 - Defining the same questionnaire again does nothing. Defining a different one under its id is
   rejected, and it can only be deleted once its interviews have been.
-- Interviews are kept until a client deletes them.
+- Interviews are kept until a client deletes them. They're also held in memory, and once three
+  quarters of that is used, a change that needs more gets `unavailable`.
+- A reply needs 1 KB of spare memory for each question and check, times the number of people. If
+  that doesn't come free within 30 seconds, the reply is `unavailable`, even for a change that was
+  saved.
 - If several clients answer one question, the last answer to arrive wins. Only the client that made
   a change is told what it raised and withdrew, so the others should go by `warnings`.
 - A request with a repeated field, or one that the protocol doesn't have, is rejected. For a

@@ -61,10 +61,10 @@ A definition has `questions`, and optionally `checks` and `codes`. [src/sample.t
 |-|-|
 | `years + 14 > age` | Compares sums and differences, with `==`, `!=`, `<`, `<=`, `>` or `>=`. It's false if an answer in it is refused, unknown or skipped. |
 | `works is yes`, `age is not refused` | Tests for a choice's label, or for `answered` (it has a value), `refused`, `unknown` or `skipped`. |
-| `count(member.age > age) == 0` | Counts the household's members. `member.age` is each member's answer, and `age` is this person's. |
+| `count(member.age > age) == 0` | Counts the household's members. `member.age` is each member's answer, and `age` is this person's. A member who refused their age isn't counted here, so a check may need `or member.age is not answered`. |
 | `age < 15 or (age < 25 and works is no)` | `and` binds tighter than `or`. |
 
-A condition is undecided while it turns on a missing answer. `works is skipped` goes by the skip rule of `works` alone, so it doesn't wait for that answer. An undecided check raises nothing, and a question with an undecided skip rule is coded as missing.
+A comparison or an `is` is undecided while it turns on a missing answer, and so is the whole condition, unless its other parts settle it. `works is skipped` goes by the skip rule of `works` alone, so it doesn't wait for that answer. An undecided check raises nothing, and a question with an undecided skip rule is coded as missing.
 
 [NOTES.md](NOTES.md) has the finer rules, and [src/limits.stet](src/limits.stet) has the sizes, such as 1,000 questions, 50 people and 1 MiB to a line.
 
@@ -99,18 +99,18 @@ The proofs begin once a request has been read from its JSON, and a condition fro
 
 **Stored data and access**
 - A questionnaire is only accepted under a taken id if all of it is the same.
-- No request changes a finished interview, except by deleting it. None changes or deletes a questionnaire that's in use, or moves an interview to another. These are also checked at run time, on every change.
+- No request changes a finished interview's answers, except by deleting it. Its records are worked out from those each time, so they stay the same for as long as the server's rules do. No request changes or deletes a questionnaire that's in use, or moves an interview to another. These are also checked at run time, on every change.
 - A connection's requests are only run once its token has been accepted, and nothing else that a connection does can reach the store.
 
 **Checked at run time:** the four codes differ, and no value is written as a reserved code.
 
 **Only tested:**
 - Reading and writing JSON, including an answer's `value`, and reading a condition's text.
-- Turning a definition's ranges and choices into the numbers that a question accepts. The claims about answers take those as given.
+- Turning a definition's ranges and choices into the numbers that a question accepts, and giving each question and check the condition that was written for it. The claims take those as given.
 - That `define`, `start`, `add_person`, `remove_person` and `delete_questionnaire` hand the right fields to the proved code, and that `status` reads the latest state.
 - That a questionnaire is the same when it's read back from disk. What's proved about a check that's made once, and about the records of an unforced finish, is for a questionnaire as `define` makes it.
 - The order of the items in `warnings`, `next`, `set_aside` and `codes`, and the `reason` of each error.
-- That confirmed answers and finished records survive crashes and disk faults, and what happens when clients act at once.
+- That confirmed answers and finished records survive crashes and disk faults, that a reply doesn't wait for later requests, and what happens when clients act at once.
 
 Random interviews are compared with two models that call none of the server's code. One is of the sample survey, and the other is of made-up questionnaires, with their own codes, counts and checks. test/run.stet runs the built server at its largest sizes. The quota of 1,000,000 interviews isn't tested.
 

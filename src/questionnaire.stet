@@ -70,7 +70,7 @@ pub spec fn Check.is_well_scoped(self, questions: [Question]) -> Bool {
 pub fn Questionnaire.new(definition: Definition) -> Questionnaire fails Rejection {
   claim if succeeds { result.is_well_scoped() }
 
-  // Nothing that was defined is dropped.
+  // The codes are kept, and so is each question's name and scope, and each check's name.
   claim if succeeds {
     result.codes == definition.codes
       and result.questions.map(kept => (kept.name, kept.scope))
