@@ -14,28 +14,11 @@ SPEC.md leaves these open. Each says what the server does for now.
 - **Should a forced finish list the answers that it leaves out?** It doesn't, though `status` does.
   If someone joins just before a hang-up and has no age, a rule such as `count(member.age < 6) == 0`
   is undecided again, and the answers behind it are coded as missing. Only the age is flagged.
-- **How hard should the server try to decide a condition?** It judges each comparison and each `is`
-  by itself, and a comparison waits for every answer in it. So `count(member.age > age) > 0` is
-  undecided for someone who lives alone and has no age, though no age could make it true. After a
-  forced finish, the question behind it is then missing rather than skipped.
-- **Is a question "skipped" or "missing" when the answer that its skip rule needs was never
-  entered?** It's missing, since nobody knows that it wasn't meant to be asked. Any answer that it
-  has stays out of the record until the rule can be decided.
-- **And when that earlier answer was refused or unknown?** It's skipped, unless its rule says
-  otherwise, as in `age >= 15 or age is refused`.
-- **Should a branch that's closed and then opened again be asked afresh?** It isn't. Its answers
-  count again, so that a slip of the finger doesn't cost the respondent ten questions.
-- **May an interview finish with warnings?** Only when the client insists, as after a hang-up. The
-  answers that conflict then stay in the records, and the warnings are returned beside them.
-- **When is a question "missed"?** When it should be asked and has no answer, and a later question
-  has been answered by that person or for the household. One person's answers don't go past
-  another's questions, and an answer to a skipped question goes past nothing. Once an interview has
-  finished, every question that should have been asked and wasn't is missed.
 
 ## Rules that must always hold
 1. Refused, unknown, skipped by design and missing are always coded differently, and none of them
    can be mistaken for a real answer.
-2. An answer on a branch that a correction has closed never reaches the final record, and has no
+2. An answer on a branch that isn't open at the finish never reaches the final record, and has no
    effect on anything else in it.
 3. Every contradiction and missed question is flagged, and every warning is withdrawn once the
    answers behind it no longer conflict.
@@ -47,6 +30,18 @@ SPEC.md leaves these open. Each says what the server does for now.
 8. An interview follows the same questionnaire until it's deleted.
 
 ## Other rules
+- A question is coded as missing, and not skipped, when the answer that its skip rule needs was
+  never entered. Any answer that it has stays out of the record until the rule can be decided.
+- When that earlier answer was refused or unknown, the question is skipped, unless its rule says
+  otherwise, as in `age >= 15 or age is refused`.
+- A branch that's closed and then opened again isn't asked afresh. Its answers count again, so that
+  a slip of the finger doesn't cost the respondent ten questions.
+- An interview only finishes with warnings when the client insists, as after a hang-up. The answers
+  that conflict then stay in the records, and the warnings are returned beside them.
+- A question is "missed" when it should be asked and has no answer, and a later question has been
+  answered by that person or for the household. One person's answers don't go past another's
+  questions, and an answer to a skipped question goes past nothing. Once an interview has finished,
+  every question that should have been asked and wasn't is missed.
 - An answer to a question that isn't being asked is accepted, and set aside until its branch opens.
 - Removing a person removes their answers. The last person can't be removed.
 - A household's answers are repeated in each person's record.

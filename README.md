@@ -66,6 +66,8 @@ A definition has `questions`, and optionally `checks` and `codes`. [src/sample.t
 
 A comparison or an `is` is undecided while it turns on a missing answer, and so is the whole condition, unless its other parts settle it. `works is skipped` goes by the skip rule of `works` alone, so it doesn't wait for that answer. An undecided check raises nothing, and a question with an undecided skip rule is coded as missing.
 
+Each comparison is judged by itself, and waits for every answer in it, even one that couldn't change the outcome. So `count(member.age > age) > 0` is undecided for someone who lives alone and has no age, though no age could make it true. After a forced finish, the question behind it is then missing rather than skipped.
+
 [NOTES.md](NOTES.md) has the finer rules, and [src/limits.stet](src/limits.stet) has the sizes, such as 1,000 questions, 50 people and 1 MiB to a line.
 
 ## What's proved, and what isn't
