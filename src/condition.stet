@@ -29,15 +29,18 @@ pub type Condition =
 
 pub const always: Condition = :all_of([])
 
-// A condition is undecided while it turns on an answer that's missing.
+// A condition is undecided while it turns on an answer that's missing. A check is also undecided if
+// it turns on counting an answer that's refused or unknown.
 pub type Truth = yes | no | undecided
 
+pub type Purpose = skip_rule | check
+
 // The positions in the household that a Reference can mean.
-data Viewpoint { subject: Size, member: Size }
+data Viewpoint { subject: Size, member: Size, is_counting: Bool = false }
 
 // `columns` has to include every question that the condition mentions.
 pub fn Condition.truth(self, columns: [Column], people: Size, subject: Size) -> Truth {
-  claim result == truth_of(self, meaning.view_of(columns, people, subject))
+  claim result == truth_of(self, meaning.view_of(columns, people, subject, :skip_rule))
 
   @truth_in(Household { columns, people }, Viewpoint { subject, member: subject })
 }
@@ -45,7 +48,11 @@ pub fn Condition.truth(self, columns: [Column], people: Size, subject: Size) -> 
 data Household { columns: [Column], people: Size }
 
 spec fn Household.view(self, viewpoint: Viewpoint) -> View {
-  View { columns: @columns, people: @people, subject: viewpoint.subject, member: viewpoint.member }
+  View {
+    ..meaning.view_of(@columns, @people, viewpoint.subject, :skip_rule),
+    member: viewpoint.member,
+    is_counting: viewpoint.is_counting,
+  }
 }
 
 fn Household.cell(self, reference: Reference, viewpoint: Viewpoint) -> Cell {
@@ -209,7 +216,7 @@ fn Term.amount(self, household: Household, viewpoint: Viewpoint) -> Amount {
       for member in 0..household.people {
         invariant possible == certain + meaning.members_with(:undecided, condition, view, member)
 
-        truth = condition.truth_in(household, Viewpoint { ..viewpoint, member })
+        truth = condition.truth_in(household, Viewpoint { ..viewpoint, member, is_counting: true })
         if truth is :yes { certain += 1 }
         if truth is not :no { possible += 1 }
       }

@@ -3,17 +3,24 @@
 part proofs/meaning
 
 import ./codes { Cell }
-import ./condition { Column, Condition, Operator, Pattern, Reference, Sum, Term, Truth }
+import ./condition { Column, Condition, Operator, Pattern, Purpose, Reference, Sum, Term, Truth }
 import ./question { Question }
 
 // A household's cells, with the positions of the person who's asked and the one who's counted.
-pub spec data View { columns: List<Column>, people: Int, subject: Int, member: Int }
-
-pub spec fn view_of(columns: [Column], people: Int, subject: Int) -> View {
-  View { columns, people, subject, member: subject }
+pub spec data View {
+  columns: List<Column>,
+  people: Int,
+  subject: Int,
+  member: Int,
+  purpose: Purpose,
+  is_counting: Bool,
 }
 
-pub spec fn View.counting(self, member: Int) -> View { View { ..self, member } }
+pub spec fn view_of(columns: [Column], people: Int, subject: Int, purpose: Purpose) -> View {
+  View { columns, people, subject, member: subject, purpose, is_counting: false }
+}
+
+pub spec fn View.counting(self, member: Int) -> View { View { ..self, member, is_counting: true } }
 
 // Evaluating a condition panics if it names a cell that isn't there, so any value will do for one.
 pub spec fn View.cell_at(self, question: Int, person: Int) -> Cell {
@@ -23,6 +30,17 @@ pub spec fn View.cell_at(self, question: Int, person: Int) -> Cell {
 
 pub spec fn View.cell(self, reference: Reference) -> Cell {
   @cell_at(reference.question, if reference.whose is :member { @member } else { @subject })
+}
+
+// Inside a count in a check, a comparison takes a refused or unknown answer for a missing one.
+pub spec fn View.compared_cell(self, reference: Reference) -> Cell {
+  cell = @cell(reference)
+  if @purpose is :check and @is_counting and cell is :refused | :unknown { :missing } else { cell }
+}
+
+// So does a test for a choice's label.
+pub spec fn View.tested_cell(self, reference: Reference, pattern: Pattern) -> Cell {
+  if pattern is :exactly(:value(_)) { @compared_cell(reference) } else { @cell(reference) }
 }
 
 pub spec fn truth_of(condition: Condition, view: View) -> Truth {
@@ -36,12 +54,12 @@ pub spec fn truth_of(condition: Condition, view: View) -> Truth {
       is_false: parts.all(part => truth_of(part, view) is :no),
     )
     :matches(reference, pattern) => verdict(
-      is_true: fits(view.cell(reference), pattern),
-      is_false: misfits(view.cell(reference), pattern),
+      is_true: fits(view.tested_cell(reference, pattern), pattern),
+      is_false: misfits(view.tested_cell(reference, pattern), pattern),
     )
     :differs(reference, pattern) => verdict(
-      is_true: misfits(view.cell(reference), pattern),
-      is_false: fits(view.cell(reference), pattern),
+      is_true: misfits(view.tested_cell(reference, pattern), pattern),
+      is_false: fits(view.tested_cell(reference, pattern), pattern),
     )
     :compare(left, operator, right) => {
       if lacks_number(left, view) or lacks_number(right, view) { return :no }
@@ -103,11 +121,11 @@ pub spec fn compared(operator: Operator, low: Int, high: Int) -> Truth {
 }
 
 pub spec fn is_absent(term: Term, view: View) -> Bool {
-  term is :answer(reference) and view.cell(reference) is :refused | :unknown | :skipped
+  term is :answer(reference) and view.compared_cell(reference) is :refused | :unknown | :skipped
 }
 
 pub spec fn is_awaited(term: Term, view: View) -> Bool {
-  term is :answer(reference) and view.cell(reference).is_gap()
+  term is :answer(reference) and view.compared_cell(reference).is_gap()
 }
 
 pub spec fn lacks_number(sum: Sum, view: View) -> Bool {
@@ -194,7 +212,7 @@ pub spec fn is_impersonal_reference(
 // The views differ only in their subject, and everyone has the same cells for the household.
 pub spec fn View.is_beside(self, other: View, questions: [Question], is_counting: Bool) -> Bool {
   other.columns == @columns
-    and other.people == @people
+    and (other.people, other.purpose, other.is_counting) == (@people, @purpose, @is_counting)
     and (other.member == @member or not is_counting)
     and every at, question in questions {
       question.scope is :person or @cell_at(at, @subject) == @cell_at(at, other.subject)
@@ -227,37 +245,74 @@ pub proof fn is_same_for_everyone(
   }
 }
 
-// ## Missing answers
+// ## Answers that aren't known
 
-// `later` is the same, except that some of the gaps may have been filled in.
-pub spec fn View.leads_to(self, later: View) -> Bool {
+// `later` is the same, except that some of the gaps may have been filled in. For the questions in
+// `told`, so may the answers that were refused or unknown.
+pub spec fn View.leads_to(self, later: View, told: [Size]) -> Bool {
   (later.people, later.subject, later.member) == (@people, @subject, @member)
+    and (later.purpose, later.is_counting) == (@purpose, @is_counting)
     and later.columns.size == @columns.size
     and every at, column in @columns {
-      later.columns[at].size == column.size
-        and every person, cell in column { can_become(cell, later.columns[at][person]) }
+      later.columns[at].size == column.size and every person, cell in column {
+        can_become(cell, later.columns[at][person])
+          or (told.has(at)
+            and cell is :refused | :unknown
+            and later.columns[at][person] is :value(_))
+      }
     }
 }
 
 // There are no false alarms, and nobody is sent down a branch on a guess. Whatever the missing
 // answers turn out to be, they can't overturn a condition that has been decided.
 pub proof fn decided_is_final(condition: Condition, view: View, later: View) {
-  require view.leads_to(later)
+  require view.leads_to(later, [])
 
   claim truth_of(condition, view) is :undecided
     or truth_of(condition, later) == truth_of(condition, view)
 
+  stays_decided(condition, view, later, [])
+}
+
+// A count in a check never guesses. Whatever the refused and unknown answers would have been, a
+// check that only counts them would have been flagged, or passed, just the same.
+pub proof fn a_count_never_guesses(check: Condition, view: View, later: View, told: [Size]) {
+  require view.purpose is :check and not view.is_counting and view.leads_to(later, told)
+  require every question in told { not mentions(check, question, :otherwise, false) }
+
+  claim truth_of(check, view) is :undecided or truth_of(check, later) == truth_of(check, view)
+
+  stays_decided(check, view, later, told)
+}
+
+// A question is `counted` where it's compared, or tested for a label, inside a count.
+pub spec type Mention = counted | otherwise
+
+pub spec fn mentions(
+  condition: Condition,
+  question: Size,
+  how: Mention,
+  is_counting: Bool,
+) -> Bool {
   match condition {
-    :all_of(parts) | :any_of(parts) => prove every part in parts {
-      truth_of(part, view) is :undecided or truth_of(part, later) == truth_of(part, view)
-    } by {
-      decided_is_final(part, view, later)
-    }
-    :compare(left, _, right) => {
-      sum_narrows(left, view, later)
-      sum_narrows(right, view, later)
-    }
-    :matches(_, _) | :differs(_, _) => {}
+    :all_of(parts) | :any_of(parts) => parts.any(part => mentions(part, question, how, is_counting))
+    :matches(reference, pattern) | :differs(reference, pattern) => reference.question == question
+      and (how is :counted) == (is_counting and pattern is :exactly(:value(_)))
+    :compare(left, _, right) => sum_mentions(left, question, how, is_counting)
+      or sum_mentions(right, question, how, is_counting)
+  }
+}
+
+pub spec fn sum_mentions(sum: Sum, question: Size, how: Mention, is_counting: Bool) -> Bool {
+  sum.added.any(term => term_mentions(term, question, how, is_counting))
+    or sum.subtracted.any(term => term_mentions(term, question, how, is_counting))
+}
+
+pub spec fn term_mentions(term: Term, question: Size, how: Mention, is_counting: Bool) -> Bool {
+  match term {
+    :constant(_) => false
+    :answer(reference) => reference.question == question and (how is :counted) == is_counting
+    :count(counted) => mentions(counted, question, how, true)
   }
 }
 
@@ -267,9 +322,20 @@ pub spec fn has_no_gaps(columns: [Column]) -> Bool {
   }
 }
 
-// Only a missing answer can leave a condition undecided.
+// This is a check's view, and someone's answer to the question is refused or unknown.
+pub spec fn View.is_in_doubt(self, question: Size) -> Bool {
+  @purpose is :check
+    and @columns.get(question) is some(column)
+    and column.any(cell => cell is :refused | :unknown)
+}
+
+// Only a missing answer can leave a condition undecided, unless it's a check that counts a question
+// with a refused or unknown answer.
 pub proof fn is_decided_without_gaps(condition: Condition, view: View) {
   require has_no_gaps(view.columns)
+  require every question: Size {
+    not (view.is_in_doubt(question) and mentions(condition, question, :counted, view.is_counting))
+  }
 
   claim truth_of(condition, view) is not :undecided
 

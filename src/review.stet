@@ -4,7 +4,7 @@ part review_terms, proofs/review
 import json { Json }
 import ./condition { Column }
 import ./interview { Interview, Slot }
-import ./meaning { truth_of, view_of }
+import ./meaning { truth_of, View, view_of }
 import ./names { Id, Name }
 import ./question { Scope }
 import ./questionnaire { Check, Questionnaire }

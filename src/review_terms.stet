@@ -21,7 +21,7 @@ spec fn is_found_by(
   people: Size,
 ) -> Bool {
   conflict.check == check.name and range_list(0, people).any(at => {
-    truth_of(check.conflict_if, view_of(columns, interview.people.size, at)) is :yes
+    truth_of(check.conflict_if, view_of(columns, interview.people.size, at, :check)) is :yes
       and match check.scope {
         :household => conflict.person is none and at == 0
         :person => conflict.person == interview.people[at].id
@@ -127,7 +127,7 @@ pub spec fn is_resolved(
     }
 }
 
-// Every check is known to pass for every person, though one for the household is only made once.
+// Every check passes for every person, though one for the household is only made once.
 pub spec fn passes_every_check(
   questionnaire: Questionnaire,
   interview: Interview,
@@ -135,7 +135,23 @@ pub spec fn passes_every_check(
 ) -> Bool {
   every check in questionnaire.checks {
     every person in 0..interview.people.size {
-      truth_of(check.conflict_if, view_of(columns, interview.people.size, person)) is :no
+      passes(check, view_of(columns, interview.people.size, person, :check))
     }
+  }
+}
+
+// It's known to pass, or else it's undecided and counts a question with a refused or unknown
+// answer.
+spec fn passes(check: Check, view: View) -> Bool {
+  match truth_of(check.conflict_if, view) {
+    :yes => false
+    :no => true
+    :undecided => counts_doubt(check, view)
+  }
+}
+
+spec fn counts_doubt(check: Check, view: View) -> Bool {
+  any question: Size {
+    view.is_in_doubt(question) and meaning.mentions(check.conflict_if, question, :counted, false)
   }
 }

@@ -72,7 +72,7 @@ pub spec fn should_ask(
 ) -> Truth {
   truth_of(
     questionnaire.questions[at].ask_if,
-    view_of(columns[..at], interview.people.size, person),
+    view_of(columns[..at], interview.people.size, person, :skip_rule),
   )
 }
 
@@ -201,8 +201,8 @@ pub proof fn more_answers_only_fill_gaps(
     } by {
       meaning.decided_is_final(
         questionnaire.questions[last].ask_if,
-        view_of(columns[..last], people, person),
-        view_of(later_columns[..last], people, person),
+        view_of(columns[..last], people, person, :skip_rule),
+        view_of(later_columns[..last], people, person, :skip_rule),
       )
     }
   }
@@ -270,8 +270,8 @@ pub proof fn household_is_treated_alike(
     } by {
       meaning.is_same_for_everyone(
         question.ask_if,
-        view_of(columns[..last], interview.people.size, person),
-        view_of(columns[..last], interview.people.size, 0),
+        view_of(columns[..last], interview.people.size, person, :skip_rule),
+        view_of(columns[..last], interview.people.size, 0, :skip_rule),
         questionnaire.questions[..last],
         false,
       )

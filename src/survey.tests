@@ -22,6 +22,7 @@ pub type Operand = literal(Int) | answer(Mention) | count(Rule)
 
 pub const choices: List<(Text, Int)> = [("yes", 2), ("no", 0)]
 
+const symbols: List<Text> = ["==", "!=", "<", "<=", ">", ">="]
 const usual = Reserved { refused: -7, unknown: -8, skipped: -1, missing: -9 }
 const unusual = Reserved { refused: 98, unknown: 97, skipped: 99, missing: 4 }
 
@@ -56,6 +57,11 @@ pub fn Survey.new(edit rng: Rng) -> Survey {
     checks.push(Context { questions, has_subject: rng.below(3) > 0 }.rule(edit rng, depth: 1))
   }
 
+  // Those seldom turn on a count, so there are always some that do.
+  for _ in 0..4 {
+    checks.push(Context { questions, has_subject: rng.below(2) == 0 }.head_count(edit rng))
+  }
+
   Survey { questions, checks, codes: pick(edit rng, [usual, unusual]) }
 }
 
@@ -75,8 +81,14 @@ fn Context.rule(self, edit rng: Rng, depth: Int) -> Rule {
     return :test(mention, pick(edit rng, words), is_negated: rng.below(2) == 0)
   }
 
-  symbols: List<Text> = ["==", "!=", "<", "<=", ">", ">="]
   :compare(@sum(edit rng), pick(edit rng, symbols), @sum(edit rng))
+}
+
+fn Context.head_count(self, edit rng: Rng) -> Rule {
+  counted = Context { ..self, is_counting: true }.rule(edit rng, depth: 1)
+  :compare([Part { sign: 1, operand: :count(counted) }], pick(edit rng, symbols), [
+    Part { sign: 1, operand: :literal(rng.below(3)) },
+  ])
 }
 
 fn Context.sum(self, edit rng: Rng) -> List<Part> {

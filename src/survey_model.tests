@@ -35,6 +35,7 @@ data Sheet {
   model: read SurveyModel,
   cells: Map<Spot, Held> = Map(),
   is_asked: Map<Spot, Bool?> = Map(),
+  is_checking: Bool = false,  // The skip rules come first, and then the checks.
 }
 
 fn SurveyModel.sheet(self) -> Sheet {
@@ -54,21 +55,24 @@ fn SurveyModel.sheet(self) -> Sheet {
     }
   }
 
-  sheet
+  Sheet { ..sheet, is_checking: true }
 }
 
 fn Sheet.spot(self, mention: Mention, subject: Str, member: Str) -> Spot {
   @model.spot(mention.question, if mention.is_member { member } else { subject })
 }
 
+// There's only a member inside a count. There, a check can't tell what a refused or unknown answer
+// would have been.
 fn Sheet.cell(self, mention: Mention, subject: Str, member: Str) -> Held {
-  @cells[@spot(mention, subject, member)]
+  held = @cells[@spot(mention, subject, member)]
+  if @is_checking and member != "" and held is :refused | :unknown { :missing } else { held }
 }
 
 // What a spot could hold once nothing is missing. No word tells one number of a range from another,
 // so the codes of the choices do for those too.
-fn Sheet.prospects(self, spot: Spot) -> List<Held> {
-  if @cells[spot] is not :missing { return [@cells[spot]] }
+fn Sheet.prospects(self, spot: Spot, held: Held) -> List<Held> {
+  if held is not :missing { return [held] }
   var prospects = survey.choices.map(((_, code)) => Held.number(code)) + [:refused, :unknown]
   if @is_asked[spot] is none { prospects.push(:skipped) }
   prospects
@@ -103,9 +107,12 @@ fn Sheet.truth(self, rule: Rule, subject: Str, member: Str) -> Bool? {
         none
       }
     }
-    :test(mention, word, is_negated) => agreed(
-      @prospects(@spot(mention, subject, member)).map(held => held.is_called(word) != is_negated)
-    )
+    :test(mention, word, is_negated) => {
+      spot = @spot(mention, subject, member)
+      is_label = survey.choices.any(((label, _)) => label == word)
+      held = if is_label { @cell(mention, subject, member) } else { @cells[spot] }
+      agreed(@prospects(spot, held).map(prospect => prospect.is_called(word) != is_negated))
+    }
     :compare(left, symbol, right) => @comparison(
       left + right.map(part => Part { ..part, sign: -part.sign }),
       symbol,

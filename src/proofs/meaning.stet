@@ -67,14 +67,42 @@ proof fn count_is_same(
   }
 }
 
-// ## For decided_is_final
+// ## For decided_is_final and a_count_never_guesses
 
-spec fn narrows(term: Term, view: View, later: View) -> Bool {
-  least_of(term, view) <= least_of(term, later) <= most_of(term, later) <= most_of(term, view)
+proof fn stays_decided(condition: Condition, view: View, later: View, told: [Size]) {
+  require view.leads_to(later, told)
+  require every question in told {
+    view.purpose is :check and not mentions(condition, question, :otherwise, view.is_counting)
+  }
+
+  claim truth_of(condition, view) is :undecided
+    or truth_of(condition, later) == truth_of(condition, view)
+
+  match condition {
+    :all_of(parts) | :any_of(parts) => prove every part in parts {
+      truth_of(part, view) is :undecided or truth_of(part, later) == truth_of(part, view)
+    } by {
+      stays_decided(part, view, later, told)
+    }
+    :compare(left, _, right) => {
+      sum_narrows(left, view, later, told)
+      sum_narrows(right, view, later, told)
+    }
+    :matches(_, _) | :differs(_, _) => {}
+  }
 }
 
-proof fn sum_narrows(sum: Sum, view: View, later: View) {
-  require view.leads_to(later)
+spec fn narrows(term: Term, view: View, later: View) -> Bool {
+  is_absent(term, later) == is_absent(term, view)
+    and not is_awaited(term, later)
+    and least_of(term, view) <= least_of(term, later) <= most_of(term, later) <= most_of(term, view)
+}
+
+proof fn sum_narrows(sum: Sum, view: View, later: View, told: [Size]) {
+  require view.leads_to(later, told)
+  require every question in told {
+    view.purpose is :check and not sum_mentions(sum, question, :otherwise, view.is_counting)
+  }
 
   claim if lacks_number(sum, view) { lacks_number(sum, later) }
   claim if not lacks_number(sum, view) and not awaits_number(sum, view) {
@@ -84,24 +112,30 @@ proof fn sum_narrows(sum: Sum, view: View, later: View) {
   }
 
   prove every term in sum.added { is_awaited(term, view) or narrows(term, view, later) } by {
-    term_narrows(term, view, later)
+    term_narrows(term, view, later, told)
   }
 
   prove every term in sum.subtracted { is_awaited(term, view) or narrows(term, view, later) } by {
-    term_narrows(term, view, later)
+    term_narrows(term, view, later, told)
   }
 }
 
-proof fn term_narrows(term: Term, view: View, later: View) {
-  require view.leads_to(later)
+proof fn term_narrows(term: Term, view: View, later: View, told: [Size]) {
+  require view.leads_to(later, told)
+  require every question in told {
+    view.purpose is :check and not term_mentions(term, question, :otherwise, view.is_counting)
+  }
 
   claim is_awaited(term, view) or narrows(term, view, later)
 
-  if term is :count(counted) { count_narrows(counted, view, later, view.people) }
+  if term is :count(counted) { count_narrows(counted, view, later, told, view.people) }
 }
 
-proof fn count_narrows(counted: Condition, view: View, later: View, people: Int) {
-  require view.leads_to(later)
+proof fn count_narrows(counted: Condition, view: View, later: View, told: [Size], people: Int) {
+  require view.leads_to(later, told)
+  require every question in told {
+    view.purpose is :check and not mentions(counted, question, :otherwise, true)
+  }
 
   claim members_with(:yes, counted, view, people) <= members_with(:yes, counted, later, people)
   claim members_with(:yes, counted, later, people)
@@ -109,24 +143,29 @@ proof fn count_narrows(counted: Condition, view: View, later: View, people: Int)
     <= members_with(:yes, counted, view, people) + members_with(:undecided, counted, view, people)
 
   if people > 0 {
-    decided_is_final(counted, view.counting(people - 1), later.counting(people - 1))
-    count_narrows(counted, view, later, people - 1)
+    stays_decided(counted, view.counting(people - 1), later.counting(people - 1), told)
+    count_narrows(counted, view, later, told, people - 1)
   }
 }
 
 // ## For is_decided_without_gaps
 
+spec fn is_exact(term: Term, view: View) -> Bool {
+  not is_awaited(term, view) and least_of(term, view) == most_of(term, view)
+}
+
 proof fn sum_is_exact(sum: Sum, view: View) {
   require has_no_gaps(view.columns)
+  require every question: Size {
+    not (view.is_in_doubt(question) and sum_mentions(sum, question, :counted, view.is_counting))
+  }
 
   claim not awaits_number(sum, view) and least(sum, view) == most(sum, view)
 
-  prove every term in sum.added { least_of(term, view) == most_of(term, view) } by {
-    term_is_exact(term, view)
-  }
+  prove every term in sum.added { is_exact(term, view) } by { term_is_exact(term, view) }
 
   // A range in what's subtracted would widen the sum just as much.
-  prove every term in sum.subtracted { least_of(term, view) == most_of(term, view) } by {
+  prove every term in sum.subtracted { is_exact(term, view) } by {
     // It's exact for the same reason as a term that's added.
     term_is_exact(term, view)
   }
@@ -134,14 +173,20 @@ proof fn sum_is_exact(sum: Sum, view: View) {
 
 proof fn term_is_exact(term: Term, view: View) {
   require has_no_gaps(view.columns)
+  require every question: Size {
+    not (view.is_in_doubt(question) and term_mentions(term, question, :counted, view.is_counting))
+  }
 
-  claim least_of(term, view) == most_of(term, view)
+  claim is_exact(term, view)
 
   if term is :count(counted) { count_is_exact(counted, view, view.people) }
 }
 
 proof fn count_is_exact(counted: Condition, view: View, people: Int) {
   require has_no_gaps(view.columns)
+  require every question: Size {
+    not (view.is_in_doubt(question) and mentions(counted, question, :counted, true))
+  }
 
   claim members_with(:undecided, counted, view, people) == 0
 

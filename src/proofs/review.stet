@@ -24,7 +24,7 @@ pub proof fn gaps_are_owed(
     prove every person in 0..interview.people.size { not columns[at][person].is_gap() } by {
       meaning.is_decided_without_gaps(
         question.ask_if,
-        view_of(columns[..at], interview.people.size, person),
+        view_of(columns[..at], interview.people.size, person, :skip_rule),
       )
       prove not is_owed(Slot { question: at, person: none }, questionnaire, interview, columns)
       prove not is_owed(Slot { question: at, person }, questionnaire, interview, columns)
@@ -46,17 +46,15 @@ pub proof fn resolved_is_sound(
   gaps_are_owed(questionnaire, interview, columns, columns.size)
   sheet.household_is_treated_alike(questionnaire, interview, columns)
   prove every check in questionnaire.checks {
-    every person in 0..people {
-      truth_of(check.conflict_if, view_of(columns, people, person)) is :no
-    }
+    every person in 0..people { passes(check, view_of(columns, people, person, :check)) }
   } by {
-    view = view_of(columns, people, person)
-    meaning.is_decided_without_gaps(check.conflict_if, view)
+    view = view_of(columns, people, person, :check)
+    if not counts_doubt(check, view) { meaning.is_decided_without_gaps(check.conflict_if, view) }
     if check.scope is :household {
       meaning.is_same_for_everyone(
         check.conflict_if,
         view,
-        view_of(columns, people, 0),
+        view_of(columns, people, 0, :check),
         questionnaire.questions,
         false,
       )
