@@ -7,10 +7,6 @@ SPEC.md leaves these open. Each says what the server does for now.
   records are worked out from those each time. So a new version of the server that evaluates a
   condition differently also changes old records. Storing them would prevent that, but would keep
   any mistake in them too.
-- **Should a refusal be able to raise a contradiction?** In a `count` it can. A member who refused
-  their age isn't counted by `member.age > 17`, so `count(member.age > 17) == 0` flags a household
-  that may well have an adult. The check has to add `or member.age is not answered`. The alternative
-  is to treat such a member as one who may or may not count.
 - **Should a forced finish list the answers that it leaves out?** It doesn't, though `status` does.
   If someone joins just before a hang-up and has no age, a rule such as `count(member.age < 6) == 0`
   is undecided again, and the answers behind it are coded as missing. Only the age is flagged.
@@ -25,9 +21,10 @@ SPEC.md leaves these open. Each says what the server does for now.
 4. A finished interview comes back as one record for each person, with that person's latest answers.
 5. A finished interview's records never change, until the interview is deleted.
 6. An answer that the server has confirmed is never lost, even if the server crashes.
-7. An interview finishes without `force` just when nothing is left to ask or to put right, and its
-   records then have no missing code.
+7. An interview finishes without `force` just when nothing is left to ask and no conflict is
+   flagged, and its records then have no missing code.
 8. An interview follows the same questionnaire until it's deleted.
+9. A count in a check never guesses what a refused or unknown answer would have been.
 
 ## Other rules
 - A question is coded as missing, and not skipped, when the answer that its skip rule needs was

@@ -59,12 +59,14 @@ A definition has `questions`, and optionally `checks` and `codes`. [src/sample.t
 
 | Condition | Meaning |
 |-|-|
-| `years + 14 > age` | Compares sums and differences, with `==`, `!=`, `<`, `<=`, `>` or `>=`. It's false if an answer in it is refused, unknown or skipped. |
+| `years + 14 > age` | Compares sums and differences, with `==`, `!=`, `<`, `<=`, `>` or `>=`. It's false if an answer in it is refused, unknown or skipped, but see below for a count in a check. |
 | `works is yes`, `age is not refused` | Tests for a choice's label, or for `answered` (it has a value), `refused`, `unknown` or `skipped`. |
-| `count(member.age > age) == 0` | Counts the household's members. `member.age` is each member's answer, and `age` is this person's. A member who refused their age isn't counted here, so a check may need `or member.age is not answered`. |
+| `count(member.age > age) == 0` | Counts the household's members. `member.age` is each member's answer, and `age` is this person's. |
 | `age < 15 or (age < 25 and works is no)` | `and` binds tighter than `or`. |
 
 A comparison or an `is` is undecided while it turns on a missing answer, and so is the whole condition, unless its other parts settle it. `works is skipped` goes by the skip rule of `works` alone, so it doesn't wait for that answer. An undecided check raises nothing, and a question with an undecided skip rule is coded as missing.
+
+Inside a count in a check, a comparison or a test for a choice's label treats a refused or unknown answer as a missing one, whoever's it is. That member may or may not count, so the check is only flagged if it holds either way, and it doesn't hold up a finish while it's undecided. A comparison with a skipped answer in it is still false. A skip rule's count is different: `member.age > 17` doesn't count someone who refused their age.
 
 Each comparison is judged by itself, and waits for every answer in it, even one that couldn't change the outcome. So `count(member.age > age) > 0` is undecided for someone who lives alone and has no age, though no age could make it true. After a forced finish, the question behind it is then missing rather than skipped.
 
@@ -74,8 +76,9 @@ Each comparison is judged by itself, and waits for every answer in it, even one 
 The proofs begin once a request has been read from its JSON, and a condition from its text. They end at the reply, before it's written as JSON. They cover the calls that return, so they don't rule out a panic, and they take the store's word for what it holds.
 
 **Conditions**
-- A condition is evaluated as the table above says. [src/meaning.stet](src/meaning.stet) states that apart from the code, and the other claims go by it.
-- Only a missing answer can leave a condition undecided. Once it's decided, no value of the missing answers could overturn it, so answering more questions only ever replaces missing codes.
+- A condition is evaluated as the table and the text above say. [src/meaning.stet](src/meaning.stet) states that apart from the code, and the other claims go by it.
+- Only a missing answer can leave a condition undecided, unless it's a check that counts a question with a refused or unknown answer. Once it's decided, no value of the missing answers could overturn it, so answering more questions only ever replaces missing codes.
+- A count in a check never guesses. If a check uses a question only in its counts' comparisons and tests for labels, no value in place of a refused or unknown answer to it could overturn the check. That takes the skipped questions to stay skipped.
 - An `is` test of a question that's being asked waits for the answer only if that could make it go either way.
 - A check is made once just if it uses none of the subject's own answers. Such a check, or a household question's skip rule, comes out the same for every person.
 
@@ -97,7 +100,7 @@ The proofs begin once a request has been read from its JSON, and a condition fro
 
 **Finishing**
 - An open interview finishes without `force` just when no question is owed an answer and no contradiction stands.
-- Its records then have no missing code, and every check passes for every person.
+- Its records then have no missing code, and every check passes for every person, or is undecided and counts a question with a refused or unknown answer.
 
 **Stored data and access**
 - A questionnaire is only accepted under a taken id if all of it is the same.

@@ -39,17 +39,23 @@ pub type Purpose = skip_rule | check
 data Viewpoint { subject: Size, member: Size, is_counting: Bool = false }
 
 // `columns` has to include every question that the condition mentions.
-pub fn Condition.truth(self, columns: [Column], people: Size, subject: Size) -> Truth {
-  claim result == truth_of(self, meaning.view_of(columns, people, subject, :skip_rule))
+pub fn Condition.truth(
+  self,
+  columns: [Column],
+  people: Size,
+  subject: Size,
+  purpose: Purpose,
+) -> Truth {
+  claim result == truth_of(self, meaning.view_of(columns, people, subject, purpose))
 
-  @truth_in(Household { columns, people }, Viewpoint { subject, member: subject })
+  @truth_in(Household { columns, people, purpose }, Viewpoint { subject, member: subject })
 }
 
-data Household { columns: [Column], people: Size }
+data Household { columns: [Column], people: Size, purpose: Purpose }
 
 spec fn Household.view(self, viewpoint: Viewpoint) -> View {
   View {
-    ..meaning.view_of(@columns, @people, viewpoint.subject, :skip_rule),
+    ..meaning.view_of(@columns, @people, viewpoint.subject, @purpose),
     member: viewpoint.member,
     is_counting: viewpoint.is_counting,
   }
@@ -64,14 +70,27 @@ fn Household.cell(self, reference: Reference, viewpoint: Viewpoint) -> Cell {
   @columns[reference.question][person]
 }
 
+// Someone who didn't give an answer may or may not count, so a check mustn't rely on either. A skip
+// rule can't wait like that, since the answer will never come.
+fn Household.value(self, reference: Reference, viewpoint: Viewpoint) -> Cell {
+  cell = @cell(reference, viewpoint)
+  is_withheld = cell is :refused | :unknown
+  if is_withheld and viewpoint.is_counting and @purpose is :check { :missing } else { cell }
+}
+
+fn Household.test(self, reference: Reference, pattern: Pattern, viewpoint: Viewpoint) -> Truth {
+  is_label = pattern is :exactly(:value(_))
+  pattern.fits(if is_label { @value(reference, viewpoint) } else { @cell(reference, viewpoint) })
+}
+
 fn Condition.truth_in(self, household: Household, viewpoint: Viewpoint) -> Truth {
   claim result == truth_of(self, household.view(viewpoint))
 
   match self {
     :all_of(parts) => combine(parts, household, viewpoint, decisive: :no)
     :any_of(parts) => combine(parts, household, viewpoint, decisive: :yes)
-    :matches(reference, pattern) => pattern.fits(household.cell(reference, viewpoint))
-    :differs(reference, pattern) => pattern.fits(household.cell(reference, viewpoint)).opposite()
+    :matches(reference, pattern) => household.test(reference, pattern, viewpoint)
+    :differs(reference, pattern) => household.test(reference, pattern, viewpoint).opposite()
     :compare(left, operator, right) => {
       match left.amount(household, viewpoint).minus(right.amount(household, viewpoint)) {
         :between(low, high) => operator.truth(low, high)
@@ -139,7 +158,7 @@ fn Pattern.fits(self, cell: Cell) -> Truth {
 type Amount =
   | between(low: Int, high: Int)  // Only a count can be a range, while some members are undecided.
   | absent                        // An answer in it is refused, unknown or skipped.
-  | awaited                       // An answer in it is missing.
+  | awaited                       // An answer in it is missing, or is taken to be.
 
 fn Amount.plus(self, other: Amount) -> Amount {
   match (self, other) {
@@ -206,7 +225,7 @@ fn Term.amount(self, household: Household, viewpoint: Viewpoint) -> Amount {
 
   match self {
     :constant(number) => :between(number, number)
-    :answer(reference) => match household.cell(reference, viewpoint) {
+    :answer(reference) => match household.value(reference, viewpoint) {
       :value(number) => :between(number, number)
       :refused | :unknown | :skipped => :absent
       :missing | :undecided => :awaited

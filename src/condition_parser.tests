@@ -1,6 +1,6 @@
 // Conditions are tested as they're written, from their text to their truth.
 import ./codes { Cell }
-import ./condition { Truth }
+import ./condition { Purpose, Truth }
 import ./question { Choice }
 
 const questions: List<Question> = [
@@ -14,9 +14,9 @@ const questions: List<Question> = [
 ]
 
 // Returns the truth for the first person, in a home with three rooms.
-fn truth(text: Str, ages: [Cell], works: Cell = :missing) -> Truth {
+fn truth(text: Str, ages: [Cell], works: Cell = :missing, purpose: Purpose = :skip_rule) -> Truth {
   columns = [ages.map(_ => Cell.value(3)), copy ages, ages.map(_ => works)]
-  parse(text, questions).condition.truth(columns, ages.size, 0)
+  parse(text, questions).condition.truth(columns, ages.size, 0, purpose)
 }
 
 fn mistake_in(text: Str) -> Text {
@@ -99,6 +99,19 @@ test "a count is decided as soon as the missing answers can't change the outcome
   expect truth("count(member.age < 18) > 3", ages) == :no
   expect truth("5 - count(member.age < 18) >= 2", ages) == :yes
   expect truth("5 - count(member.age < 18) >= 3", ages) == :undecided
+}
+
+test "a check's count leaves a refused or unknown answer open, and a skip rule's doesn't" {
+  withheld = each(Cell.refused, Cell.unknown)
+  text = each(
+    "count(member.age > 17) == 0",
+    "count(member.age < age) == 0",
+    "count(member.works is yes) == 0",
+    "count(member.works is not yes) == 2",
+  )
+  expect truth(text, [withheld, :value(9)], withheld, :check) == :undecided
+  expect truth(text, [withheld, :value(9)], withheld, :skip_rule) == :yes
+  expect truth(text, [:skipped, :value(9)], :skipped, :check) == :yes
 }
 
 test "a count can compare each member with the subject" {

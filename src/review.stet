@@ -143,7 +143,7 @@ fn conflicts(checks: [Check], interview: Interview, columns: [Column]) -> Set<Wa
               or is_found_by(conflict, check, interview, columns, subject)))
       }
 
-      if check.conflict_if.truth(columns, interview.people.size, subject) is :yes {
+      if check.conflict_if.truth(columns, interview.people.size, subject, :check) is :yes {
         found.add(:conflict(Conflict {
           check: check.name,
           person: id_of(check.scope, interview, subject),

@@ -37,7 +37,9 @@ fn is_asked(
   earlier: [Column],
   person: Size,
 ) -> Truth {
-  questionnaire.questions[earlier.size].ask_if.truth(earlier, interview.people.size, person)
+  questionnaire.questions[earlier.size].ask_if.truth(
+    earlier, interview.people.size, person, :skip_rule,
+  )
 }
 
 pub fn slot_of(questionnaire: Questionnaire, question: Size, person: Size) -> Slot {
