@@ -418,6 +418,33 @@ test "people can join and leave, and their answers and warnings leave with them"
   })
 }
 
+const travel = `
+  {"questions":[
+    {"name":"age","min":0,"max":120},
+    {"name":"travel","scope":"household","min":0,"max":50,"ask_if":"count(member.age < 6) == 0"}]}
+  `.replace("\n", "")
+
+test "a forced finish says which answers it leaves out, even after a restart" {
+  with_server(() => {
+    start_interview(travel, `["ann"]`)
+    for request in [answer("ann", "age", "40"), answer("", "travel", "3"), roster("add", "bo")] {
+      expect is_progress(send(request))
+    }
+
+    finished = send(force_finish)
+    ann = `{"person":"ann","codes":{"age":40,"travel":-9}}`
+    bo = `{"person":"bo","codes":{"age":-9,"travel":-9}}`
+    expect records_in(finished) == "[{ann},{bo}]"
+    expect field(finished, "warnings") == `[{"type":"missed","question":"age","person":"bo"}]`
+    expect finished.contains(`"set_aside":[{"question":"travel"}]`)
+
+    power_loss()
+    start([])
+    sign_in("later")
+    expect send(finish, on: "later") == finished
+  })
+}
+
 test "another client can pick an interview up from its status" {
   with_server(() => {
     start_interview(labor)
