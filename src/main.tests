@@ -762,7 +762,9 @@ test "interviews on made-up questionnaires agree with a model" (seed: u64, is_th
 
     last_look = call.expected()
     if last_look.warnings.is_empty() and last_look.next.is_empty() {
-      expect records_in(send(finish)) == last_look.records
+      unforced = send(finish)
+      expect records_in(unforced) == last_look.records
+      expect field(unforced, "set_aside") == places(last_look.set_aside)
       expect not last_look.records.contains(":{call.survey.codes.missing}")
     } else {
       expect reason_of(send(finish)) == "unresolved"
@@ -772,5 +774,8 @@ test "interviews on made-up questionnaires agree with a model" (seed: u64, is_th
     finished = send(force_finish)
     expect records_in(finished) == last_look.records
     expect set_in(finished, "warnings") == call.expected().warnings
+    for told in [finished, send(status)] {
+      expect field(told, "set_aside") == places(last_look.set_aside)
+    }
   })
 }
