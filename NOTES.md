@@ -7,9 +7,6 @@ SPEC.md leaves these open. Each says what the server does for now.
   records are worked out from those each time. So a new version of the server that evaluates a
   condition differently also changes old records. Storing them would prevent that, but would keep
   any mistake in them too.
-- **Should a forced finish list the answers that it leaves out?** It doesn't, though `status` does.
-  If someone joins just before a hang-up and has no age, a rule such as `count(member.age < 6) == 0`
-  is undecided again, and the answers behind it are coded as missing. Only the age is flagged.
 
 ## Rules that must always hold
 1. Refused, unknown, skipped by design and missing are always coded differently, and none of them

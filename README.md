@@ -25,7 +25,7 @@ END
 
 Ann's 30 years of work raise `too_long`, and correcting her age withdraws it. Bo is too young to be asked, so the last reply is:
 
-    {"type":"records","records":[{"person":"ann","codes":{"age":54,"years":30}},{"person":"bo","codes":{"age":9,"years":-1}}],"warnings":[]}
+    {"type":"records","records":[{"person":"ann","codes":{"age":54,"years":30}},{"person":"bo","codes":{"age":9,"years":-1}}],"warnings":[],"set_aside":[]}
 
 ## The protocol
 Each message is one line of JSON with a `type`, and every request gets one reply, in order. A change is on disk before its reply is sent, and a reply never waits for a later request. A connection can carry any number of interviews, and an interview can move between connections.
@@ -47,7 +47,7 @@ You choose the ids of questionnaires, interviews and people: 1 to 64 ASCII chara
 
 - **`progress`** has the `warnings` that stand, those that this change `raised` and `withdrawn`, the `next` question for each person and for the household, and the answers that are `set_aside` because their branch isn't open. A warning is `{"type":"conflict","check":…,"person":…}` or `{"type":"missed","question":…,"person":…}`.
 - **`status`** has `finished`, `warnings`, `next`, `set_aside`, and a `draft` of the records.
-- **`records`** has the `records`, and any `warnings` that were left. `finish` is rejected while there's a warning or an unanswered question, unless `force` is true. Send it again to get the same records.
+- **`records`** has the `records`, any `warnings` that were left, and the answers that are `set_aside` and so aren't in the records. `finish` is rejected while there's a warning or an unanswered question, unless `force` is true. Send it again to get the same records.
 - **`error`** has a `message`, and a `reason` from [src/rejection.stet](src/rejection.stet). Nothing has changed, unless the reason is `unavailable`. Then the change may have been saved, so connect again and ask for the `status`.
 
 ### Questionnaires

@@ -576,7 +576,7 @@ test "someone who doesn't give their age may be an adult, so the call can finish
     finished = send(finish)
     expect records_in(finished)
       == `[{"person":"cy","codes":{"age":` + "{code}" + `,"relation":1,"pension":2}}]`
-    expect field(finished, "warnings") == "[]"
+    expect field(finished, "warnings") == "[]" and field(finished, "set_aside") == "[]"
   })
 }
 

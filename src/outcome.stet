@@ -68,8 +68,10 @@ spec fn is_status_of(status: Status, case: Case) -> Bool {
 }
 
 spec fn are_records_of(records: Records, case: Case) -> Bool {
+  now = Review(case.questionnaire, case.interview)
   identical(records.records, sheet.records(case.questionnaire, case.interview))
-    and records.warnings == Review(case.questionnaire, case.interview).warnings
+    and records.warnings == now.warnings
+    and records.set_aside == now.set_aside
 }
 
 fn progress_of(revision: Revision) -> Progress {
@@ -93,8 +95,6 @@ fn status_of(case: Case) -> Status {
 }
 
 fn records_of(case: Case) -> Records {
-  Records {
-    records: sheet.records(case.questionnaire, case.interview),
-    warnings: Review(case.questionnaire, case.interview).warnings,
-  }
+  Status { warnings, set_aside, draft, .. } = status_of(case)
+  Records { records: draft, warnings, set_aside }
 }

@@ -56,7 +56,7 @@ pub data Status {
   draft: List<Record>,
 }
 
-pub data Records { records: List<Record>, warnings: Set<Warning> }
+pub data Records { records: List<Record>, warnings: Set<Warning>, set_aside: List<Place> }
 pub data Error { reason: Reason, message: Text }
 
 pub Reply is Json { tag = :member("type") }
