@@ -113,6 +113,18 @@ test "a bad request is explained, and the connection carries on" {
   })
 }
 
+test "a mistake in a condition of several lines is reported with its line" {
+  (gap, where_it_is) = each((`\n`, "line 3, column 1"), (" ", "column 25"))
+  condition = "age > 1 and{gap}age < 5 and{gap}agee > 3"
+  definition = ages.replace("]", `],"checks":[{"name":"x","conflict_if":"` + condition + `"}]`)
+  with_server(() => {
+    reply = send(define("ages", definition))
+    expect reason_of(reply) == "bad_questionnaire"
+    expect json.parse(reply).at("message").text()
+      == "x: there's no earlier question agee, at {where_it_is} of its condition"
+  })
+}
+
 test "when a change can't be saved, the requests behind it aren't run" {
   with_server(() => {
     set_disk_fault(:full)
