@@ -70,6 +70,27 @@ test "a skip rule can only look back" {
     == "b: there's no earlier question b, at column 5 of its condition"
 }
 
+test "however a condition is laid out, a mistake is reported where it is" (picks: [u8; 8]) {
+  gaps: List<Text> = [" ", " ", "\t", "\n", "\r\n", "\n\n", " \n  "]
+  words: List<Text> = ["", "age", ">", "age", "and", "age", "<", "age"]
+  wrong = each(1, 3, 5, 7)
+  var text = ""
+  for at, word in words {
+    text.add(if at == wrong { "agee" } else { word })
+    text.add(gaps[picks[at] % gaps.size])
+  }
+
+  lines = text.lines()
+  line = lines.find_where(each_line => each_line.contains("agee")) else panic("it's there")
+  column = lines[line].cut_text("agee").0.size + 1
+  place = if lines.size == 1 { "column {column}" } else { "line {line + 1}, column {column}" }
+  written = json.encode(text)
+  as_skip_rule = `,{"name":"b","min":0,"max":1,"ask_if":` + written + "}"
+  as_check = `],"checks":[{"name":"b","conflict_if":` + written + "}"
+  expect mistake_in(age + each(as_skip_rule, as_check))
+    == "b: there's no earlier question agee, at {place} of its condition"
+}
+
 test "a question for the household can depend on its members only through a count" {
   expect mistake_in("{age},{asked_if("count(member.age < 5) > 0", "household")}") == "nothing"
   expect mistake_in("{age},{asked_if("age < 5", "household")}")
