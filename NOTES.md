@@ -43,6 +43,7 @@ SPEC.md leaves these open. Each says what the server does for now.
   and counts can't be nested.
 - The name of a question, a choice or a check is a letter and then up to 31 letters, digits or
   underscores. A choice can't be called refused, unknown, skipped, missing, answered or not.
+- A mistake in a condition is reported with its column, and with its line too if there are several.
 - Numbers are whole, with at most 12 digits.
 - Defining the same questionnaire again does nothing. Defining a different one under its id is
   rejected, and it can only be deleted once its interviews have been.

@@ -150,7 +150,9 @@ fn checks_of(definitions: [CheckDefinition], questions: [Question]) -> List<Chec
 
 fn parse_condition(owner: Name, text: Str, questions: [Question]) -> Parsed {
   condition_parser.parse(text, questions) catch e {
-    fail mistake(owner, "{e.message}, at column {e.column} of its condition")
+    // A condition that ends too soon can have its mistake just past its only line.
+    line = if text.lines().size > 1 or e.line > 1 { "line {e.line}, " } else { "" }
+    fail mistake(owner, "{e.message}, at {line}column {e.column} of its condition")
   }
 }
 

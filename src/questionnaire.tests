@@ -91,6 +91,13 @@ test "however a condition is laid out, a mistake is reported where it is" (picks
     == "b: there's no earlier question agee, at {place} of its condition"
 }
 
+test "a line break at the end of a condition only matters to a mistake that's after it" {
+  expect mistake_in("{age},{asked_if(`age > b\n`)}")
+    == "b: there's no earlier question b, at column 7 of its condition"
+  expect mistake_in("{age},{asked_if(`age >\n`)}")
+    == "b: expected a question or a number, at line 2, column 1 of its condition"
+}
+
 test "a question for the household can depend on its members only through a count" {
   expect mistake_in("{age},{asked_if("count(member.age < 5) > 0", "household")}") == "nothing"
   expect mistake_in("{age},{asked_if("age < 5", "household")}")
