@@ -103,6 +103,7 @@ The proofs begin once a request has been read from its JSON, and a condition fro
 - Its records then have no missing code, and every check passes for every person, or is undecided and counts a question with a refused or unknown answer.
 
 **Stored data and access**
+- An interview with a new id, on a stored questionnaire, is turned down just when there are already 1,000,000, unless it can't be saved.
 - A questionnaire is only accepted under a taken id if all of it is the same.
 - No request changes a finished interview's answers, except by deleting it. Its records are worked out from those each time, so they stay the same for as long as the server's rules do. No request changes or deletes a questionnaire that's in use, or moves an interview to another. These are also checked at run time, on every change.
 - A connection's requests are only run once its token has been accepted, and nothing else that a connection does can reach the store.
@@ -117,7 +118,7 @@ The proofs begin once a request has been read from its JSON, and a condition fro
 - The order of the items in `warnings`, `next`, `set_aside` and `codes`, and the `reason` of each error.
 - That confirmed answers and finished records survive crashes and disk faults, that a reply doesn't wait for later requests, and what happens when clients act at once.
 
-Random interviews are compared with two models that call none of the server's code. One is of the sample survey, and the other is of made-up questionnaires, with their own codes, counts and checks. test/run.stet runs the built server at its largest sizes. The quota of 1,000,000 interviews isn't tested.
+Random interviews are compared with two models that call none of the server's code. One is of the sample survey, and the other is of made-up questionnaires, with their own codes, counts and checks. test/run.stet runs the built server at its largest sizes. No test goes past 1,001 interviews, though one checks that their table's own limit is the quota.
 
 ## The code
 | In src/ | |

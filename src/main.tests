@@ -222,6 +222,17 @@ test "an interview needs a new id, a questionnaire and different people" {
   })
 }
 
+test "there can be more interviews than the quota of questionnaires" {
+  with_server(() => {
+    expect send(define("survey", ages)) == ok
+    replies = List.filled_by(1_001, i => {
+      send(`{"type":"start","questionnaire":"survey","people":["ann"],"interview":"h` + "{i}\"}")
+    })
+
+    expect is_progress(replies[0]) and replies.all(reply => reply == replies[0])
+  })
+}
+
 // This runs many times, with a crash, a power loss or a disk fault at each write and sync in turn.
 test "whatever fails, a confirmed correction is kept" {
   with_server(() => {

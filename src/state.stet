@@ -149,7 +149,12 @@ pub fn State.start(edit self, id: Id, started: Interview) -> Revision {
     result.before is none and result.after == started and @holds(id, result.case())
   }
 
-  claim if (old self).interviews.row(id) is not none { fails }
+  // Only the quota of interviews turns down a new id on a stored questionnaire.
+  claim succeeds
+    == ((old self).interviews.row(id) is none
+      and (old self).questionnaires.row(started.questionnaire) is not none
+      and (old self).interviews.size() < max_interviews)
+
   claim @interviews.differs_only_at(old @interviews, id)
 
   questionnaire = @questionnaires.get(started.questionnaire)

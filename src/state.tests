@@ -54,3 +54,9 @@ test "the quota of questionnaires can be filled but not passed, and deleting one
   state.delete_questionnaire("survey-0")
   expect state.define("another", questionnaire) succeeds
 }
+
+// A table's own limit is only applied as a change is saved, where no claim sees it.
+test "the tables have room for a thousand questionnaires and a million interviews" {
+  expect max_questionnaires == 1_000 and State {}.questionnaires.max_rows == 1_000
+  expect max_interviews == 1_000_000 and State {}.interviews.max_rows == 1_000_000
+}
