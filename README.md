@@ -106,6 +106,7 @@ The proofs begin once a request has been read from its JSON, and a condition fro
 - An interview with a new id, on a stored questionnaire, is turned down just when there are already 1,000,000, unless it can't be saved.
 - A questionnaire is only accepted under a taken id if all of it is the same.
 - No request changes a finished interview's answers, except by deleting it. Its records are worked out from those each time, so they stay the same for as long as the server's rules do. No request changes or deletes a questionnaire that's in use, or moves an interview to another. These are also checked at run time, on every change.
+- A reply to a request is only made once memory has been reserved for it. That the amount is enough is only tested.
 - A connection's requests are only run once its token has been accepted, and nothing else that a connection does can reach the store.
 
 **Checked at run time:** the four codes differ, and no value is written as a reserved code.
@@ -118,7 +119,7 @@ The proofs begin once a request has been read from its JSON, and a condition fro
 - The order of the items in `warnings`, `next`, `set_aside` and `codes`, and the `reason` of each error.
 - That confirmed answers and finished records survive crashes and disk faults, that a reply doesn't wait for later requests, and what happens when clients act at once.
 
-Random interviews are compared with two models that call none of the server's code. One is of the sample survey, and the other is of made-up questionnaires, with their own codes, counts and checks. test/run.stet runs the built server at its largest sizes. No test goes past 1,001 interviews, though one checks that their table's own limit is the quota.
+Random interviews are compared with two models that call none of the server's code. One is of the sample survey, and the other is of made-up questionnaires, with their own codes, counts and checks. test/run.stet runs the built server at its largest sizes, and with twenty large replies at once in 256 MB. No test goes past 1,001 interviews, though one checks that their table's own limit is the quota.
 
 ## The code
 | In src/ | |

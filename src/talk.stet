@@ -38,6 +38,11 @@ fn signs_in(edit connection: listener.Connection, tokens: config.Tokens) -> Bool
 }
 
 fn serve_requests(edit connection: listener.Connection) {
+  // A reply waits for its memory, since running out while it's made would cut the connection off.
+  claim before Outcome.reply(outcome) {
+    last listener.Connection.reserve_memory(_, outcome.memory_needed()) returned _
+  }
+
   loop {
     connection.flush()      // The last reply mustn't wait for a request that has already arrived.
     connection.mark_idle()  // A shutdown doesn't wait for a connection that is between requests.

@@ -19,9 +19,10 @@ fn main() {
   records = finish_largest_interview()
   _ = exec.stop(first, :kill, 10s)
 
-  second = start_server()
+  second = start_server([exec.Variable { name: "STET_MEMORY", value: "256M" }])
   var client = Client()
   insist(client.send("finish", `"interview":"big"`) == records, "the records survive a kill")
+  check_large_replies_at_once()
   insist(client.send("delete_interview", `"interview":"big"`) == ok, "the interview is deleted")
   insist(client.send("delete_questionnaire", `"questionnaire":"big"`) == ok, "so is its survey")
   insist(exec.stop(second, :term, 10s) is :exited(0), "the server stops cleanly")
@@ -33,10 +34,10 @@ fn insist(is_true: Bool, what: Str) {
 
 fn port() -> net.Port { settings.port("PORT") else panic("PORT isn't set") }
 
-fn start_server() -> exec.Child {
+fn start_server(variables: List<exec.Variable> = []) -> exec.Child {
   program = Env.get("PROGRAM") else panic("PROGRAM isn't set")
   command = exec.any_program(program, ["--listen", "127.0.0.1:{port()}"])
-  env: List<exec.Variable> = [exec.Variable { name: "TOKENS", value: "center:{token}" }]
+  env = variables + [exec.Variable { name: "TOKENS", value: "center:{token}" }]
   :started(server) = exec.start(command, exec.Start { output: :pipe, error: :inherit, env })
     else panic("the server didn't start")
   insist(Exec.stream(server, :output)?.next() is not none, "the server is listening")
@@ -177,4 +178,26 @@ fn finish_largest_interview() -> Text {
   records = client.send("finish", `"interview":"big","force":true`)
   insist(size_of(records, "records") == 50, "there's a record for each person")
   records
+}
+
+// There's only memory for a few of these replies at a time, so the rest have to wait their turn.
+fn check_large_replies_at_once() {
+  var first = Client()
+  _ = first.define("crowd", List.filled_by(1_000, i => question(long_name("q", i))))
+  _ = first.start("crowd", "crowd", household())
+  _ = first.send("finish", `"interview":"crowd","force":true`)
+  ask = request("status", `"interview":"crowd"`)
+  status = first.send_line(ask)
+  insist(size_of(status, "draft") == 50, "there's a status")
+
+  var clients = List.filled_by(20, _ => Client())
+  for edit client in clients { client.socket.add("{ask}\n".bytes) }
+
+  // Replies pile up while nobody reads. The server drops a client that takes over 2 s to start.
+  _ = tasks.sleep(500ms)
+  tasks.each(edit clients, (_, client) => {
+    insist(client.socket.next_line(edit client.lines), "nobody is cut off")
+  })
+
+  insist(clients.all(client => client.lines.line() == status.bytes), "everyone gets the status")
 }
