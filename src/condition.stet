@@ -36,7 +36,7 @@ pub type Truth = yes | no | undecided
 pub type Purpose = skip_rule | check
 
 // The positions in the household that a Reference can mean.
-data Viewpoint { subject: Size, member: Size, is_counting: Bool = false }
+data Viewpoint { subject: Size, member: Size }
 
 // `columns` has to include every question that the condition mentions.
 pub fn Condition.truth(
@@ -51,13 +51,13 @@ pub fn Condition.truth(
   @truth_in(Household { columns, people, purpose }, Viewpoint { subject, member: subject })
 }
 
-data Household { columns: [Column], people: Size, purpose: Purpose }
+data Household { columns: [Column], people: Size, purpose: Purpose, is_counting: Bool = false }
 
 spec fn Household.view(self, viewpoint: Viewpoint) -> View {
   View {
     ..meaning.view_of(@columns, @people, viewpoint.subject, @purpose),
     member: viewpoint.member,
-    is_counting: viewpoint.is_counting,
+    is_counting: @is_counting,
   }
 }
 
@@ -72,15 +72,20 @@ fn Household.cell(self, reference: Reference, viewpoint: Viewpoint) -> Cell {
 
 // Someone who didn't give an answer may or may not count, so a check mustn't rely on either. A skip
 // rule can't wait like that, since the answer will never come.
-fn Household.value(self, reference: Reference, viewpoint: Viewpoint) -> Cell {
-  cell = @cell(reference, viewpoint)
-  is_withheld = cell is :refused | :unknown
-  if is_withheld and viewpoint.is_counting and @purpose is :check { :missing } else { cell }
-}
+fn Household.leaves_withheld_open(self) -> Bool { @is_counting and @purpose is :check }
 
-fn Household.test(self, reference: Reference, pattern: Pattern, viewpoint: Viewpoint) -> Truth {
-  is_label = pattern is :exactly(:value(_))
-  pattern.fits(if is_label { @value(reference, viewpoint) } else { @cell(reference, viewpoint) })
+inline fn Household.test(
+  self,
+  reference: Reference,
+  pattern: Pattern,
+  viewpoint: Viewpoint,
+) -> Truth {
+  cell = @cell(reference, viewpoint)
+  if cell is :refused | :unknown and pattern is :exactly(:value(_)) and @leaves_withheld_open() {
+    return :undecided
+  }
+
+  pattern.fits(cell)
 }
 
 fn Condition.truth_in(self, household: Household, viewpoint: Viewpoint) -> Truth {
@@ -225,17 +230,19 @@ fn Term.amount(self, household: Household, viewpoint: Viewpoint) -> Amount {
 
   match self {
     :constant(number) => :between(number, number)
-    :answer(reference) => match household.value(reference, viewpoint) {
+    :answer(reference) => match household.cell(reference, viewpoint) {
       :value(number) => :between(number, number)
+      :refused | :unknown if household.leaves_withheld_open() => :awaited
       :refused | :unknown | :skipped => :absent
       :missing | :undecided => :awaited
     }
     :count(condition) => {
+      counted = Household { ..household, is_counting: true }
       var certain = 0, possible = 0
       for member in 0..household.people {
         invariant possible == certain + meaning.members_with(:undecided, condition, view, member)
 
-        truth = condition.truth_in(household, Viewpoint { ..viewpoint, member, is_counting: true })
+        truth = condition.truth_in(counted, Viewpoint { ..viewpoint, member })
         if truth is :yes { certain += 1 }
         if truth is not :no { possible += 1 }
       }
