@@ -1,8 +1,10 @@
 // An upgrade that judges conditions differently is played by changing the conditions themselves.
 import json
+import random { Rng }
 import ./protocol { Reply }
 import ./questionnaire { Definition }
 import ./state { Case }
+import ./survey { Part, pick, Rule, Survey }
 
 fn questionnaire_of(definition: Str) -> Frozen<Questionnaire> {
   Frozen.of(Questionnaire(json.decode_strict<Definition>(definition)))
@@ -28,4 +30,47 @@ test "a finished interview's records stay the same when `>=` is later judged as 
   records = `[{"person":"ann","codes":{"age":15,"works":1}}]`
   expect field(Outcome.finished(case).reply(), "records") == records
   expect field(Outcome.inspected(case).reply(), "draft") == records
+}
+
+fn call_at_random(edit rng: Rng, questionnaire: Questionnaire) -> Interview {
+  var call = Interview("survey", ["ann", "bo", "cy"])
+  entries: List<Entry?> = [none, :refused, :unknown, :value(0), :value(2), :value(2)]
+  for question in 0..questionnaire.questions.size {
+    for person in 0..call.people.size {
+      call.enter(sheet.slot_of(questionnaire, question, person), pick(edit rng, entries))
+    }
+  }
+
+  call
+}
+
+// Each skip rule is now taken to hold for everyone, or for nobody, or is left alone.
+fn misjudged(edit rng: Rng, made_up: Survey) -> Survey {
+  zero: List<Part> = [Part { sign: 1, operand: :literal(0) }]
+  var changed = made_up
+  for edit item in changed.questions {
+    rules: List<Rule?> = [none, :compare(zero, "!=", zero), item.rule]
+    item.rule = pick(edit rng, rules)
+  }
+
+  changed
+}
+
+test "however skip rules are later judged, the records and what they left out stay the same" (
+  seed: u64,
+) {
+  var rng = random.new(seed)
+  made_up = Survey(edit rng)
+  questionnaire = questionnaire_of(made_up.definition())
+  var call = call_at_random(edit rng, questionnaire)
+  last_look = Outcome.inspected(Case { questionnaire, interview: call }).reply()
+  finish_interview(questionnaire, edit call, force: true)
+
+  upgraded = questionnaire_of(misjudged(edit rng, made_up).definition())
+  finish_interview(upgraded, edit call, force: each(true, false))
+  case = Case { questionnaire: upgraded, interview: call }
+  for (outcome, name) in [(Outcome.finished(case), "records"), (Outcome.inspected(case), "draft")] {
+    expect field(outcome.reply(), name) == field(last_look, "draft")
+    expect field(outcome.reply(), "set_aside") == field(last_look, "set_aside")
+  }
 }
