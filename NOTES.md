@@ -1,13 +1,5 @@
 # Notes
 
-## Open questions
-SPEC.md leaves these open. Each says what the server does for now.
-
-- **Should records be stored when an interview finishes?** They aren't. Its answers are, and the
-  records are worked out from those each time. So a new version of the server that evaluates a
-  condition differently also changes old records. Storing them would prevent that, but would keep
-  any mistake in them too.
-
 ## Rules that must always hold
 1. Refused, unknown, skipped by design and missing are always coded differently, and none of them
    can be mistaken for a real answer.
@@ -16,7 +8,7 @@ SPEC.md leaves these open. Each says what the server does for now.
 3. Every contradiction and missed question is flagged, and every warning is withdrawn once the
    answers behind it no longer conflict.
 4. A finished interview comes back as one record for each person, with that person's latest answers.
-5. A finished interview's records never change, until the interview is deleted.
+5. A finished interview's records never change until it's deleted, even across an upgrade.
 6. An answer that the server has confirmed is never lost, even if the server crashes.
 7. An interview finishes without `force` just when nothing is left to ask and no conflict is
    flagged, and its records then have no missing code.
@@ -47,6 +39,8 @@ SPEC.md leaves these open. Each says what the server does for now.
 - Numbers are whole, with at most 12 digits.
 - Defining the same questionnaire again does nothing. Defining a different one under its id is
   rejected, and it can only be deleted once its interviews have been.
+- A finished interview's `set_aside` goes by the records that were kept, so an upgrade doesn't
+  change it. Its `warnings` and `next` are worked out afresh, so an upgrade may change those.
 - Interviews are kept until a client deletes them. They're also held in memory, and once three
   quarters of that is used, a change that needs more gets `unavailable`.
 - A reply needs 1 KB of spare memory for each question and check, times the number of people. If

@@ -47,7 +47,7 @@ You choose the ids of questionnaires, interviews and people: 1 to 64 ASCII chara
 
 - **`progress`** has the `warnings` that stand, those that this change `raised` and `withdrawn`, the `next` question for each person and for the household, and the answers that are `set_aside` because their branch isn't open. A warning is `{"type":"conflict","check":…,"person":…}` or `{"type":"missed","question":…,"person":…}`.
 - **`status`** has `finished`, `warnings`, `next`, `set_aside`, and a `draft` of the records.
-- **`records`** has the `records`, any `warnings` that were left, and the answers that are `set_aside` and so aren't in the records. `finish` is rejected while there's a warning or an unanswered question, unless `force` is true. Send it again to get the same records.
+- **`records`** has the `records`, any `warnings` that were left, and the answers that are `set_aside` and so aren't in the records. `finish` is rejected while there's a warning or an unanswered question, unless `force` is true. The records are stored at the finish, so sending it again gives the same ones, even after an upgrade, and so does the `draft` in `status`.
 - **`error`** has a `message`, and a `reason` from [src/rejection.stet](src/rejection.stet). Nothing has changed, unless the reason is `unavailable`. Then the change may have been saved, so connect again and ask for the `status`.
 
 ### Questionnaires
@@ -88,7 +88,8 @@ The proofs begin once a request has been read from its JSON, and a condition fro
 - A person joins with no answers. Joining, leaving and finishing change nobody else's answers, nor the household's.
 
 **Records**
-- There's one record for each person, with a code for each question and nothing else. It's that person's or the household's entered answer if the question is asked, skipped if it isn't, and missing if it's unanswered or undecided.
+- There's one record for each person, with a code for each question and nothing else. Until the finish, it's that person's or the household's entered answer if the question is asked, skipped if it isn't, and missing if it's unanswered or undecided.
+- The first finish keeps those codes, and every later reply has the ones that were kept, whatever the conditions then say. `set_aside` is kept in step with them.
 - An answer on a branch that isn't open has no effect on any code.
 - No question accepts a reserved code as an answer, and a code can only mean one thing.
 
@@ -105,7 +106,7 @@ The proofs begin once a request has been read from its JSON, and a condition fro
 **Stored data and access**
 - An interview with a new id, on a stored questionnaire, is turned down just when there are already 1,000,000, unless it can't be saved.
 - A questionnaire is only accepted under a taken id if all of it is the same.
-- No request changes a finished interview's answers, except by deleting it. Its records are worked out from those each time, so they stay the same for as long as the server's rules do. No request changes or deletes a questionnaire that's in use, or moves an interview to another. These are also checked at run time, on every change.
+- No request changes a finished interview's answers or the codes that were kept, except by deleting it. No request changes or deletes a questionnaire that's in use, or moves an interview to another. These are also checked at run time, on every change.
 - A reply to a request is only made once memory has been reserved for it. That the amount is enough is only tested.
 - A connection's requests are only run once its token has been accepted, and nothing else that a connection does can reach the store.
 
@@ -127,6 +128,6 @@ Random interviews are compared with two models that call none of the server's co
 | `main`, `talk`, `protocol` | Starting, connections, and the messages |
 | `commands`, `state`, `outcome` | Carrying out a request, storing it, and making its reply |
 | `questionnaire`, `question`, `codes`, `condition`, `condition_parser` | What's asked, and of whom |
-| `interview` | What was entered |
+| `interview` | What was entered, and the codes that it finished with |
 | `sheet`, `review` | What that amounts to: records and warnings |
 | `meaning`, `review_terms`, `proofs/` | The terms that claims are made in, and the steps of their proofs. None of it runs |

@@ -2,7 +2,7 @@
 import cores
 import server/listener
 import server/rules
-import ./interview { Entry, Interview }
+import ./interview { Entry, Interview, Slot }
 import ./names { Id }
 import ./outcome { Outcome }
 import ./protocol { Answer, Clear, Request }
@@ -153,6 +153,22 @@ spec fn differ_only_at(before: Interview, after: Interview, question: Size, pers
 // This is the last chance to put something right while the respondent is still on the phone.
 fn finish_interview(questionnaire: Questionnaire, edit draft: Interview, force: Bool) {
   claim if succeeds { draft.is_finished }
+
+  // The first finish keeps the codes that the interview had, and a later one changes nothing.
+  claim if old draft.is_finished {
+    identical(draft, old draft)
+  } else if succeeds {
+    draft.final_codes == sheet.codes_of(questionnaire, old draft)
+  }
+
+  // What the records leave out is what was set aside until then.
+  claim if succeeds and not old draft.is_finished {
+    every slot: Slot {
+      review.is_set_aside(slot, questionnaire, draft, sheet.fill(questionnaire, old draft))
+        == review.is_set_aside(slot, questionnaire, old draft, sheet.fill(questionnaire, old draft))
+    }
+  }
+
   claim if force or old draft.is_finished {
     succeeds
   } else {
@@ -180,11 +196,12 @@ fn finish_interview(questionnaire: Questionnaire, edit draft: Interview, force: 
     )
   }
 
-  if not force and not draft.is_finished and not Review(questionnaire, draft).is_clean() {
+  if draft.is_finished { return }
+  if not force and not Review(questionnaire, draft).is_clean() {
     fail Rejection(:unresolved, "there are warnings or unanswered questions")
   }
 
-  draft.finish()
+  draft.finish(sheet.codes_of(questionnaire, draft))
 }
 
 fn revise(

@@ -1,5 +1,5 @@
-// One household's interview: who is in it, and the latest answer that was entered for each
-// question.
+// One household's interview: who is in it, the latest answer that was entered for each question,
+// and the records that it finished with.
 import server/store
 import ./codes { Cell, Number }
 import ./limits { max_people }
@@ -25,12 +25,18 @@ pub data Slot { question: Size, person: Size? }
 // The entries are keyed by the question's position.
 pub data Person { id: Id, entries: Map<Size, Entry> = Map() }
 
+// A row for each person, with a code for each question. The names would take far more memory, and
+// an interview's questionnaire never changes.
+pub type Coded = Frozen<List<List<Number>>>
+
 pub type Interview {
   pub readonly questionnaire: Id,
   pub readonly people: List<Person>,
   household: Map<Size, Entry> = Map(),
   pub readonly is_finished: Bool = false,
+  pub readonly final_codes: Coded? = none,
 }
+  claim @is_finished or @final_codes is none
   claim 1 <= @people.size <= max_people
   // allow(slow-guard): a household is small.
   claim every a in 0..@people.size {
@@ -62,10 +68,11 @@ fn Interview.check_not_finished(self) {
   if @is_finished { fail Rejection(:finished, "the interview has finished") }
 }
 
-pub fn Interview.finish(edit self) {
-  claim identical(self, Interview { ..old self, is_finished: true })
+pub fn Interview.finish(edit self, final_codes: Coded) {
+  claim identical(self, Interview { ..old self, is_finished: true, final_codes })
 
   @is_finished = true
+  @final_codes = final_codes
 }
 
 // ## People

@@ -184,7 +184,7 @@ fn slots_in(
 
       belongs = match listing {
         :unanswered => columns[at][subject] is :missing
-        :set_aside => columns[at][subject] is :skipped | :undecided
+        :set_aside => is_left_out(questionnaire, interview, columns, at, subject)
           and interview.entry(sheet.slot_of(questionnaire, at, subject)) is not none
       }
 
@@ -193,6 +193,19 @@ fn slots_in(
   }
 
   found
+}
+
+// Records that were kept show what they left out, however the skip rules are judged now.
+fn is_left_out(
+  questionnaire: Questionnaire,
+  interview: Interview,
+  columns: [Column],
+  at: Size,
+  person: Size,
+) -> Bool {
+  kept = interview.final_codes else return columns[at][person] is :skipped | :undecided
+  code = kept[person][at]
+  code == questionnaire.codes.skipped or code == questionnaire.codes.missing
 }
 
 spec fn Listing.has(

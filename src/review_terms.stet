@@ -72,8 +72,8 @@ spec fn is_next(
   }
 }
 
-// It has an answer, but isn't known to be asked.
-spec fn is_set_aside(
+// It has an answer, but isn't known to be asked, or was coded as skipped or missing at the finish.
+pub spec fn is_set_aside(
   slot: Slot,
   questionnaire: Questionnaire,
   interview: Interview,
@@ -82,7 +82,11 @@ spec fn is_set_aside(
   (at, person) = (slot.question, slot.person else 0)
   is_slot(slot, questionnaire, interview)
     and sheet.entry_at(questionnaire, interview, at, person) is not none
-    and sheet.should_ask(questionnaire, interview, columns, at, person) is not :yes
+    and match interview.final_codes {
+      none => sheet.should_ask(questionnaire, interview, columns, at, person) is not :yes
+      some(kept) => kept.get(person)?.get(at) is some(code)
+        and (code == questionnaire.codes.skipped or code == questionnaire.codes.missing)
+    }
 }
 
 // The interview has finished, or a later question has been answered. For a person's question, that

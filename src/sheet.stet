@@ -1,10 +1,11 @@
 // What an interview's entries amount to under the skip rules: a cell for each question and person.
 // Records and warnings are made from these cells, and all of it is worked out afresh after each
-// change, so nothing is left over from an answer that has been corrected.
+// change, so nothing is left over from an answer that has been corrected. Once an interview has
+// finished, its records come from the codes that were kept then.
 import json { Json }
 import ./codes { Cell, Number }
 import ./condition { Column, Pattern, Reference, Truth }
-import ./interview { Entry, Interview, Slot }
+import ./interview { Coded, Entry, Interview, Slot }
 import ./meaning { truth_of, View, view_of }
 import ./names { Id, Name }
 import ./questionnaire { Questionnaire }
@@ -288,6 +289,24 @@ pub data Record { person: Id, codes: Map<Name, Number> }
 
 pub Record is Json
 
+// These are the codes that were kept at the finish, or else those that the cells have now.
+pub fn codes_of(questionnaire: Questionnaire, interview: Interview) -> Coded {
+  claim match interview.final_codes {
+    some(kept) => result == kept
+    none => result.size == interview.people.size and every person, row in result {
+      row.size == questionnaire.questions.size and every at, code in row {
+        questionnaire.codes.stands_for(code, fill(questionnaire, interview)[at][person])
+      }
+    }
+  }
+
+  if interview.final_codes is some(kept) { return kept }
+  columns = fill(questionnaire, interview)
+  Frozen.of(List.filled_by(interview.people.size, person => {
+    columns.map(column => questionnaire.codes.encode(column[person]))
+  }))
+}
+
 pub fn records(questionnaire: Questionnaire, interview: Interview) -> List<Record> {
   claim result.size == interview.people.size
   claim every at, person in interview.people { result[at].person == person.id }
@@ -295,16 +314,16 @@ pub fn records(questionnaire: Questionnaire, interview: Interview) -> List<Recor
   claim every person, record in result {
     every at, question in questionnaire.questions {
       record.codes.get(question.name) is some(code)
-        and questionnaire.codes.stands_for(code, fill(questionnaire, interview)[at][person])
+        and codes_of(questionnaire, interview).get(person)?.get(at) == code
     }
   }
 
   // A record has nothing else in it.
   claim every record in result { has_only_questions(record.codes, questionnaire) }
 
-  columns = fill(questionnaire, interview)
+  rows = codes_of(questionnaire, interview)
   List.filled_by(interview.people.size, person => {
-    Record { person: interview.people[person].id, codes: codes_of(questionnaire, columns, person) }
+    Record { person: interview.people[person].id, codes: by_name(questionnaire, rows[person]) }
   })
 }
 
@@ -314,22 +333,17 @@ spec fn has_only_questions(codes: Map<Name, Number>, questionnaire: Questionnair
   }
 }
 
-fn codes_of(questionnaire: Questionnaire, columns: [Column], person: Size) -> Map<Name, Number> {
-  claim every at, question in questionnaire.questions {
-    result.get(question.name) is some(code)
-      and questionnaire.codes.stands_for(code, columns[at][person])
-  }
+fn by_name(questionnaire: Questionnaire, row: [Number]) -> Map<Name, Number> {
+  require row.size == questionnaire.questions.size
 
+  claim every at, question in questionnaire.questions { result.get(question.name) == row[at] }
   claim has_only_questions(result, questionnaire)
 
   var coded = Map<Name, Number>()
   for at, question in questionnaire.questions {
-    invariant every done in 0..at {
-      coded.get(questionnaire.questions[done].name) is some(code)
-        and questionnaire.codes.stands_for(code, columns[done][person])
-    }
+    invariant every done in 0..at { coded.get(questionnaire.questions[done].name) == row[done] }
 
-    coded[question.name] = questionnaire.codes.encode(columns[at][person])
+    coded[question.name] = row[at]
   }
 
   coded

@@ -2,6 +2,7 @@
 // notice.
 import server/saved_state { fake_tx, run_rules }
 import ./sample { call_with }
+import ./sheet
 
 // Has two questionnaires, and an open and a finished interview that follow the first.
 fn stored() -> State {
@@ -11,7 +12,10 @@ fn stored() -> State {
   state.define("spare", Frozen.of(call.questionnaire))
   _ = state.start("open", call.interview)
   _ = state.start("done", call.interview)
-  _ = state.revise("done", (_, draft) => draft.finish())
+  _ = state.revise(
+    "done",
+    (questionnaire, draft) => draft.finish(sheet.codes_of(questionnaire, draft)),
+  )
   state
 }
 
@@ -29,6 +33,12 @@ test "a finished interview can be deleted, but not changed or reopened" {
     == "none"
   expect rule_broken_by(state => state.interviews.put("done", Interview("survey", ["ann"])))
     == "a finished interview never changes until it's deleted"
+}
+
+test "the codes that were kept at the finish can't be replaced" {
+  expect rule_broken_by(state => {
+    _ = state.revise("done", (_, draft) => draft.finish(Frozen.of([[1, 2, 3, 4, 5, 6]])))
+  }) == "a finished interview never changes until it's deleted"
 }
 
 test "a questionnaire can only be removed while it has no interviews" {
