@@ -3,7 +3,7 @@ import json
 import random { Rng }
 import tasks
 import server/scenarios {
-  checkpoint, power_loss, send_sigterm, set_disk_fault, start, wait, write_bytes,
+  checkpoint, power_loss, send_sigterm, set_disk_fault, start, stored_rows, wait, write_bytes,
 }
 import ./model { Model, Question, Said, Who }
 import ./sample
@@ -28,8 +28,10 @@ const finish = `{"type":"finish","interview":"h"}`
 const status = `{"type":"status","interview":"h"}`
 const force_finish = `{"type":"finish","interview":"h","force":true}`
 
+const settings: [Str; _] = ["--listen", "127.0.0.1:8090", "TOKENS=center:{token}"]
+
 fn with_server(scenario: fn()) {
-  scenarios.run(main, settings: ["--listen", "127.0.0.1:8090", "TOKENS=center:{token}"], () => {
+  scenarios.run(main, settings: settings, () => {
     sign_in("client")
     scenario()
   })
@@ -557,6 +559,69 @@ test "only a client that has signed in can keep a quiet connection" {
     wait(2m)
     expect write_bytes("stranger", "", 1s).is_closed()
     expect send(define("ages", ages)) == ok
+  })
+}
+
+// ## Data from before records were kept
+
+// The last version that didn't keep records wrote this. Its survey has `age`, then `works` if
+// `age >= 15`, and the household's `travel` if `count(member.age < 6) == 0`. Ann is 15 in "h",
+// which is open.
+const old_files = embed "old_data/"
+
+// These are its finished interviews, with the records that it gave for them.
+const old_records: List<(Text, Text)> = [
+  (
+    "done",
+    `[{"person":"ann","codes":{"age":15,"works":1,"travel":-8}},`
+      + `{"person":"bo","codes":{"age":14,"works":-1,"travel":-8}},`
+      + `{"person":"cy","codes":{"age":-7,"works":-1,"travel":-8}}]`,
+  ),
+  (
+    "forced",
+    `[{"person":"ann","codes":{"age":40,"works":-9,"travel":-9}},`
+      + `{"person":"bo","codes":{"age":-9,"works":-9,"travel":-9}}]`,
+  ),
+]
+
+// The server hasn't been started yet.
+fn with_old_data(scenario: fn()) {
+  scenarios.run(main, autostart: false, settings: settings, () => {
+    for (name, contents) in old_files { scenarios.write_file("data/{name}", contents) }
+    scenario()
+  })
+}
+
+fn expect_old_records() {
+  sign_in("client")
+  for (id, records) in old_records {
+    expect field(send(status.replace(`"h"`, "\"{id}\"")), "draft") == records
+    expect records_in(send(finish.replace(`"h"`, "\"{id}\""))) == records
+  }
+}
+
+fn interviews_with_kept_codes() -> List<Text> {
+  stored_rows("interviews").filter(row => row.value.contains("final_codes=[[")).map(row => row.key)
+}
+
+test "old interviews give the same records, and an open one can be carried on" {
+  with_old_data(() => {
+    start([])
+    expect_old_records()
+    expect field(send(status.replace(`"h"`, `"done"`)), "set_aside")
+      == `[{"question":"works","person":"bo"}]`
+
+    _ = send(answer("ann", "works", `"no"`))
+    _ = send(answer("", "travel", "7"))
+    expect records_in(send(finish)) == `[{"person":"ann","codes":{"age":15,"works":2,"travel":7}}]`
+  })
+}
+
+test "old interviews' records are kept before the next upgrade, though nobody asks for them" {
+  with_old_data(() => {
+    start([])
+    power_loss()
+    expect interviews_with_kept_codes() == ["done", "forced"]
   })
 }
 
