@@ -7,6 +7,8 @@ A TCP server for household surveys. A call center's software sends it a question
 
 `TOKENS` has comma-separated `name:token` pairs, so make up your own. Every token gives access to every interview. Connections aren't encrypted, so keep them on a private network or put a TLS proxy in front.
 
+**Upgrading from a version that didn't store records.** The first start stores them for every finished interview, which takes about 8 bytes of memory for each code. Take a backup first, since the older version won't open the data afterward. If the log says `can't keep old interviews' records`, make room and restart before you upgrade again.
+
 Here's a call, for bash in another terminal:
 
 ```bash
@@ -106,7 +108,7 @@ The proofs begin once a request has been read from its JSON, and a condition fro
 **Stored data and access**
 - An interview with a new id, on a stored questionnaire, is turned down just when there are already 1,000,000, unless it can't be saved.
 - A questionnaire is only accepted under a taken id if all of it is the same.
-- No request changes a finished interview's answers or the codes that were kept, except by deleting it. No request changes or deletes a questionnaire that's in use, or moves an interview to another. These are also checked at run time, on every change.
+- No request changes a finished interview's answers or the codes that were kept, except by deleting it. One that finished before records were stored can only be given its codes, once. No request changes or deletes a questionnaire that's in use, or moves an interview to another. These are also checked at run time, on every change.
 - A reply to a request is only made once memory has been reserved for it. That the amount is enough is only tested.
 - A connection's requests are only run once its token has been accepted, and nothing else that a connection does can reach the store.
 
@@ -117,6 +119,7 @@ The proofs begin once a request has been read from its JSON, and a condition fro
 - Turning a definition's ranges and choices into the numbers that a question accepts, and giving each question and check the condition that was written for it. The claims take those as given.
 - That `define`, `start`, `add_person`, `remove_person` and `delete_questionnaire` hand the right fields to the proved code, and that `status` reads the latest state.
 - That a questionnaire is the same when it's read back from disk. What's proved about a check that's made once, and about the records of an unforced finish, is for a questionnaire as `define` makes it.
+- That the last version's data opens, and that a start stores the same records for all of its finished interviews. src/old_data has a sample.
 - The order of the items in `warnings`, `next`, `set_aside` and `codes`, and the `reason` of each error.
 - That confirmed answers and finished records survive crashes and disk faults, that a reply doesn't wait for later requests, and what happens when clients act at once.
 

@@ -3,6 +3,7 @@ import json
 import random { Rng }
 import ./protocol { Reply }
 import ./questionnaire { Definition }
+import ./sample
 import ./state { Case }
 import ./survey { Part, pick, Rule, Survey }
 
@@ -30,6 +31,18 @@ test "a finished interview's records stay the same when `>=` is later judged as 
   records = `[{"person":"ann","codes":{"age":15,"works":1}}]`
   expect field(Outcome.finished(case).reply(), "records") == records
   expect field(Outcome.inspected(case).reply(), "draft") == records
+}
+
+test "an old interview still gives its records if there was no room to keep them" {
+  var call = sample.call_with(["ann"])
+  call.enter("tenure=own rent=5 ann.age=40")
+  finish_interview(call.questionnaire, edit call.interview, force: true)
+
+  questionnaire = Frozen.of(call.questionnaire)
+  expect Outcome.finished(Case { questionnaire, interview: call.interview.without_final_codes() })
+      .reply()
+      .line()
+    == Outcome.finished(Case { questionnaire, interview: call.interview }).reply().line()
 }
 
 fn call_at_random(edit rng: Rng, questionnaire: Questionnaire) -> Interview {

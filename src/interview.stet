@@ -34,7 +34,7 @@ pub type Interview {
   pub readonly people: List<Person>,
   household: Map<Size, Entry> = Map(),
   pub readonly is_finished: Bool = false,
-  pub readonly final_codes: Coded? = none,
+  pub readonly final_codes: Coded? = none,  // An earlier version finished interviews without these.
 }
   claim @is_finished or @final_codes is none
   claim 1 <= @people.size <= max_people
@@ -74,6 +74,10 @@ pub fn Interview.finish(edit self, final_codes: Coded) {
   @is_finished = true
   @final_codes = final_codes
 }
+
+pub fn Interview.lacks_final_codes(self) -> Bool { @is_finished and @final_codes is none }
+
+pub fn Interview.without_final_codes(self) -> Interview { Interview { ..self, final_codes: none } }
 
 // ## People
 

@@ -592,16 +592,18 @@ fn with_old_data(scenario: fn()) {
   })
 }
 
-fn expect_old_records() {
-  sign_in("client")
+fn expect_old_records(on: Str = "client") {
+  sign_in(on)
   for (id, records) in old_records {
-    expect field(send(status.replace(`"h"`, "\"{id}\"")), "draft") == records
-    expect records_in(send(finish.replace(`"h"`, "\"{id}\""))) == records
+    expect field(send(status.replace(`"h"`, "\"{id}\""), on), "draft") == records
+    expect records_in(send(finish.replace(`"h"`, "\"{id}\""), on)) == records
   }
 }
 
 fn interviews_with_kept_codes() -> List<Text> {
-  stored_rows("interviews").filter(row => row.value.contains("final_codes=[[")).map(row => row.key)
+  stored_rows("interviews")
+    .filter(row => row.value.contains(`"final_codes":[[`))
+    .map(row => row.key)
 }
 
 test "old interviews give the same records, and an open one can be carried on" {
@@ -622,6 +624,22 @@ test "old interviews' records are kept before the next upgrade, though nobody as
     start([])
     power_loss()
     expect interviews_with_kept_codes() == ["done", "forced"]
+  })
+}
+
+test "whatever fails while old interviews' records are being kept, they end up the same" {
+  with_old_data(() => {
+    since = checkpoint()
+    simulate(() => start([]))
+
+    // A start that has been delayed returns before the server listens.
+    scenarios.wait_for(1m, () => since.output().contains("listening"))
+    expect_old_records()
+
+    power_loss()
+    start([])
+    expect interviews_with_kept_codes() == ["done", "forced"]
+    expect_old_records(on: "later")
   })
 }
 

@@ -6,11 +6,16 @@ import ./limits { max_interviews, max_questionnaires }
 import ./names { Id }
 import ./questionnaire { Questionnaire }
 import ./rejection { Rejection }
+import ./sheet
 
-data InterviewIndexes { questionnaire: store.Index<Id> }
+// `unkept` has the interviews that finished before records were kept, until theirs have been.
+data InterviewIndexes { questionnaire: store.Index<Id>, unkept: store.Index<Id> }
 
 InterviewIndexes is store.Indexes<Id, Interview> {
-  fn add_keys(edit self, _id: Id, row: Interview) { @questionnaire.add(row.questionnaire) }
+  fn add_keys(edit self, id: Id, row: Interview) {
+    @questionnaire.add(row.questionnaire)
+    if row.lacks_final_codes() { @unkept.add(id) }
+  }
 }
 
 pub type State {
@@ -36,8 +41,10 @@ pub State is saved_state.Stored {
       questionnaires_are_fixed,
     )
 
+    // One that finished before records were kept can be given its codes, once.
     records_are_fixed = after.interviews.all_changes(before.interviews, (_, earlier, later) => {
-      later is none or not (earlier is some(row) and row.is_finished)
+      row = later else return true
+      not (earlier is some(was) and was.is_finished) or earlier == row.without_final_codes()
     })
 
     tx.guard_rule("a finished interview never changes until it's deleted", records_are_fixed)
@@ -195,4 +202,45 @@ pub fn State.delete_interview(edit self, id: Id) {
 
   if not @interviews.has(id) { fail Rejection(:not_found, "there's no interview {id}") }
   @interviews.remove(id)
+}
+
+// ## Interviews that finished before records were kept
+
+// These keep one change well inside the store's limit on its size.
+const interviews_per_batch = 5_000
+const codes_per_batch = 500_000
+
+pub fn State.has_unkept_records(self) -> Bool { @interviews.all_by(it => it.unkept).count() > 0 }
+
+pub fn State.keep_some_records(edit self) {
+  claim @only_adds_codes_to(old self)
+
+  var codes = 0
+  for id in @interviews.all_by(it => it.unkept).limit(interviews_per_batch).keys() {
+    invariant @only_adds_codes_to(old self)
+
+    case = @case(id)
+    if case.interview.lacks_final_codes() { @interviews.put(id, with_records_kept(case)) }
+    codes += case.interview.people.size * case.questionnaire.questions.size
+    if codes >= codes_per_batch { return }
+  }
+}
+
+spec fn State.only_adds_codes_to(self, earlier: State) -> Bool {
+  identical(@questionnaires, earlier.questionnaires) and every id: Id {
+    identical(@interviews.row(id), earlier.interviews.row(id))
+      or (@interviews.row(id) is some(row)
+        and row.is_finished
+        and row.final_codes is not none
+        and earlier.interviews.row(id) is some(was)
+        and identical(was, row.without_final_codes()))
+  }
+}
+
+fn with_records_kept(case: Case) -> Interview {
+  claim result.final_codes == sheet.codes_of(case.questionnaire, case.interview)
+
+  var kept = case.interview
+  kept.finish(sheet.codes_of(case.questionnaire, kept))
+  kept
 }

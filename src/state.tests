@@ -4,7 +4,8 @@ import server/saved_state { fake_tx, run_rules }
 import ./sample { call_with }
 import ./sheet
 
-// Has two questionnaires, and an open and a finished interview that follow the first.
+// Has two questionnaires. An open interview, a finished one, and one that finished before records
+// were kept follow the first.
 fn stored() -> State {
   call = call_with(["ann"])
   var state = State {}
@@ -16,6 +17,7 @@ fn stored() -> State {
     "done",
     (questionnaire, draft) => draft.finish(sheet.codes_of(questionnaire, draft)),
   )
+  state.interviews.put("old", state.case("done").interview.without_final_codes())
   state
 }
 
@@ -39,6 +41,36 @@ test "the codes that were kept at the finish can't be replaced" {
   expect rule_broken_by(state => {
     _ = state.revise("done", (_, draft) => draft.finish(Frozen.of([[1, 2, 3, 4, 5, 6]])))
   }) == "a finished interview never changes until it's deleted"
+}
+
+test "an old interview can be given its codes, but nothing else, and none can lose them" {
+  expect rule_broken_by(state => state.keep_some_records()) == "none"
+
+  var other = Interview("survey", ["bo"])
+  other.finish(Frozen.of([[1, 2, 3, 4, 5, 6]]))
+  (id, row) = each(
+    ("old", other),
+    ("old", Interview("survey", ["ann"])),
+    ("done", stored().case("old").interview),
+  )
+  expect rule_broken_by(state => state.interviews.put(Id(id), row))
+    == "a finished interview never changes until it's deleted"
+}
+
+test "old interviews' records are kept a batch at a time, until none is left" {
+  var state = stored()
+  for i in 0..interviews_per_batch {
+    state.interviews.put(Id("old-{i}"), state.case("old").interview)
+  }
+
+  state.keep_some_records()
+  expect state.has_unkept_records()
+  state.keep_some_records()
+  expect not state.has_unkept_records()
+
+  done = state.case("done").interview
+  expect state.interviews.all().values().filter(row => row != done)
+    == [stored().case("open").interview]
 }
 
 test "a questionnaire can only be removed while it has no interviews" {
