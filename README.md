@@ -7,7 +7,7 @@ A TCP server for household surveys. A call center's software sends it a question
 
 `TOKENS` has comma-separated `name:token` pairs, so make up your own. Every token gives access to every interview. Connections aren't encrypted, so keep them on a private network or put a TLS proxy in front.
 
-**Upgrading from a version that didn't store records.** The first start stores them for every finished interview, which takes about 8 bytes of memory for each code. Take a backup first, since the older version won't open the data afterward. If the log says `can't keep old interviews' records`, make room and restart before you upgrade again.
+**Upgrading from a version that didn't store records.** The first start stores them for every finished interview, which takes a byte or two of memory for a typical code. Take a backup first, since the older version won't open the data afterward. If the log says `can't keep old interviews' records`, make room and restart before you upgrade again.
 
 Here's a call, for bash in another terminal:
 

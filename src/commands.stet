@@ -158,7 +158,7 @@ fn finish_interview(questionnaire: Questionnaire, edit draft: Interview, force: 
   claim if old draft.is_finished {
     identical(draft, old draft)
   } else if succeeds {
-    draft.final_codes == sheet.codes_of(questionnaire, old draft)
+    draft.final_codes() == sheet.codes_of(questionnaire, old draft)
   }
 
   // What the records leave out is what was set aside until then.

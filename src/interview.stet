@@ -1,5 +1,6 @@
 // One household's interview: who is in it, the latest answer that was entered for each question,
 // and the records that it finished with.
+import bytes { Bytes }
 import server/store
 import ./codes { Cell, Number }
 import ./limits { max_people }
@@ -25,18 +26,23 @@ pub data Slot { question: Size, person: Size? }
 // The entries are keyed by the question's position.
 pub data Person { id: Id, entries: Map<Size, Entry> = Map() }
 
-// A row for each person, with a code for each question. The names would take far more memory, and
-// an interview's questionnaire never changes.
-pub type Coded = Frozen<List<List<Number>>>
+// A row for each person, with a code for each question. It needs no names, since an interview's
+// questionnaire never changes.
+pub data Coded { rows: List<List<Number>> }
+
+pub Coded is Bytes
 
 pub type Interview {
   pub readonly questionnaire: Id,
   pub readonly people: List<Person>,
   household: Map<Size, Entry> = Map(),
   pub readonly is_finished: Bool = false,
-  pub readonly final_codes: Coded? = none,  // An earlier version finished interviews without these.
+
+  // The bytes of a Coded. Even a short call can have 50,000 codes, and most take one byte here,
+  // where a Number takes eight. An earlier version finished interviews without them.
+  packed_codes: Frozen<List<u8>>? = none,
 }
-  claim @is_finished or @final_codes is none
+  claim @is_finished or @packed_codes is none
   claim 1 <= @people.size <= max_people
   // allow(slow-guard): a household is small.
   claim every a in 0..@people.size {
@@ -69,15 +75,21 @@ fn Interview.check_not_finished(self) {
 }
 
 pub fn Interview.finish(edit self, final_codes: Coded) {
-  claim identical(self, Interview { ..old self, is_finished: true, final_codes })
+  claim @final_codes() == final_codes
+  claim identical(self, Interview { ..old self, is_finished: true, packed_codes: @packed_codes })
 
   @is_finished = true
-  @final_codes = final_codes
+  @packed_codes = Frozen.of(bytes.encode(final_codes))
 }
 
-pub fn Interview.lacks_final_codes(self) -> Bool { @is_finished and @final_codes is none }
+pub fn Interview.final_codes(self) -> Coded? {
+  packed = try @packed_codes
+  bytes.try_decode<Coded>(packed) else panic("the codes that were kept can be read")
+}
 
-pub fn Interview.without_final_codes(self) -> Interview { Interview { ..self, final_codes: none } }
+pub fn Interview.lacks_final_codes(self) -> Bool { @is_finished and @packed_codes is none }
+
+pub fn Interview.without_final_codes(self) -> Interview { Interview { ..self, packed_codes: none } }
 
 // ## People
 

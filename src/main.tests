@@ -602,7 +602,7 @@ fn expect_old_records(on: Str = "client") {
 
 fn interviews_with_kept_codes() -> List<Text> {
   stored_rows("interviews")
-    .filter(row => row.value.contains(`"final_codes":[[`))
+    .filter(row => row.value.contains(`"packed_codes":[`))
     .map(row => row.key)
 }
 

@@ -2,6 +2,7 @@
 part review_terms, proofs/review
 
 import json { Json }
+import ./codes { Cell, Codes, Number }
 import ./condition { Column }
 import ./interview { Interview, Slot }
 import ./meaning { truth_of, View, view_of }
@@ -174,6 +175,7 @@ fn slots_in(
 
   claim is_in_order(result)
 
+  final_codes = interview.final_codes()
   var found = List<Slot>()
   for at, question in questionnaire.questions {
     for subject in 0..subjects(question.scope, interview) {
@@ -184,8 +186,11 @@ fn slots_in(
 
       belongs = match listing {
         :unanswered => columns[at][subject] is :missing
-        :set_aside => is_left_out(questionnaire, interview, columns, at, subject)
-          and interview.entry(sheet.slot_of(questionnaire, at, subject)) is not none
+        :set_aside => {
+          kept: Number? = if final_codes is some(coded) { coded.rows[subject][at] } else { none }
+          is_left_out(columns[at][subject], kept, questionnaire.codes)
+            and interview.entry(sheet.slot_of(questionnaire, at, subject)) is not none
+        }
       }
 
       if belongs { found.push(sheet.slot_of(questionnaire, at, subject)) }
@@ -196,16 +201,9 @@ fn slots_in(
 }
 
 // Records that were kept show what they left out, however the skip rules are judged now.
-fn is_left_out(
-  questionnaire: Questionnaire,
-  interview: Interview,
-  columns: [Column],
-  at: Size,
-  person: Size,
-) -> Bool {
-  kept = interview.final_codes else return columns[at][person] is :skipped | :undecided
-  code = kept[person][at]
-  code == questionnaire.codes.skipped or code == questionnaire.codes.missing
+fn is_left_out(cell: Cell, kept: Number?, codes: Codes) -> Bool {
+  code = kept else return cell is :skipped | :undecided
+  code == codes.skipped or code == codes.missing
 }
 
 spec fn Listing.has(

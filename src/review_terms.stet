@@ -82,9 +82,9 @@ pub spec fn is_set_aside(
   (at, person) = (slot.question, slot.person else 0)
   is_slot(slot, questionnaire, interview)
     and sheet.entry_at(questionnaire, interview, at, person) is not none
-    and match interview.final_codes {
+    and match interview.final_codes() {
       none => sheet.should_ask(questionnaire, interview, columns, at, person) is not :yes
-      some(kept) => kept.get(person)?.get(at) is some(code)
+      some(kept) => kept.rows.get(person)?.get(at) is some(code)
         and (code == questionnaire.codes.skipped or code == questionnaire.codes.missing)
     }
 }

@@ -291,20 +291,22 @@ pub Record is Json
 
 // These are the codes that were kept at the finish, or else those that the cells have now.
 pub fn codes_of(questionnaire: Questionnaire, interview: Interview) -> Coded {
-  claim match interview.final_codes {
+  claim match interview.final_codes() {
     some(kept) => result == kept
-    none => result.size == interview.people.size and every person, row in result {
+    none => result.rows.size == interview.people.size and every person, row in result.rows {
       row.size == questionnaire.questions.size and every at, code in row {
         questionnaire.codes.stands_for(code, fill(questionnaire, interview)[at][person])
       }
     }
   }
 
-  if interview.final_codes is some(kept) { return kept }
+  if interview.final_codes() is some(kept) { return kept }
   columns = fill(questionnaire, interview)
-  Frozen.of(List.filled_by(interview.people.size, person => {
+  rows = List.filled_by(interview.people.size, person => {
     columns.map(column => questionnaire.codes.encode(column[person]))
-  }))
+  })
+
+  Coded { rows }
 }
 
 pub fn records(questionnaire: Questionnaire, interview: Interview) -> List<Record> {
@@ -314,14 +316,14 @@ pub fn records(questionnaire: Questionnaire, interview: Interview) -> List<Recor
   claim every person, record in result {
     every at, question in questionnaire.questions {
       record.codes.get(question.name) is some(code)
-        and codes_of(questionnaire, interview).get(person)?.get(at) == code
+        and codes_of(questionnaire, interview).rows.get(person)?.get(at) == code
     }
   }
 
   // A record has nothing else in it.
   claim every record in result { has_only_questions(record.codes, questionnaire) }
 
-  rows = codes_of(questionnaire, interview)
+  Coded { rows } = codes_of(questionnaire, interview)
   List.filled_by(interview.people.size, person => {
     Record { person: interview.people[person].id, codes: by_name(questionnaire, rows[person]) }
   })

@@ -36,3 +36,9 @@ test "correcting a slip brings the branch's answers back" {
 test "a branch is missing, and not skipped, while the answer that opens it is missing" {
   expect coded("{workers} tenure= ann.age=") == "-9 -9 -9 -9 -9 -9, -9 -9 30 2 -1 -9"
 }
+
+test "any codes that an interview finishes with are read back" (final_codes: Coded) {
+  var call = call_with(["ann"])
+  call.interview.finish(final_codes)
+  expect codes_of(call.questionnaire, call.interview) == final_codes
+}

@@ -231,14 +231,14 @@ spec fn State.only_adds_codes_to(self, earlier: State) -> Bool {
     identical(@interviews.row(id), earlier.interviews.row(id))
       or (@interviews.row(id) is some(row)
         and row.is_finished
-        and row.final_codes is not none
+        and not row.lacks_final_codes()
         and earlier.interviews.row(id) is some(was)
         and identical(was, row.without_final_codes()))
   }
 }
 
 fn with_records_kept(case: Case) -> Interview {
-  claim result.final_codes == sheet.codes_of(case.questionnaire, case.interview)
+  claim result.final_codes() == sheet.codes_of(case.questionnaire, case.interview)
 
   var kept = case.interview
   kept.finish(sheet.codes_of(case.questionnaire, kept))

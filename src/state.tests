@@ -1,6 +1,7 @@
 // No request can break a rule, so these edit the tables directly to see that each rule would
 // notice.
 import server/saved_state { fake_tx, run_rules }
+import ./interview { Coded }
 import ./sample { call_with }
 import ./sheet
 
@@ -39,7 +40,7 @@ test "a finished interview can be deleted, but not changed or reopened" {
 
 test "the codes that were kept at the finish can't be replaced" {
   expect rule_broken_by(state => {
-    _ = state.revise("done", (_, draft) => draft.finish(Frozen.of([[1, 2, 3, 4, 5, 6]])))
+    _ = state.revise("done", (_, draft) => draft.finish(Coded { rows: [[1, 2, 3, 4, 5, 6]] }))
   }) == "a finished interview never changes until it's deleted"
 }
 
@@ -47,7 +48,7 @@ test "an old interview can be given its codes, but nothing else, and none can lo
   expect rule_broken_by(state => state.keep_some_records()) == "none"
 
   var other = Interview("survey", ["bo"])
-  other.finish(Frozen.of([[1, 2, 3, 4, 5, 6]]))
+  other.finish(Coded { rows: [[1, 2, 3, 4, 5, 6]] })
   (id, row) = each(
     ("old", other),
     ("old", Interview("survey", ["ann"])),
