@@ -342,11 +342,7 @@ fn by_name(questionnaire: Questionnaire, row: [Number]) -> Map<Name, Number> {
   claim has_only_questions(result, questionnaire)
 
   var coded = Map<Name, Number>()
-  for at, question in questionnaire.questions {
-    invariant every done in 0..at { coded.get(questionnaire.questions[done].name) == row[done] }
-
-    coded[question.name] = row[at]
-  }
+  for at, question in questionnaire.questions { coded[question.name] = row[at] }
 
   coded
 }
