@@ -40,9 +40,9 @@
 - Defining the same questionnaire again does nothing. Defining a different one under its id is
   rejected, and it can only be deleted once its interviews have been.
 - An interview that finished before records were kept gets them when the server starts, before it
-  listens. If they can't all be saved, the server logs that, works the rest out on each request,
-  and tries again at its next start. So a version that judges skip rules differently must go on
-  judging these the old way, or refuse data that still has any.
+  listens. If a save fails, or 70% of memory is used, the server logs that, works the rest out on
+  each request, and tries again at its next start. A version that judges skip rules differently
+  must go on judging such interviews the old way, or refuse data that still has any.
 - A finished interview's `set_aside` goes by the records that were kept, so an upgrade doesn't
   change it. Its `warnings` and `next` are worked out afresh, so an upgrade may change those.
 - Interviews are kept until a client deletes them. They're also held in memory, and once three

@@ -91,7 +91,7 @@ The proofs begin once a request has been read from its JSON, and a condition fro
 
 **Records**
 - There's one record for each person, with a code for each question and nothing else. Until the finish, it's that person's or the household's entered answer if the question is asked, skipped if it isn't, and missing if it's unanswered or undecided.
-- The first finish keeps those codes, and every later reply has the ones that were kept, whatever the conditions then say. `set_aside` is kept in step with them.
+- The first finish keeps those codes, and every later reply has the ones that were kept, whatever the conditions then say. `set_aside` then has the answers that they code as skipped or missing, which are those that it had before.
 - An answer on a branch that isn't open has no effect on any code.
 - No question accepts a reserved code as an answer, and a code can only mean one thing.
 
@@ -106,10 +106,10 @@ The proofs begin once a request has been read from its JSON, and a condition fro
 - Its records then have no missing code, and every check passes for every person, or is undecided and counts a question with a refused or unknown answer.
 
 **Stored data and access**
-- An interview with a new id, on a stored questionnaire, is turned down just when there are already 1,000,000, unless it can't be saved.
+- A valid `start`, with a new id and a stored questionnaire, is rejected just when there are already 1,000,000 interviews. Saving it can still fail.
 - A questionnaire is only accepted under a taken id if all of it is the same.
 - No request changes a finished interview's answers or the codes that were kept, except by deleting it. One that finished before records were stored can only be given its codes, once. No request changes or deletes a questionnaire that's in use, or moves an interview to another. These are also checked at run time, on every change.
-- A reply to a request is only made once memory has been reserved for it. That the amount is enough is only tested.
+- A `progress`, `status` or `records` reply is only made once the memory for it has been reserved. That the estimate is enough is only tested.
 - A connection's requests are only run once its token has been accepted, and nothing else that a connection does can reach the store.
 
 **Checked at run time:** the four codes differ, and no value is written as a reserved code.
@@ -119,11 +119,11 @@ The proofs begin once a request has been read from its JSON, and a condition fro
 - Turning a definition's ranges and choices into the numbers that a question accepts, and giving each question and check the condition that was written for it. The claims take those as given.
 - That `define`, `start`, `add_person`, `remove_person` and `delete_questionnaire` hand the right fields to the proved code, and that `status` reads the latest state.
 - That a questionnaire is the same when it's read back from disk. What's proved about a check that's made once, and about the records of an unforced finish, is for a questionnaire as `define` makes it.
-- That the last version's data opens, and that a start stores the same records for all of its finished interviews. src/old_data has a sample.
+- That data from before records were stored opens, and that the server stores the same records for all of its finished interviews as it starts. src/old_data has a sample.
 - The order of the items in `warnings`, `next`, `set_aside` and `codes`, and the `reason` of each error.
 - That confirmed answers and finished records survive crashes and disk faults, that a reply doesn't wait for later requests, and what happens when clients act at once.
 
-Random interviews are compared with two models that call none of the server's code. One is of the sample survey, and the other is of made-up questionnaires, with their own codes, counts and checks. test/run.stet runs the built server at its largest sizes, and with twenty large replies at once in 256 MB. No test goes past 1,001 interviews, though one checks that their table's own limit is the quota.
+Random interviews are compared with two models that call none of the server's code. One is of the sample survey, and the other is of made-up questionnaires, with their own codes, counts and checks. test/run.stet runs the built server at its largest sizes, and with twenty large replies at once in 256 MB. No test reaches the quota of interviews. One starts 1,001, and another checks their table's own limit.
 
 ## The code
 | In src/ | |
