@@ -5,15 +5,18 @@
    can be mistaken for a real answer.
 2. An answer on a branch that isn't open at the finish never reaches the final record, and has no
    effect on anything else in it.
-3. Every contradiction and missed question is flagged, and every warning is withdrawn once the
-   answers behind it no longer conflict.
+3. Every missed question is flagged. Every check that holds is either flagged or confirmed, never
+   both, and a hard one is never confirmed. Every warning is withdrawn once the answers behind it no
+   longer conflict.
 4. A finished interview comes back as one record for each person, with that person's latest answers.
-5. A finished interview's records never change until it's deleted, even across an upgrade.
-6. An answer that the server has confirmed is never lost, even if the server crashes.
+5. A finished interview's records and its `confirmed` never change until it's deleted, even across
+   an upgrade.
+6. An answer or a confirmation that the server has acknowledged is never lost in a crash.
 7. An interview finishes without `force` just when nothing is left to ask and no conflict is
    flagged, and its records then have no missing code.
 8. An interview follows the same questionnaire until it's deleted.
 9. A count in a check never guesses what a refused or unknown answer would have been.
+10. A confirmation only ever covers the very answers that it was given for.
 
 ## Other rules
 - A question is coded as missing, and not skipped, when the answer that its skip rule needs was
@@ -29,6 +32,16 @@
   questions, and an answer to a skipped question goes past nothing. Once an interview has finished,
   every question that should have been asked and wasn't is missed.
 - An answer to a question that isn't being asked is accepted, and set aside until its branch opens.
+- A confirmation goes by codes. Changing an answer that's set aside doesn't make it lapse, and nor
+  does a missing code that only changes its cause, so long as the check still holds.
+- A note is any 1 to 500 code points, even blank ones, and is neither trimmed nor normalized.
+- `unconfirm` for a hard check changes nothing, as for any other that isn't confirmed.
+- If a `confirm` has several faults, its reason is for the first of these: a bad note, no such
+  interview or check, a `person` that's lacking or doesn't belong, no such person, `finished`,
+  `not_confirmable`, `full`. `unconfirm` and `explain` go in the same order.
+- Confirmations are only reconsidered when an open interview changes. A version that judges
+  conditions differently must first drop those of open interviews whose answers or checks it would
+  judge differently.
 - Removing a person removes their answers. The last person can't be removed.
 - A household's answers are repeated in each person's record.
 - A household question's skip rule can only use people's answers through `member.` in a `count`,
@@ -47,9 +60,9 @@
   change it. Its `warnings` and `next` are worked out afresh, so an upgrade may change those.
 - Interviews are kept until a client deletes them. They're also held in memory, and once three
   quarters of that is used, a change that needs more gets `unavailable`.
-- A reply needs 1 KB of spare memory for each question and check, times the number of people. If
-  that doesn't come free within 30 seconds, the reply is `unavailable`, even for a change that was
-  saved.
+- A reply needs 1 KB of spare memory for each question and check, times the number of people, and
+  more for each confirmation. If that doesn't come free within 30 seconds, the reply is
+  `unavailable`, even for a change that was saved.
 - If several clients answer one question, the last answer to arrive wins. Only the client that made
   a change is told what it raised and withdrew, so the others should go by `warnings`.
 - A request with a repeated field, or one that the protocol doesn't have, is rejected. For a
