@@ -88,6 +88,7 @@ test "a questionnaire that differs in any part is refused under an id that's tak
   (part, other) = each(
     ("years > age", "years >= age"),
     ("worked_too_long", "too_long"),
+    (`"years > age"`, `"years > age","soft":true`),
     (`{"name":"worked_too_long","conflict_if":"years > age"},`, ""),
     (`"checks"`, `"codes":{"refused":-8,"unknown":-7,"skipped":-1,"missing":-9},"checks"`),
     ("age >= 15", "age >= 16"),
@@ -716,6 +717,62 @@ test "a refusal only leaves open the comparisons and labels that are inside a co
 
     // The pension is now skipped, which makes a comparison false even beside a refusal.
     expect flagged_in(send(answer("ann", "age", "40"))) == "eldest not_head no_pension no_sum"
+  })
+}
+
+// ## Soft checks
+
+const jobs = `
+  {"questions":[
+    {"name":"age","min":0,"max":120},
+    {"name":"relation","choices":{"head":1,"other":2}},
+    {"name":"works","choices":{"yes":1,"no":2},"ask_if":"age >= 15"},
+    {"name":"hours","min":1,"max":168,"ask_if":"works is yes"},
+    {"name":"years","min":0,"max":100,"ask_if":"works is yes"}],
+   "checks":[
+    {"name":"too_long","conflict_if":"years > age"},
+    {"name":"long_week","conflict_if":"hours > 80","soft":true},
+    {"name":"two_heads","conflict_if":"count(member.relation is head) > 1","soft":true}]}
+  `.replace("\n", "")
+const long_week = `{"type":"conflict","check":"long_week","person":"ann","soft":true}`
+
+// Enters a person's answers, such as "age=41 works=yes". Returns the last reply.
+fn enter(person: Str, answers: Str) -> Text {
+  var reply = ""
+  for given in answers.words() {
+    (question, some(value)) = given.cut('=') else panic("an answer has an =")
+    reply = send(answer(person, question, if value[0].is_digit() { value } else { "\"{value}\"" }))
+    expect is_progress(reply)
+  }
+
+  reply
+}
+
+fn start_long_week() {
+  start_interview(jobs, `["ann"]`)
+  expect field(enter("ann", "age=41 relation=head works=yes hours=90"), "raised") == "[{long_week}]"
+}
+
+test "a soft check's conflict says so wherever it's listed, and holds up a finish" {
+  with_server(() => {
+    start_long_week()
+    expect field(enter("ann", "years=20"), "warnings") == "[{long_week}]"
+    expect reason_of(send(finish)) == "unresolved"
+    expect field(enter("ann", "hours=40"), "withdrawn") == "[{long_week}]"
+
+    _ = enter("ann", "hours=90")
+    for request in [status, force_finish] {
+      expect field(send(request), "warnings") == "[{long_week}]"
+    }
+  })
+}
+
+test "a check is hard whether `soft` is false or left out" {
+  with_server(() => {
+    start_interview(labor.replace(`"years > age"`, `"years > age","soft":false`))
+    expect send(define("survey", labor)) == ok
+    enter_ann_as_worker()
+    expect field(enter("ann", "years=30"), "raised") == "[{too_long}]"
   })
 }
 

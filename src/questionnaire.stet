@@ -28,13 +28,13 @@ pub data QuestionDefinition {
   ask_if: Text?,
 }
 
-pub data CheckDefinition { name: Name, conflict_if: Text }
+pub data CheckDefinition { name: Name, conflict_if: Text, soft: Bool = false }
 
 pub Definition is Json
 
 // A check is made for each person if it uses that person's answers, and otherwise for the
-// household.
-pub data Check { name: Name, scope: Scope, conflict_if: Condition }
+// household. A soft one finds answers that are unusual, but may be true.
+pub data Check { name: Name, scope: Scope, conflict_if: Condition, is_soft: Bool = false }
 
 pub type Questionnaire {
   pub readonly questions: List<Question>,
@@ -70,12 +70,14 @@ pub spec fn Check.is_well_scoped(self, questions: [Question]) -> Bool {
 pub fn Questionnaire.new(definition: Definition) -> Questionnaire fails Rejection {
   claim if succeeds { result.is_well_scoped() }
 
-  // The codes are kept, and so is each question's name and scope, and each check's name.
+  // The codes are kept, and so is each question's name and scope, and each check's name and
+  // softness.
   claim if succeeds {
     result.codes == definition.codes
       and result.questions.map(kept => (kept.name, kept.scope))
         == definition.questions.map(given => (given.name, given.scope))
-      and result.checks.map(kept => kept.name) == definition.checks.map(given => given.name)
+      and result.checks.map(kept => (kept.name, kept.is_soft))
+        == definition.checks.map(given => (given.name, given.soft))
   }
 
   if not 1 <= definition.questions.size <= max_questions {
@@ -135,7 +137,9 @@ fn skip_rule_of(given: QuestionDefinition, earlier: [Question]) -> Condition {
 fn checks_of(definitions: [CheckDefinition], questions: [Question]) -> List<Check> {
   claim if succeeds {
     result.size == definitions.size and every at, check in result {
-      check.name == definitions[at].name and check.is_well_scoped(questions)
+      check.name == definitions[at].name
+        and check.is_soft == definitions[at].soft
+        and check.is_well_scoped(questions)
     }
   }
 
@@ -144,7 +148,12 @@ fn checks_of(definitions: [CheckDefinition], questions: [Question]) -> List<Chec
   definitions.map(given => {
     if not names.add(given.name) { fail mistake(given.name, "two checks have this name") }
     parsed = parse_condition(given.name, given.conflict_if, questions)
-    Check { name: given.name, scope: parsed.scope, conflict_if: parsed.condition }
+    Check {
+      name: given.name,
+      scope: parsed.scope,
+      conflict_if: parsed.condition,
+      is_soft: given.soft,
+    }
   })
 }
 

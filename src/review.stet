@@ -12,9 +12,10 @@ import ./questionnaire { Check, Questionnaire }
 import ./sheet
 
 // There's no person if it's about the whole household.
-pub data Conflict { check: Name, person: Id? }
+pub data Conflict { check: Name, person: Id?, soft: Bool = false }
 pub data Place { question: Name, person: Id? }
 
+pub Conflict is Json { omits_defaults = true }
 pub Place is Json
 
 pub type Warning = conflict(Conflict) | missed(Place)
@@ -148,6 +149,7 @@ fn conflicts(checks: [Check], interview: Interview, columns: [Column]) -> Set<Wa
         found.add(:conflict(Conflict {
           check: check.name,
           person: id_of(check.scope, interview, subject),
+          soft: check.is_soft,
         }))
       }
     }

@@ -20,13 +20,15 @@ spec fn is_found_by(
   columns: [Column],
   people: Size,
 ) -> Bool {
-  conflict.check == check.name and range_list(0, people).any(at => {
-    truth_of(check.conflict_if, view_of(columns, interview.people.size, at, :check)) is :yes
-      and match check.scope {
-        :household => conflict.person is none and at == 0
-        :person => conflict.person == interview.people[at].id
-      }
-  })
+  conflict.check == check.name
+    and conflict.soft == check.is_soft
+    and range_list(0, people).any(at => {
+      truth_of(check.conflict_if, view_of(columns, interview.people.size, at, :check)) is :yes
+        and match check.scope {
+          :household => conflict.person is none and at == 0
+          :person => conflict.person == interview.people[at].id
+        }
+    })
 }
 
 // ## Questions

@@ -59,7 +59,7 @@ pub proof fn resolved_is_sound(
         false,
       )
       prove not is_found_by(
-        Conflict { check: check.name, person: none },
+        Conflict { check: check.name, person: none, soft: check.is_soft },
         check,
         interview,
         columns,
@@ -67,7 +67,7 @@ pub proof fn resolved_is_sound(
       )
     } else {
       prove not is_found_by(
-        Conflict { check: check.name, person: interview.people[person].id },
+        Conflict { check: check.name, person: interview.people[person].id, soft: check.is_soft },
         check,
         interview,
         columns,
