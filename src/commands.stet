@@ -63,6 +63,11 @@ pub fn run(request: Request) -> Outcome {
     :clear(clear) => :revised(revise(clear.interview, (questionnaire, draft) => {
       clear_answer(questionnaire, edit draft, clear)
     }))
+    :explain(target) => {
+      case = database.state().case(target.interview)
+      site = case.interview.site(case.questionnaire, target.topic())
+      :explained(case, site)
+    }
     :status(target) => :inspected(database.state().case(target.interview))
     :finish(finish) => {
       revision = revise(finish.interview, (questionnaire, draft) => {
@@ -84,6 +89,7 @@ spec fn interview_of(request: Request) -> Id? {
     :add_person(member) | :remove_person(member) => member.interview
     :answer(answer) => answer.interview
     :clear(clear) => clear.interview
+    :explain(target) => target.interview
     :finish(finish) => finish.interview
     :status(target) | :delete_interview(target) => target.interview
   }

@@ -1,6 +1,7 @@
 // An upgrade that judges conditions differently is played by changing the conditions themselves.
 import json
 import random { Rng }
+import ./interview { Topic }
 import ./protocol { Reply }
 import ./questionnaire { Definition }
 import ./sample
@@ -13,24 +14,29 @@ fn questionnaire_of(definition: Str) -> Frozen<Questionnaire> {
 
 fn field(reply: Reply, name: Str) -> Text { json.parse(reply.line()).at(name).json() }
 
+const young_workers = `
+  {"questions":[
+    {"name":"age","min":0,"max":120},
+    {"name":"works","choices":{"yes":1,"no":2},"ask_if":"age >= 15"}],
+   "checks":[{"name":"idle","conflict_if":"works is no","soft":true}]}
+  `
+const ann_idle = Topic { check: "idle", person: "ann" }
+
 test "a finished interview's records stay the same when `>=` is later judged as `>`" {
-  definition = `
-    {"questions":[
-      {"name":"age","min":0,"max":120},
-      {"name":"works","choices":{"yes":1,"no":2},"ask_if":"age >= 15"}]}
-    `
-  questionnaire = questionnaire_of(definition)
+  questionnaire = questionnaire_of(young_workers)
   var call = Interview("survey", ["ann"])
   call.enter(call.slot(questionnaire, "age", "ann"), :value(15))
   call.enter(call.slot(questionnaire, "works", "ann"), :value(1))
   finish_interview(questionnaire, edit call, force: false)
 
-  upgraded = questionnaire_of(definition.replace(">=", ">"))
+  upgraded = questionnaire_of(young_workers.replace(">=", ">"))
   finish_interview(upgraded, edit call, force: false)
   case = Case { questionnaire: upgraded, interview: call }
   records = `[{"person":"ann","codes":{"age":15,"works":1}}]`
   expect field(Outcome.finished(case).reply(), "records") == records
   expect field(Outcome.inspected(case).reply(), "draft") == records
+  expect field(Outcome.explained(case, call.site(upgraded, ann_idle)).reply(), "answers")
+    == `[{"question":"works","person":"ann","code":1}]`
 }
 
 test "an old interview still gives its records if there was no room to keep them" {

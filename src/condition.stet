@@ -284,6 +284,32 @@ spec fn holds(operator: Operator, difference: Int) -> Bool {
   }
 }
 
+// ## What a condition names
+
+pub fn Condition.add_references(self, edit found: Set<Reference>) {
+  match self {
+    :all_of(parts) | :any_of(parts) => for part in parts { part.add_references(edit found) }
+    :compare(left, _, right) => {
+      left.add_references(edit found)
+      right.add_references(edit found)
+    }
+    :matches(reference, _) | :differs(reference, _) => found.add(reference)
+  }
+}
+
+fn Sum.add_references(self, edit found: Set<Reference>) {
+  for term in @added { term.add_references(edit found) }
+  for term in @subtracted { term.add_references(edit found) }
+}
+
+fn Term.add_references(self, edit found: Set<Reference>) {
+  match self {
+    :constant(_) => {}
+    :answer(reference) => found.add(reference)
+    :count(counted) => counted.add_references(edit found)
+  }
+}
+
 // ## Cost
 
 // How many terms it takes to evaluate this for one person, in the largest household.

@@ -23,6 +23,13 @@ pub fn Entry.cell(self) -> Cell {
 // household has no person.
 pub data Slot { question: Size, person: Size? }
 
+// A check as it's made for one person, or with none, for the household.
+pub data Topic { check: Name, person: Id? }
+
+// A Topic, by positions in the questionnaire and the household. A check for the household is made
+// from its first person's point of view.
+pub data Site { check: Size, subject: Size }
+
 // The entries are keyed by the question's position.
 pub data Person { id: Id, entries: Map<Size, Entry> = Map() }
 
@@ -253,4 +260,19 @@ fn not_accepted(question: Question) -> Rejection {
   }
 
   Rejection(:bad_answer, "{question.name} takes {accepted}, \"refused\" or \"unknown\"")
+}
+
+// ## Checks
+
+pub fn Interview.site(self, questionnaire: Questionnaire, topic: Topic) -> Site {
+  name = topic.check
+  check = questionnaire.checks.find_where(each_check => each_check.name == name)
+    else fail Rejection(:not_found, "there's no check {name}")
+  match (questionnaire.checks[check].scope, topic.person) {
+    (:household, none) => Site { check, subject: 0 }
+    (:person, some(id)) => Site { check, subject: @position_of(id) }
+    (:household, some(_)) =>
+      fail Rejection(:bad_request, "{name} is for the household, not a person")
+    (:person, none) => fail Rejection(:bad_request, "{name} needs a person")
+  }
 }

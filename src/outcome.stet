@@ -1,11 +1,19 @@
 // What came of a request, and the reply that tells the client.
-import ./protocol { Progress, Records, Reply, Status }
+import ./explanation
+import ./interview { Site }
+import ./protocol { Explanation, Progress, Records, Reply, Status }
 import ./rejection { Rejection }
 import ./review { Review, Warning }
 import ./sheet
 import ./state { Case, Revision }
 
-pub type Outcome = done | rejected(Rejection) | revised(Revision) | inspected(Case) | finished(Case)
+pub type Outcome =
+  | done
+  | rejected(Rejection)
+  | revised(Revision)
+  | inspected(Case)
+  | finished(Case)
+  | explained(Case, Site)
 
 // What each person's code or warning takes, from working it out to encoding it. This was measured
 // with the longest names.
@@ -16,7 +24,7 @@ pub fn Outcome.memory_needed(self) -> Int {
   match self {
     :done | :rejected(_) => 0
     :revised(revision) => memory_for(revision.case())
-    :inspected(case) | :finished(case) => memory_for(case)
+    :inspected(case) | :finished(case) | :explained(case, _) => memory_for(case)
   }
 }
 
@@ -33,6 +41,8 @@ pub fn Outcome.reply(self) -> Reply {
     :revised(revision) => result is :progress(progress) and is_progress_of(progress, revision)
     :inspected(case) => result is :status(status) and is_status_of(status, case)
     :finished(case) => result is :records(records) and are_records_of(records, case)
+    :explained(case, site) => result is :explanation(told)
+      and told.answers == explanation.answers_behind(site, case.questionnaire, case.interview)
   }
 
   match self {
@@ -41,6 +51,9 @@ pub fn Outcome.reply(self) -> Reply {
     :revised(revision) => :progress(progress_of(revision))
     :inspected(case) => :status(status_of(case))
     :finished(case) => :records(records_of(case))
+    :explained(case, site) => :explanation(Explanation {
+      answers: explanation.answers_behind(site, case.questionnaire, case.interview),
+    })
   }
 }
 

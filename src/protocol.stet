@@ -1,6 +1,7 @@
 // The messages. Each is one line of JSON, and every request gets one reply, in order.
 import json { Json }
-import ./interview { Given }
+import ./explanation { CodedAnswer }
+import ./interview { Given, Topic }
 import ./names { Id, Name }
 import ./questionnaire { Definition }
 import ./rejection { Reason, Rejection }
@@ -21,6 +22,7 @@ pub type Request =
   | remove_person(Member)
   | answer(Answer)
   | clear(Clear)
+  | explain(CheckTarget)
   | status(Target)
   | finish(Finish)
   | delete_interview(Target)
@@ -32,12 +34,19 @@ pub data Start { interview: Id, questionnaire: Id, people: List<Id> }
 pub data Member { interview: Id, person: Id }
 pub data Answer { interview: Id, person: Id?, question: Name, value: json.RawJson }
 pub data Clear { interview: Id, person: Id?, question: Name }
+pub data CheckTarget { interview: Id, check: Name, person: Id? }
 pub data Target { interview: Id }
 pub data Finish { interview: Id, force: Bool = false }
 
 pub Request is Json { tag = :member("type") }
 
-pub type Reply = ok | progress(Progress) | status(Status) | records(Records) | error(Error)
+pub type Reply =
+  | ok
+  | progress(Progress)
+  | status(Status)
+  | records(Records)
+  | explanation(Explanation)
+  | error(Error)
 
 pub data Progress {
   raised: Set<Warning>,
@@ -57,6 +66,7 @@ pub data Status {
 }
 
 pub data Records { records: List<Record>, warnings: Set<Warning>, set_aside: List<Place> }
+pub data Explanation { answers: List<CodedAnswer> }
 pub data Error { reason: Reason, message: Text }
 
 pub Reply is Json { tag = :member("type") }
@@ -76,6 +86,8 @@ pub fn Answer.given(self) -> Given fails Rejection {
   if json.try_decode<Text>(@value.text()) is some(word) { return :word(word) }
   fail Rejection(:bad_answer, "a value must be a whole number or a string")
 }
+
+pub fn CheckTarget.topic(self) -> Topic { Topic { check: @check, person: @person } }
 
 pub fn Reply.of(rejection: Rejection) -> Reply {
   :error(Error { reason: rejection.reason, message: rejection.message })

@@ -6,7 +6,7 @@ pub type Reason =
   | bad_request        // The line isn't one of the protocol's requests.
   | bad_questionnaire  // The questionnaire has a mistake in it.
   | bad_answer         // The question doesn't accept that answer.
-  | not_found          // There's no such questionnaire, interview, person or question.
+  | not_found          // There's no such questionnaire, interview, person, question or check.
   | finished           // The interview has finished, so it can't be changed.
   | unresolved         // The interview has warnings or unanswered questions, so it can't finish.
   | exists             // That id is taken by something different.
