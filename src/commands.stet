@@ -2,6 +2,7 @@
 import cores
 import server/listener
 import server/rules
+import ./confirmation
 import ./interview { Entry, Interview, Slot }
 import ./names { Id }
 import ./outcome { Outcome }
@@ -68,6 +69,12 @@ pub fn run(request: Request) -> Outcome {
       site = case.interview.site(case.questionnaire, target.topic())
       :explained(case, site)
     }
+    :confirm(confirm) => :revised(revise(confirm.interview, (questionnaire, draft) => {
+      confirmation.confirm(questionnaire, edit draft, confirm.topic(), confirm.note)
+    }))
+    :unconfirm(target) => :revised(revise(target.interview, (questionnaire, draft) => {
+      confirmation.unconfirm(questionnaire, edit draft, target.topic())
+    }))
     :status(target) => :inspected(database.state().case(target.interview))
     :finish(finish) => {
       revision = revise(finish.interview, (questionnaire, draft) => {
@@ -89,7 +96,8 @@ spec fn interview_of(request: Request) -> Id? {
     :add_person(member) | :remove_person(member) => member.interview
     :answer(answer) => answer.interview
     :clear(clear) => clear.interview
-    :explain(target) => target.interview
+    :explain(target) | :unconfirm(target) => target.interview
+    :confirm(confirm) => confirm.interview
     :finish(finish) => finish.interview
     :status(target) | :delete_interview(target) => target.interview
   }

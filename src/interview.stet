@@ -1,9 +1,9 @@
 // One household's interview: who is in it, the latest answer that was entered for each question,
-// and the records that it finished with.
+// what has been confirmed, and the records that it finished with.
 import bytes { Bytes }
 import server/store
 import ./codes { Cell, Number }
-import ./limits { max_people }
+import ./limits { max_confirmations, max_note_size, max_people }
 import ./names { Id, Name }
 import ./question { Question }
 import ./questionnaire { Questionnaire }
@@ -30,6 +30,11 @@ pub data Topic { check: Name, person: Id? }
 // from its first person's point of view.
 pub data Site { check: Size, subject: Size }
 
+pub Site is Ordered
+
+// Why the interviewer believes the answers behind a check.
+pub type Note = Text where 1 <= it.char_count() <= max_note_size, "must be 1 to 500 characters"
+
 // The entries are keyed by the question's position.
 pub data Person { id: Id, entries: Map<Size, Entry> = Map() }
 
@@ -48,6 +53,7 @@ pub type Interview {
   // The bytes of a Coded. Even a short call can have 50,000 codes, and most take one byte here,
   // where a Number takes eight. An earlier version finished interviews without them.
   packed_codes: Frozen<List<u8>>? = none,
+  pub readonly confirmations: Map<Topic, Note> = Map(),
 }
   claim @is_finished or @packed_codes is none
   claim 1 <= @people.size <= max_people
@@ -77,7 +83,7 @@ pub fn Interview.new(questionnaire: Id, people: [Id]) -> Interview fails Rejecti
   interview
 }
 
-fn Interview.check_not_finished(self) {
+pub fn Interview.check_not_finished(self) {
   if @is_finished { fail Rejection(:finished, "the interview has finished") }
 }
 
@@ -275,4 +281,17 @@ pub fn Interview.site(self, questionnaire: Questionnaire, topic: Topic) -> Site 
       fail Rejection(:bad_request, "{name} is for the household, not a person")
     (:person, none) => fail Rejection(:bad_request, "{name} needs a person")
   }
+}
+
+// Adds a confirmation, or replaces its note.
+pub fn Interview.confirm(edit self, topic: Topic, note: Note) {
+  if @confirmations.size >= max_confirmations and not @confirmations.has(topic) {
+    fail Rejection(:full, "an interview can have {max_confirmations} confirmations")
+  }
+
+  @confirmations[topic] = note
+}
+
+pub fn Interview.retain_confirmations(edit self, is_kept: fn(Topic) -> Bool) {
+  @confirmations.retain((topic, _) => is_kept(topic))
 }

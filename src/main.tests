@@ -842,7 +842,145 @@ test "a request about a check has to name one that's made" {
       ("long_week", "", "bad_request"),
       ("two_heads", "ann", "bad_request"),
     ] {
-      expect reason_of(send(explain(check, person))) == reason
+      for request in [explain(check, person), confirm(check, person), unconfirm(check, person)] {
+        expect reason_of(send(request)) == reason
+      }
+    }
+  })
+}
+
+// ## Confirmations
+
+// An item of `confirmed`.
+fn noted(check: Str, person: Str, note: Str = "Two jobs") -> Text {
+  "\{{topic(check, person)},\"note\":{json.quote(note)}}"
+}
+
+fn confirm(check: Str, person: Str, note: Str = "Two jobs") -> Text {
+  `{"type":"confirm","interview":"h",` + noted(check, person, note)[1..]
+}
+
+fn unconfirm(check: Str, person: Str) -> Text {
+  `{"type":"unconfirm","interview":"h",` + topic(check, person) + "}"
+}
+
+fn confirmed(on: Str = "client") -> Text { field(send(status, on), "confirmed") }
+
+fn is_quiet(reply: Str) -> Bool {
+  field(reply, "raised") == "[]" and field(reply, "withdrawn") == "[]"
+}
+
+test "a soft conflict that's confirmed lets a call finish, and a hard one can't be confirmed" {
+  with_server(() => {
+    start_long_week()
+    expect field(enter("ann", "years=50"), "raised")
+      == `[{"type":"conflict","check":"too_long","person":"ann"}]`
+    expect field(send(confirm("long_week", "ann")), "withdrawn") == "[{long_week}]"
+    expect reason_of(send(confirm("too_long", "ann"))) == "not_confirmable"
+    expect is_quiet(send(unconfirm("too_long", "ann")))
+    expect reason_of(send(finish)) == "unresolved"
+
+    _ = enter("ann", "years=20")
+    finished = send(finish)
+    expect records_in(finished)
+      == `[{"person":"ann","codes":{"age":41,"relation":1,"works":1,"hours":90,"years":20}}]`
+    expect field(finished, "warnings") == "[]"
+    expect field(finished, "confirmed")
+      == `[{"check":"long_week","person":"ann","note":"Two jobs"}]`
+
+    power_loss()
+    start([])
+    sign_in("later")
+    for check in ["long_week", "too_long"] {
+      for request in [unconfirm(check, "ann"), confirm(check, "ann", "Farm")] {
+        expect reason_of(send(request, on: "later")) == "finished"
+      }
+    }
+
+    expect send(finish, on: "later") == finished
+  })
+}
+
+test "confirmations are listed in order, and each can be replaced or taken back" {
+  with_server(() => {
+    start_interview(jobs)
+    for person in ["ann", "bo"] {
+      _ = enter(person, "age=40 relation=other works=yes hours=90 years=20")
+    }
+
+    _ = send(confirm("long_week", "bo", "Farm"))
+    _ = send(confirm("long_week", "ann"))
+    expect is_quiet(send(confirm("long_week", "bo", "Récolte")))
+    expect confirmed() == "[{noted("long_week", "ann")},{noted("long_week", "bo", "Récolte")}]"
+
+    expect field(send(unconfirm("long_week", "ann")), "raised") == "[{long_week}]"
+    expect is_quiet(send(unconfirm("long_week", "ann")))
+  })
+}
+
+test "an interview can have 200 confirmations at a time" {
+  checks =
+    List.filled_by(5, i => "\{\"name\":\"c{i}\",\"conflict_if\":\"age > 100\",\"soft\":true}")
+  people = List.filled_by(50, i => "p{i}")
+  with_server(() => {
+    start_interview(ages.replace("]", `],"checks":[` + checks.join(",") + "]"), json.encode(people))
+    for person in people { _ = enter(person, "age=101") }
+    for i in 0..200 {
+      expect is_progress(send(confirm("c{i / 50}", people[i % 50])))
+    }
+
+    expect reason_of(send(confirm("c4", "p0"))) == "full"
+    expect is_progress(send(confirm("c0", "p0", "Born in 1925")))
+    _ = send(unconfirm("c1", "p7"))
+    expect is_progress(send(confirm("c4", "p0")))
+    expect reason_of(send(confirm("c1", "p7"))) == "full"
+  })
+}
+
+test "a note has 1 to 500 code points, and comes back as it was sent" {
+  character = each("é", "a", " ", "\n", "\"", "\u{0}", "\u{301}", "農", "😀")
+  with_server(() => {
+    start_long_week()
+    for size in [1, 500] {
+      expect is_progress(send(confirm("long_week", "ann", character.repeat(size))))
+    }
+
+    for size in [0, 501] {
+      expect reason_of(send(confirm("long_week", "ann", character.repeat(size)))) == "bad_request"
+    }
+
+    power_loss()
+    start([])
+    sign_in("later")
+    expect json.parse(confirmed(on: "later")).root().item(0).at("note").text()
+      == character.repeat(500)
+  })
+}
+
+test "a note that isn't text is rejected" {
+  with_server(() => {
+    start_long_week()
+    for note in ["", `,"note":null`, `,"note":7`, `,"note":"\ud83d"`] {
+      request = confirm("long_week", "ann").replace(`,"note":"Two jobs"`, note)
+      expect reason_of(send(request)) == "bad_request"
+    }
+  })
+}
+
+test "whatever fails, a confirmation that was acknowledged is kept" {
+  with_server(() => {
+    start_long_week()
+    reply = simulate(() => send(confirm("long_week", "ann")))
+
+    power_loss()
+    start([])
+    sign_in("later")
+    seen = send(status, on: "later")
+    if field(seen, "confirmed") == "[]" {
+      expect not is_progress(reply) and field(seen, "warnings") == "[{long_week}]"
+    } else {
+      expect field(seen, "confirmed") == "[{noted("long_week", "ann")}]"
+      expect field(seen, "warnings") == "[]"
     }
   })
 }

@@ -1,4 +1,5 @@
 // What came of a request, and the reply that tells the client.
+import ./confirmation
 import ./explanation
 import ./interview { Site }
 import ./protocol { Explanation, Progress, Records, Reply, Status }
@@ -104,10 +105,11 @@ fn progress_of(revision: Revision) -> Progress {
 fn status_of(case: Case) -> Status {
   Review { warnings, next, set_aside } = Review(case.questionnaire, case.interview)
   draft = sheet.records(case.questionnaire, case.interview)
-  Status { finished: case.interview.is_finished, warnings, next, set_aside, draft }
+  confirmed = confirmation.listed(case.questionnaire, case.interview)
+  Status { finished: case.interview.is_finished, warnings, next, set_aside, draft, confirmed }
 }
 
 fn records_of(case: Case) -> Records {
-  Status { warnings, set_aside, draft, .. } = status_of(case)
-  Records { records: draft, warnings, set_aside }
+  Status { warnings, set_aside, draft, confirmed, .. } = status_of(case)
+  Records { records: draft, warnings, set_aside, confirmed }
 }

@@ -1,7 +1,8 @@
 // The messages. Each is one line of JSON, and every request gets one reply, in order.
 import json { Json }
+import ./confirmation { Confirmation }
 import ./explanation { CodedAnswer }
-import ./interview { Given, Topic }
+import ./interview { Given, Note, Topic }
 import ./names { Id, Name }
 import ./questionnaire { Definition }
 import ./rejection { Reason, Rejection }
@@ -23,6 +24,8 @@ pub type Request =
   | answer(Answer)
   | clear(Clear)
   | explain(CheckTarget)
+  | confirm(Confirm)
+  | unconfirm(CheckTarget)
   | status(Target)
   | finish(Finish)
   | delete_interview(Target)
@@ -35,6 +38,7 @@ pub data Member { interview: Id, person: Id }
 pub data Answer { interview: Id, person: Id?, question: Name, value: json.RawJson }
 pub data Clear { interview: Id, person: Id?, question: Name }
 pub data CheckTarget { interview: Id, check: Name, person: Id? }
+pub data Confirm { interview: Id, check: Name, person: Id?, note: Note }
 pub data Target { interview: Id }
 pub data Finish { interview: Id, force: Bool = false }
 
@@ -63,9 +67,16 @@ pub data Status {
   next: List<Place>,
   set_aside: List<Place>,
   draft: List<Record>,
+  confirmed: List<Confirmation>,
 }
 
-pub data Records { records: List<Record>, warnings: Set<Warning>, set_aside: List<Place> }
+pub data Records {
+  records: List<Record>,
+  warnings: Set<Warning>,
+  set_aside: List<Place>,
+  confirmed: List<Confirmation>,
+}
+
 pub data Explanation { answers: List<CodedAnswer> }
 pub data Error { reason: Reason, message: Text }
 
@@ -88,6 +99,8 @@ pub fn Answer.given(self) -> Given fails Rejection {
 }
 
 pub fn CheckTarget.topic(self) -> Topic { Topic { check: @check, person: @person } }
+
+pub fn Confirm.topic(self) -> Topic { Topic { check: @check, person: @person } }
 
 pub fn Reply.of(rejection: Rejection) -> Reply {
   :error(Error { reason: rejection.reason, message: rejection.message })

@@ -9,6 +9,7 @@ pub type Reason =
   | not_found          // There's no such questionnaire, interview, person, question or check.
   | finished           // The interview has finished, so it can't be changed.
   | unresolved         // The interview has warnings or unanswered questions, so it can't finish.
+  | not_confirmable    // The check is hard, or doesn't hold just now.
   | exists             // That id is taken by something different.
   | in_use             // The questionnaire has interviews, so it can't be deleted.
   | full               // One of the server's limits has been reached.

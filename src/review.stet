@@ -4,7 +4,7 @@ part review_terms, proofs/review
 import json { Json }
 import ./codes { Cell, Codes, Number }
 import ./condition { Column }
-import ./interview { Interview, Slot }
+import ./interview { Interview, Slot, Topic }
 import ./meaning { truth_of, View, view_of }
 import ./names { Id, Name }
 import ./question { Scope }
@@ -146,11 +146,12 @@ fn conflicts(checks: [Check], interview: Interview, columns: [Column]) -> Set<Wa
       }
 
       if check.conflict_if.truth(columns, interview.people.size, subject, :check) is :yes {
-        found.add(:conflict(Conflict {
-          check: check.name,
-          person: id_of(check.scope, interview, subject),
-          soft: check.is_soft,
-        }))
+        person = id_of(check.scope, interview, subject)
+        if check.is_soft and interview.confirmations.has(Topic { check: check.name, person }) {
+          continue
+        }
+
+        found.add(:conflict(Conflict { check: check.name, person, soft: check.is_soft }))
       }
     }
   }
