@@ -18,9 +18,9 @@ const young_workers = `
   {"questions":[
     {"name":"age","min":0,"max":120},
     {"name":"works","choices":{"yes":1,"no":2},"ask_if":"age >= 15"}],
-   "checks":[{"name":"idle","conflict_if":"works is no","soft":true}]}
+   "checks":[{"name":"odd","conflict_if":"works is no","soft":true}]}
   `
-const ann_idle = Topic { check: "idle", person: "ann" }
+const anns_work = Topic { check: "odd", person: "ann" }
 
 test "a finished interview's records stay the same when `>=` is later judged as `>`" {
   questionnaire = questionnaire_of(young_workers)
@@ -35,8 +35,26 @@ test "a finished interview's records stay the same when `>=` is later judged as 
   records = `[{"person":"ann","codes":{"age":15,"works":1}}]`
   expect field(Outcome.finished(case).reply(), "records") == records
   expect field(Outcome.inspected(case).reply(), "draft") == records
-  expect field(Outcome.explained(case, call.site(upgraded, ann_idle)).reply(), "answers")
+  expect field(Outcome.explained(case, call.site(upgraded, anns_work)).reply(), "answers")
     == `[{"question":"works","person":"ann","code":1}]`
+}
+
+test "a finished interview keeps its confirmations when their checks are later judged not to hold" {
+  definition = young_workers.replace("works is no", "works is yes")
+  questionnaire = questionnaire_of(definition)
+  var call = Interview("survey", ["ann"])
+  call.enter(call.slot(questionnaire, "age", "ann"), :value(15))
+  call.enter(call.slot(questionnaire, "works", "ann"), :value(1))
+  confirmation.confirm(questionnaire, edit call, anns_work, "A paper round")
+  finish_interview(questionnaire, edit call, force: false)
+
+  upgraded = questionnaire_of(definition.replace(">=", ">"))
+  before = copy call
+  finish_interview(upgraded, edit call, force: false)
+  confirmation.drop_lapsed(upgraded, before, edit call)
+  case = Case { questionnaire: upgraded, interview: call }
+  expect field(each(Outcome.finished(case), Outcome.inspected(case)).reply(), "confirmed")
+    == `[{"check":"odd","person":"ann","note":"A paper round"}]`
 }
 
 test "an old interview still gives its records if there was no room to keep them" {

@@ -310,6 +310,18 @@ fn Term.add_references(self, edit found: Set<Reference>) {
   }
 }
 
+pub fn Condition.has_count(self) -> Bool {
+  match self {
+    :all_of(parts) | :any_of(parts) => parts.any(part => part.has_count())
+    :compare(left, _, right) => left.has_count() or right.has_count()
+    :matches(_, _) | :differs(_, _) => false
+  }
+}
+
+fn Sum.has_count(self) -> Bool {
+  @added.any(term => term is :count(_)) or @subtracted.any(term => term is :count(_))
+}
+
 // ## Cost
 
 // How many terms it takes to evaluate this for one person, in the largest household.

@@ -1,8 +1,9 @@
 // An interviewer's word that the answers behind a soft check are true, though they're unusual.
 import json { Json }
-import ./interview { Interview, Note, Site, Topic }
-import ./names { Id, Name }
 import ./condition { Column }
+import ./explanation
+import ./interview { Coded, Interview, Note, Site, Slot, Topic }
+import ./names { Id, Name }
 import ./questionnaire { Questionnaire }
 import ./rejection { Rejection }
 import ./sheet
@@ -58,4 +59,57 @@ fn site_of(confirmed: Topic, questionnaire: Questionnaire, interview: Interview)
   interview.site(questionnaire, confirmed) catch _ {
     panic("a confirmation is for a check that's made")
   }
+}
+
+// ## Lapsing
+
+// Drops the confirmations that one change to an interview has overtaken. They're dropped rather
+// than hidden, so that none comes back with the old answers.
+pub fn drop_lapsed(questionnaire: Questionnaire, before: Interview, edit after: Interview) {
+  // Finishing changes no answer, and after that an upgrade mustn't judge them again.
+  if after.is_finished or after.confirmations.is_empty() { return }
+
+  change = Change(questionnaire, before, after)
+  kept = after.confirmations.filter((topic, _) => change.spares(topic, questionnaire, after))
+  after.retain_confirmations(topic => kept.has(topic))
+}
+
+// What a change did, worked out once for all of the confirmations.
+data Change {
+  codes_before: Coded,
+  codes_after: Coded,
+  columns_after: List<Column>,
+  positions_before: List<Size?>,  // for each person who's there afterward
+  has_same_people: Bool,
+}
+
+fn Change.new(questionnaire: Questionnaire, before: Interview, after: Interview) -> Change {
+  Change {
+    codes_before: sheet.codes_of(questionnaire, before),
+    codes_after: sheet.codes_of(questionnaire, after),
+    columns_after: sheet.fill(questionnaire, after),
+    positions_before: after.people.map(
+      person => before.people.find_where(was => was.id == person.id)
+    ),
+    has_same_people: before.people.map(person => person.id)
+      == after.people.map(person => person.id),
+  }
+}
+
+fn Change.spares(self, topic: Topic, questionnaire: Questionnaire, after: Interview) -> Bool {
+  site = after.site(questionnaire, topic) catch _ { return false }  // Its person has left.
+  (@has_same_people or not questionnaire.checks[site.check].conflict_if.has_count())
+    and holds(site, questionnaire, after, @columns_after)
+    and explanation.slots_behind(site, questionnaire, after).all(slot => @keeps_code(slot))
+}
+
+fn Change.keeps_code(self, slot: Slot) -> Bool {
+  position_before = if slot.person is some(person) {
+    @positions_before[person] else return false
+  } else {
+    0
+  }
+
+  @codes_before.rows[position_before][slot.question]
+    == @codes_after.rows[slot.person else 0][slot.question]
 }

@@ -1,6 +1,7 @@
 // The stored data. Its methods edit a draft, which is discarded if they fail.
 import server/saved_state
 import server/store
+import ./confirmation
 import ./interview { Interview }
 import ./limits { max_interviews, max_questionnaires }
 import ./names { Id }
@@ -192,6 +193,7 @@ pub fn State.revise(
   Case { questionnaire, interview: before } = @case(id)
   var after = before
   make_edit(questionnaire, edit after)
+  confirmation.drop_lapsed(questionnaire, before, edit after)
   if after != before { @interviews.put(id, after) }
   Revision { questionnaire, before, after }
 }
