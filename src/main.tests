@@ -8,7 +8,7 @@ import server/scenarios {
 import ./model { Model, Question, Said, Who }
 import ./sample
 import ./survey { pick, Survey }
-import ./survey_model { Expected, Held, place, places, Spot, SurveyModel }
+import ./survey_model { Expected, Held, Made, place, places, Spot, SurveyModel }
 
 with scenarios
 
@@ -1244,10 +1244,27 @@ fn expect_progress(request: Str, before: Expected, after: Expected) {
 
   seen = send(status)
   expect field(seen, "draft") == after.records and field(seen, "finished") == "false"
+  expect field(seen, "confirmed") == after.confirmed
   for told in [reply, seen] {
     expect set_in(told, "warnings") == after.warnings
     expect field(told, "next") == places(after.next)
     expect field(told, "set_aside") == places(after.set_aside)
+  }
+}
+
+// Reads a check's answers back, and then tries to confirm it, or takes its confirmation back.
+fn SurveyModel.go_over(edit self, edit rng: Rng, made: Made) {
+  (check, person, note) = ("c{made.0}", made.1, "note {rng.below(100)}")
+  expect field(send(explain(check, person)), "answers") == @behind(made)
+
+  before = @expected()
+  if rng.below(8) == 0 {
+    _ = @confirmations.swap_remove(made)
+    expect_progress(unconfirm(check, person), before, @expected())
+  } else if @confirm(made, note) {
+    expect_progress(confirm(check, person, note), before, @expected())
+  } else {
+    expect reason_of(send(confirm(check, person, note))) == "not_confirmable"
   }
 }
 
@@ -1260,14 +1277,26 @@ test "interviews on made-up questionnaires agree with a model" (seed: u64, is_th
     for _ in 0..rng.below(30) {
       before = call.expected()
       request = call.change_at_random(edit rng)
+      call.lapse()
       expect_progress(request, before, call.expected())
+
+      likely = if rng.below(3) > 0 { call.checks_that_hold() } else { call.checks_made() }
+      if not likely.is_empty() {
+        made = pick(edit rng, likely)
+        call.go_over(edit rng, made)
+      }
     }
 
     // A thorough interviewer goes on until there's nothing left to ask.
     while is_thorough and call.expected().next.first() is some(spot) {
       before = call.expected()
       request = call.answer_at_random(edit rng, spot)
+      call.lapse()
       expect_progress(request, before, call.expected())
+    }
+
+    if is_thorough {
+      for made in call.checks_that_hold() { call.go_over(edit rng, made) }
     }
 
     last_look = call.expected()
@@ -1286,6 +1315,7 @@ test "interviews on made-up questionnaires agree with a model" (seed: u64, is_th
     expect set_in(finished, "warnings") == call.expected().warnings
     for told in [finished, send(status)] {
       expect field(told, "set_aside") == places(last_look.set_aside)
+      expect field(told, "confirmed") == last_look.confirmed
     }
   })
 }

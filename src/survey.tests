@@ -1,7 +1,7 @@
 // Makes up questionnaires, and writes them as a client would. This calls none of the server's code.
 import random { Rng }
 
-pub data Survey { questions: List<Item>, checks: List<Rule>, codes: Reserved }
+pub data Survey { questions: List<Item>, checks: List<Rule>, is_soft: List<Bool>, codes: Reserved }
 
 // The question at position 2 is called q2, and the check there c2.
 pub data Item { is_for_household: Bool, has_choices: Bool, rule: Rule? }
@@ -62,7 +62,8 @@ pub fn Survey.new(edit rng: Rng) -> Survey {
     checks.push(Context { questions, has_subject: rng.below(2) == 0 }.head_count(edit rng))
   }
 
-  Survey { questions, checks, codes: pick(edit rng, [usual, unusual]) }
+  is_soft = checks.map(_ => rng.below(4) > 0)
+  Survey { questions, checks, is_soft, codes: pick(edit rng, [usual, unusual]) }
 }
 
 // What a rule may mention.
@@ -135,7 +136,8 @@ pub fn Survey.definition(self) -> Text {
   }
 
   for at, rule in @checks {
-    checks.push("\{\"name\":\"c{at}\",\"conflict_if\":\"{rule.written()}\"}")
+    soft = if @is_soft[at] { `,"soft":true` } else { "" }
+    checks.push("\{\"name\":\"c{at}\",\"conflict_if\":\"{rule.written()}\"{soft}}")
   }
 
   Reserved { refused, unknown, skipped, missing } = @codes
@@ -146,7 +148,7 @@ pub fn Survey.definition(self) -> Text {
 }
 
 // There are parentheses only where they're needed, so that precedence is tested too.
-fn Rule.written(self) -> Text {
+pub fn Rule.written(self) -> Text {
   match self {
     :either(left, right) => "{left.written()} or {right.written()}"
     :both(left, right) => "{left.written_beside_and()} and {right.written_beside_and()}"

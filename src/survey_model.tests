@@ -7,10 +7,17 @@ pub type Held = number(Int) | refused | unknown | skipped | missing
 // A question's position, with the person who answers it. That's "" for the household.
 pub type Spot = (Int, Text)
 
+// A check's position, with the person that it's made for. That's "" for the household.
+pub type Made = (Int, Text)
+
+// Unlike the server, this remembers what was read back to the respondent, and who was there.
+pub data Vouched { note: Text, answers: Text, people: List<Text> }
+
 pub data SurveyModel {
   survey: Survey,
   people: List<Text> = ["ann", "bo"],
   answers: Map<Spot, Held> = Map(),
+  confirmations: Map<Made, Vouched> = Map(),
   is_finished: Bool = false,
 }
 
@@ -182,9 +189,62 @@ fn SurveyModel.is_own_answer(self, mention: Mention) -> Bool {
   not mention.is_member and not @survey.questions[mention.question].is_for_household
 }
 
+// ## Confirmations
+
+// They're in the order of the checks, and then the people.
+pub fn SurveyModel.checks_made(self) -> List<Made> {
+  var made = List<Made>()
+  for at, rule in @survey.checks {
+    subjects: List<Text> = if @is_personal(rule) { @people } else { [""] }
+    for subject in subjects { made.push((at, subject)) }
+  }
+
+  made
+}
+
+pub fn SurveyModel.checks_that_hold(self) -> List<Made> {
+  sheet = @sheet()
+  @checks_made().filter(((at, subject)) => sheet.truth(@survey.checks[at], subject, "") == true)
+}
+
+// Returns the answers behind a check, as JSON. It finds them in the condition's text.
+pub fn SurveyModel.behind(self, made: Made) -> Text {
+  sheet = @sheet()
+  text = @survey.checks[made.0].written().replace("(", " ").replace(")", " ")
+  spots = @spots().filter(((question, person)) => {
+    text.words().has("member.q{question}")
+      or (text.words().has("q{question}") and (person == "" or person == made.1))
+  })
+
+  "[{spots.map(spot => "\{{place(spot)},\"code\":{sheet.code(spot)}}").join(",")}]"
+}
+
+// Returns whether the server should accept it.
+pub fn SurveyModel.confirm(edit self, made: Made, note: Str) -> Bool {
+  if not @survey.is_soft[made.0] or not @checks_that_hold().has(made) { return false }
+  @confirmations[made] = Vouched { note, answers: @behind(made), people: @people }
+  true
+}
+
+// This has to follow every change.
+pub fn SurveyModel.lapse(edit self) {
+  holding = @checks_that_hold()
+  @confirmations = @confirmations.filter((made, vouched) => {
+    holding.has(made)
+      and vouched.answers == @behind(made)
+      and (vouched.people == @people or not @survey.checks[made.0].written().contains("count("))
+  })
+}
+
 // ## What the server should say. The texts are JSON.
 
-pub data Expected { records: Text, warnings: Set<Text>, next: List<Spot>, set_aside: List<Spot> }
+pub data Expected {
+  records: Text,
+  warnings: Set<Text>,
+  next: List<Spot>,
+  set_aside: List<Spot>,
+  confirmed: Text,
+}
 
 pub fn SurveyModel.expected(self) -> Expected {
   sheet = @sheet()
@@ -199,10 +259,14 @@ pub fn SurveyModel.expected(self) -> Expected {
     if is_passed or @is_finished { warnings.add("\{\"type\":\"missed\",{place(spot)}}") }
   }
 
-  for at, rule in @survey.checks {
-    subjects: List<Text> = if @is_personal(rule) { @people } else { [""] }
-    for subject in subjects.filter(subject => sheet.truth(rule, subject, "") == true) {
-      warnings.add("\{\"type\":\"conflict\",\"check\":\"c{at}\"{whose(subject)}}")
+  var confirmed = List<Text>()
+  for made in @checks_that_hold() {
+    names = "\"check\":\"c{made.0}\"{whose(made.1)}"
+    if @confirmations.get(made) is some(vouched) {
+      confirmed.push("\{{names},\"note\":\"{vouched.note}\"}")
+    } else {
+      soft = if @survey.is_soft[made.0] { `,"soft":true` } else { "" }
+      warnings.add("\{\"type\":\"conflict\",{names}{soft}}")
     }
   }
 
@@ -211,21 +275,24 @@ pub fn SurveyModel.expected(self) -> Expected {
     warnings,
     next: owed.filter(spot => not owed.any(other => other.1 == spot.1 and other.0 < spot.0)),
     set_aside: @spots().filter(spot => sheet.is_asked[spot] != true and @answers.has(spot)),
+    confirmed: "[{confirmed.join(",")}]",
+  }
+}
+
+fn Sheet.code(self, spot: Spot) -> Int {
+  reserved = @model.survey.codes
+  match @cells[spot] {
+    :number(number) => number
+    :refused => reserved.refused
+    :unknown => reserved.unknown
+    :skipped => reserved.skipped
+    :missing => reserved.missing
   }
 }
 
 fn Sheet.record(self, person: Str) -> Text {
-  reserved = @model.survey.codes
   codes = List.filled_by(@model.survey.questions.size, question => {
-    code = match @cells[@model.spot(question, person)] {
-      :number(number) => number
-      :refused => reserved.refused
-      :unknown => reserved.unknown
-      :skipped => reserved.skipped
-      :missing => reserved.missing
-    }
-
-    "\"q{question}\":{code}"
+    "\"q{question}\":{@code(@model.spot(question, person))}"
   })
 
   "\{\"person\":\"{person}\",\"codes\":\{{codes.join(",")}}}"
