@@ -1123,6 +1123,33 @@ test "when a correction races with a finish, the old confirmation never covers t
   })
 }
 
+// ## Data from before checks could be soft
+
+// The last version without soft checks wrote this. Its survey is `jobs` with every check hard. Ann
+// works 90 hours in "h", which is open, and in "done", which was finished by force.
+const hard_files = embed "hard_data/"
+
+test "data from before checks could be soft opens, and its checks are hard" {
+  conflict = `[{"type":"conflict","check":"long_week","person":"ann"}]`
+  records = `[{"person":"ann","codes":{"age":41,"relation":1,"works":1,"hours":90,"years":20}}]`
+  scenarios.run(main, autostart: false, settings: settings, () => {
+    for (name, contents) in hard_files { scenarios.write_file("data/{name}", contents) }
+    start([])
+    sign_in("client")
+    finished = send(finish.replace(`"h"`, `"done"`))
+    expect records_in(finished) == records and field(finished, "warnings") == conflict
+    expect field(finished, "confirmed") == "[]"
+
+    expect reason_of(send(confirm("long_week", "ann"))) == "not_confirmable"
+    seen = send(status)
+    expect field(seen, "draft") == records and field(seen, "warnings") == conflict
+
+    expect send(define("survey", jobs.replace(`,"soft":true`, ""))) == ok
+    expect send(define("survey", jobs.replace(`"soft":true`, `"soft":false`))) == ok
+    expect reason_of(send(define("survey", jobs))) == "exists"
+  })
+}
+
 // ## Against a model
 
 type Step = answer(Who, Question, Said) | clear(Who, Question) | join(Who) | leave(Who)
