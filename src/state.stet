@@ -62,6 +62,16 @@ pub State is saved_state.Stored {
 
     tx.guard_rule("an interview follows one stored questionnaire", keeps_its_questionnaire)
 
+    confirms_only_soft_checks = after.interviews.all_changes(before.interviews, (_, _, later) => {
+      row = later else return true
+      row.confirmations.all((topic, _) => {
+        after.questionnaires.get(row.questionnaire) is some(questionnaire)
+          and questionnaire.checks.any(check => check.name == topic.check and check.is_soft)
+      })
+    })
+
+    tx.guard_rule("only a soft check is confirmed", confirms_only_soft_checks)
+
     if not tx.skips_proof {
       proved require records_are_fixed
       proved require if before.is_valid() {

@@ -1,7 +1,7 @@
 // No request can break a rule, so these edit the tables directly to see that each rule would
 // notice.
 import server/saved_state { fake_tx, run_rules }
-import ./interview { Coded }
+import ./interview { Coded, Topic }
 import ./sample { call_with }
 import ./sheet
 
@@ -42,6 +42,18 @@ test "the codes that were kept at the finish can't be replaced" {
   expect rule_broken_by(state => {
     _ = state.revise("done", (_, draft) => draft.finish(Coded { rows: [[1, 2, 3, 4, 5, 6]] }))
   }) == "a finished interview never changes until it's deleted"
+}
+
+test "a hard check can't be confirmed, and nor can anything once an interview has finished" {
+  (id, rule) = each(
+    ("open", "only a soft check is confirmed"),
+    ("done", "a finished interview never changes until it's deleted"),
+  )
+  expect rule_broken_by(state => {
+    var row = state.case(Id(id)).interview
+    row.confirm(Topic { check: "no_adult", person: none }, "They live alone")
+    state.interviews.put(Id(id), row)
+  }) == rule
 }
 
 test "an old interview can be given its codes, but nothing else, and none can lose them" {
