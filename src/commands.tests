@@ -1,7 +1,7 @@
 // An upgrade that judges conditions differently is played by changing the conditions themselves.
 import json
 import random { Rng }
-import ./interview { Topic }
+import ./interview { Note, Topic }
 import ./protocol { Reply }
 import ./questionnaire { Definition }
 import ./sample
@@ -55,6 +55,16 @@ test "a finished interview keeps its confirmations when their checks are later j
   case = Case { questionnaire: upgraded, interview: call }
   expect field(each(Outcome.finished(case), Outcome.inspected(case)).reply(), "confirmed")
     == `[{"check":"odd","person":"ann","note":"A paper round"}]`
+}
+
+test "the memory that's reserved for a reply allows for the longest note" {
+  questionnaire = questionnaire_of(young_workers.replace("works is no", "age > 100"))
+  var call = Interview("survey", ["ann"])
+  call.enter(call.slot(questionnaire, "age", "ann"), :value(101))
+  confirmation.confirm(questionnaire, edit call, anns_work, Note("\u{1}".repeat(500)))
+
+  inspected = Outcome.inspected(Case { questionnaire, interview: call })
+  expect inspected.memory_needed() > 4 * inspected.reply().line().size
 }
 
 test "an old interview still gives its records if there was no room to keep them" {

@@ -20,6 +20,9 @@ pub type Outcome =
 // with the longest names.
 const bytes_per_item = 1_000
 
+// A note can take 2 KB to hold and 3 KB to write, and a reply is copied as it's encoded and sent.
+const bytes_per_confirmation = 16_000
+
 // The most that it takes to make the reply, in bytes.
 pub fn Outcome.memory_needed(self) -> Int {
   match self {
@@ -32,6 +35,7 @@ pub fn Outcome.memory_needed(self) -> Int {
 fn memory_for(case: Case) -> Int {
   items_per_person = case.questionnaire.questions.size + case.questionnaire.checks.size
   items_per_person * case.interview.people.size * bytes_per_item
+    + case.interview.confirmations.size * bytes_per_confirmation
 }
 
 pub fn Outcome.reply(self) -> Reply {

@@ -17,11 +17,13 @@ fn main() {
   check_longest_line()
   check_costliest_counts()
   records = finish_largest_interview()
+  confirmed = confirm_the_most()
   _ = exec.stop(first, :kill, 10s)
 
   second = start_server([exec.Variable { name: "STET_MEMORY", value: "256M" }])
   var client = Client()
   insist(client.send("finish", `"interview":"big"`) == records, "the records survive a kill")
+  insist(client.send("status", `"interview":"odd"`) == confirmed, "so do the confirmations")
   check_large_replies_at_once()
   insist(client.send("delete_interview", `"interview":"big"`) == ok, "the interview is deleted")
   insist(client.send("delete_questionnaire", `"questionnaire":"big"`) == ok, "so is its survey")
@@ -86,6 +88,10 @@ fn Client.start(edit self, id: Str, questionnaire: Str, people: List<Text>) -> T
 
 fn place(interview: Str, person: Str, name: Str) -> Text {
   "\"interview\":\"{interview}\",\"person\":\"{person}\",\"question\":\"{name}\""
+}
+
+fn topic(interview: Str, person: Str, check: Str) -> Text {
+  "\"interview\":\"{interview}\",\"person\":\"{person}\",\"check\":\"{check}\""
 }
 
 fn Client.answer(edit self, interview: Str, person: Str, name: Str, value: Int) -> Text {
@@ -178,6 +184,44 @@ fn finish_largest_interview() -> Text {
   records = client.send("finish", `"interview":"big","force":true`)
   insist(size_of(records, "records") == 50, "there's a record for each person")
   records
+}
+
+// Four soft checks hold for each person, and the first has nearly every answer behind it. Each is
+// confirmed with the note that takes the most to write. Returns the status.
+fn confirm_the_most() -> Text {
+  names = List.filled_by(990, i => long_name("q", i))
+  everyones = names.map(name => "member.{name}").join(" + ")
+  conditions: List<Text> = [
+    "count(age > 0 or {everyones} > 0) > 0",
+    "age > 0",
+    "age > 1",
+    "age > 2",
+  ]
+  checks = List.filled_by(4, i => rule("c{i}", conditions[i]).replace("}", `,"soft":true}`))
+
+  var client = Client()
+  _ = client.define("odd", [question("age")] + names.map(name => question(name)), checks)
+  _ = client.start("odd", "odd", household())
+  for person in household() { _ = client.answer("odd", person, "age", 101) }
+
+  note = json.quote("\u{1}".repeat(500))
+  for check in reverse 0..4 {
+    for person in household() {
+      reply = client.send("confirm", "{topic("odd", person, "c{check}")},\"note\":{note}")
+      insist(size_of(reply, "withdrawn") == 1, "a conflict is confirmed")
+    }
+  }
+
+  explanation = client.send("explain", topic("odd", long_id(0), "c0"))
+  insist(size_of(explanation, "answers") == 1 + 990 * 50, "every answer is listed")
+  insist(size_of(client.send("status", `"interview":"odd"`), "confirmed") == 200, "all are kept")
+  insist(
+    size_of(client.answer("odd", long_id(49), names[989], 1), "raised") == 989 + 50,
+    "50 lapse",
+  )
+  unconfirmed = client.send("unconfirm", topic("odd", long_id(0), "c3"))
+  insist(size_of(unconfirmed, "raised") == 1, "one is taken back")
+  client.send("status", `"interview":"odd"`)
 }
 
 // There's only memory for a few of these replies at a time, so the rest have to wait their turn.
