@@ -1,8 +1,9 @@
 // An interviewer's word that the answers behind a soft check are true, though they're unusual.
 import json { Json }
+import ./codes { Codes }
 import ./condition { Column }
 import ./explanation
-import ./interview { Coded, Interview, Note, Site, Slot, Topic }
+import ./interview { Interview, Note, Site, Slot, Topic }
 import ./names { Id, Name }
 import ./questionnaire { Questionnaire }
 import ./rejection { Rejection }
@@ -76,8 +77,7 @@ pub fn drop_lapsed(questionnaire: Questionnaire, before: Interview, edit after: 
 
 // What a change did, worked out once for all of the confirmations.
 data Change {
-  codes_before: Coded,
-  codes_after: Coded,
+  columns_before: List<Column>,
   columns_after: List<Column>,
   positions_before: List<Size?>,  // for each person who's there afterward
   has_same_people: Bool,
@@ -85,8 +85,7 @@ data Change {
 
 fn Change.new(questionnaire: Questionnaire, before: Interview, after: Interview) -> Change {
   Change {
-    codes_before: sheet.codes_of(questionnaire, before),
-    codes_after: sheet.codes_of(questionnaire, after),
+    columns_before: sheet.fill(questionnaire, before),
     columns_after: sheet.fill(questionnaire, after),
     positions_before: after.people.map(
       person => before.people.find_where(was => was.id == person.id)
@@ -100,16 +99,17 @@ fn Change.spares(self, topic: Topic, questionnaire: Questionnaire, after: Interv
   site = after.site(questionnaire, topic) catch _ { return false }  // Its person has left.
   (@has_same_people or not questionnaire.checks[site.check].conflict_if.has_count())
     and holds(site, questionnaire, after, @columns_after)
-    and explanation.slots_behind(site, questionnaire, after).all(slot => @keeps_code(slot))
+    and explanation.slots_behind(site, questionnaire, after)
+      .all(slot => @keeps_code(slot, questionnaire.codes))
 }
 
-fn Change.keeps_code(self, slot: Slot) -> Bool {
+fn Change.keeps_code(self, slot: Slot, codes: Codes) -> Bool {
   position_before = if slot.person is some(person) {
     @positions_before[person] else return false
   } else {
     0
   }
 
-  @codes_before.rows[position_before][slot.question]
-    == @codes_after.rows[slot.person else 0][slot.question]
+  codes.encode(@columns_before[slot.question][position_before])
+    == codes.encode(@columns_after[slot.question][slot.person else 0])
 }
