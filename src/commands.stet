@@ -189,7 +189,7 @@ fn finish_interview(questionnaire: Questionnaire, edit draft: Interview, force: 
     succeeds == review.is_resolved(questionnaire, old draft, sheet.fill(questionnaire, old draft))
   }
 
-  // Without `force`, nobody is sent a record with a hole or a contradiction in it.
+  // Without `force`, nobody is sent a record with a hole or an unconfirmed contradiction in it.
   claim if succeeds and not force and not old draft.is_finished and questionnaire.is_well_scoped() {
     if sheet.fill(questionnaire, old draft) returns _
         and sheet.fill(questionnaire, draft) returns columns {
@@ -218,10 +218,14 @@ fn finish_interview(questionnaire: Questionnaire, edit draft: Interview, force: 
   draft.finish(sheet.codes_of(questionnaire, draft))
 }
 
-fn revise(
+// This is inline so that the proofs of `run` can follow each edit into the store.
+inline fn revise(
   id: Id,
   make_edit: pure fn(Questionnaire, edit Interview) fails Rejection uses nothing,
 ) -> Revision {
+  claim before State.revise(_, reached, _) { reached == id }
+  claim before State.case(_, reached) { reached == id }
+
   database.change(rules.no_caller(), (state, _) => state.revise(id, make_edit))
 }
 

@@ -67,6 +67,8 @@ fn site_of(confirmed: Topic, questionnaire: Questionnaire, interview: Interview)
 // Drops the confirmations that one change to an interview has overtaken. They're dropped rather
 // than hidden, so that none comes back with the old answers.
 pub fn drop_lapsed(questionnaire: Questionnaire, before: Interview, edit after: Interview) {
+  claim after.differs_only_in_confirmations(old after)
+
   // Finishing changes no answer, and after that an upgrade mustn't judge them again.
   if after.is_finished or after.confirmations.is_empty() { return }
 

@@ -69,6 +69,7 @@ pub fn Interview.new(questionnaire: Id, people: [Id]) -> Interview fails Rejecti
     result.questionnaire == questionnaire
       and not result.is_finished
       and result.household.is_empty()
+      and result.confirmations.is_empty()
       and result.people == people.map(id => Person { id })
   }
 
@@ -197,7 +198,7 @@ pub fn Interview.entry(self, slot: Slot) -> Entry? {
   try @people.get(person)?.entries.get(slot.question)
 }
 
-// Nothing but the entries differs.
+// Nothing but the entries and the confirmations differs.
 pub spec fn Interview.has_same_roster(self, other: Interview) -> Bool {
   @questionnaire == other.questionnaire
     and @is_finished == other.is_finished
@@ -281,6 +282,10 @@ pub fn Interview.site(self, questionnaire: Questionnaire, topic: Topic) -> Site 
       fail Rejection(:bad_request, "{name} is for the household, not a person")
     (:person, none) => fail Rejection(:bad_request, "{name} needs a person")
   }
+}
+
+pub spec fn Interview.differs_only_in_confirmations(self, other: Interview) -> Bool {
+  identical(self, Interview { ..other, confirmations: @confirmations })
 }
 
 // Adds a confirmation, or replaces its note.

@@ -83,6 +83,7 @@ spec fn is_status_of(status: Status, case: Case) -> Bool {
     and status.next == now.next
     and status.set_aside == now.set_aside
     and identical(status.draft, sheet.records(case.questionnaire, case.interview))
+    and status.confirmed == confirmation.listed(case.questionnaire, case.interview)
 }
 
 spec fn are_records_of(records: Records, case: Case) -> Bool {
@@ -90,6 +91,7 @@ spec fn are_records_of(records: Records, case: Case) -> Bool {
   identical(records.records, sheet.records(case.questionnaire, case.interview))
     and records.warnings == now.warnings
     and records.set_aside == now.set_aside
+    and records.confirmed == confirmation.listed(case.questionnaire, case.interview)
 }
 
 fn progress_of(revision: Revision) -> Progress {

@@ -31,10 +31,10 @@ pub data Review {
 pub fn Review.new(questionnaire: Questionnaire, interview: Interview) -> Review {
   spec cells = sheet.fill(questionnaire, interview)
 
-  // A contradiction is flagged for just as long as the answers conflict.
+  // A contradiction is flagged for just as long as the answers conflict and it isn't confirmed.
   claim every conflict: Conflict {
     result.warnings.has(:conflict(conflict))
-      == stands(conflict, questionnaire.checks, interview, cells)
+      == is_flagged(conflict, questionnaire.checks, interview, cells)
   }
 
   // A question is flagged as missed just while it's owed an answer, and has been passed.
@@ -132,7 +132,7 @@ fn id_of(scope: Scope, interview: Interview, subject: Size) -> Id? {
 fn conflicts(checks: [Check], interview: Interview, columns: [Column]) -> Set<Warning> {
   claim every warning: Warning {
     result.has(warning)
-      == (warning is :conflict(conflict) and stands(conflict, checks, interview, columns))
+      == (warning is :conflict(conflict) and is_flagged(conflict, checks, interview, columns))
   }
 
   var found = Set<Warning>()
@@ -141,6 +141,7 @@ fn conflicts(checks: [Check], interview: Interview, columns: [Column]) -> Set<Wa
       invariant every warning: Warning {
         found.has(warning)
           == (warning is :conflict(conflict)
+            and not is_confirmed(conflict, interview)
             and (stands(conflict, checks[..at], interview, columns)
               or is_found_by(conflict, check, interview, columns, subject)))
       }

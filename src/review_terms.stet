@@ -3,6 +3,21 @@ part of review
 
 // ## Contradictions
 
+spec fn is_flagged(
+  conflict: Conflict,
+  checks: [Check],
+  interview: Interview,
+  columns: [Column],
+) -> Bool {
+  stands(conflict, checks, interview, columns) and not is_confirmed(conflict, interview)
+}
+
+// Whatever is stored, a hard check's conflict isn't.
+spec fn is_confirmed(conflict: Conflict, interview: Interview) -> Bool {
+  conflict.soft
+    and interview.confirmations.has(Topic { check: conflict.check, person: conflict.person })
+}
+
 spec fn stands(
   conflict: Conflict,
   checks: [Check],
@@ -121,7 +136,7 @@ spec fn is_reached(
 
 // ## Finishing
 
-// No question is owed an answer, and no contradiction stands.
+// No question is owed an answer, and no contradiction is flagged.
 pub spec fn is_resolved(
   questionnaire: Questionnaire,
   interview: Interview,
@@ -129,11 +144,12 @@ pub spec fn is_resolved(
 ) -> Bool {
   (every slot: Slot { not is_owed(slot, questionnaire, interview, columns) })
     and every conflict: Conflict {
-      not stands(conflict, questionnaire.checks, interview, columns)
+      not is_flagged(conflict, questionnaire.checks, interview, columns)
     }
 }
 
-// Every check passes for every person, though one for the household is only made once.
+// Every check passes or is confirmed for every person, though one for the household is only made
+// once.
 pub spec fn passes_every_check(
   questionnaire: Questionnaire,
   interview: Interview,
@@ -142,8 +158,14 @@ pub spec fn passes_every_check(
   every check in questionnaire.checks {
     every person in 0..interview.people.size {
       passes(check, view_of(columns, interview.people.size, person, :check))
+        or is_confirmed(conflict_of(check, interview, person), interview)
     }
   }
+}
+
+spec fn conflict_of(check: Check, interview: Interview, at: Size) -> Conflict {
+  person: Id? = if check.scope is :person { interview.people[at].id } else { none }
+  Conflict { check: check.name, person, soft: check.is_soft }
 }
 
 // It's known to pass, or else it's undecided and counts a question with a refused or unknown

@@ -1,4 +1,5 @@
-// Why an interview that's resolved has no missing cell, and passes every check.
+// Why an interview that's resolved has no missing cell, and passes every check that isn't
+// confirmed.
 part of review
 
 // While any cell is missing, there's a question that can be asked. So an interview is never stuck
@@ -46,7 +47,10 @@ pub proof fn resolved_is_sound(
   gaps_are_owed(questionnaire, interview, columns, columns.size)
   sheet.household_is_treated_alike(questionnaire, interview, columns)
   prove every check in questionnaire.checks {
-    every person in 0..people { passes(check, view_of(columns, people, person, :check)) }
+    every person in 0..people {
+      passes(check, view_of(columns, people, person, :check))
+        or is_confirmed(conflict_of(check, interview, person), interview)
+    }
   } by {
     view = view_of(columns, people, person, :check)
     if not counts_doubt(check, view) { meaning.is_decided_without_gaps(check.conflict_if, view) }
@@ -58,21 +62,10 @@ pub proof fn resolved_is_sound(
         questionnaire.questions,
         false,
       )
-      prove not is_found_by(
-        Conflict { check: check.name, person: none, soft: check.is_soft },
-        check,
-        interview,
-        columns,
-        people,
-      )
-    } else {
-      prove not is_found_by(
-        Conflict { check: check.name, person: interview.people[person].id, soft: check.is_soft },
-        check,
-        interview,
-        columns,
-        people,
-      )
     }
+
+    conflict = conflict_of(check, interview, person)
+    prove is_confirmed(conflict, interview)
+      or not is_found_by(conflict, check, interview, columns, people)
   }
 }
