@@ -3,7 +3,7 @@ import cores
 import server/listener
 import server/rules
 import ./confirmation
-import ./interview { Entry, Interview, Slot }
+import ./interview { Entry, Interview, Slot, Topic }
 import ./names { Id }
 import ./outcome { Outcome }
 import ./protocol { Answer, Clear, Request }
@@ -32,6 +32,14 @@ pub fn run(request: Request) -> Outcome {
     result is :revised(revision)
       and revision.before is some(before)
       and is_cleared(clear, revision.questionnaire, before, revision.after)
+  }
+
+  claim if succeeds and request is :explain(target) {
+    result is :explained(case, site)
+      and case.interview.site(case.questionnaire, Topic {
+        check: target.check,
+        person: target.person,
+      }) == site
   }
 
   claim before finish_interview(_, _, force) {

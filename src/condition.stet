@@ -287,6 +287,10 @@ spec fn holds(operator: Operator, difference: Int) -> Bool {
 // ## What a condition names
 
 pub fn Condition.add_references(self, edit found: Set<Reference>) {
+  claim every wanted: Reference {
+    found.has(wanted) == ((old found).has(wanted) or meaning.refers_to(self, wanted))
+  }
+
   match self {
     :all_of(parts) | :any_of(parts) => for part in parts { part.add_references(edit found) }
     :compare(left, _, right) => {
@@ -298,11 +302,19 @@ pub fn Condition.add_references(self, edit found: Set<Reference>) {
 }
 
 fn Sum.add_references(self, edit found: Set<Reference>) {
+  claim every wanted: Reference {
+    found.has(wanted) == ((old found).has(wanted) or meaning.sum_refers_to(self, wanted))
+  }
+
   for term in @added { term.add_references(edit found) }
   for term in @subtracted { term.add_references(edit found) }
 }
 
 fn Term.add_references(self, edit found: Set<Reference>) {
+  claim every wanted: Reference {
+    found.has(wanted) == ((old found).has(wanted) or meaning.term_refers_to(self, wanted))
+  }
+
   match self {
     :constant(_) => {}
     :answer(reference) => found.add(reference)

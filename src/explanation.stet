@@ -3,6 +3,7 @@ import json { Json }
 import ./codes { Number }
 import ./condition { Reference }
 import ./interview { Interview, Site, Slot }
+import ./meaning
 import ./names { Id, Name }
 import ./questionnaire { Questionnaire }
 import ./sheet
@@ -17,6 +18,20 @@ pub fn answers_behind(
   questionnaire: Questionnaire,
   interview: Interview,
 ) -> List<CodedAnswer> {
+  spec slots = slots_behind(site, questionnaire, interview)
+
+  // Each has the names and the code that the records have.
+  claim result.size == slots.size and every at, slot in slots {
+    questionnaire.questions.get(slot.question)?.name == result[at].question
+      and sheet.codes_of(questionnaire, interview).rows.get(slot.person else 0)?.get(slot.question)
+        == result[at].code
+      and match slot.person {
+        some(person) =>
+          person < interview.people.size and result[at].person == interview.people[person].id
+        none => result[at].person is none
+      }
+  }
+
   coded = sheet.codes_of(questionnaire, interview)
   slots_behind(site, questionnaire, interview).map(slot => CodedAnswer {
     question: questionnaire.questions[slot.question].name,
@@ -25,14 +40,64 @@ pub fn answers_behind(
   })
 }
 
-// Returns them in the questionnaire's order, and then the people's.
+// The check names the slot's question, and the slot is the household's, the subject's, or anyone's
+// if it's named with `member.`.
+pub spec fn is_behind(
+  slot: Slot,
+  site: Site,
+  questionnaire: Questionnaire,
+  interview: Interview,
+) -> Bool {
+  check = questionnaire.checks.get(site.check) else return false
+  question = questionnaire.questions.get(slot.question) else return false
+  is_named =
+    meaning.refers_to(check.conflict_if, Reference { question: slot.question, whose: :subject })
+  is_named_with_member =
+    meaning.refers_to(check.conflict_if, Reference { question: slot.question, whose: :member })
+  match slot.person {
+    none => question.scope is :household and (is_named or is_named_with_member)
+    some(person) => question.scope is :person
+      and if is_named_with_member {
+        person < interview.people.size
+      } else {
+        is_named and person == site.subject
+      }
+  }
+}
+
+spec fn comes_before(slot: Slot, question: Size, person: Size) -> Bool {
+  slot.question < question or (slot.question == question and (slot.person else 0) < person)
+}
+
 pub fn slots_behind(site: Site, questionnaire: Questionnaire, interview: Interview) -> List<Slot> {
+  claim every slot: Slot {
+    result.has(slot) == is_behind(slot, site, questionnaire, interview)
+  }
+
+  // Each is listed once, in the questionnaire's order and then the people's.
+  claim every later in 0..result.size {
+    every earlier in 0..later {
+      comes_before(result[earlier], result[later].question, result[later].person else 0)
+    }
+  }
+
   var named = Set<Reference>(), slots = List<Slot>()
   questionnaire.checks[site.check].conflict_if.add_references(edit named)
   for at, question in questionnaire.questions {
+    invariant every slot: Slot {
+      slots.has(slot) == (slot.question < at and is_behind(slot, site, questionnaire, interview))
+    }
+
     is_everyones = named.has(Reference { question: at, whose: :member })
     if is_everyones and question.scope is :person {
-      for person in 0..interview.people.size { slots.push(Slot { question: at, person }) }
+      for person in 0..interview.people.size {
+        invariant every slot: Slot {
+          slots.has(slot)
+            == (comes_before(slot, at, person) and is_behind(slot, site, questionnaire, interview))
+        }
+
+        slots.push(Slot { question: at, person })
+      }
     } else if is_everyones or named.has(Reference { question: at, whose: :subject }) {
       slots.push(sheet.slot_of(questionnaire, at, site.subject))
     }

@@ -272,6 +272,23 @@ fn not_accepted(question: Question) -> Rejection {
 // ## Checks
 
 pub fn Interview.site(self, questionnaire: Questionnaire, topic: Topic) -> Site {
+  claim succeeds
+    == (questionnaire.checks.first_where(check => check.name == topic.check) is some(named)
+      and match named.scope {
+        :household => topic.person is none
+        :person => @people.any(member => topic.person == member.id)
+      })
+
+  claim if succeeds {
+    questionnaire.checks.get(result.check)?.name == topic.check
+      and result.subject < @people.size
+      and if topic.person is some(id) {
+        @people[result.subject].id == id
+      } else {
+        result.subject == 0
+      }
+  }
+
   name = topic.check
   check = questionnaire.checks.find_where(each_check => each_check.name == name)
     else fail Rejection(:not_found, "there's no check {name}")

@@ -170,6 +170,29 @@ pub spec fn members_with(truth: Truth, condition: Condition, view: View, people:
   members_with(truth, condition, view, people - 1) + last
 }
 
+// ## What a condition names
+
+pub spec fn refers_to(condition: Condition, reference: Reference) -> Bool {
+  match condition {
+    :all_of(parts) | :any_of(parts) => parts.any(part => refers_to(part, reference))
+    :matches(named, _) | :differs(named, _) => named == reference
+    :compare(left, _, right) => sum_refers_to(left, reference) or sum_refers_to(right, reference)
+  }
+}
+
+pub spec fn sum_refers_to(sum: Sum, reference: Reference) -> Bool {
+  sum.added.any(term => term_refers_to(term, reference))
+    or sum.subtracted.any(term => term_refers_to(term, reference))
+}
+
+pub spec fn term_refers_to(term: Term, reference: Reference) -> Bool {
+  match term {
+    :constant(_) => false
+    :answer(named) => named == reference
+    :count(counted) => refers_to(counted, reference)
+  }
+}
+
 // ## Conditions for the household
 
 // It uses no answer of the subject's own, even inside a count. Outside a count, the member is the
