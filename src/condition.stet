@@ -323,6 +323,8 @@ fn Term.add_references(self, edit found: Set<Reference>) {
 }
 
 pub fn Condition.has_count(self) -> Bool {
+  claim result == meaning.counts(self)
+
   match self {
     :all_of(parts) | :any_of(parts) => parts.any(part => part.has_count())
     :compare(left, _, right) => left.has_count() or right.has_count()

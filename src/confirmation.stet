@@ -1,9 +1,12 @@
 // An interviewer's word that the answers behind a soft check are true, though they're unusual.
+part confirmation_terms
+
 import json { Json }
-import ./codes { Codes }
+import ./codes { Cell, Codes }
 import ./condition { Column }
 import ./explanation
 import ./interview { Interview, Note, Site, Slot, Topic }
+import ./meaning { truth_of, view_of }
 import ./names { Id, Name }
 import ./questionnaire { Questionnaire }
 import ./rejection { Rejection }
@@ -15,6 +18,13 @@ pub data Confirmation { check: Name, person: Id?, note: Note }
 pub Confirmation is Json
 
 pub fn confirm(questionnaire: Questionnaire, edit draft: Interview, topic: Topic, note: Note) {
+  claim if succeeds { is_noted(topic, note, old draft, draft) }
+  claim succeeds
+    == (not old draft.is_finished
+      and is_soft(topic, questionnaire)
+      and stands(topic, questionnaire, old draft)
+      and ((old draft).confirmations.has(topic) or old draft.confirmations.size < 200))
+
   site = draft.site(questionnaire, topic)
   draft.check_not_finished()
   if not questionnaire.checks[site.check].is_soft {
@@ -29,6 +39,9 @@ pub fn confirm(questionnaire: Questionnaire, edit draft: Interview, topic: Topic
 }
 
 pub fn unconfirm(questionnaire: Questionnaire, edit draft: Interview, topic: Topic) {
+  claim if succeeds { is_noted(topic, none, old draft, draft) }
+  claim succeeds == (not old draft.is_finished and (old draft).site(questionnaire, topic) returns _)
+
   _ = draft.site(questionnaire, topic)
   draft.check_not_finished()
   draft.retain_confirmations(other => other != topic)
@@ -47,6 +60,13 @@ fn holds(
 // Returns them in the order of the checks, and then the people. This judges no condition, so an
 // upgrade can't change what a finished interview lists.
 pub fn listed(questionnaire: Questionnaire, interview: Interview) -> List<Confirmation> {
+  claim result.size == interview.confirmations.size
+  claim every item: Confirmation {
+    result.has(item)
+      == (interview.confirmations.get(Topic { check: item.check, person: item.person })
+        == item.note)
+  }
+
   interview.confirmations.keys()
     .sorted_by(topic => site_of(topic, questionnaire, interview))
     .map(topic => Confirmation {
@@ -68,12 +88,22 @@ fn site_of(confirmed: Topic, questionnaire: Questionnaire, interview: Interview)
 // than hidden, so that none comes back with the old answers.
 pub fn drop_lapsed(questionnaire: Questionnaire, before: Interview, edit after: Interview) {
   claim after.differs_only_in_confirmations(old after)
+  claim every topic: Topic {
+    is_kept = after.is_finished or survives(topic, questionnaire, before, old after)
+    after.confirmations.get(topic)
+      == if is_kept { (old after).confirmations.get(topic) } else { none }
+  }
 
   // Finishing changes no answer, and after that an upgrade mustn't judge them again.
   if after.is_finished or after.confirmations.is_empty() { return }
 
   change = Change(questionnaire, before, after)
   kept = after.confirmations.filter((topic, _) => change.spares(topic, questionnaire, after))
+  prove every topic: Topic {
+    kept.has(topic)
+      == (after.confirmations.has(topic) and survives(topic, questionnaire, before, after))
+  }
+
   after.retain_confirmations(topic => kept.has(topic))
 }
 
@@ -85,7 +115,24 @@ data Change {
   has_same_people: Bool,
 }
 
+spec fn Change.is_between(
+  self,
+  before: Interview,
+  after: Interview,
+  questionnaire: Questionnaire,
+) -> Bool {
+  @columns_before == sheet.fill(questionnaire, before)
+    and @columns_after == sheet.fill(questionnaire, after)
+    and @has_same_people == have_same_people(before, after)
+    and @positions_before.size == after.people.size
+    and every at, person in after.people {
+      @positions_before[at] == before.people.find_where(was => was.id == person.id)
+    }
+}
+
 fn Change.new(questionnaire: Questionnaire, before: Interview, after: Interview) -> Change {
+  claim result.is_between(before, after, questionnaire)
+
   Change {
     columns_before: sheet.fill(questionnaire, before),
     columns_after: sheet.fill(questionnaire, after),
@@ -98,6 +145,12 @@ fn Change.new(questionnaire: Questionnaire, before: Interview, after: Interview)
 }
 
 fn Change.spares(self, topic: Topic, questionnaire: Questionnaire, after: Interview) -> Bool {
+  claim every before: Interview {
+    if @is_between(before, after, questionnaire) {
+      result == survives(topic, questionnaire, before, after)
+    }
+  }
+
   site = after.site(questionnaire, topic) catch _ { return false }  // Its person has left.
   (@has_same_people or not questionnaire.checks[site.check].conflict_if.has_count())
     and holds(site, questionnaire, after, @columns_after)
@@ -106,6 +159,12 @@ fn Change.spares(self, topic: Topic, questionnaire: Questionnaire, after: Interv
 }
 
 fn Change.keeps_code(self, slot: Slot, codes: Codes) -> Bool {
+  claim every questionnaire: Questionnaire, before: Interview, after: Interview {
+    if @is_between(before, after, questionnaire) {
+      result == has_same_code(slot, questionnaire, before, after)
+    }
+  }
+
   position_before = if slot.person is some(person) {
     @positions_before[person] else return false
   } else {

@@ -193,6 +193,18 @@ pub spec fn term_refers_to(term: Term, reference: Reference) -> Bool {
   }
 }
 
+pub spec fn counts(condition: Condition) -> Bool {
+  match condition {
+    :all_of(parts) | :any_of(parts) => parts.any(part => counts(part))
+    :matches(_, _) | :differs(_, _) => false
+    :compare(left, _, right) => sum_counts(left) or sum_counts(right)
+  }
+}
+
+spec fn sum_counts(sum: Sum) -> Bool {
+  (any term in sum.added { term is :count(_) }) or any term in sum.subtracted { term is :count(_) }
+}
+
 // ## Conditions for the household
 
 // It uses no answer of the subject's own, even inside a count. Outside a count, the member is the
