@@ -42,6 +42,15 @@ pub fn run(request: Request) -> Outcome {
       }) == site
   }
 
+  // No request confirms anything, or changes a note, but a `confirm` for that check and person.
+  claim if succeeds and result is :revised(revision) and revision.before is some(before) {
+    every topic, note in revision.after.confirmations {
+      before.confirmations.get(topic) == note
+        or (request is :confirm(confirm)
+          and (confirm.check, confirm.person, confirm.note) == (topic.check, topic.person, note))
+    }
+  }
+
   claim before finish_interview(_, _, force) {
     request is :finish(finish) and force == finish.force
   }
@@ -175,6 +184,7 @@ spec fn differ_only_at(before: Interview, after: Interview, question: Size, pers
 // This is the last chance to put something right while the respondent is still on the phone.
 fn finish_interview(questionnaire: Questionnaire, edit draft: Interview, force: Bool) {
   claim if succeeds { draft.is_finished }
+  claim identical(draft.confirmations, old draft.confirmations)
 
   // The first finish keeps the codes that the interview had, and a later one changes nothing.
   claim if old draft.is_finished {

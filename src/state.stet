@@ -198,6 +198,16 @@ pub fn State.revise(
       and @interviews.row(id) == result.after
   }
 
+  // Whatever the edit, no confirmation outlives the answers that it was given for.
+  claim if succeeds and not result.after.is_finished and result.before is some(before) {
+    any edited: Interview {
+      result.after.differs_only_in_confirmations(edited)
+        and every topic, _ in result.after.confirmations {
+          confirmation.survives(topic, result.questionnaire, before, edited)
+        }
+    }
+  }
+
   claim @interviews.differs_only_at(old @interviews, id)
 
   Case { questionnaire, interview: before } = @case(id)
