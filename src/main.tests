@@ -991,6 +991,15 @@ test "whatever fails, a confirmation that was acknowledged is kept" {
   })
 }
 
+test "a refusal that skips a counted question can raise a conflict, which can be confirmed" {
+  with_server(() => {
+    start_interview(with_soft_check(jobs, "no_work", "count(member.works is yes) == 0"), `["ann"]`)
+    expect flagged_in(enter("ann", "age=refused relation=head")) == "no_work"
+    _ = send(confirm("no_work", "", "She wouldn't give her age"))
+    expect field(send(finish), "warnings") == "[]"
+  })
+}
+
 // ## Lapsing
 
 test "a confirmation lasts until an answer behind it changes, and doesn't come back" {
