@@ -34,6 +34,8 @@
 - An answer to a question that isn't being asked is accepted, and set aside until its branch opens.
 - A confirmation goes by codes. Changing an answer that's set aside doesn't make it lapse, and nor
   does a missing code that only changes its cause, so long as the check still holds.
+- A `confirm` is for the answers as they stand when it arrives, even if another client has changed
+  them since the `explain`.
 - A note is any 1 to 500 code points, even blank ones, and is neither trimmed nor normalized.
 - `unconfirm` for a hard check changes nothing, as for any other that isn't confirmed.
 - If a `confirm` has several faults, its reason is for the first of these: a bad note, no such
@@ -61,7 +63,7 @@
 - Interviews are kept until a client deletes them. They're also held in memory, and once three
   quarters of that is used, a change that needs more gets `unavailable`.
 - A reply needs 1 KB of spare memory for each question and check, times the number of people, and
-  more for each confirmation. If that doesn't come free within 30 seconds, the reply is
+  16 KB for each confirmation. If that doesn't come free within 30 seconds, the reply is
   `unavailable`, even for a change that was saved.
 - If several clients answer one question, the last answer to arrive wins. Only the client that made
   a change is told what it raised and withdrew, so the others should go by `warnings`.

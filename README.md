@@ -1,5 +1,5 @@
 # Interview answers, checked live
-A TCP server for household surveys. A call center's software sends it a questionnaire, and then each answer as it's entered. It follows the skip rules for each person, flags contradictions and missed questions, reconsiders after every correction, and returns one coded record per person. Interviews are kept on disk.
+A TCP server for household surveys. A call center's software sends it a questionnaire, and then each answer as it's entered. It follows the skip rules for each person, flags contradictions and missed questions, reconsiders after every correction, and returns one coded record per person. An answer that's unusual but true can be confirmed, with a note. Interviews are kept on disk.
 
 ## Running it
     stet build -o tmp/interviews
@@ -8,6 +8,8 @@ A TCP server for household surveys. A call center's software sends it a question
 `TOKENS` has comma-separated `name:token` pairs, so make up your own. Every token gives access to every interview. Connections aren't encrypted, so keep them on a private network or put a TLS proxy in front.
 
 **Upgrading from a version that didn't store records.** The first start stores them for every finished interview, which takes a byte or two of memory for a typical code. Take a backup first, since the older version won't open the data afterward. If the log says `can't keep old interviews' records`, make room and restart before you upgrade again.
+
+**Upgrading from a version without soft checks.** Its data opens as it is, and its checks are hard. To make one soft, define the questionnaire under a new id. Take a backup first here too, since the older version refuses what this one writes.
 
 Here's a call, for bash in another terminal:
 
@@ -27,7 +29,7 @@ END
 
 Ann's 30 years of work raise `too_long`, and correcting her age withdraws it. Bo is too young to be asked, so the last reply is:
 
-    {"type":"records","records":[{"person":"ann","codes":{"age":54,"years":30}},{"person":"bo","codes":{"age":9,"years":-1}}],"warnings":[],"set_aside":[]}
+    {"type":"records","records":[{"person":"ann","codes":{"age":54,"years":30}},{"person":"bo","codes":{"age":9,"years":-1}}],"warnings":[],"set_aside":[],"confirmed":[]}
 
 ## The protocol
 Each message is one line of JSON with a `type`, and every request gets one reply, in order. A change is on disk before its reply is sent, and a reply never waits for a later request. A connection can carry any number of interviews, and an interview can move between connections.
@@ -40,6 +42,9 @@ Each message is one line of JSON with a `type`, and every request gets one reply
 | `answer`, which also corrects | `interview`, `person`, `question`, `value` | `progress` |
 | `clear`, which takes an answer back | `interview`, `person`, `question` | `progress` |
 | `add_person`, `remove_person` | `interview`, `person` | `progress` |
+| `explain` | `interview`, `check`, `person` | `explanation` |
+| `confirm` | `interview`, `check`, `person`, `note` | `progress` |
+| `unconfirm` | `interview`, `check`, `person` | `progress` |
 | `status` | `interview` | `status` |
 | `finish` | `interview`, and optionally `force` | `records` |
 | `delete_interview` | `interview` | `ok` |
@@ -47,16 +52,17 @@ Each message is one line of JSON with a `type`, and every request gets one reply
 
 You choose the ids of questionnaires, interviews and people: 1 to 64 ASCII characters, with no spaces. A `value` is a whole number, a choice's label, `"refused"` or `"unknown"`. Whatever is about the whole household has no `person`, in requests and in replies.
 
-- **`progress`** has the `warnings` that stand, those that this change `raised` and `withdrawn`, the `next` question for each person and for the household, and the answers that are `set_aside` because their branch isn't open. A warning is `{"type":"conflict","check":…,"person":…}` or `{"type":"missed","question":…,"person":…}`.
-- **`status`** has `finished`, `warnings`, `next`, `set_aside`, and a `draft` of the records.
-- **`records`** has the `records`, any `warnings` that were left, and the answers that are `set_aside` and so aren't in the records. `finish` is rejected while there's a warning or an unanswered question, unless `force` is true. The records are stored at the finish, so sending it again gives the same ones, even after an upgrade, and so does the `draft` in `status`.
+- **`progress`** has the `warnings` that stand, those that this change `raised` and `withdrawn`, the `next` question for each person and for the household, and the answers that are `set_aside` because their branch isn't open. A warning is `{"type":"conflict","check":…,"person":…}` or `{"type":"missed","question":…,"person":…}`. A soft check's conflict also has `"soft":true`.
+- **`status`** has `finished`, `warnings`, `next`, `set_aside`, a `draft` of the records, and what's `confirmed`.
+- **`records`** has the `records`, any `warnings` that were left, what's `confirmed`, and the answers that are `set_aside` and so aren't in the records. `finish` is rejected while there's a warning or an unanswered question, unless `force` is true. The records are stored at the finish, so sending it again gives the same ones, even after an upgrade, and so does the `draft` in `status`.
+- **`explanation`** has the `answers` behind a check, whether it's hard or soft, holds or not, and after the finish too. They're the answers to every question that its condition names: the household's for a household question, and otherwise this person's, or everyone's if it's named with `member.`. Each is listed once as `{"question":…,"person":…,"code":…}`, with the code that the `draft` has, in the questionnaire's order and then the people's.
 - **`error`** has a `message`, and a `reason` from [src/rejection.stet](src/rejection.stet). Nothing has changed, unless the reason is `unavailable`. Then the change may have been saved, so connect again and ask for the `status`.
 
 ### Questionnaires
 A definition has `questions`, and optionally `checks` and `codes`. [src/sample.tests](src/sample.tests) has a fuller example.
 
 - A question has a `name`, and either a `min` and a `max`, or `choices` such as `{"yes":1,"no":2}`. It's asked of each person, unless its `scope` is `"household"`. Its skip rule, `ask_if`, is a condition on earlier questions.
-- A check has a `name`, and a condition called `conflict_if`. It's made for each person if it names a personal question without `member.`, even inside a `count`, and otherwise once. So `count(member.age > age) == 0` is made for each person, and `count(member.age > 17) == 0` is made once.
+- A check has a `name`, and a condition called `conflict_if`. It's made for each person if it names a personal question without `member.`, even inside a `count`, and otherwise once. So `count(member.age > age) == 0` is made for each person, and `count(member.age > 17) == 0` is made once. It's hard unless it has `"soft":true`.
 - `codes` replaces `{"refused":-7,"unknown":-8,"skipped":-1,"missing":-9}`. The four must differ, and no question may accept one as an answer.
 
 | Condition | Meaning |
@@ -70,7 +76,25 @@ A comparison or an `is` is undecided while it turns on a missing answer, and so 
 
 Inside a count in a check, a comparison or a test for a choice's label treats a refused or unknown answer as a missing one, whoever's it is. That member may or may not count, so the check is only flagged if it holds either way, and it doesn't hold up a finish while it's undecided. A comparison with a skipped answer in it is still false. A skip rule's count is different: `member.age > 17` doesn't count someone who refused their age.
 
+A refusal can still raise a conflict through a skip rule. If a refused age skips `works`, then `count(member.works is yes) == 0` takes that person not to work, and may be flagged. Make such a check soft, so that the interviewer can confirm it.
+
 Each comparison is judged by itself, and waits for every answer in it, even one that couldn't change the outcome. So `count(member.age > age) > 0` is undecided for someone who lives alone and has no age, though no age could make it true. After a forced finish, the question behind it is then missing rather than skipped.
+
+### Confirming an unusual answer
+Make a check soft if what it finds may be true, as with `{"name":"long_week","conflict_if":"hours > 80","soft":true}`. It's judged as any other, and its conflict holds up a finish until it's corrected or confirmed. The interviewer reads back the answers from `explain`, and if the respondent stands by them, sends:
+
+    {"type":"confirm","interview":"h1","check":"long_week","person":"ann","note":"Two jobs"}
+
+That withdraws the conflict, and changes no code. A `note` has 1 to 500 code points, and confirming again replaces it. A check that's hard, or doesn't hold just now, gets `not_confirmable`. An interview can have 200 confirmations at a time, and one more gets `full`. `unconfirm` takes one back, which raises its conflict again.
+
+`confirmed` lists them as `{"check":…,"person":…,"note":…}`, in the order of the checks and then the people. It never changes after the finish, and a forced finish confirms nothing.
+
+A confirmation lapses, with its note, as soon as:
+- the code of any answer behind it changes, even because a branch opens or closes;
+- anyone joins or leaves, if its check has a count;
+- its person leaves, or its check stops holding.
+
+Nothing else makes it lapse, and it doesn't come back with the old answers. If the check still holds, the reply to the change has the conflict in `raised`.
 
 [NOTES.md](NOTES.md) has the finer rules, and [src/limits.stet](src/limits.stet) has the sizes, such as 1,000 questions, 50 people and 1 MiB to a line.
 
@@ -96,34 +120,42 @@ The proofs begin once a request has been read from its JSON, and a condition fro
 - No question accepts a reserved code as an answer, and a code can only mean one thing.
 
 **Warnings**
-- A contradiction is flagged for just as long as its check holds. A question is flagged as missed just while it should be asked, has no answer and has been passed, as NOTES.md defines that.
+- A contradiction is flagged for just as long as its check holds, unless it's soft and confirmed. It's marked `soft` just if its check was defined so. A question is flagged as missed just while it should be asked, has no answer and has been passed, as NOTES.md defines that.
 - `raised` and `withdrawn` are exactly the difference between the warnings before and after.
 - `next` has the first question that each person and the household owe an answer to, and `set_aside` has the answers that are left out of the records. Neither has anything else.
 - Replies carry those same warnings, lists and records, and `status` says truly whether the interview has finished.
 
+**Confirmations**
+- An explanation has the answers behind its check and no others, each once and in order, with the codes that the records have.
+- A conflict can be confirmed just when the interview is open, its check is soft and holds, and it's either confirmed already or there are fewer than 200. Confirming it, or taking that back, changes nothing else.
+- No request adds a confirmation or changes a note, except a `confirm` with that check, person and note. Finishing leaves them as they were.
+- A confirmation is dropped just when one of the reasons above applies, and no change to an open interview is stored with one that should have lapsed.
+- `confirmed` has each stored confirmation once, with its note, and nothing else.
+
 **Finishing**
-- An open interview finishes without `force` just when no question is owed an answer and no contradiction stands.
-- Its records then have no missing code, and every check passes for every person, or is undecided and counts a question with a refused or unknown answer.
+- An open interview finishes without `force` just when no question is owed an answer and no contradiction is flagged.
+- Its records then have no missing code, and every check passes for every person, or is soft and confirmed, or is undecided and counts a question with a refused or unknown answer.
 
 **Stored data and access**
 - A valid `start`, with a new id and a stored questionnaire, is rejected just when there are already 1,000,000 interviews. Saving it can still fail.
 - A questionnaire is only accepted under a taken id if all of it is the same.
-- No request changes a finished interview's answers or the codes that were kept, except by deleting it. One that finished before records were stored can only be given its codes, once. No request changes or deletes a questionnaire that's in use, or moves an interview to another. These are also checked at run time, on every change.
-- A `progress`, `status` or `records` reply is only made once the memory for it has been reserved. That the estimate is enough is only tested.
+- No request changes a finished interview's answers, its confirmations or the codes that were kept, except by deleting it. One that finished before records were stored can only be given its codes, once. No request changes or deletes a questionnaire that's in use, or moves an interview to another. These are also checked at run time, on every change.
+- A `progress`, `status`, `records` or `explanation` reply is only made once the memory for it has been reserved. That the estimate is enough is only tested.
 - A connection's requests are only run once its token has been accepted, and nothing else that a connection does can reach the store.
 
-**Checked at run time:** the four codes differ, and no value is written as a reserved code.
+**Checked at run time:** the four codes differ, no value is written as a reserved code, and only a soft check's confirmation is stored.
 
 **Only tested:**
 - Reading and writing JSON, including an answer's `value`, and reading a condition's text.
 - Turning a definition's ranges and choices into the numbers that a question accepts, and giving each question and check the condition that was written for it. The claims take those as given.
-- That `define`, `start`, `add_person`, `remove_person` and `delete_questionnaire` hand the right fields to the proved code, and that `status` reads the latest state.
+- That `define`, `start`, `add_person`, `remove_person`, `confirm`, `unconfirm` and `delete_questionnaire` hand the right fields to the proved code, and that `status` and `explain` read the latest state.
+- The length of a note, and that it comes back as it was sent.
 - That a questionnaire is the same when it's read back from disk. What's proved about a check that's made once, and about the records of an unforced finish, is for a questionnaire as `define` makes it.
-- That data from before records were stored opens, and that the server stores the same records for all of its finished interviews as it starts. src/old_data has a sample.
-- The order of the items in `warnings`, `next`, `set_aside` and `codes`, and the `reason` of each error.
-- That confirmed answers and finished records survive crashes and disk faults, that a reply doesn't wait for later requests, and what happens when clients act at once.
+- That data from before records were stored opens, and that the server stores the same records for all of its finished interviews as it starts. src/old_data has a sample. So does src/hard_data, for data from before checks could be soft.
+- The order of the items in `warnings`, `next`, `set_aside`, `confirmed` and `codes`, and the `reason` of each error.
+- That acknowledged answers, confirmations and finished records survive crashes and disk faults, that a reply doesn't wait for later requests, and what happens when clients act at once.
 
-Random interviews are compared with two models that call none of the server's code. One is of the sample survey, and the other is of made-up questionnaires, with their own codes, counts and checks. test/run.stet runs the built server at its largest sizes, and with twenty large replies at once in 256 MB. No test reaches the quota of interviews. One starts 1,001, and another checks their table's own limit.
+Random interviews are compared with two models that call none of the server's code. One is of the sample survey, and the other is of made-up questionnaires, with their own codes, counts, checks and confirmations. test/run.stet runs the built server at its largest sizes, and with twenty large replies at once in 256 MB. No test reaches the quota of interviews. One starts 1,001, and another checks their table's own limit.
 
 ## The code
 | In src/ | |
@@ -131,6 +163,7 @@ Random interviews are compared with two models that call none of the server's co
 | `main`, `talk`, `protocol` | Starting, connections, and the messages |
 | `commands`, `state`, `outcome` | Carrying out a request, storing it, and making its reply |
 | `questionnaire`, `question`, `codes`, `condition`, `condition_parser` | What's asked, and of whom |
-| `interview` | What was entered, and the codes that it finished with |
+| `interview` | What was entered and confirmed, and the codes that it finished with |
 | `sheet`, `review` | What that amounts to: records and warnings |
-| `meaning`, `review_terms`, `proofs/` | The terms that claims are made in, and the steps of their proofs. None of it runs |
+| `explanation`, `confirmation` | The answers behind a check, and when it's confirmed or lapses |
+| `meaning`, `review_terms`, `confirmation_terms`, `proofs/` | The terms that claims are made in, and the steps of their proofs. None of it runs |
