@@ -129,7 +129,7 @@ The proofs begin once a request has been read from its JSON, and a condition fro
 - An explanation has the answers behind its check and no others, each once and in order, with the codes that the records have.
 - A conflict can be confirmed just when the interview is open, its check is soft and holds, and it's either confirmed already or there are fewer than 200. Confirming it, or taking that back, changes nothing else.
 - No request adds a confirmation or changes a note, except a `confirm` with that check, person and note. Finishing leaves them as they were.
-- A confirmation is dropped just when one of the reasons above applies, and no change to an open interview is stored with one that should have lapsed.
+- A confirmation lapses just when one of the reasons above applies, and no change to an open interview is stored with one that should have lapsed.
 - `confirmed` has each stored confirmation once, with its note, and nothing else.
 
 **Finishing**

@@ -84,6 +84,7 @@ pub fn slots_behind(site: Site, questionnaire: Questionnaire, interview: Intervi
   var named = Set<Reference>(), slots = List<Slot>()
   questionnaire.checks[site.check].conflict_if.add_references(edit named)
   for at, question in questionnaire.questions {
+    // It has the answers to the earlier questions, and the inner loop adds one person's at a time.
     invariant every slot: Slot {
       slots.has(slot) == (slot.question < at and is_behind(slot, site, questionnaire, interview))
     }
