@@ -1,5 +1,11 @@
 # Notes
 
+## Open question
+- Should `copy` pass on an answer that's set aside? Its ticket gives the others "`from`'s answer",
+  and doesn't mention these. But if Ann's `years_here` is set aside because her `born` was corrected
+  to `here`, copying it would put it in the record of Bo, who was born abroad. SPEC.md and rule 2
+  forbid that, so a copy treats it as no answer.
+
 ## Rules that must always hold
 1. Refused, unknown, skipped by design and missing are always coded differently, and none of them
    can be mistaken for a real answer.
@@ -17,6 +23,8 @@
 8. An interview follows the same questionnaire until it's deleted.
 9. A count in a check never guesses what a refused or unknown answer would have been.
 10. A confirmation only ever covers the very answers that it was given for.
+11. A copy is made whole or not at all, even if it's rejected or the server crashes.
+12. A copy changes no entered answer but those of the people in `to`, to the questions listed.
 
 ## Other rules
 - A question is coded as missing, and not skipped, when the answer that its skip rule needs was
@@ -32,6 +40,9 @@
   questions, and an answer to a skipped question goes past nothing. Once an interview has finished,
   every question that should have been asked and wasn't is missed.
 - An answer to a question that isn't being asked is accepted, and set aside until its branch opens.
+- A copy goes by the branches that are open for `from` just before it, even if it opens or closes
+  one of them itself, through a count. What it gave the others is their own, so under rule 2 it
+  stays in their records if `from`'s branch is closed later.
 - A confirmation goes by codes. Changing an answer that's set aside doesn't make it lapse, and nor
   does a missing code that only changes its cause, so long as the check still holds.
 - A `confirm` is for the answers as they stand when it arrives, even if another client has changed
