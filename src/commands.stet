@@ -3,6 +3,7 @@ import cores
 import server/listener
 import server/rules
 import ./confirmation
+import ./copying
 import ./interview { Entry, Interview, Slot, Topic }
 import ./names { Id }
 import ./outcome { Outcome }
@@ -81,6 +82,9 @@ pub fn run(request: Request) -> Outcome {
     :clear(clear) => :revised(revise(clear.interview, (questionnaire, draft) => {
       clear_answer(questionnaire, edit draft, clear)
     }))
+    :copy_answers(wanted) => :revised(revise(wanted.interview, (questionnaire, draft) => {
+      copying.copy_answers(questionnaire, edit draft, wanted)
+    }))
     :explain(target) => {
       case = database.state().case(target.interview)
       site = case.interview.site(case.questionnaire, target.topic())
@@ -113,6 +117,7 @@ spec fn interview_of(request: Request) -> Id? {
     :add_person(member) | :remove_person(member) => member.interview
     :answer(answer) => answer.interview
     :clear(clear) => clear.interview
+    :copy_answers(wanted) => wanted.interview
     :explain(target) | :unconfirm(target) => target.interview
     :confirm(confirm) => confirm.interview
     :finish(finish) => finish.interview

@@ -107,7 +107,7 @@ pub fn Interview.without_final_codes(self) -> Interview { Interview { ..self, pa
 
 // ## People
 
-fn Interview.position_of(self, id: Id) -> Size {
+pub fn Interview.position_of(self, id: Id) -> Size {
   @people.find_where(person => person.id == id)
     else fail Rejection(:not_found, "there's no person {id}")
 }

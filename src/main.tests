@@ -1159,6 +1159,206 @@ test "data from before checks could be soft opens, and its checks are hard" {
   })
 }
 
+// ## Copying answers
+
+const origins = `
+  {"questions":[
+    {"name":"tenure","scope":"household","choices":{"own":1,"rent":2}},
+    {"name":"age","min":0,"max":120},
+    {"name":"language","choices":{"english":1,"french":2}},
+    {"name":"born","choices":{"here":1,"abroad":2}},
+    {"name":"years_here","min":0,"max":120,"ask_if":"born is abroad"}],
+   "checks":[
+    {"name":"too_long","conflict_if":"years_here > age"},
+    {"name":"newcomer","conflict_if":"years_here < 1","soft":true}]}
+  `.replace("\n", "")
+const all_three = "language born years_here"
+
+fn start_family(definition: Str = origins) {
+  start_interview(definition, `["ann","bo","cy"]`)
+  _ = enter("", "tenure=own")
+  for (person, age) in [("ann", 41), ("bo", 40), ("cy", 9)] { _ = enter(person, "age={age}") }
+}
+
+// Each list has spaces between its names.
+fn copy_to(people: Str, questions: Str, from: Str = "ann") -> Text {
+  to = json.encode(people.words().map(word => Text(word)))
+  names = json.encode(questions.words().map(word => Text(word)))
+  "\{\"type\":\"copy\",\"interview\":\"h\",\"from\":\"{from}\",\"to\":{to},\"questions\":{names}}"
+}
+
+// Returns everyone's codes in the draft, such as "2 1, 2 -9" for two people and two questions.
+fn codes_for(questions: Str, on: Str = "client") -> Text {
+  json.parse(send(status, on))
+    .at("draft")
+    .items()
+    .map(record => questions.words().map(name => record.at("codes").at(name).json()).join(" "))
+    .join(", ")
+}
+
+test "copied answers survive a restart and reach the records, and then can't be copied again" {
+  with_server(() => {
+    start_family()
+    _ = enter("ann", "language=french born=abroad years_here=5")
+    copied = send(copy_to("bo cy", all_three))
+    expect field(copied, "warnings") == "[]" and field(copied, "next") == "[]"
+
+    power_loss()
+    start([])
+    sign_in("later")
+    cy = `{"person":"cy","codes":{"tenure":1,"age":9,"language":2,"born":2,"years_here":5}}`
+    ann = cy.replace("cy", "ann").replace("9", "41")
+    bo = cy.replace("cy", "bo").replace("9", "40")
+    expect records_in(send(finish, on: "later")) == "[{ann},{bo},{cy}]"
+    expect reason_of(send(copy_to("bo cy", all_three), on: "later")) == "finished"
+  })
+}
+
+test "a copied answer is checked for its new owner, and is corrected by itself" {
+  cys_conflict = `[{"type":"conflict","check":"too_long","person":"cy"}]`
+  with_server(() => {
+    start_family()
+    _ = enter("ann", "language=french born=abroad years_here=20")
+    expect field(send(copy_to("bo cy", all_three)), "raised") == cys_conflict
+    expect field(enter("cy", "years_here=9"), "withdrawn") == cys_conflict
+    expect codes_for("years_here") == "20, 20, 9"
+
+    _ = enter("ann", "language=english")
+    expect codes_for("language") == "1, 2, 2"
+  })
+}
+
+test "refused and unknown are copied, and replace what was there" {
+  with_server(() => {
+    start_family()
+    _ = enter("ann", "language=refused born=unknown")
+    _ = enter("bo", "language=english born=here")
+    expect is_progress(send(copy_to("bo", "language born")))
+    expect codes_for("language born") == "-7 -8, -7 -8, -9 -9"
+  })
+}
+
+test "where there's no answer to copy, the others' are left as they are" {
+  with_server(() => {
+    start_family()
+    _ = enter("ann", "language=french")
+    _ = enter("bo", "language=english born=here")
+    expect field(send(copy_to("bo cy", "language born")), "next")
+      == `[{"question":"born","person":"ann"},{"question":"born","person":"cy"}]`
+    expect codes_for("language born") == "2 -9, 2 1, 2 -9"
+  })
+}
+
+test "a copy raises and withdraws warnings as one change" {
+  missed = `[{"type":"missed","question":"language","person":"bo"}]`
+  with_server(() => {
+    start_family()
+    _ = enter("ann", "language=french born=here")
+    expect field(send(copy_to("bo", "born")), "raised") == missed
+    expect is_quiet(send(copy_to("bo", "born")))
+    expect is_quiet(send(copy_to("cy", "born language")))
+    expect field(send(copy_to("bo", "language")), "withdrawn") == missed
+  })
+}
+
+test "a confirmation only lapses when a copy changes an answer behind it" {
+  with_server(() => {
+    start_family()
+    for person in ["ann", "bo"] {
+      _ = enter(person, "language=french born=abroad years_here=0")
+    }
+
+    _ = send(confirm("newcomer", "bo"))
+    for request in [copy_to("bo", all_three), answer("ann", "years_here", "3")] {
+      expect is_progress(send(request)) and confirmed() == "[{noted("newcomer", "bo")}]"
+    }
+
+    expect is_quiet(send(copy_to("bo", all_three)))
+    expect codes_for("years_here") == "3, 3, -9" and confirmed() == "[]"
+  })
+}
+
+test "a copy with a fault is rejected whole, and for that fault even after the finish" {
+  is_finished = each(false, true)
+  with_server(() => {
+    start_family()
+    _ = enter("ann", "language=french")
+    if is_finished { _ = records_in(send(force_finish)) }
+    for (request, reason) in [
+      (copy_to("bo zed", "language"), "not_found"),
+      (copy_to("bo zed", "born"), "not_found"),
+      (copy_to("bo", "language nope"), "not_found"),
+      (copy_to("bo", "language", from: "zed"), "not_found"),
+      (copy_to("bo", "language").replace(`"h"`, `"i"`), "not_found"),
+      (copy_to("", "language"), "bad_request"),
+      (copy_to("bo bo", "language"), "bad_request"),
+      (copy_to("bo ann", "language"), "bad_request"),
+      (copy_to("bo", ""), "bad_request"),
+      (copy_to("bo", "language language"), "bad_request"),
+      (copy_to("bo", "language tenure"), "bad_request"),
+    ] {
+      expect reason_of(send(request)) == reason
+    }
+
+    expect codes_for("language") == "2, -9, -9"
+  })
+}
+
+test "a finished interview turns down even a copy that has nothing to give" {
+  with_server(() => {
+    start_family()
+    expect is_quiet(send(copy_to("bo", "born")))
+    _ = send(force_finish)
+    expect reason_of(send(copy_to("bo", "born"))) == "finished"
+  })
+}
+
+// A branch that's closed, and then one that's undecided.
+test "an answer that's set aside isn't copied, so it can't reach someone else's record" {
+  (correction, codes): (Text, Text) = each(
+    (answer("ann", "born", `"here"`), "-1, 30, -9"),
+    (`{"type":"clear","interview":"h","person":"ann","question":"born"}`, "-9, 30, -9"),
+  )
+  with_server(() => {
+    start_family()
+    _ = enter("ann", "language=french born=abroad years_here=5")
+    _ = enter("bo", "language=french born=abroad years_here=30")
+    _ = send(correction)
+    expect field(send(copy_to("bo cy", "years_here")), "set_aside")
+      == `[{"question":"years_here","person":"ann"}]`
+
+    _ = enter("cy", "language=french born=abroad")
+    expect codes_for("years_here") == codes
+  })
+}
+
+test "an answer that's copied to a closed branch is set aside until that opens" {
+  with_server(() => {
+    start_family()
+    _ = enter("ann", "language=french born=abroad years_here=5")
+    _ = enter("bo", "language=french born=here")
+    expect field(send(copy_to("bo", "years_here")), "set_aside")
+      == `[{"question":"years_here","person":"bo"}]`
+
+    _ = enter("bo", "born=abroad")
+    expect codes_for("years_here") == "5, 5, -9"
+  })
+}
+
+// Bo is always asked `years_here`. Copying `born` closes that branch for Ann, or else opens it.
+test "a copy goes by the branches that were open before it, in whatever order it's listed" {
+  (count, codes) = each(("< 3", "-1, 5, -1"), ("== 3", "5, -9, -9"))
+  questions = each("born years_here", "years_here born")
+  rule = "age == 40 or count(member.born is abroad) {count}"
+  with_server(() => {
+    start_family(origins.replace("born is abroad", rule))
+    for person in ["bo", "cy"] { _ = enter(person, "born=here") }
+    _ = enter("ann", "born=abroad years_here=5")
+    expect is_progress(send(copy_to("bo cy", questions)))
+    expect codes_for("years_here") == codes
+  })
+}
+
 // ## Against a model
 
 type Step = answer(Who, Question, Said) | clear(Who, Question) | join(Who) | leave(Who)

@@ -23,6 +23,7 @@ pub type Request =
   | remove_person(Member)
   | answer(Answer)
   | clear(Clear)
+  | copy_answers(CopyAnswers)
   | explain(CheckTarget)
   | confirm(Confirm)
   | unconfirm(CheckTarget)
@@ -42,7 +43,15 @@ pub data Confirm { interview: Id, check: Name, person: Id?, note: Note }
 pub data Target { interview: Id }
 pub data Finish { interview: Id, force: Bool = false }
 
-pub Request is Json { tag = :member("type") }
+// The lists are Sets, so a name that's in one twice is rejected as it's read.
+pub data CopyAnswers { interview: Id, from: Id, to: Set<Id>, questions: Set<Name> }
+  where not to.is_empty() and not questions.is_empty(), "`to` and `questions` can't be empty",
+    not to.has(from), "`to` can't have `from` in it"
+
+pub Request is Json {
+  tag = :member("type")
+  copy_answers as "copy"
+}
 
 pub type Reply =
   | ok
