@@ -1359,6 +1359,65 @@ test "a copy goes by the branches that were open before it, in whatever order it
   })
 }
 
+// Bo's branch would close and open again if `born` and `language` were copied one at a time.
+test "a confirmation outlasts a copy that would only have disturbed it partway through" {
+  questions = each("born language", "language born")
+  with_server(() => {
+    start_family(origins.replace("born is abroad", "born == language"))
+    _ = enter("ann", "language=french born=abroad")
+    _ = enter("bo", "language=english born=here years_here=0")
+    _ = send(confirm("newcomer", "bo"))
+    expect is_quiet(send(copy_to("bo", questions)))
+    expect codes_for("language born") == "2 2, 2 2, -9 -9"
+    expect confirmed() == "[{noted("newcomer", "bo")}]"
+  })
+}
+
+test "whatever fails, a copy and its lapses are kept whole or not at all" {
+  with_server(() => {
+    start_family()
+    _ = enter("ann", "language=french born=abroad years_here=5")
+    _ = enter("bo", "language=english born=abroad years_here=0")
+    _ = send(confirm("newcomer", "bo"))
+    reply = simulate(() => send(copy_to("bo cy", all_three)))
+
+    power_loss()
+    start([])
+    sign_in("later")
+    if confirmed(on: "later") == "[]" {
+      expect codes_for(all_three, on: "later") == "2 2 5, 2 2 5, 2 2 5"
+    } else {
+      expect not is_progress(reply)
+      expect codes_for(all_three, on: "later") == "2 2 5, 1 2 0, -9 -9 -9"
+    }
+  })
+}
+
+test "when copies race with each other and with a correction, nobody sees half of one" {
+  with_server(() => {
+    start_family()
+    _ = enter("ann", "language=french born=abroad")
+    _ = enter("bo", "language=english born=here")
+    requests = [
+      copy_to("bo cy", "language born"),
+      copy_to("ann cy", "born language", from: "bo"),
+      answer("cy", "age", "10"),
+    ]
+
+    for i in 0..4 { sign_in("client-{i}") }
+    seen = simulate(only: [], () => tasks.map_index(4, i => {
+      if i < 3 { expect is_progress(send(requests[i], on: "client-{i}")) }
+      codes_for("language born", on: "client-{i}")
+    }))
+
+    // Whichever copy came first gave everyone the same answers, so the other changed nothing.
+    settled = codes_for("language born")
+    expect settled == "2 2, 2 2, 2 2" or settled == "1 1, 1 1, 1 1"
+    expect seen.all(codes => codes == settled or codes == "2 2, 1 1, -9 -9")
+    expect codes_for("age") == "41, 40, 10"
+  })
+}
+
 // ## Against a model
 
 type Step = answer(Who, Question, Said) | clear(Who, Question) | join(Who) | leave(Who)
