@@ -1511,10 +1511,24 @@ fn SurveyModel.answer_at_random(edit self, edit rng: Rng, spot: Spot) -> Text {
   answer(spot.1, "q{spot.0}", value)
 }
 
+// Returns at least one of them, in any order.
+fn some_of<T: Copy>(edit rng: Rng, take options: List<T>) -> List<T> {
+  rng.shuffle(edit options)
+  options.truncate(1 + rng.below(options.size))
+  options
+}
+
+fn SurveyModel.copy_at_random(edit self, edit rng: Rng, from: Text) -> Text {
+  to = some_of(edit rng, @people.filter(person => person != from))
+  questions = some_of(edit rng, @spots().filter(spot => spot.1 == from).map(spot => spot.0))
+  @copy_answers(from, to, questions)
+  copy_to(to.join(" "), questions.map(question => "q{question}").join(" "), from)
+}
+
 fn SurveyModel.change_at_random(edit self, edit rng: Rng) -> Text {
   spot = pick(edit rng, @spots())
   person: Text = pick(edit rng, ["ann", "bo", "cy", "di"])
-  match rng.below(10) {
+  match rng.below(13) {
     0 if not @people.has(person) => {
       @people.push(person)
       roster("add", person)
@@ -1528,6 +1542,7 @@ fn SurveyModel.change_at_random(edit self, edit rng: Rng) -> Text {
       _ = @answers.swap_remove(spot)
       "\{\"type\":\"clear\",\"interview\":\"h\",{place(spot)}}"
     }
+    3..=5 if spot.1 != "" and @people.size > 1 => @copy_at_random(edit rng, spot.1)
     else => @answer_at_random(edit rng, spot)
   }
 }
@@ -1569,7 +1584,7 @@ test "interviews on made-up questionnaires agree with a model" (seed: u64, is_th
     var rng = random.new(seed)
     var call = SurveyModel { survey: Survey(edit rng) }
     start_interview(call.survey.definition())
-    for _ in 0..rng.below(30) {
+    for _ in 0..rng.below(39) {
       before = call.expected()
       request = call.change_at_random(edit rng)
       call.lapse()

@@ -189,6 +189,19 @@ fn SurveyModel.is_own_answer(self, mention: Mention) -> Bool {
   not mention.is_member and not @survey.questions[mention.question].is_for_household
 }
 
+// ## Copying
+
+// It's as if each answer had been sent for each of them, apart from those that are set aside.
+pub fn SurveyModel.copy_answers(edit self, from: Text, to: [Text], questions: [Int]) {
+  set_aside = @expected().set_aside
+  for person in to {
+    for question in questions {
+      held = @answers.get((question, from)) else continue
+      if not set_aside.has((question, from)) { @answers[(question, person)] = held }
+    }
+  }
+}
+
 // ## Confirmations
 
 // They're in the order of the checks, and then the people.
