@@ -18,12 +18,14 @@ fn main() {
   check_costliest_counts()
   records = finish_largest_interview()
   confirmed = confirm_the_most()
+  copied = copy_the_most()
   _ = exec.stop(first, :kill, 10s)
 
   second = start_server([exec.Variable { name: "STET_MEMORY", value: "256M" }])
   var client = Client()
   insist(client.send("finish", `"interview":"big"`) == records, "the records survive a kill")
   insist(client.send("status", `"interview":"odd"`) == confirmed, "so do the confirmations")
+  insist(client.send("status", `"interview":"same"`) == copied, "so do the copied answers")
   check_large_replies_at_once()
   insist(client.send("delete_interview", `"interview":"big"`) == ok, "the interview is deleted")
   insist(client.send("delete_questionnaire", `"questionnaire":"big"`) == ok, "so is its survey")
@@ -222,6 +224,42 @@ fn confirm_the_most() -> Text {
   unconfirmed = client.send("unconfirm", topic("odd", long_id(0), "c3"))
   insist(size_of(unconfirmed, "raised") == 1, "one is taken back")
   client.send("status", `"interview":"odd"`)
+}
+
+fn copy_request(interview: Str, to: List<Text>, names: List<Text>) -> Text {
+  lists = "\"to\":{json.encode(to)},\"questions\":{json.encode(names)}"
+  request("copy", "\"interview\":\"{interview}\",\"from\":\"{long_id(0)}\",{lists}")
+}
+
+// One person's answers to every question are copied to everyone else, which fails every check for
+// each of them. Returns the status.
+fn copy_the_most() -> Text {
+  names = List.filled_by(999, i => long_name("q", i)) + ["last"]
+  condition = List.filled_by(25, _ => "last > 0").join(" and ")
+  checks = List.filled_by(1_000, i => rule(long_name("c", i), condition))
+  others = copy household()[1..]
+
+  var client = Client()
+  insist(client.define("same", names.map(name => question(name)), checks) == ok, "it's defined")
+
+  // The others join last, since a thousand replies about all of them would take minutes.
+  _ = client.start("same", "same", [long_id(0)])
+  for name in names { _ = client.answer("same", long_id(0), name, 999_999_999_999) }
+  for person in others {
+    _ = client.send("add_person", "\"interview\":\"same\",\"person\":\"{person}\"")
+  }
+
+  strangers = List.filled_by(100_000, i => "p{i}")
+  for longest in [copy_request("same", strangers, names), copy_request("same", others, strangers)] {
+    insist(is_error(client.send_line(longest), "not_found"), "a list that fills the line is read")
+  }
+
+  copied = client.send_line(copy_request("same", others, names))
+  insist(size_of(copied, "next") == 0, "nothing is left to ask")
+  insist(size_of(copied, "raised") == 49 * 1_000, "everyone's answers are checked")
+  status = client.send("status", `"interview":"same"`)
+  insist(status.count(":999999999999") == 50 * 1_000, "everyone has every answer")
+  status
 }
 
 // There's only memory for a few of these replies at a time, so the rest have to wait their turn.
