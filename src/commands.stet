@@ -35,6 +35,18 @@ pub fn run(request: Request) -> Outcome {
       and is_cleared(clear, revision.questionnaire, before, revision.after)
   }
 
+  claim if succeeds and request is :copy_answers(wanted) {
+    result is :revised(revision)
+      and revision.before is some(before)
+      and copying.is_copied(
+        wanted,
+        revision.questionnaire,
+        before,
+        sheet.fill(revision.questionnaire, before),
+        revision.after,
+      )
+  }
+
   claim if succeeds and request is :explain(target) {
     result is :explained(case, site)
       and case.interview.site(case.questionnaire, Topic {

@@ -1,12 +1,30 @@
 // "It's the same for all of us": giving one person's answers to others in the household.
 import ./codes { Cell }
+import ./condition { Column }
 import ./interview { Entry, Interview, Slot }
+import ./names { Id }
 import ./protocol { CopyAnswers }
 import ./questionnaire { Questionnaire }
 import ./sheet
 
 pub fn copy_answers(questionnaire: Questionnaire, edit draft: Interview, wanted: CopyAnswers) {
-  sources = wanted.questions.keys().map(name => draft.slot(questionnaire, name, wanted.from))
+  claim if succeeds {
+    is_copied(wanted, questionnaire, old draft, sheet.fill(questionnaire, old draft), draft)
+  }
+
+  claim if fails { identical(draft, old draft) }
+  claim identical(draft.confirmations, old draft.confirmations)  // State.revise drops what lapses.
+  claim succeeds == (not old draft.is_finished and names_exist(wanted, questionnaire, old draft))
+
+  // Nobody else's answer is overwritten, and nobody is left without one that they had.
+  claim every question: Size, person: Id? {
+    was = (old draft).entered(question, person)
+    now = draft.entered(question, person)
+    now == was or (now is not none and is_listed(question, person, wanted, questionnaire))
+  }
+
+  questions =
+    wanted.questions.keys().map(name => draft.slot(questionnaire, name, wanted.from).question)
   from = draft.position_of(wanted.from)
   recipients = wanted.to.keys().map(id => draft.position_of(id))
   draft.check_not_finished()
@@ -14,9 +32,54 @@ pub fn copy_answers(questionnaire: Questionnaire, edit draft: Interview, wanted:
   // This reads the cells and not the entries, or an answer on a closed branch could reach someone
   // else's record. They're filled in once, so the order of the lists makes no difference.
   columns = sheet.fill(questionnaire, draft)
-  for Slot { question, .. } in sources {
+  prove every question in questions {
+    answer_in(columns[question][from])
+      == open_answer(question, wanted.from, questionnaire, draft, columns)
+  }
+
+  for done, question in questions {
+    invariant draft.has_same_roster(old draft)
+    invariant every at: Size, person: Id? {
+      is_given = questions[..done].has(at)
+        and person is some(id)
+        and wanted.to.has(id)
+        and answer_in(columns[at][from]) is not none
+      draft.entered(at, person)
+        == if is_given { answer_in(columns[at][from]) } else { (old draft).entered(at, person) }
+    }
+
     entry = answer_in(columns[question][from]) else continue
-    for person in recipients { draft.enter(Slot { question, person }, entry) }
+    give(edit draft, recipients, question, entry)
+  }
+}
+
+fn give(edit draft: Interview, recipients: [Size], question: Size, entry: Entry) {
+  proved require every at in recipients { at < draft.people.size }
+
+  claim if not old draft.is_finished { succeeds }
+  claim draft.has_same_roster(old draft)
+  claim if succeeds { is_given_to(recipients, question, entry, old draft, draft) }
+
+  for done, person in recipients {
+    invariant draft.has_same_roster(old draft)
+    invariant is_given_to(recipients[..done], question, entry, old draft, draft)
+
+    draft.enter(Slot { question, person }, entry)
+  }
+}
+
+spec fn is_given_to(
+  recipients: [Size],
+  question: Size,
+  entry: Entry,
+  before: Interview,
+  after: Interview,
+) -> Bool {
+  every at: Size, person: Id? {
+    is_given = at == question
+      and person is some(id)
+      and recipients.any(recipient => before.people.get(recipient)?.id == id)
+    after.entered(at, person) == if is_given { entry } else { before.entered(at, person) }
   }
 }
 
@@ -25,4 +88,58 @@ table answer_in(cell: Cell) -> Entry? {
   :refused                           => Entry.refused
   :unknown                           => Entry.unknown
   :skipped or :missing or :undecided => none
+}
+
+// ## The terms that the claims are made in
+
+// The people are all in the interview, and the questions are all asked of each person.
+spec fn names_exist(
+  wanted: CopyAnswers,
+  questionnaire: Questionnaire,
+  interview: Interview,
+) -> Bool {
+  (every name in wanted.questions { interview.can_ask(questionnaire, name, wanted.from) })
+    and every id in wanted.to { interview.people.any(person => person.id == id) }
+}
+
+spec fn is_listed(
+  question: Size,
+  person: Id?,
+  wanted: CopyAnswers,
+  questionnaire: Questionnaire,
+) -> Bool {
+  person is some(id)
+    and wanted.to.has(id)
+    and questionnaire.questions.get(question) is some(listed)
+    and wanted.questions.has(listed.name)
+}
+
+// What a person has entered for a question, so long as its branch is open for them.
+spec fn open_answer(
+  question: Size,
+  id: Id,
+  questionnaire: Questionnaire,
+  interview: Interview,
+  columns: [Column],
+) -> Entry? {
+  at = try interview.people.find_where(person => person.id == id)
+  is_open = question < columns.size == questionnaire.questions.size
+    and sheet.should_ask(questionnaire, interview, columns, question, at) is :yes
+  if is_open { interview.entered(question, id) } else { none }
+}
+
+// Those who are listed have the answers that were open for `from`, and no other answer has changed.
+pub spec fn is_copied(
+  wanted: CopyAnswers,
+  questionnaire: Questionnaire,
+  before: Interview,
+  columns_before: [Column],
+  after: Interview,
+) -> Bool {
+  after.has_same_roster(before) and every question: Size, person: Id? {
+    given = open_answer(question, wanted.from, questionnaire, before, columns_before)
+    is_given = given is not none and is_listed(question, person, wanted, questionnaire)
+    after.entered(question, person)
+      == if is_given { given } else { before.entered(question, person) }
+  }
 }
