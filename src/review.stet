@@ -82,7 +82,7 @@ pub fn Review.new(questionnaire: Questionnaire, interview: Interview) -> Review 
   // For `is_clean`: a list or a set that isn't empty has a first item to point to.
   prove next.is_empty() == unanswered.is_empty()
   prove if unanswered.size > 0 { is_owed(unanswered[0], questionnaire, interview, columns) }
-  prove if missed.size > 0 { unanswered.has(missed[0]) }
+  prove if missed.size > 0 { unanswered.has(missed[0]) }  // This saves a long search.
   prove if warnings.size > 0 { warnings.has(warnings.keys()[0]) }
 
   Review {
