@@ -41,6 +41,7 @@ Each message is one line of JSON with a `type`, and every request gets one reply
 | `start` | `interview`, `questionnaire`, `people` | `progress` |
 | `answer`, which also corrects | `interview`, `person`, `question`, `value` | `progress` |
 | `clear`, which takes an answer back | `interview`, `person`, `question` | `progress` |
+| `copy` | `interview`, `from`, `to`, `questions` | `progress` |
 | `add_person`, `remove_person` | `interview`, `person` | `progress` |
 | `explain` | `interview`, `check`, `person` | `explanation` |
 | `confirm` | `interview`, `check`, `person`, `note` | `progress` |
@@ -80,6 +81,17 @@ A refusal can still raise a conflict through a skip rule. If a refused age skips
 
 Each comparison is judged by itself, and waits for every answer in it, even one that couldn't change the outcome. So `count(member.age > age) > 0` is undecided for someone who lives alone and has no age, though no age could make it true. After a forced finish, the question behind it is then missing rather than skipped.
 
+### The same for the others
+When the respondent says "it's the same for all of us", send:
+
+    {"type":"copy","interview":"h1","from":"ann","to":["bo","cy"],"questions":["language","born"]}
+
+Each person in `to` is given `from`'s answer to each of the `questions`, as if it had been sent for them by `answer`. That includes "refused" and "unknown", and replaces any answer that they had. Where `from` has no answer, or one that's set aside, theirs is left as it is. A copied answer is that person's own, so correcting it or `from`'s changes nobody else's.
+
+A copy is one change, made whole or not at all, and the order of its lists makes no difference. `raised`, `withdrawn` and the lapse of a confirmation compare the interview before it with the interview after all of it.
+
+An interview, person or question that doesn't exist is `not_found`. An empty list, a name that's in a list twice, a `to` that has `from` in it, or a question for the household is a `bad_request`. A copy with none of those faults gets `finished` after the finish. With several, the reason may be for any of them.
+
 ### Confirming an unusual answer
 Make a check soft if what it finds may be true, as with `{"name":"long_week","conflict_if":"hours > 80","soft":true}`. It's judged as any other, and its conflict holds up a finish until it's corrected or confirmed. The interviewer reads back the answers from `explain`, and if the respondent stands by them, sends:
 
@@ -111,6 +123,8 @@ The proofs begin once a request has been read from its JSON, and a condition fro
 **Answers**
 - An `answer` or a `clear` changes the interview, question and person that it names, and no other answer. A number, a label, "refused" and "unknown" are each entered as what they say.
 - An interview turns down a valid answer just when it has finished.
+- A `copy` gives each person in `to` the answers that `from` had to the listed questions, apart from those that were set aside, whatever the order of the lists. It changes no other entered answer, and takes none away.
+- An interview turns down a `copy` just when it has finished, a person or a question doesn't exist, or a question is for the household. It's then left as it was.
 - A person joins with no answers. Joining, leaving and finishing change nobody else's answers, nor the household's.
 
 **Records**
@@ -149,13 +163,14 @@ The proofs begin once a request has been read from its JSON, and a condition fro
 - Reading and writing JSON, including an answer's `value`, and reading a condition's text.
 - Turning a definition's ranges and choices into the numbers that a question accepts, and giving each question and check the condition that was written for it. The claims take those as given.
 - That `define`, `start`, `add_person`, `remove_person`, `confirm`, `unconfirm` and `delete_questionnaire` hand the right fields to the proved code, and that `status` and `explain` read the latest state.
+- That a `copy` is rejected for an empty list, a repeated name or a `to` that has `from` in it, which is done as it's read. Also that a crash leaves all of a copy or none.
 - The length of a note, and that it comes back as it was sent.
 - That a questionnaire is the same when it's read back from disk. What's proved about a check that's made once, and about the records of an unforced finish, is for a questionnaire as `define` makes it.
 - That data from before records were stored opens, and that the server stores the same records for all of its finished interviews as it starts. src/old_data has a sample. So does src/hard_data, for data from before checks could be soft.
 - The order of the items in `warnings`, `next`, `set_aside`, `confirmed` and `codes`, and the `reason` of each error.
 - That acknowledged answers, confirmations and finished records survive crashes and disk faults, that a reply doesn't wait for later requests, and what happens when clients act at once.
 
-Random interviews are compared with two models that call none of the server's code. One is of the sample survey, and the other is of made-up questionnaires, with their own codes, counts, checks and confirmations. test/run.stet runs the built server at its largest sizes, and with twenty large replies at once in 256 MB. No test reaches the quota of interviews. One starts 1,001, and another checks their table's own limit.
+Random interviews are compared with two models that call none of the server's code. One is of the sample survey, and the other is of made-up questionnaires, with their own codes, counts, checks, copies and confirmations. test/run.stet runs the built server at its largest sizes, and with twenty large replies at once in 256 MB. No test reaches the quota of interviews. One starts 1,001, and another checks their table's own limit.
 
 ## The code
 | In src/ | |
@@ -164,6 +179,7 @@ Random interviews are compared with two models that call none of the server's co
 | `commands`, `state`, `outcome` | Carrying out a request, storing it, and making its reply |
 | `questionnaire`, `question`, `codes`, `condition`, `condition_parser` | What's asked, and of whom |
 | `interview` | What was entered and confirmed, and the codes that it finished with |
+| `copying` | Giving one person's answers to others |
 | `sheet`, `review` | What that amounts to: records and warnings |
 | `explanation`, `confirmation` | The answers behind a check, and when it's confirmed or lapses |
 | `meaning`, `review_terms`, `confirmation_terms`, `proofs/` | The terms that claims are made in, and the steps of their proofs. None of it runs |
