@@ -113,12 +113,17 @@ Nothing else makes it lapse, and it doesn't come back with the old answers. If t
 ## What's proved, and what isn't
 The proofs begin once a request has been read from its JSON, and a condition from its text. They end at the reply, before it's written as JSON. They cover the calls that return, so they don't rule out a panic, and they take the store's word for what it holds.
 
+Most rules are proved of the one step that does the work, which leaves two gaps:
+- Where a rule says just when a request is turned down, it's only tested that no other step turns it down. Any change can also get `unavailable`, if memory is short or saving fails.
+- For starting, joining, leaving, confirming, unconfirming and finishing, it's only tested that the rest of the request changes nothing more in that interview.
+
 **Conditions**
-- A condition is evaluated as the table and the text above say. [src/meaning.stet](src/meaning.stet) states that apart from the code, and the other claims go by it.
-- Only a missing answer can leave a condition undecided, unless it's a check that counts a question with a refused or unknown answer. Once it's decided, no value of the missing answers could overturn it, so answering more questions only ever replaces missing codes.
-- A count in a check never guesses. If a check uses a question only in its counts' comparisons and tests for labels, no value in place of a refused or unknown answer to it could overturn the check. That takes the skipped questions to stay skipped.
+- A condition is evaluated as the table and the text above say. [src/meaning.stet](src/meaning.stet) restates them for the proofs, separately from the code.
+- Only a missing answer can leave a condition undecided, unless it's a check that counts a question with a refused or unknown answer.
+- Once a condition is decided, no value of the missing answers could overturn it. So answering more questions only ever replaces missing codes, though a correction, or someone joining or leaving, can change others.
+- A count in a check never guesses. Once the check is decided, it would come out the same whatever a refused or unknown answer had been. That's for a question that the check only compares, or tests for a label, inside counts. It takes skipped questions to stay skipped, even if the refusal is what skipped them.
 - An `is` test of a question that's being asked waits for the answer only if that could make it go either way.
-- A check is made once just if it uses none of the subject's own answers. Such a check, or a household question's skip rule, comes out the same for every person.
+- A check is made once for the household just if it names no personal question without `member.`. Such a check, or a household question's skip rule, comes out the same for every person.
 
 **Answers**
 - An `answer` or a `clear` changes the interview, question and person that it names, and no other answer. A number, a label, "refused" and "unknown" are each entered as what they say.
@@ -129,8 +134,8 @@ The proofs begin once a request has been read from its JSON, and a condition fro
 
 **Records**
 - There's one record for each person, with a code for each question and nothing else. Until the finish, it's that person's or the household's entered answer if the question is asked, skipped if it isn't, and missing if it's unanswered or undecided.
-- The first finish keeps those codes, and every later reply has the ones that were kept, whatever the conditions then say. `set_aside` then has the answers that they code as skipped or missing, which are those that it had before.
-- An answer on a branch that isn't open has no effect on any code.
+- The first finish keeps those codes, and every later reply has the ones that were kept, whatever the conditions then say. `set_aside` stays as it was just before the finish.
+- An answer on a branch that isn't open has no effect on any code. A copy that was made of it earlier is the other person's own answer, and still counts.
 - No question accepts a reserved code as an answer, and a code can only mean one thing.
 
 **Warnings**
@@ -143,17 +148,17 @@ The proofs begin once a request has been read from its JSON, and a condition fro
 - An explanation has the answers behind its check and no others, each once and in order, with the codes that the records have.
 - A conflict can be confirmed just when the interview is open, its check is soft and holds, and it's either confirmed already or there are fewer than 200. Confirming it, or taking that back, changes nothing else.
 - No request adds a confirmation or changes a note, except a `confirm` with that check, person and note. Finishing leaves them as they were.
-- A confirmation lapses just when one of the reasons above applies, and no change to an open interview is stored with one that should have lapsed.
+- A confirmation lapses whenever one of the reasons above applies, and the step that drops lapsed ones drops no others. That nothing else loses a confirmation, as when an unrelated answer is entered, is only tested.
 - `confirmed` has each stored confirmation once, with its note, and nothing else.
 
 **Finishing**
 - An open interview finishes without `force` just when no question is owed an answer and no contradiction is flagged.
-- Its records then have no missing code, and every check passes for every person, or is soft and confirmed, or is undecided and counts a question with a refused or unknown answer.
+- Its records then have no missing code, and every check passes for every person, with two exceptions. A soft check may have been confirmed, and a check that counts a question with a refused or unknown answer may be undecided.
 
 **Stored data and access**
-- A valid `start`, with a new id and a stored questionnaire, is rejected just when there are already 1,000,000 interviews. Saving it can still fail.
+- A `start` with a new id, a stored questionnaire and a valid list of people is rejected just when the quota of interviews is full. Which lists are valid, and that the quota is 1,000,000, are only tested.
 - A questionnaire is only accepted under a taken id if all of it is the same.
-- No request changes a finished interview's answers, its confirmations or the codes that were kept, except by deleting it. One that finished before records were stored can only be given its codes, once. No request changes or deletes a questionnaire that's in use, or moves an interview to another. These are also checked at run time, on every change.
+- No request changes a finished interview's answers, its confirmations or the codes that were kept, except by deleting it. If it finished before records were stored, it's given its codes, once. No request changes or deletes a questionnaire that's in use, or moves an interview to another. These are also checked at run time, on every change.
 - A `progress`, `status`, `records` or `explanation` reply is only made once the memory for it has been reserved. That the estimate is enough is only tested.
 - A connection's requests are only run once its token has been accepted, and nothing else that a connection does can reach the store.
 
