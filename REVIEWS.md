@@ -51,3 +51,59 @@ Both come from the server library's store.
   killed server's folder can pass for a whole one.
 - If the folder is replaced while in use, changes soon get `unavailable`. For about 10 ms they were
   still acknowledged, and went to the old folder.
+
+## 2027-01-07, of 03213f5 (a second look, where the first didn't go)
+**Two bugs found.** In both, a request gets no reply at all when memory is short. Neither lost data or
+gave a wrong answer, and neither showed with 200 clients and 24 GB.
+
+### Bugs
+1. **A large `define` is cut off with no reply, even for one client on an idle server.** Run with
+   `STET_MEMORY=256M`. The definition has the questions `q0` to `q999`, each with the 90 choices
+   `"c0":0` to `"c89":89`. Its line is 818 KB, so it's within every limit.
+   - **Input A:** one client defines it as `b0`, `b1` and so on, until `b40` gets `unavailable`. It
+     connects again, and sends the same `define` for `b0`, or for a new id.
+   - **Input B:** on an empty server, 20 signed-in connections send it at once, under one id, as
+     clients that define on connecting would after a restart.
+   - **Right answer:** `ok`, or else `unavailable`. README.md says that every request gets one reply.
+     NOTES.md says that defining the same questionnaire again does nothing, and that a change with no
+     memory for it gets `unavailable`. This isn't among its reasons for closing a connection.
+   - **What it did:** it closed the connection without a byte, and logged `task stopped: Memory`. In A
+     that happened on every try, after a restart too, and also with just the first 500 questions.
+     In B it happened to 7 of the 20, in each of three runs. With 1G, it happened to 117 of 200.
+2. **Clients that fetch a large interview together are cut off with no reply.** Run with
+   `STET_MEMORY=256M`. The only interview has 1,000 questions (0 to 120) and 50 people, and has
+   finished with every answer entered, as 1. The server starts with 4 MB in use.
+   - **Input:** 100 signed-in connections each send `status` at once, or each send `finish`, and read
+     straight away.
+   - **Right answer:** each gets its reply, or at worst `unavailable`. NOTES.md says that a reply
+     waits for its memory, and the ticket in 708df3c (gap 6) counts "cut off with no reply" as a
+     fault. One client gets all 100 replies in 1.2 s.
+   - **What it did:** for `status`, 52 got the reply, 22 were closed without a byte (`task stopped:
+     Memory`), and 26 waited 30 s for `unavailable`. For `finish`, those were 51, 31 and 18. With 60
+     connections nobody was cut off, but 8 waited 30 s for `unavailable`, with the others long done.
+     With 50, all were answered in 0.6 s.
+
+### For the owner to decide
+1. **Upgrading a full server can stop every call.** With 64M, 079741b (from before records were
+   stored) was filled with about 78,000 interviews of 100 questions and 4 people, and still served
+   them. Today's version needs 54 MB for that data. It starts, and logs that it can't keep the old
+   records, but then `status`, `finish`, `answer` and `clear` each wait 30 s and get `unavailable`.
+   With 80M they work. README.md only asks for room before the *next* upgrade. Should it ask first?
+2. **Records from the very first version still change in an upgrade.** `x` is asked if
+   `age is skipped`, and the interview is forced to finish with no answers. 977e399 gives `x` as -9.
+   Today's version gives -1 for the same data, and stores that, with no warning. The ticket in 708df3c
+   accepts that change, but rule 5 and README.md's advice on upgrading don't mention it. It only
+   matters if such data is still about.
+
+### What else was tried, on the built server, and was right
+- Data written by builds of 079741b, c429c7c and 2b406bf, killed or stopped, with 450 made-up
+  interviews each. Records and confirmations came through unchanged, also with 25 kills during the
+  start of an upgrade. Going back is refused, or for c429c7c works until a soft check is defined.
+- The real quotas: 1,000 questionnaires, and 1,000,000 interviews (370 MB, and 2 s to restart).
+- The deepest and the widest conditions, read back after a kill and a stop, and defined again. Also
+  23 mistyped or oddly spaced ones.
+- Writes that fail partway (a limit on file size) and then work again, and 40 kills under load, timed
+  for when both log files were in use. Nothing acknowledged was lost.
+- CRLF, blank and unfinished lines, half-closed, slow and silent clients, HTTP, and 500 silent
+  strangers with 128 descriptors.
+- A small call beside 30 clients confirming in a very costly interview. It waited 1.5 s at worst.
