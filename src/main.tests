@@ -1313,6 +1313,59 @@ test "a finished interview turns down even a copy that has nothing to give" {
   })
 }
 
+// Ann's `years_here` is entered before her `born`, so it isn't yet known whether she's asked it.
+fn start_out_of_order() {
+  questions: List<Text> = [
+    `{"name":"age","min":0,"max":120}`,
+    `{"name":"born","choices":{"here":1,"abroad":2}}`,
+    `{"name":"years_here","min":0,"max":120,"ask_if":"born is abroad"}`,
+  ]
+  start_interview("\{\"questions\":[{questions.join(",")}]}")
+  _ = enter("bo", "age=40 born=abroad years_here=20")
+  _ = enter("ann", "age=41 years_here=5")
+}
+
+test "a copy is rejected whole while it's undecided whether an answer in it counts" {
+  with_server(() => {
+    start_out_of_order()
+    for value in ["refused", "5"] {
+      _ = enter("ann", "years_here={value}")
+      reply = send(copy_to("bo", "age years_here"))
+      expect reason_of(reply) == "unresolved" and field(reply, "message").contains("years_here")
+      expect codes_for("age years_here") == "41 -9, 40 20"
+      expect reason_of(send(copy_to("bo zed", "age years_here"))) == "not_found"
+    }
+
+    _ = enter("ann", "born=abroad")
+    expect is_progress(send(copy_to("bo", "age years_here")))
+    ann = `{"person":"ann","codes":{"age":41,"born":2,"years_here":5}}`
+    expect records_in(send(finish)) == "[{ann},{ann.replace("ann", "bo")}]"
+  })
+}
+
+test "a copy goes through if the undecided answer is closed off, cleared or not listed" {
+  (change, questions): (Text, Text) = each(
+    (answer("ann", "born", `"here"`), "age years_here"),
+    (answer("ann", "born", `"refused"`), "age years_here"),
+    (`{"type":"clear","interview":"h","person":"ann","question":"years_here"}`, "age years_here"),
+    (status, "age"),
+  )
+  with_server(() => {
+    start_out_of_order()
+    _ = send(change)
+    expect is_progress(send(copy_to("bo", questions)))
+    expect codes_for("age born years_here").ends_with(", 41 2 20")
+  })
+}
+
+test "after the finish, a copy of an undecided answer is rejected as finished" {
+  with_server(() => {
+    start_out_of_order()
+    _ = records_in(send(force_finish))
+    expect reason_of(send(copy_to("bo", "age years_here"))) == "finished"
+  })
+}
+
 // A branch that's closed, and then one that's undecided.
 test "an answer that's set aside isn't copied, so it can't reach someone else's record" {
   (correction, codes): (Text, Text) = each(
