@@ -1,6 +1,6 @@
 // "It's the same for all of us": giving one person's answers to others in the household.
 import ./codes { Cell }
-import ./condition { Column }
+import ./condition { Column, Truth }
 import ./interview { Entry, Interview, Slot }
 import ./names { Id }
 import ./protocol { CopyAnswers }
@@ -15,6 +15,17 @@ pub fn copy_answers(questionnaire: Questionnaire, edit draft: Interview, wanted:
   claim if fails { identical(draft, old draft) }
   claim identical(draft.confirmations, old draft.confirmations)  // State.revise drops what lapses.
   claim succeeds == (not old draft.is_finished and names_exist(wanted, questionnaire, old draft))
+
+  // The client is never told that it worked if an answer that may yet count was left behind.
+  claim if succeeds {
+    every question: Size, person: Id? {
+      given = (old draft).entered(question, wanted.from)
+      if is_listed(question, person, wanted, questionnaire) and given is not none {
+        draft.entered(question, person) == given
+          or is_asked(question, wanted.from, questionnaire, old draft) == Truth.no
+      }
+    }
+  }
 
   // Nobody else's answer is overwritten, and nobody is left without one that they had.
   claim every question: Size, person: Id? {
@@ -112,6 +123,17 @@ spec fn is_listed(
     and wanted.to.has(id)
     and questionnaire.questions.get(question) is some(listed)
     and wanted.questions.has(listed.name)
+}
+
+// What a question's skip rule says for a person.
+spec fn is_asked(
+  question: Size,
+  id: Id,
+  questionnaire: Questionnaire,
+  interview: Interview,
+) -> Truth? {
+  at = try interview.people.find_where(person => person.id == id)
+  sheet.should_ask(questionnaire, interview, sheet.fill(questionnaire, interview), question, at)
 }
 
 // What a person has entered for a question, so long as its branch is open for them.

@@ -1571,11 +1571,16 @@ fn some_of<T: Copy>(edit rng: Rng, take options: List<T>) -> List<T> {
   options
 }
 
+// A copy that should be rejected is sent here, and an answer is returned in its place.
 fn SurveyModel.copy_at_random(edit self, edit rng: Rng, from: Text) -> Text {
   to = some_of(edit rng, @people.filter(person => person != from))
   questions = some_of(edit rng, @spots().filter(spot => spot.1 == from).map(spot => spot.0))
-  @copy_answers(from, to, questions)
-  copy_to(to.join(" "), questions.map(question => "q{question}").join(" "), from)
+  request = copy_to(to.join(" "), questions.map(question => "q{question}").join(" "), from)
+  if @copy_answers(from, to, questions) { return request }
+
+  before = send(status)
+  expect reason_of(send(request)) == "unresolved" and send(status) == before
+  @answer_at_random(edit rng, (questions[0], from))
 }
 
 fn SurveyModel.change_at_random(edit self, edit rng: Rng) -> Text {

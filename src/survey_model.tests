@@ -191,15 +191,19 @@ fn SurveyModel.is_own_answer(self, mention: Mention) -> Bool {
 
 // ## Copying
 
-// It's as if each answer had been sent for each of them, apart from those that are set aside.
-pub fn SurveyModel.copy_answers(edit self, from: Text, to: [Text], questions: [Int]) {
-  set_aside = @expected().set_aside
+// It's as if each answer had been sent for each of them, apart from those on a closed branch.
+// Returns whether the server should accept it.
+pub fn SurveyModel.copy_answers(edit self, from: Text, to: [Text], questions: [Int]) -> Bool {
+  is_asked = copy @sheet().is_asked
+  given = questions.filter(question => @answers.has((question, from)))
+  if given.any(question => is_asked[(question, from)] is none) { return false }
   for person in to {
-    for question in questions {
-      held = @answers.get((question, from)) else continue
-      if not set_aside.has((question, from)) { @answers[(question, person)] = held }
+    for question in given.filter(question => is_asked[(question, from)] == true) {
+      @answers[(question, person)] = @answers[(question, from)]
     }
   }
+
+  true
 }
 
 // ## Confirmations
