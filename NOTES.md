@@ -1,11 +1,5 @@
 # Notes
 
-## Open question
-- Should `copy` pass on an answer that's set aside? Its ticket gives the others "`from`'s answer",
-  and doesn't mention these. But if Ann's `years_here` is set aside because her `born` was corrected
-  to `here`, copying it would put it in the record of Bo, who was born abroad. SPEC.md and rule 2
-  forbid that, so a copy treats it as no answer.
-
 ## Rules that must always hold
 1. Refused, unknown, skipped by design and missing are always coded differently, and none of them
    can be mistaken for a real answer.
@@ -25,6 +19,7 @@
 10. A confirmation only ever covers the very answers that it was given for.
 11. A copy is made whole or not at all, even if it's rejected or the server crashes.
 12. A copy changes no entered answer but those of the people in `to`, to the questions listed.
+13. A copy never silently leaves out an answer that `from` has given, unless its branch is closed.
 
 ## Other rules
 - A question is coded as missing, and not skipped, when the answer that its skip rule needs was

@@ -86,11 +86,13 @@ When the respondent says "it's the same for all of us", send:
 
     {"type":"copy","interview":"h1","from":"ann","to":["bo","cy"],"questions":["language","born"]}
 
-Each person in `to` is given `from`'s answer to each of the `questions`, as if it had been sent for them by `answer`. That includes "refused" and "unknown", and replaces any answer that they had. Where `from` has no answer, or one that's set aside, theirs is left as it is. A copied answer is that person's own, so correcting it or `from`'s changes nobody else's.
+Each person in `to` is given `from`'s answer to each of the `questions`, as if it had been sent for them by `answer`. That includes "refused" and "unknown", and replaces any answer that they had. Where `from` has no answer, or one on a branch that's closed, theirs is left as it is. A copied answer is that person's own, so correcting it or `from`'s changes nobody else's, and it stays if `from`'s branch is closed later.
 
 A copy is one change, made whole or not at all, and the order of its lists makes no difference. `raised`, `withdrawn` and the lapse of a confirmation compare the interview before it with the interview after all of it.
 
 An interview, person or question that doesn't exist is `not_found`. An empty list, a name that's in a list twice, a `to` that has `from` in it, or a question for the household is a `bad_request`. A copy with none of those faults gets `finished` after the finish. With several, the reason may be for any of them.
+
+Otherwise, if `from` has answered a listed question whose skip rule is still undecided for them, the whole copy is `unresolved`. The message names each such question. Enter the answers that its skip rule needs, or leave it off the list, and copy again.
 
 ### Confirming an unusual answer
 Make a check soft if what it finds may be true, as with `{"name":"long_week","conflict_if":"hours > 80","soft":true}`. It's judged as any other, and its conflict holds up a finish until it's corrected or confirmed. The interviewer reads back the answers from `explain`, and if the respondent stands by them, sends:
@@ -128,8 +130,8 @@ Most rules are proved of the one step that does the work, which leaves two gaps:
 **Answers**
 - An `answer` or a `clear` changes the interview, question and person that it names, and no other answer. A number, a label, "refused" and "unknown" are each entered as what they say.
 - An interview turns down a valid answer just when it has finished.
-- A `copy` gives each person in `to` the answers that `from` had to the listed questions, apart from those that were set aside, whatever the order of the lists. It changes no other entered answer, and takes none away.
-- An interview turns down a `copy` just when it has finished, a person or a question doesn't exist, or a question is for the household. It's then left as it was.
+- A `copy` gives each person in `to` the answers that `from` had to the listed questions, apart from those on a branch that was closed for `from`, whatever the order of the lists. It changes no other entered answer, and takes none away.
+- An interview turns down a `copy` just when it has finished, a person or a question doesn't exist, a question is for the household, or `from` has an answer to one whose skip rule is undecided. It's then left as it was.
 - A person joins with no answers. Joining, leaving and finishing change nobody else's answers, nor the household's.
 
 **Records**

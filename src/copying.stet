@@ -5,6 +5,7 @@ import ./interview { Entry, Interview, Slot }
 import ./names { Id }
 import ./protocol { CopyAnswers }
 import ./questionnaire { Questionnaire }
+import ./rejection { Rejection }
 import ./sheet
 
 pub fn copy_answers(questionnaire: Questionnaire, edit draft: Interview, wanted: CopyAnswers) {
@@ -14,7 +15,10 @@ pub fn copy_answers(questionnaire: Questionnaire, edit draft: Interview, wanted:
 
   claim if fails { identical(draft, old draft) }
   claim identical(draft.confirmations, old draft.confirmations)  // State.revise drops what lapses.
-  claim succeeds == (not old draft.is_finished and names_exist(wanted, questionnaire, old draft))
+  claim succeeds
+    == (not old draft.is_finished
+      and names_exist(wanted, questionnaire, old draft)
+      and not has_undecided_answer(wanted, questionnaire, old draft))
 
   // The client is never told that it worked if an answer that may yet count was left behind.
   claim if succeeds {
@@ -43,6 +47,14 @@ pub fn copy_answers(questionnaire: Questionnaire, edit draft: Interview, wanted:
   // This reads the cells and not the entries, or an answer on a closed branch could reach someone
   // else's record. They're filled in once, so the order of the lists makes no difference.
   columns = sheet.fill(questionnaire, draft)
+  undecided = questions.filter(question => {
+    columns[question][from] is :undecided
+      and draft.entry(Slot { question, person: from }) is not none
+  })
+
+  // Such an answer may yet count, or may never, so it's wrong both to copy it and to leave it out.
+  if not undecided.is_empty() { fail not_yet_decided(questionnaire, undecided, wanted.from) }
+
   prove every question in questions {
     answer_in(columns[question][from])
       == open_answer(question, wanted.from, questionnaire, draft, columns)
@@ -62,6 +74,11 @@ pub fn copy_answers(questionnaire: Questionnaire, edit draft: Interview, wanted:
     entry = answer_in(columns[question][from]) else continue
     give(edit draft, recipients, question, entry)
   }
+}
+
+fn not_yet_decided(questionnaire: Questionnaire, questions: [Size], from: Id) -> Rejection {
+  names = questions.sorted().map(question => "{questionnaire.questions[question].name}").join(", ")
+  Rejection(:unresolved, "it's still undecided whether {from} is asked {names}")
 }
 
 fn give(edit draft: Interview, recipients: [Size], question: Size, entry: Entry) {
@@ -134,6 +151,18 @@ spec fn is_asked(
 ) -> Truth? {
   at = try interview.people.find_where(person => person.id == id)
   sheet.should_ask(questionnaire, interview, sheet.fill(questionnaire, interview), question, at)
+}
+
+spec fn has_undecided_answer(
+  wanted: CopyAnswers,
+  questionnaire: Questionnaire,
+  interview: Interview,
+) -> Bool {
+  any at, question in questionnaire.questions {
+    wanted.questions.has(question.name)
+      and interview.entered(at, wanted.from) is not none
+      and is_asked(at, wanted.from, questionnaire, interview) == Truth.undecided
+  }
 }
 
 // What a person has entered for a question, so long as its branch is open for them.

@@ -1366,18 +1366,31 @@ test "after the finish, a copy of an undecided answer is rejected as finished" {
   })
 }
 
+test "a rejected copy names each undecided answer, in whatever order they're listed" {
+  with_server(() => {
+    start_family(origins.replace(`"french":2}`, `"french":2},"ask_if":"age > 2"`))
+    _ = send(`{"type":"clear","interview":"h","person":"ann","question":"age"}`)
+    _ = enter("ann", "language=french years_here=5")
+    reply = send(copy_to("bo", each(all_three, "years_here born language")))
+    expect field(reply, "message")
+      == `"it's still undecided whether ann is asked language, years_here"`
+  })
+}
+
 // A branch that's closed, and then one that's undecided.
 test "an answer that's set aside isn't copied, so it can't reach someone else's record" {
-  (correction, codes): (Text, Text) = each(
-    (answer("ann", "born", `"here"`), "-1, 30, -9"),
-    (`{"type":"clear","interview":"h","person":"ann","question":"born"}`, "-9, 30, -9"),
+  (correction, is_accepted, codes): (Text, Bool, Text) = each(
+    (answer("ann", "born", `"here"`), true, "-1, 30, -9"),
+    (`{"type":"clear","interview":"h","person":"ann","question":"born"}`, false, "-9, 30, -9"),
   )
   with_server(() => {
     start_family()
     _ = enter("ann", "language=french born=abroad years_here=5")
     _ = enter("bo", "language=french born=abroad years_here=30")
     _ = send(correction)
-    expect field(send(copy_to("bo cy", "years_here")), "set_aside")
+    reply = send(copy_to("bo cy", "years_here"))
+    expect if is_accepted { is_progress(reply) } else { reason_of(reply) == "unresolved" }
+    expect field(if is_accepted { reply } else { send(status) }, "set_aside")
       == `[{"question":"years_here","person":"ann"}]`
 
     _ = enter("cy", "language=french born=abroad")

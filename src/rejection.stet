@@ -8,7 +8,7 @@ pub type Reason =
   | bad_answer         // The question doesn't accept that answer.
   | not_found          // There's no such questionnaire, interview, person, question or check.
   | finished           // The interview has finished, so it can't be changed.
-  | unresolved         // The interview has warnings or unanswered questions, so it can't finish.
+  | unresolved         // Warnings or unanswered questions hold up the finish or the copy.
   | not_confirmable    // The check is hard, or doesn't hold just now.
   | exists             // That id is taken by something different.
   | in_use             // The questionnaire has interviews, so it can't be deleted.
