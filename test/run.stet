@@ -2,13 +2,12 @@
 // largest sizes, and a kill. It starts in an empty folder, with PROGRAM and PORT set.
 import exec
 import json
-import net
-import settings
-import streams
 import tasks
+import ./harness {
+  Client, definition, household, insist, is_error, long_id, long_name, ok, place, question, request,
+  rule, size_of, start_server, topic,
+}
 
-const token = "0123456789abcdef0123456789abcdef"
-const ok = `{"type":"ok"}`
 const max_line_size = 1 << 20
 
 fn main() {
@@ -21,7 +20,7 @@ fn main() {
   copied = copy_the_most()
   _ = exec.stop(first, :kill, 10s)
 
-  second = start_server([exec.Variable { name: "STET_MEMORY", value: "256M" }])
+  second = start_server(memory: "256M")
   var client = Client()
   insist(client.send("finish", `"interview":"big"`) == records, "the records survive a kill")
   insist(client.send("status", `"interview":"odd"`) == confirmed, "so do the confirmations")
@@ -31,88 +30,6 @@ fn main() {
   insist(client.send("delete_questionnaire", `"questionnaire":"big"`) == ok, "so is its survey")
   insist(exec.stop(second, :term, 10s) is :exited(0), "the server stops cleanly")
 }
-
-fn insist(is_true: Bool, what: Str) {
-  if not is_true { panic("expected that {what}") }
-}
-
-fn port() -> net.Port { settings.port("PORT") else panic("PORT isn't set") }
-
-fn start_server(variables: List<exec.Variable> = []) -> exec.Child {
-  program = Env.get("PROGRAM") else panic("PROGRAM isn't set")
-  command = exec.any_program(program, ["--listen", "127.0.0.1:{port()}"])
-  env = variables + [exec.Variable { name: "TOKENS", value: "center:{token}" }]
-  :started(server) = exec.start(command, exec.Start { output: :pipe, error: :inherit, env })
-    else panic("the server didn't start")
-  insist(Exec.stream(server, :output)?.next() is not none, "the server is listening")
-  server
-}
-
-// ## A client
-
-type Client { socket: net.Conn, lines: streams.LineReader }
-
-fn Client.new() -> Client {
-  var client = Client {
-    socket: net.connect("127.0.0.1", port()),
-    lines: streams.LineReader.new_fail_fast(max_line_bytes: 64 << 20),
-  }
-
-  insist(client.send("sign_in", "\"token\":\"{token}\"") == ok, "the token is accepted")
-  client
-}
-
-fn request(kind: Str, fields: Str) -> Text { "\{\"type\":\"{kind}\",{fields}}" }
-
-fn Client.send(edit self, kind: Str, fields: Str) -> Text { @send_line(request(kind, fields)) }
-
-fn Client.send_line(edit self, line: Str) -> Text {
-  @socket.add("{line}\n".bytes)
-  insist(@socket.next_line(edit @lines), "there's a reply")
-  @lines.line().utf8_lossy()
-}
-
-fn Client.define(edit self, id: Str, questions: [Text], checks: [Text] = []) -> Text {
-  @send_line(definition(id, questions, checks))
-}
-
-fn definition(id: Str, questions: [Text], checks: [Text] = []) -> Text {
-  lists = "\"questions\":[{questions.join(",")}],\"checks\":[{checks.join(",")}]"
-  request("define", "\"questionnaire\":\"{id}\",\"definition\":\{{lists}}")
-}
-
-fn Client.start(edit self, id: Str, questionnaire: Str, people: List<Text>) -> Text {
-  @send(
-    "start",
-    "\"interview\":\"{id}\",\"questionnaire\":\"{questionnaire}\",\"people\":{json.encode(people)}",
-  )
-}
-
-fn place(interview: Str, person: Str, name: Str) -> Text {
-  "\"interview\":\"{interview}\",\"person\":\"{person}\",\"question\":\"{name}\""
-}
-
-fn topic(interview: Str, person: Str, check: Str) -> Text {
-  "\"interview\":\"{interview}\",\"person\":\"{person}\",\"check\":\"{check}\""
-}
-
-fn Client.answer(edit self, interview: Str, person: Str, name: Str, value: Int) -> Text {
-  @send("answer", "{place(interview, person, name)},\"value\":{value}")
-}
-
-fn question(name: Str) -> Text { "\{\"name\":\"{name}\",\"min\":0,\"max\":999999999999}" }
-
-fn rule(name: Str, condition: Str) -> Text {
-  "\{\"name\":\"{name}\",\"conflict_if\":\"{condition}\"}"
-}
-
-fn size_of(reply: Str, list: Str) -> Int { json.parse(reply).at(list).items().count() }
-
-fn is_error(reply: Str, reason: Str) -> Bool {
-  reply.starts_with("\{\"type\":\"error\",\"reason\":\"{reason}\"")
-}
-
-// ## The checks
 
 fn check_many_clients() {
   _ = tasks.map_index(100, i => {
@@ -154,12 +71,6 @@ fn check_costliest_counts() {
   refusal = client.send("answer", "{place("counts", long_id(1), "age")},\"value\":\"refused\"")
   insist(size_of(refusal, "raised") == 980, "every check is made")
 }
-
-fn long_name(prefix: Str, number: Int) -> Text { "{prefix}{number}".pad_end(32, '_') }
-
-fn long_id(number: Int) -> Text { "{number}".pad_end(64, '_') }
-
-fn household() -> List<Text> { List.filled_by(50, i => long_id(i)) }
 
 // Each person answers only the last question, which misses all the others and fails every check.
 fn finish_largest_interview() -> Text {
