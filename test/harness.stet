@@ -14,9 +14,9 @@ pub fn insist(is_true: Bool, what: Str) {
 
 fn port() -> net.Port { settings.port("PORT") else panic("PORT isn't set") }
 
-pub fn start_server(memory: Str? = none) -> exec.Child {
+pub fn start_server(memory: Str? = none, data: Literal = "data") -> exec.Child {
   program = Env.get("PROGRAM") else panic("PROGRAM isn't set")
-  command = exec.any_program(program, ["--listen", "127.0.0.1:{port()}"])
+  command = exec.any_program(program, ["--listen", "127.0.0.1:{port()}", "--data", data])
   var env: List<exec.Variable> = [exec.Variable { name: "TOKENS", value: "center:{token}" }]
   if memory is some(limit) {
     env.push(exec.Variable { name: "STET_MEMORY", value: limit })
@@ -27,6 +27,8 @@ pub fn start_server(memory: Str? = none) -> exec.Child {
   insist(Exec.stream(server, :output)?.next() is not none, "the server is listening")
   server
 }
+
+pub fn kill(take server: exec.Child) { _ = exec.stop(server, :kill, 10s) }
 
 // ## A client
 
@@ -97,3 +99,70 @@ pub fn long_name(prefix: Str, number: Int) -> Text { "{prefix}{number}".pad_end(
 pub fn long_id(number: Int) -> Text { "{number}".pad_end(64, '_') }
 
 pub fn household() -> List<Text> { List.filled_by(50, i => long_id(i)) }
+
+// ## Plain interviews, of p0, p1 and so on, who answer 1 to q0, q1 and so on
+
+pub fn numbered(prefix: Str, count: Size) -> List<Text> {
+  List.filled_by(count, i => "{prefix}{i}")
+}
+
+pub fn plain_questions(count: Size) -> List<Text> {
+  numbered("q", count).map(name => "\{\"name\":\"{name}\",\"min\":0,\"max\":120}")
+}
+
+pub fn about(kind: Str, interview: Str) -> Text { request(kind, "\"interview\":\"{interview}\"") }
+
+// Returns a reply's type, or its reason if it's an error.
+pub fn kind_of(reply: Str) -> Text {
+  words = reply.first_bytes(80).split('"').list()
+  if words[3] == "error" { words[7] } else { words[3] }
+}
+
+pub fn Client.insist_on(edit self, kind: Str, line: Str) {
+  reply = @send_line(line)
+  insist(
+    kind_of(reply) == kind,
+    "{line.first_bytes(80)} gets {kind}, and not {reply.first_bytes(120)}",
+  )
+}
+
+pub fn copy_to_all(interview: Str, questions: Size, people: Size) -> Text {
+  to = json.encode(copy numbered("p", people)[1..])
+  lists = "\"to\":{to},\"questions\":{json.encode(numbered("q", questions))}"
+  request("copy", "\"interview\":\"{interview}\",\"from\":\"p0\",{lists}")
+}
+
+pub fn roster(kind: Str, interview: Str, person: Str) -> Text {
+  request(kind, "\"interview\":\"{interview}\",\"person\":\"{person}\"")
+}
+
+// A large household steps out while p0 answers, since each reply about all of it takes a while.
+pub fn Client.answer_all(edit self, interview: Str, questions: Size, people: Size) {
+  absent: List<Text> = if questions * people > 10_000 {
+    copy numbered("p", people)[1..]
+  } else {
+    []
+  }
+
+  for person in absent {
+    @insist_on("progress", roster("remove_person", interview, person))
+  }
+
+  for name in numbered("q", questions) {
+    @insist_on("progress", request("answer", "{place(interview, "p0", name)},\"value\":1"))
+  }
+
+  for person in absent {
+    @insist_on("progress", roster("add_person", interview, person))
+  }
+
+  @insist_on("progress", copy_to_all(interview, questions, people))
+}
+
+// Returns the records.
+pub fn Client.complete(edit self, interview: Str, questions: Size, people: Size) -> Text {
+  @answer_all(interview, questions, people)
+  records = @send_line(about("finish", interview))
+  insist(records.count(":1") == questions * people, "{interview} finishes with every answer")
+  records
+}

@@ -1,0 +1,32 @@
+// Checks the built server on data that it had more memory for when it was written.
+import tasks
+import ./harness { about, Client, insist, kill, numbered, ok, plain_questions, start_server }
+
+fn main() {
+  roomy = start_server()
+  var client = Client()
+  insist(client.define("large", plain_questions(1_000)) == ok, "it's defined")
+  records = tasks.map(numbered("h", 18), id => {
+    var caller = Client()
+    _ = caller.start(id, "large", numbered("p", 50))
+    caller.complete(id, 1_000, 50)
+  })
+
+  kill(roomy)
+
+  // The estimate for one of these replies is more than the data leaves, though it does fit.
+  cramped = start_server("128M")
+  check_records(records)
+  kill(cramped)
+}
+
+fn check_records(records: [Text]) {
+  var client = Client()
+  began = Clock.monotonic()
+  for at, id in numbered("h", 18) {
+    client.insist_on("status", about("status", id))
+    insist(client.send_line(about("finish", id)) == records[at], "{id} has its records")
+  }
+
+  insist(Clock.monotonic() - began < 5s, "nobody waits")
+}
