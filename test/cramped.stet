@@ -1,6 +1,8 @@
 // Checks the built server on data that it had more memory for when it was written.
 import tasks
-import ./harness { about, Client, insist, kill, numbered, ok, plain_questions, start_server }
+import ./harness {
+  about, Client, every_request, roster, insist, kill, numbered, ok, plain_questions, start_server,
+}
 
 fn main() {
   roomy = start_server()
@@ -12,12 +14,19 @@ fn main() {
     caller.complete(id, 1_000, 50)
   })
 
+  client.open_large("open")
   kill(roomy)
 
   // The estimate for one of these replies is more than the data leaves, though it does fit.
   cramped = start_server("128M")
   check_records(records)
   kill(cramped)
+
+  for memory in ["96M", "112M", "128M"] {
+    server = start_server(memory)
+    check_every_request()
+    kill(server)
+  }
 }
 
 fn check_records(records: [Text]) {
@@ -29,4 +38,20 @@ fn check_records(records: [Text]) {
   }
 
   insist(Clock.monotonic() - began < 5s, "nobody waits")
+}
+
+// A request that fits beside the data is carried out, and never waits on an idle server.
+fn check_every_request() {
+  var client = Client()
+  requests = every_request("open") + [
+    (roster("remove_person", "open", "p49"), "progress"),
+    (roster("add_person", "open", "p49"), "progress"),
+    (about("finish", "h0"), "records"),
+  ]
+
+  for (line, kind) in requests {
+    began = Clock.monotonic()
+    client.insist_on(kind, line)
+    insist(Clock.monotonic() - began < 5s, "{line.first_bytes(80)} doesn't wait")
+  }
 }

@@ -166,3 +166,27 @@ pub fn Client.complete(edit self, interview: Str, questions: Size, people: Size)
   insist(records.count(":1") == questions * people, "{interview} finishes with every answer")
   records
 }
+
+// Starts the largest interview, and answers it in full. Its soft check holds for everyone.
+pub fn Client.open_large(edit self, interview: Str) {
+  soft = `{"name":"odd","conflict_if":"q0 > 0","soft":true}`
+  insist(@define("checked", plain_questions(1_000), [Text(soft)]) == ok, "it's defined")
+  _ = @start(interview, "checked", numbered("p", 50))
+  @answer_all(interview, 1_000, 50)
+}
+
+// Returns each kind of request about such an interview, with the kind of its reply. In this order,
+// they leave it as it was, and each can be repeated.
+pub fn every_request(interview: Str) -> List<(Text, Text)> {
+  odd = topic(interview, "p0", "odd")
+  [
+    (about("status", interview), "status"),
+    (request("explain", odd), "explanation"),
+    (request("confirm", "{odd},\"note\":\"True\""), "progress"),
+    (request("unconfirm", odd), "progress"),
+    (request("clear", place(interview, "p1", "q9")), "progress"),
+    (request("answer", "{place(interview, "p1", "q9")},\"value\":2"), "progress"),
+    (copy_to_all(interview, 1_000, 50), "progress"),
+    (about("finish", interview), "unresolved"),
+  ]
+}
