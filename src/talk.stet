@@ -6,6 +6,7 @@ import server/config
 import server/listener
 import ./commands
 import ./limits { max_line_size, max_sign_in_size }
+import ./memory
 import ./outcome { Outcome }
 import ./protocol { Reply }
 import ./rejection { Reason, Rejection }
@@ -39,9 +40,7 @@ fn signs_in(edit connection: listener.Connection, tokens: config.Tokens) -> Bool
 
 fn serve_requests(edit connection: listener.Connection) {
   // A reply waits for its memory, since running out while it's made would cut the connection off.
-  claim before Outcome.reply(outcome) {
-    last listener.Connection.reserve_memory(_, outcome.memory_needed()) returned _
-  }
+  claim before Outcome.reply(outcome) { last memory.reserve(_, outcome.memory_needed()) returned _ }
 
   loop {
     connection.flush()      // The last reply mustn't wait for a request that has already arrived.
@@ -60,7 +59,7 @@ fn serve_requests(edit connection: listener.Connection) {
       }
     }
 
-    connection.reserve_memory(outcome.memory_needed())
+    memory.reserve(edit connection, outcome.memory_needed())
     connection.send(commands.compute(() => outcome.reply().line()))
   }
 }
