@@ -4,6 +4,7 @@ import json
 import net
 import settings
 import streams
+import tasks
 
 const token = "0123456789abcdef0123456789abcdef"
 pub const ok = `{"type":"ok"}`
@@ -189,4 +190,13 @@ pub fn every_request(interview: Str) -> List<(Text, Text)> {
     (copy_to_all(interview, 1_000, 50), "progress"),
     (about("finish", interview), "unresolved"),
   ]
+}
+
+// Sends each line on a connection of its own, all at once, and returns the kind of each reply.
+pub fn send_at_once(lines: [Text]) -> List<Text> {
+  var clients = lines.map(_ => Client())
+  began = Clock.monotonic()
+  tasks.each(edit clients, (at, client) => { _ = client.send_line(lines[at]) })
+  insist(Clock.monotonic() - began < 20s, "nobody is left waiting")
+  clients.map(client => kind_of(client.lines.line().utf8_lossy()))
 }
