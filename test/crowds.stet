@@ -1,11 +1,14 @@
 // Checks that each of many clients gets its reply, when there's only memory for a few at a time.
 import ./harness {
-  about, Client, insist, kill, numbered, ok, plain_questions, send_at_once, start_server,
+  about, Client, every_request, roster, insist, kill, numbered, ok, plain_questions, send_at_once,
+  start_server,
 }
 
 fn main() {
   server = start_server("256M")
   check_fetches()
+  check_every_request()
+  check_long_queue()
   kill(server)
 }
 
@@ -22,4 +25,24 @@ fn check_fetches() {
     replies = send_at_once(List.filled(count, about(kind, "done")))
     insist(replies.all(reply => reply == expected), "all {count} get their {expected}")
   }
+}
+
+// Whatever a crowd asks about the largest interview, each of them is told what one alone would be.
+fn check_every_request() {
+  var client = Client()
+  client.open_large("open")
+  for (line, expected) in every_request("open") {
+    replies = send_at_once(List.filled(100, line))
+    insist(replies.all(reply => reply == expected), "all get {expected} for {line.first_bytes(80)}")
+  }
+
+  for kind in ["remove_person", "add_person"] {
+    replies = send_at_once(numbered("p", 50)[1..].map(person => roster(kind, "open", person)))
+    insist(replies.all(reply => reply == "progress"), "all get progress for {kind}")
+  }
+}
+
+fn check_long_queue() {
+  replies = send_at_once(List.filled(700, about("status", "done")))
+  insist(replies.all(reply => reply == "status"), "a long queue keeps moving")
 }
