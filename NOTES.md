@@ -70,8 +70,8 @@
   quarters of that is used, a change that needs more gets `unavailable`.
 - A reply needs 1 KB of spare memory for each question and check, times the number of people, and
   16 KB for each confirmation. It waits for that, or for two thirds of what the data leaves of 70%
-  of memory if that's less, and is then tried. If it doesn't come free within 30 seconds, the reply
-  is `unavailable`, even for a change that was saved.
+  of memory if that's less, and is then tried. If its turn doesn't come within 30 seconds, or the
+  memory within 30 more, the reply is `unavailable`, even for a change that was saved.
 - If several clients answer one question, the last answer to arrive wins. Only the client that made
   a change is told what it raised and withdrew, so the others should go by `warnings`.
 - A request with a repeated field, or one that the protocol doesn't have, is rejected. For a

@@ -14,7 +14,9 @@ import ./review { Review }
 import ./sheet
 import ./state { database, Revision, State }
 
-pub fn run(request: Request) -> Outcome {
+// `reserve` waits for memory. It's called before the interview is read, since a crowd of requests
+// that each held a copy while they waited would leave no room for any of them.
+pub fn run(request: Request, reserve: fn(Size) fails listener.EndReason) -> Outcome {
   // A request only reaches the interview that it names.
   claim before State.revise(_, id, _) { interview_of(request) == id }
   claim before State.start(_, id, _) { interview_of(request) == id }
@@ -72,6 +74,7 @@ pub fn run(request: Request) -> Outcome {
     case.interview.is_finished and finish_interview called
   }
 
+  if memory_needed(request) is some(bytes) { reserve(bytes) }
   match request {
     :define(define) => {
       checked = compute(() => Frozen.of(Questionnaire(define.definition)))
@@ -119,6 +122,23 @@ pub fn run(request: Request) -> Outcome {
     :delete_interview(target) => delete(state => state.delete_interview(target.interview))
     :delete_questionnaire(target) =>
       delete(state => state.delete_questionnaire(target.questionnaire))
+  }
+}
+
+// Returns none if the request doesn't read an interview.
+fn memory_needed(request: Request) -> Int? {
+  state = database.state()
+  match request {
+    :define(_) | :start(_) | :delete_interview(_) | :delete_questionnaire(_) => none
+    :add_person(member) => state.memory_for_reply(member.interview, more_people: 1)
+    :remove_person(member) => state.memory_for_reply(member.interview)
+    :answer(answer) => state.memory_for_reply(answer.interview)
+    :clear(clear) => state.memory_for_reply(clear.interview)
+    :copy_answers(wanted) => state.memory_for_reply(wanted.interview)
+    :explain(target) | :unconfirm(target) => state.memory_for_reply(target.interview)
+    :confirm(confirm) => state.memory_for_reply(confirm.interview, more_confirmations: 1)
+    :finish(finish) => state.memory_for_reply(finish.interview)
+    :status(target) => state.memory_for_reply(target.interview)
   }
 }
 

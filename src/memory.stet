@@ -1,6 +1,7 @@
 // Has requests take turns at the memory that the stored data leaves.
 import runtime
 import server/listener
+import server/slots
 
 // In bytes. `lasting` is what the stored data takes, along with the gaps that deleting has left.
 pub data Usage { limit: Int, lasting: Int }
@@ -19,12 +20,33 @@ fn largest_share() -> Size {
   max(limit / 10 * 7 - lasting, 0) / 3 * 2
 }
 
-pub fn reserve(edit connection: listener.Connection, bytes: Size) {
-  claim if succeeds {
+// Runs `work` once its `bytes` fit in one share with the others' in `queue`, or else by itself.
+pub fn in_turn<T, E>(queue: Str, bytes: Size, work: fn() -> T fails E | listener.EndReason) -> T {
+  slots.run_when_free_by_size(queue, bytes, largest_share(), 30s, f: work)
+    else fail listener.EndReason.full
+}
+
+// The listener doesn't reserve this much or less.
+const max_unreserved = 64 << 10
+
+// The memory for one request, which it holds until its reply is sent.
+pub type Reservation { is_held: Bool = false }
+
+pub fn Reservation.new() -> Reservation { Reservation {} }
+
+// This only waits once, even if it's then asked for more. Requests that held some memory while they
+// waited for more could each be waiting for the others.
+pub fn Reservation.make(edit self, edit connection: listener.Connection, bytes: Size) {
+  claim if succeeds and bytes > max_unreserved { @is_held }
+  claim if @is_held and not old @is_held {
     any largest_share() returned share {
       listener.Connection.reserve_memory(_, min(bytes, share)) returned _
     }
   }
 
-  connection.reserve_memory(min(bytes, largest_share()))
+  if @is_held or bytes <= max_unreserved { return }
+
+  // A crowd waits here, since the listener's own queue crawls once it has a few hundred in it.
+  in_turn("replies", bytes, () => connection.reserve_memory(min(bytes, largest_share())))
+  @is_held = true
 }

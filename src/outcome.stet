@@ -1,6 +1,7 @@
 // What came of a request, and the reply that tells the client.
 import ./confirmation
 import ./explanation
+import ./footprint
 import ./interview { Site }
 import ./protocol { Explanation, Progress, Records, Reply, Status }
 import ./rejection { Rejection }
@@ -16,13 +17,6 @@ pub type Outcome =
   | finished(Case)
   | explained(Case, Site)
 
-// What each person's code or warning takes, from working it out to encoding it. This was measured
-// with the longest names.
-const bytes_per_item = 1_000
-
-// A note can take 2 KB to hold and 3 KB to write, and a reply is copied as it's encoded and sent.
-const bytes_per_confirmation = 16_000
-
 // The most that it takes to make the reply, in bytes.
 pub fn Outcome.memory_needed(self) -> Int {
   match self {
@@ -33,9 +27,9 @@ pub fn Outcome.memory_needed(self) -> Int {
 }
 
 fn memory_for(case: Case) -> Int {
-  items_per_person = case.questionnaire.questions.size + case.questionnaire.checks.size
-  items_per_person * case.interview.people.size * bytes_per_item
-    + case.interview.confirmations.size * bytes_per_confirmation
+  footprint.of_reply(
+    case.questionnaire, case.interview.people.size, case.interview.confirmations.size,
+  )
 }
 
 pub fn Outcome.reply(self) -> Reply {

@@ -2,6 +2,7 @@
 import server/saved_state
 import server/store
 import ./confirmation
+import ./footprint
 import ./interview { Interview }
 import ./limits { max_interviews, max_questionnaires }
 import ./names { Id }
@@ -157,9 +158,29 @@ pub fn State.case(self, id: Id) -> Case {
   claim if succeeds { @holds(id, result) }
 
   found = @interviews.get(id) else fail Rejection(:not_found, "there's no interview {id}")
-  questionnaire =
-    @questionnaires.get(found.questionnaire) else panic("an interview's questionnaire is kept")
-  Case { questionnaire, interview: found }
+  Case { questionnaire: @questionnaire_of(found), interview: found }
+}
+
+// What a reply about an interview will take, once people or confirmations have been added to it.
+// This doesn't copy the interview, which can take megabytes.
+pub fn State.memory_for_reply(
+  self,
+  id: Id,
+  more_people: Int = 0,
+  more_confirmations: Int = 0,
+) -> Int? {
+  try @interviews.read(
+    id,
+    row => footprint.of_reply(
+      @questionnaire_of(row),
+      row.people.size + more_people,
+      row.confirmations.size + more_confirmations,
+    ),
+  )
+}
+
+fn State.questionnaire_of(self, row: Interview) -> Frozen<Questionnaire> {
+  @questionnaires.get(row.questionnaire) else panic("an interview's questionnaire is kept")
 }
 
 pub fn State.start(edit self, id: Id, started: Interview) -> Revision {

@@ -6,7 +6,7 @@ import server/config
 import server/listener
 import ./commands
 import ./limits { max_line_size, max_sign_in_size }
-import ./memory
+import ./memory { Reservation }
 import ./outcome { Outcome }
 import ./protocol { Reply }
 import ./rejection { Reason, Rejection }
@@ -20,7 +20,7 @@ pub const options: listener.Options = listener.Options {
 
 pub fn handle_connection(edit connection: listener.Connection, tokens: config.Tokens) {
   // Nobody reads or changes anything without a valid token.
-  claim before commands.run(_) { auth_throttle.verify_token_text returned :valid(_) }
+  claim before commands.run(_, _) { auth_throttle.verify_token_text returned :valid(_) }
 
   if not signs_in(edit connection, tokens) {
     return connection.send(
@@ -40,13 +40,19 @@ fn signs_in(edit connection: listener.Connection, tokens: config.Tokens) -> Bool
 
 fn serve_requests(edit connection: listener.Connection) {
   // A reply waits for its memory, since running out while it's made would cut the connection off.
-  claim before Outcome.reply(outcome) { last memory.reserve(_, outcome.memory_needed()) returned _ }
+  claim before Outcome.reply(outcome) {
+    last Reservation.make(_, _, outcome.memory_needed()) returned _
+  }
 
   loop {
     connection.flush()      // The last reply mustn't wait for a request that has already arrived.
     connection.mark_idle()  // A shutdown doesn't wait for a connection that is between requests.
     line = connection.read_line(max_line_size)
-    outcome = commands.run(protocol.parse(line)) catch e {
+    var reservation = Reservation()
+    outcome = commands.run(
+      protocol.parse(line),
+      bytes => reservation.make(edit connection, bytes),
+    ) catch e {
       match e {
         Rejection(rejection) => Outcome.rejected(rejection)
         listener.EndReason(reason) => fail reason
@@ -59,7 +65,8 @@ fn serve_requests(edit connection: listener.Connection) {
       }
     }
 
-    memory.reserve(edit connection, outcome.memory_needed())
+    // There was nothing to go by earlier, if the interview is new.
+    reservation.make(edit connection, outcome.memory_needed())
     connection.send(commands.compute(() => outcome.reply().line()))
   }
 }

@@ -1,7 +1,7 @@
 // Checks that each of many clients gets its reply, when there's only memory for a few at a time.
 import ./harness {
-  about, Client, every_request, roster, insist, kill, numbered, ok, plain_questions, send_at_once,
-  start_server,
+  about, Client, request, topic, every_request, roster, insist, kill, numbered, ok, plain_questions,
+  send_at_once, start_server,
 }
 
 fn main() {
@@ -36,6 +36,10 @@ fn check_every_request() {
     insist(replies.all(reply => reply == expected), "all get {expected} for {line.first_bytes(80)}")
   }
 
+  // Each of these changes what the replies behind it in the queue will take.
+  confirms = numbered("p", 50)
+    .map(person => request("confirm", "{topic("open", person, "odd")},\"note\":\"True\""))
+  insist(send_at_once(confirms).all(reply => reply == "progress"), "all get progress for confirm")
   for kind in ["remove_person", "add_person"] {
     replies = send_at_once(numbered("p", 50)[1..].map(person => roster(kind, "open", person)))
     insist(replies.all(reply => reply == "progress"), "all get progress for {kind}")

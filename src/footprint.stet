@@ -1,0 +1,15 @@
+// Estimates of the most memory that things take, in bytes.
+import ./questionnaire { Questionnaire }
+
+// What each person's code or warning takes, from working it out to encoding it. This was measured
+// with the longest names.
+const bytes_per_item = 1_000
+
+// A note can take 2 KB to hold and 3 KB to write, and a reply is copied as it's encoded and sent.
+const bytes_per_confirmation = 16_000
+
+// What it takes to carry out a request about an interview, and to make the reply.
+pub fn of_reply(questionnaire: Questionnaire, people: Int, confirmations: Int = 0) -> Int {
+  items_per_person = questionnaire.questions.size + questionnaire.checks.size
+  items_per_person * people * bytes_per_item + confirmations * bytes_per_confirmation
+}
