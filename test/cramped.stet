@@ -1,7 +1,8 @@
 // Checks the built server on data that it had more memory for when it was written.
 import tasks
 import ./harness {
-  about, Client, every_request, roster, insist, kill, numbered, ok, plain_questions, start_server,
+  about, Client, kind_of, large_definition, request, every_request, roster, insist, kill, numbered,
+  ok, plain_questions, start_server,
 }
 
 fn main() {
@@ -27,6 +28,8 @@ fn main() {
     check_every_request()
     kill(server)
   }
+
+  check_overfull()
 }
 
 fn check_records(records: [Text]) {
@@ -54,4 +57,23 @@ fn check_every_request() {
     client.insist_on(kind, line)
     insist(Clock.monotonic() - began < 5s, "{line.first_bytes(80)} doesn't wait")
   }
+}
+
+// An earlier version took these 40 in 256 MB. They take over nine tenths of that after a restart.
+fn check_overfull() {
+  roomy = start_server(data: "overfull")
+  var client = Client()
+  for id in numbered("b", 40) { client.insist_on("ok", large_definition(id)) }
+  kill(roomy)
+
+  server = start_server("256M", "overfull")
+  for (id, expected) in [("b0", "ok"), ("new", "full")] {
+    client = Client()
+    reply = kind_of(client.send_line(large_definition(id)))
+    insist(reply == expected or reply == "unavailable", "defining {id} gets a reply")
+  }
+
+  client = Client()
+  client.insist_on("ok", request("delete_questionnaire", `"questionnaire":"b1"`))
+  kill(server)
 }

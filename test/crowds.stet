@@ -1,7 +1,7 @@
 // Checks that each of many clients gets its reply, when there's only memory for a few at a time.
 import ./harness {
-  about, Client, request, topic, every_request, roster, insist, kill, numbered, ok, plain_questions,
-  send_at_once, start_server,
+  about, Client, large_definition, request, topic, every_request, roster, insist, kill, numbered,
+  ok, plain_questions, send_at_once, start_server,
 }
 
 fn main() {
@@ -10,6 +10,9 @@ fn main() {
   check_every_request()
   check_long_queue()
   kill(server)
+
+  check_definitions(20, "256M", "twenty")
+  check_definitions(200, "1G", "two-hundred")
 }
 
 fn check_fetches() {
@@ -49,4 +52,13 @@ fn check_every_request() {
 fn check_long_queue() {
   replies = send_at_once(List.filled(700, about("status", "done")))
   insist(replies.all(reply => reply == "status"), "a long queue keeps moving")
+}
+
+// Clients that define their questionnaire as they connect do this after a restart.
+fn check_definitions(count: Size, memory: Str, data: Literal) {
+  server = start_server(memory, data)
+  replies = send_at_once(List.filled(count, large_definition("b0")))
+  insist(replies.all(reply => reply == "ok" or reply == "unavailable"), "each define is answered")
+  insist(replies.has("ok"), "it's defined")
+  kill(server)
 }

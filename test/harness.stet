@@ -200,3 +200,9 @@ pub fn send_at_once(lines: [Text]) -> List<Text> {
   insist(Clock.monotonic() - began < 20s, "nobody is left waiting")
   clients.map(client => kind_of(client.lines.line().utf8_lossy()))
 }
+
+// A line of 818 KB, with 1,000 questions of 90 choices.
+pub fn large_definition(id: Str) -> Text {
+  choices = List.filled_by(90, i => "\"c{i}\":{i}").join(",")
+  definition(id, numbered("q", 1_000).map(name => "\{\"name\":\"{name}\",\"choices\":\{{choices}}}"))
+}
