@@ -1,8 +1,8 @@
 // Checks the built server on data that it had more memory for when it was written.
 import tasks
 import ./harness {
-  about, Client, kind_of, large_definition, request, every_request, roster, insist, kill, numbered,
-  ok, plain_questions, start_server,
+  about, Client, costly_lines, kind_of, large_definition, request, every_request, roster, insist,
+  kill, numbered, ok, plain_questions, start_server,
 }
 
 fn main() {
@@ -26,6 +26,12 @@ fn main() {
   for memory in ["96M", "112M", "128M"] {
     server = start_server(memory)
     check_every_request()
+    kill(server)
+  }
+
+  for memory in ["56M", "64M", "72M"] {
+    server = start_server(memory)
+    check_too_little_memory()
     kill(server)
   }
 
@@ -55,6 +61,18 @@ fn check_every_request() {
   for (line, kind) in requests {
     began = Clock.monotonic()
     client.insist_on(kind, line)
+    insist(Clock.monotonic() - began < 5s, "{line.first_bytes(80)} doesn't wait")
+  }
+}
+
+// A request that doesn't fit is told so at once.
+fn check_too_little_memory() {
+  for (line, expected) in every_request("open") + costly_lines() {
+    var client = Client()
+    began = Clock.monotonic()
+    reply = kind_of(client.send_line(line))
+    is_turned_away = reply == "unavailable" or (expected == "ok" and reply == "full")
+    insist(reply == expected or is_turned_away, "{line.first_bytes(80)} gets a reply")
     insist(Clock.monotonic() - began < 5s, "{line.first_bytes(80)} doesn't wait")
   }
 }

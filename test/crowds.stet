@@ -1,7 +1,7 @@
 // Checks that each of many clients gets its reply, when there's only memory for a few at a time.
 import ./harness {
-  about, Client, large_definition, request, topic, every_request, roster, insist, kill, numbered,
-  ok, plain_questions, send_at_once, start_server,
+  about, Client, costly_lines, large_definition, request, topic, every_request, roster, insist,
+  kill, numbered, ok, plain_questions, send_at_once, start_server,
 }
 
 fn main() {
@@ -9,6 +9,7 @@ fn main() {
   check_fetches()
   check_every_request()
   check_long_queue()
+  check_costly_lines()
   kill(server)
 
   check_definitions(20, "256M", "twenty")
@@ -52,6 +53,18 @@ fn check_every_request() {
 fn check_long_queue() {
   replies = send_at_once(List.filled(700, about("status", "done")))
   insist(replies.all(reply => reply == "status"), "a long queue keeps moving")
+}
+
+// These may be too much at once, but whoever loses out is told so, whatever they had asked.
+fn check_costly_lines() {
+  requests = (costly_lines() + every_request("open")).flat_map(sent => List.filled(15, sent))
+  replies = send_at_once(requests.map(sent => sent.0))
+  for at, (line, expected) in requests {
+    insist(
+      replies[at] == expected or replies[at] == "unavailable",
+      "{line.first_bytes(80)} gets a reply",
+    )
+  }
 }
 
 // Clients that define their questionnaire as they connect do this after a restart.

@@ -206,3 +206,15 @@ pub fn large_definition(id: Str) -> Text {
   choices = List.filled_by(90, i => "\"c{i}\":{i}").join(",")
   definition(id, numbered("q", 1_000).map(name => "\{\"name\":\"{name}\",\"choices\":\{{choices}}}"))
 }
+
+// Returns the lines that take the most memory to read, with the kind of reply that each has.
+pub fn costly_lines() -> List<(Text, Text)> {
+  long_sum = rule("c", "{"q0+".repeat(340_000)}q0 > 0")
+  people = json.encode(List.filled(260_000, Text("p")))
+  [
+    (large_definition("costly"), "ok"),
+    (definition("sum", plain_questions(1), [long_sum]), "bad_questionnaire"),
+    (request("start", `"interview":"x","questionnaire":"large","people":` + people), "exists"),
+    (request("answer", "{place("none", "p0", "q0")},\"value\":[{"0,".repeat(500_000)}0]"), "not_found"),
+  ]
+}
