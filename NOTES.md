@@ -20,6 +20,8 @@
 11. A copy is made whole or not at all, even if it's rejected or the server crashes.
 12. A copy changes no entered answer but those of the people in `to`, to the questions listed.
 13. A copy never silently leaves out an answer that `from` has given, unless its branch is closed.
+14. A signed-in client that sends a whole request, and reads, gets one reply, even when memory is
+    short.
 
 ## Other rules
 - A question is coded as missing, and not skipped, when the answer that its skip rule needs was
@@ -72,6 +74,9 @@
   16 KB for each confirmation. It waits for that, or for two thirds of what the data leaves of 70%
   of memory if that's less, and is then tried. If its turn doesn't come within 30 seconds, or the
   memory within 30 more, the reply is `unavailable`, even for a change that was saved.
+- Definitions of over 4 KB take turns, for up to 30 seconds, when there isn't the memory to read
+  them all at once. Any request that runs out of memory gets `unavailable`, even before all of its
+  line has arrived.
 - If several clients answer one question, the last answer to arrive wins. Only the client that made
   a change is told what it raised and withdrew, so the others should go by `warnings`.
 - A request with a repeated field, or one that the protocol doesn't have, is rejected. For a

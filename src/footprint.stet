@@ -13,3 +13,6 @@ pub fn of_reply(questionnaire: Questionnaire, people: Int, confirmations: Int = 
   items_per_person = questionnaire.questions.size + questionnaire.checks.size
   items_per_person * people * bytes_per_item + confirmations * bytes_per_confirmation
 }
+
+// What it takes to parse and check a `define`. One long sum takes the most for its size.
+pub fn of_definition(line_size: Size) -> Size { line_size * 60 }

@@ -137,6 +137,17 @@ test "when a change can't be saved, the requests behind it aren't run" {
   })
 }
 
+test "while the disk is failing, every request still gets a reply" {
+  with_server(() => {
+    start_interview(ages)
+    set_disk_fault(each(:full, :error))
+    for age in 0..5 {
+      sign_in("client-{age}")
+      expect reason_of(send(answer("ann", "age", "{age}"), on: "client-{age}")) == "unavailable"
+    }
+  })
+}
+
 test "a reply doesn't wait for the requests that were sent behind it" {
   with_server(() => {
     start_interview(ages)

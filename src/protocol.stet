@@ -101,6 +101,17 @@ pub fn parse(line: [u8]) -> Request fails Rejection {
   json.decode_strict<Request>(line) catch e { fail Rejection(:bad_request, "{e}") }
 }
 
+data Kind { type: Text }
+
+Kind is Json
+
+// Unlike parsing, this takes hardly any memory. A short line isn't worth reading twice.
+pub fn is_long_define(line: [u8]) -> Bool {
+  line.size > 4 << 10
+    and line.utf8() is some(text)
+    and json.try_decode<Kind>(text)?.type == "define"
+}
+
 pub fn Answer.given(self) -> Given fails Rejection {
   if json.try_decode<Int>(@value.text()) is some(number) { return :number(number) }
   if json.try_decode<Text>(@value.text()) is some(word) { return :word(word) }

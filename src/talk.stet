@@ -5,6 +5,7 @@ import server/auth_throttle
 import server/config
 import server/listener
 import ./commands
+import ./footprint
 import ./limits { max_line_size, max_sign_in_size }
 import ./memory { Reservation }
 import ./outcome { Outcome }
@@ -17,6 +18,9 @@ pub const options: listener.Options = listener.Options {
   request_read_timeout: 30s,
   shutdown_timeout: 4s,
 }
+
+const stopped_message =
+  "the server ran short of memory or had a fault, so a change may not have been saved"
 
 pub fn handle_connection(edit connection: listener.Connection, tokens: config.Tokens) {
   // Nobody reads or changes anything without a valid token.
@@ -39,7 +43,7 @@ fn signs_in(edit connection: listener.Connection, tokens: config.Tokens) -> Bool
 }
 
 fn serve_requests(edit connection: listener.Connection) {
-  // A reply waits for its memory, since running out while it's made would cut the connection off.
+  // A reply waits for its memory, since running out while it's made would end the connection.
   claim before Outcome.reply(outcome) {
     last Reservation.make(_, _, outcome.memory_needed()) returned _
   }
@@ -49,10 +53,7 @@ fn serve_requests(edit connection: listener.Connection) {
     connection.mark_idle()  // A shutdown doesn't wait for a connection that is between requests.
     line = connection.read_line(max_line_size)
     var reservation = Reservation()
-    outcome = commands.run(
-      protocol.parse(line),
-      bytes => reservation.make(edit connection, bytes),
-    ) catch e {
+    outcome = carry_out(line, bytes => reservation.make(edit connection, bytes)) catch e {
       match e {
         Rejection(rejection) => Outcome.rejected(rejection)
         listener.EndReason(reason) => fail reason
@@ -71,11 +72,24 @@ fn serve_requests(edit connection: listener.Connection) {
   }
 }
 
+// A definition takes many times the size of its line, so only a few are read at once. They can't
+// wait for a Reservation, since the lines that they hold might keep it from ever coming.
+fn carry_out(line: [u8], reserve: fn(Size) fails listener.EndReason) -> Outcome {
+  if not protocol.is_long_define(line) { return commands.run(protocol.parse(line), reserve) }
+  memory.in_turn("definitions", footprint.of_definition(line.size), () => {
+    commands.run(protocol.parse(line), reserve)
+  })
+}
+
 pub fn send_goodbye(socket: net.Conn, reason: listener.EndReason) {
   match reason {
     :full => _ = Net.write(socket, error_line(:unavailable, "the server is too busy"))
     :too_long => _ = Net.write(socket, error_line(:bad_request, "the line is too long"))
-    :draining | :idle | :stopped(_) | :closed | :aborted => {}
+    :stopped(:shutdown) | :draining | :idle | :closed | :aborted => {}
+
+    // Any other stop comes as a request is read or worked on. If one ever came partway through a
+    // reply, the two together wouldn't be valid JSON, so they couldn't be taken for an answer.
+    :stopped(_) => _ = Net.write(socket, error_line(:unavailable, stopped_message))
   }
 }
 

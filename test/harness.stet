@@ -204,7 +204,10 @@ pub fn send_at_once(lines: [Text]) -> List<Text> {
 // A line of 818 KB, with 1,000 questions of 90 choices.
 pub fn large_definition(id: Str) -> Text {
   choices = List.filled_by(90, i => "\"c{i}\":{i}").join(",")
-  definition(id, numbered("q", 1_000).map(name => "\{\"name\":\"{name}\",\"choices\":\{{choices}}}"))
+  definition(
+    id,
+    numbered("q", 1_000).map(name => "\{\"name\":\"{name}\",\"choices\":\{{choices}}}"),
+  )
 }
 
 // Returns the lines that take the most memory to read, with the kind of reply that each has.
@@ -215,6 +218,9 @@ pub fn costly_lines() -> List<(Text, Text)> {
     (large_definition("costly"), "ok"),
     (definition("sum", plain_questions(1), [long_sum]), "bad_questionnaire"),
     (request("start", `"interview":"x","questionnaire":"large","people":` + people), "exists"),
-    (request("answer", "{place("none", "p0", "q0")},\"value\":[{"0,".repeat(500_000)}0]"), "not_found"),
+    (
+      request("answer", "{place("none", "p0", "q0")},\"value\":[{"0,".repeat(500_000)}0]"),
+      "not_found",
+    ),
   ]
 }
