@@ -224,3 +224,14 @@ pub fn costly_lines() -> List<(Text, Text)> {
     ),
   ]
 }
+
+// Calls `add` with 0, 1 and so on until it's refused, and returns how many were accepted.
+pub fn fill<E>(add: fn(Size) -> Text fails E) -> Size {
+  var count = 0
+  loop {
+    reply = add(count)
+    if kind_of(reply) == "full" and reply.contains("delete finished interviews") { return count }
+    insist(not reply.starts_with(`{"type":"error"`), "number {count} isn't refused with {reply.first_bytes(120)}")
+    count += 1
+  }
+}
