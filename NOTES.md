@@ -22,6 +22,8 @@
 13. A copy never silently leaves out an answer that `from` has given, unless its branch is closed.
 14. A signed-in client that sends a whole request, and reads, gets one reply, even when memory is
     short.
+15. The server refuses new work before it runs out of room to finish or return what it has accepted,
+    within the limit that README.md gives.
 
 ## Other rules
 - A question is coded as missing, and not skipped, when the answer that its skip rule needs was
@@ -70,6 +72,7 @@
   change it. Its `warnings` and `next` are worked out afresh, so an upgrade may change those.
 - Interviews are kept until a client deletes them. They're also held in memory, and once three
   quarters of that is used, a change that needs more gets `unavailable`.
+- Adding a person is part of an open call, so it's never `full` for lack of memory.
 - A reply needs 1 KB of spare memory for each question and check, times the number of people, and
   16 KB for each confirmation. It waits for that, or for two thirds of what the data leaves of 70%
   of memory if that's less, and is then tried. If its turn doesn't come within 30 seconds, or the

@@ -7,6 +7,11 @@ A TCP server for household surveys. A call center's software sends it a question
 
 `TOKENS` has comma-separated `name:token` pairs, so make up your own. Every token gives access to every interview. Connections aren't encrypted, so keep them on a private network or put a TLS proxy in front.
 
+**Memory.** Everything that's stored is also held in memory, whose limit is `STET_MEMORY` (such as `2G`), or else the container's or the machine's. New work is turned away first, by one rule: **the stored data and the reply about the largest interview must fit in 60% of memory,** counting what's being added. Otherwise a `start`, or a `define` of a new questionnaire, gets `full`, unless it has some other fault. Nothing changes and the connection stays open, and deleting finished interviews makes room without a restart.
+
+- Data counts as about 70 bytes for each answer and 100 for each choice ([src/footprint.stet](src/footprint.stet) has the rest), or as what the process measures if that's more. A reply counts as 1 KB for each question and check, times the number of people. So 64 MB holds about 880 interviews of 100 questions and 6 people, and one of 1,000 questions and 50 people needs 80 MB to start.
+- **The limit:** once new work is refused, the calls that are open can add another 10% of memory between them, and all still be finished and fetched. That's about 90,000 answers in 64 MB. A larger reply counts too, if people join the largest interview. Past that, any request may get `unavailable` until interviews are deleted.
+
 **Upgrading from a version that didn't store records.** The first start stores them for every finished interview, which takes a byte or two of memory for a typical code. Take a backup first, since the older version won't open the data afterward. If the log says `can't keep old interviews' records`, make room and restart before you upgrade again.
 
 **Upgrading from a version without soft checks.** Its data opens as it is, and its checks are hard. To make one soft, define the questionnaire under a new id. Take a backup first here too, since the older version refuses what this one writes.

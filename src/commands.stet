@@ -5,6 +5,7 @@ import server/rules
 import ./confirmation
 import ./copying
 import ./interview { Entry, Interview, Slot, Topic }
+import ./memory
 import ./names { Id }
 import ./outcome { Outcome }
 import ./protocol { Answer, Clear, Request }
@@ -78,13 +79,21 @@ pub fn run(request: Request, reserve: fn(Size) fails listener.EndReason) -> Outc
   match request {
     :define(define) => {
       checked = compute(() => Frozen.of(Questionnaire(define.definition)))
-      database.change(rules.no_caller(), (state, _) => state.define(define.questionnaire, checked))
+      usage = memory.usage()
+      database.change(
+        rules.no_caller(),
+        (state, _) => state.define(define.questionnaire, checked, usage),
+      )
       :done
     }
     :start(start) => {
       started = Interview(start.questionnaire, start.people)
+      usage = memory.usage()
       :revised(
-        database.change(rules.no_caller(), (state, _) => state.start(start.interview, started))
+        database.change(
+          rules.no_caller(),
+          (state, _) => state.start(start.interview, started, usage),
+        )
       )
     }
     :add_person(member) =>

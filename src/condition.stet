@@ -338,19 +338,19 @@ fn Sum.has_count(self) -> Bool {
 
 // ## Cost
 
-// How many terms it takes to evaluate this for one person, in the largest household.
-pub fn Condition.cost(self) -> Int {
+// How many terms it takes to evaluate this for one person, in a household of `people`.
+pub fn Condition.cost(self, people: Size = max_people) -> Int {
   match self {
-    :all_of(parts) | :any_of(parts) => parts.sum(part => part.cost())
-    :compare(left, _, right) => left.cost() + right.cost()
+    :all_of(parts) | :any_of(parts) => parts.sum(part => part.cost(people))
+    :compare(left, _, right) => left.cost(people) + right.cost(people)
     :matches(_, _) | :differs(_, _) => 1
   }
 }
 
-fn Sum.cost(self) -> Int {
-  @added.sum(term => term.cost()) + @subtracted.sum(term => term.cost())
+fn Sum.cost(self, people: Size) -> Int {
+  @added.sum(term => term.cost(people)) + @subtracted.sum(term => term.cost(people))
 }
 
-fn Term.cost(self) -> Int {
-  if self is :count(counted) { max_people * counted.cost() } else { 1 }
+fn Term.cost(self, people: Size) -> Int {
+  if self is :count(counted) { people * counted.cost(people) } else { 1 }
 }

@@ -101,6 +101,9 @@ pub fn Interview.final_codes(self) -> Coded? {
   bytes.try_decode<Coded>(packed) else panic("the codes that were kept can be read")
 }
 
+// The bytes that the final codes take.
+pub fn Interview.packed_size(self) -> Size { @packed_codes?.size else 0 }
+
 pub fn Interview.lacks_final_codes(self) -> Bool { @is_finished and @packed_codes is none }
 
 pub fn Interview.without_final_codes(self) -> Interview { Interview { ..self, packed_codes: none } }
@@ -196,6 +199,10 @@ pub fn Interview.entry(self, slot: Slot) -> Entry? {
 
   person = slot.person else return @household.get(slot.question)
   try @people.get(person)?.entries.get(slot.question)
+}
+
+pub fn Interview.entry_count(self) -> Size {
+  @household.size + @people.sum(person => person.entries.size)
 }
 
 // Nothing but the entries and the confirmations differs.

@@ -1,6 +1,7 @@
 // These tests run the real main on a simulated network, disk and clock.
 import json
 import random { Rng }
+import runtime
 import tasks
 import server/scenarios {
   checkpoint, power_loss, send_sigterm, set_disk_fault, start, stored_rows, wait, write_bytes,
@@ -233,6 +234,30 @@ test "an interview needs a new id, a questionnaire and different people" {
     ] {
       expect reason_of(send(`{"type":"start",` + fields + "}")) == reason
     }
+  })
+}
+
+test "while memory is short, new work is full, unless it has some other fault" {
+  with_server(() => {
+    start_interview(ages)
+    runtime.simulate_memory_shortage(true)
+    for (fields, reason) in [
+      (`"interview":"i","questionnaire":"survey","people":["cy"]`, "full"),
+      (`"interview":"h","questionnaire":"survey","people":["cy"]`, "exists"),
+      (`"interview":"i","questionnaire":"other","people":["cy"]`, "not_found"),
+      (`"interview":"i","questionnaire":"survey","people":[]`, "bad_request"),
+    ] {
+      expect reason_of(send(`{"type":"start",` + fields + "}")) == reason
+    }
+
+    expect field(send(define("new", ages)), "message").contains("delete finished interviews")
+    expect reason_of(send(define("new", ages.replace(":0", ":-1")))) == "bad_questionnaire"
+    expect reason_of(send(define("survey", homes))) == "exists"
+    expect send(define("survey", ages)) == ok
+
+    runtime.simulate_memory_shortage(false)
+    expect reason_of(send(status.replace(`"h"`, `"i"`))) == "not_found"
+    expect send(define("new", homes)) == ok
   })
 }
 

@@ -12,7 +12,7 @@ pub type Reason =
   | not_confirmable    // The check is hard, or doesn't hold just now.
   | exists             // That id is taken by something different.
   | in_use             // The questionnaire has interviews, so it can't be deleted.
-  | full               // One of the server's limits has been reached.
+  | full               // A limit has been reached, or there's no memory for new work.
   | unavailable        // The server can't do it now, and closes the connection.
 
 pub data Rejection { reason: Reason, message: Text }

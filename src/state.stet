@@ -4,24 +4,45 @@ import server/store
 import ./confirmation
 import ./footprint
 import ./interview { Interview }
-import ./limits { max_interviews, max_questionnaires }
+import ./limits { max_interviews, max_people, max_questionnaires }
+import ./memory { Usage }
 import ./names { Id }
 import ./questionnaire { Questionnaire }
 import ./rejection { Rejection }
 import ./sheet
 
+// Every row is in a `memory` index under this key, so that it adds up what they all take.
+const every_row = 0
+
+// `largest_reply` goes by the reply about the largest household that there could be.
+data QuestionnaireIndexes { memory: store.Index<Int>, largest_reply: store.Index<Int> }
+
+QuestionnaireIndexes is store.Indexes<Id, Frozen<Questionnaire>> {
+  fn add_keys(edit self, _id: Id, row: Frozen<Questionnaire>) {
+    @memory.add_amount(every_row, footprint.of_questionnaire(row))
+    @largest_reply.add(footprint.of_reply(row, max_people))
+  }
+}
+
 // `unkept` has the interviews that finished before records were kept, until theirs have been.
-data InterviewIndexes { questionnaire: store.Index<Id>, unkept: store.Index<Id> }
+data InterviewIndexes {
+  questionnaire: store.Index<Id>,
+  unkept: store.Index<Id>,
+  memory: store.Index<Int>,
+  household_size: store.Index<(Id, Int)>,
+}
 
 InterviewIndexes is store.Indexes<Id, Interview> {
   fn add_keys(edit self, id: Id, row: Interview) {
     @questionnaire.add(row.questionnaire)
+    @memory.add_amount(every_row, footprint.of_interview(row))
+    @household_size.add((row.questionnaire, row.people.size))
     if row.lacks_final_codes() { @unkept.add(id) }
   }
 }
 
 pub type State {
-  questionnaires: store.Table<Id, Frozen<Questionnaire>> =
+  questionnaires: store.Table<Id, Frozen<Questionnaire>, store.InMemory, QuestionnaireIndexes> =
     store.Table(max_rows: max_questionnaires),
   interviews: store.Table<Id, Interview, store.InMemory, InterviewIndexes> =
     store.Table(max_rows: max_interviews),
@@ -91,10 +112,41 @@ spec fn State.is_valid(self) -> Bool {
 
 pub proof fn new_state_is_valid() { claim State {}.is_valid() }
 
+// ## Room for new work
+
+// Says whether something that takes `bytes` to store, and `reply` to answer, can be taken on. The
+// data and the largest reply must fit in three fifths of memory. The store refuses any growth at
+// three quarters, and what lies between is for the calls that are open.
+fn State.has_room_for(self, bytes: Int, reply: Int, usage: Usage?) -> Bool {
+  Usage { limit, lasting } = usage else return true
+
+  // What's measured can't stand alone, since it wavers, and can be a third more after a restart.
+  estimate = @questionnaires.sum_by(it => it.memory, every_row)
+    + @interviews.sum_by(it => it.memory, every_row)
+  spare = limit / 5 * 3 - max(estimate, lasting) - bytes
+  reply <= spare and @every_reply_fits_in(spare)
+}
+
+// This runs for every `start`, so it only looks at the interviews that could be too large.
+fn State.every_reply_fits_in(self, bytes: Int) -> Bool {
+  in_doubt = @questionnaires.all_by(it => it.largest_reply).after(bytes).keys()
+  in_doubt.all(questionnaire => {
+    largest = @interviews.all_by(it => it.household_size).under(questionnaire).reversed().limit(1)
+    largest.keys().all(id => @memory_for_reply(id) is some(needed) and needed <= bytes)
+  })
+}
+
+fn no_room() -> Rejection {
+  Rejection(
+    :full,
+    "there isn't the memory to take this on, so delete finished interviews or give the server more",
+  )
+}
+
 // ## Questionnaires
 
 // Defining the same thing again does nothing, so a client can send it whenever it connects.
-pub fn State.define(edit self, id: Id, questionnaire: Frozen<Questionnaire>) {
+pub fn State.define(edit self, id: Id, questionnaire: Frozen<Questionnaire>, usage: Usage?) {
   // A client that's told "ok" can rely on every part of what it sent.
   claim if succeeds {
     @questionnaires.row(id) is some(kept) and kept == questionnaire
@@ -103,6 +155,7 @@ pub fn State.define(edit self, id: Id, questionnaire: Frozen<Questionnaire>) {
   claim succeeds == match (old self).questionnaires.row(id) {
     some(existing) => existing == questionnaire
     none => (old self).questionnaires.size() < max_questionnaires
+      and (old self).has_room_for(footprint.of_questionnaire(questionnaire), 0, usage)
   }
 
   claim @questionnaires.differs_only_at(old @questionnaires, id)
@@ -125,6 +178,7 @@ pub fn State.define(edit self, id: Id, questionnaire: Frozen<Questionnaire>) {
     fail Rejection(:full, "there are already {max_questionnaires} questionnaires")
   }
 
+  if not @has_room_for(footprint.of_questionnaire(questionnaire), 0, usage) { fail no_room() }
   @questionnaires.insert(id, questionnaire)
 }
 
@@ -183,16 +237,21 @@ fn State.questionnaire_of(self, row: Interview) -> Frozen<Questionnaire> {
   @questionnaires.get(row.questionnaire) else panic("an interview's questionnaire is kept")
 }
 
-pub fn State.start(edit self, id: Id, started: Interview) -> Revision {
+pub fn State.start(edit self, id: Id, started: Interview, usage: Usage?) -> Revision {
   claim if succeeds {
     result.before is none and result.after == started and @holds(id, result.case())
   }
 
-  // Only the quota of interviews turns down a new id on a stored questionnaire.
+  // Only the quota of interviews, or a lack of room, turns down a new id on a stored questionnaire.
   claim succeeds
     == ((old self).interviews.row(id) is none
-      and (old self).questionnaires.row(started.questionnaire) is not none
-      and (old self).interviews.size() < max_interviews)
+      and (old self).questionnaires.row(started.questionnaire) is some(followed)
+      and (old self).interviews.size() < max_interviews
+      and (old self).has_room_for(
+        footprint.of_interview(started),
+        footprint.of_reply(followed, started.people.size),
+        usage,
+      ))
 
   claim @interviews.differs_only_at(old @interviews, id)
 
@@ -203,6 +262,8 @@ pub fn State.start(edit self, id: Id, started: Interview) -> Revision {
     fail Rejection(:full, "there are already {max_interviews} interviews")
   }
 
+  reply = footprint.of_reply(questionnaire, started.people.size)
+  if not @has_room_for(footprint.of_interview(started), reply, usage) { fail no_room() }
   @interviews.insert(id, started)
   Revision { questionnaire, before: none, after: started }
 }

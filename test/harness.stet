@@ -231,7 +231,10 @@ pub fn fill<E>(add: fn(Size) -> Text fails E) -> Size {
   loop {
     reply = add(count)
     if kind_of(reply) == "full" and reply.contains("delete finished interviews") { return count }
-    insist(not reply.starts_with(`{"type":"error"`), "number {count} isn't refused with {reply.first_bytes(120)}")
+    insist(
+      not reply.starts_with(`{"type":"error"`),
+      "number {count} isn't refused with {reply.first_bytes(120)}",
+    )
     count += 1
   }
 }
