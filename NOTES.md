@@ -10,7 +10,7 @@
    longer conflict.
 4. A finished interview comes back as one record for each person, with that person's latest answers.
 5. A finished interview's records and its `confirmed` never change until it's deleted, even across
-   an upgrade.
+   an upgrade. README.md gives the one exception, for the very first version's.
 6. An answer or a confirmation that the server has acknowledged is never lost in a crash.
 7. An interview finishes without `force` just when nothing is left to ask and no conflict is
    flagged, and its records then have no missing code.

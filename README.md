@@ -12,7 +12,9 @@ A TCP server for household surveys. A call center's software sends it a question
 - Data counts as about 70 bytes for each answer and 100 for each choice ([src/footprint.stet](src/footprint.stet) has the rest), or as what the process measures if that's more. A reply counts as 1 KB for each question and check, times the number of people. So 64 MB holds about 880 interviews of 100 questions and 6 people, and one of 1,000 questions and 50 people needs 80 MB to start.
 - **The limit:** once new work is refused, the calls that are open can add another 10% of memory between them, and all still be finished and fetched. That's about 90,000 answers in 64 MB. A larger reply counts too, if people join the largest interview. Past that, any request may get `unavailable` until interviews are deleted.
 
-**Upgrading from a version that didn't store records.** The first start stores them for every finished interview, which takes a byte or two of memory for a typical code. Take a backup first, since the older version won't open the data afterward. If the log says `can't keep old interviews' records`, make room and restart before you upgrade again.
+**Upgrading.** Make room in memory first, by deleting finished interviews or raising the limit. A newer version can need more for the same data, and a server that's nearly full may then answer little but deletes. This one takes about 40 bytes more for each interview than the last.
+
+**Upgrading from a version that didn't store records.** The first start stores them for every finished interview, which takes a byte or two of memory for a typical code. Take a backup first, since the older version won't open the data afterward. If the log says `can't keep old interviews' records`, make room and restart before you upgrade again. Records that the very first version finished can change once, in that upgrade, where a skip rule tests `is skipped`: a code that was missing may become skipped.
 
 **Upgrading from a version without soft checks.** Its data opens as it is, and its checks are hard. To make one soft, define the questionnaire under a new id. Take a backup first here too, since the older version refuses what this one writes.
 
@@ -83,6 +85,8 @@ A comparison or an `is` is undecided while it turns on a missing answer, and so 
 Inside a count in a check, a comparison or a test for a choice's label treats a refused or unknown answer as a missing one, whoever's it is. That member may or may not count, so the check is only flagged if it holds either way, and it doesn't hold up a finish while it's undecided. A comparison with a skipped answer in it is still false. A skip rule's count is different: `member.age > 17` doesn't count someone who refused their age.
 
 A refusal can still raise a conflict through a skip rule. If a refused age skips `works`, then `count(member.works is yes) == 0` takes that person not to work, and may be flagged. Make such a check soft, so that the interviewer can confirm it.
+
+Each count is judged by itself, so a refusal can hide a contradiction in a sum of counts. `count(member.age < 18) + count(member.age >= 18) != size` isn't flagged for a `size` of 3 and two people, if one refuses their age. To check a household's size, count everyone without using an answer, as in `count(1 > 0) != size`.
 
 Each comparison is judged by itself, and waits for every answer in it, even one that couldn't change the outcome. So `count(member.age > age) > 0` is undecided for someone who lives alone and has no age, though no age could make it true. After a forced finish, the question behind it is then missing rather than skipped.
 
@@ -163,10 +167,10 @@ Most rules are proved of the one step that does the work, which leaves two gaps:
 - Its records then have no missing code, and every check passes for every person, with two exceptions. A soft check may have been confirmed, and a check that counts a question with a refused or unknown answer may be undecided.
 
 **Stored data and access**
-- A `start` with a new id, a stored questionnaire and a valid list of people is rejected just when the quota of interviews is full. Which lists are valid, and that the quota is 1,000,000, are only tested.
+- A `start` with a new id, a stored questionnaire and a valid list of people is rejected just when the quota of interviews is full or the test for room fails. Which lists are valid, that the quota is 1,000,000, and that the test for room follows the rule under Memory are only tested.
 - A questionnaire is only accepted under a taken id if all of it is the same.
 - No request changes a finished interview's answers, its confirmations or the codes that were kept, except by deleting it. If it finished before records were stored, it's given its codes, once. No request changes or deletes a questionnaire that's in use, or moves an interview to another. These are also checked at run time, on every change.
-- A `progress`, `status`, `records` or `explanation` reply is only made once the memory for it has been reserved. That the estimate is enough is only tested.
+- A `progress`, `status`, `records` or `explanation` reply whose estimate is over 64 KB is only made once its request has reserved memory. That it reserved enough is only tested.
 - A connection's requests are only run once its token has been accepted, and nothing else that a connection does can reach the store.
 
 **Checked at run time:** the four codes differ, no value is written as a reserved code, and only a soft check's confirmation is stored.
@@ -180,15 +184,17 @@ Most rules are proved of the one step that does the work, which leaves two gaps:
 - That a questionnaire is the same when it's read back from disk. What's proved about a check that's made once, and about the records of an unforced finish, is for a questionnaire as `define` makes it.
 - That data from before records were stored opens, and that the server stores the same records for all of its finished interviews as it starts. src/old_data has a sample. So does src/hard_data, for data from before checks could be soft.
 - The order of the items in `warnings`, `next`, `set_aside`, `confirmed` and `codes`, and the `reason` of each error.
+- Everything under Memory, and that a request gets its reply or `unavailable` when memory is short.
 - That acknowledged answers, confirmations and finished records survive crashes and disk faults, that a reply doesn't wait for later requests, and what happens when clients act at once.
 
-Random interviews are compared with two models that call none of the server's code. One is of the sample survey, and the other is of made-up questionnaires, with their own codes, counts, checks, copies and confirmations. test/run.stet runs the built server at its largest sizes, and with twenty large replies at once in 256 MB. No test reaches the quota of interviews. One starts 1,001, and another checks their table's own limit.
+Random interviews are compared with two models that call none of the server's code. One is of the sample survey, and the other is of made-up questionnaires, with their own codes, counts, checks, copies and confirmations. The scripts in test/ run the built server at its largest sizes (`run`), with crowds of clients (`crowds`), with too little memory for its data (`cramped`), and until it's full (`filling` and `headroom`). No test reaches the quota of interviews. One starts 1,001, and another checks their table's own limit.
 
 ## The code
 | In src/ | |
 |-|-|
 | `main`, `talk`, `protocol` | Starting, connections, and the messages |
 | `commands`, `state`, `outcome` | Carrying out a request, storing it, and making its reply |
+| `memory`, `footprint` | Taking turns at memory, and what things take of it |
 | `questionnaire`, `question`, `codes`, `condition`, `condition_parser` | What's asked, and of whom |
 | `interview` | What was entered and confirmed, and the codes that it finished with |
 | `copying` | Giving one person's answers to others |

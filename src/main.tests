@@ -735,6 +735,24 @@ test "a count with a refusal in it is only flagged if it conflicts either way" {
   })
 }
 
+test "a refusal hides a wrong size from a sum of counts, but not from a count of everyone" {
+  definition = `
+    {"questions":[
+      {"name":"size","scope":"household","min":1,"max":50},
+      {"name":"age","min":0,"max":120}],
+     "checks":[
+      {"name":"sum","conflict_if":"count(member.age < 18) + count(member.age >= 18) != size"},
+      {"name":"everyone","conflict_if":"count(1 > 0) != size"}]}
+    `.replace("\n", "")
+  with_server(() => {
+    start_interview(definition)
+    _ = enter("ann", "age=40")
+    _ = enter("bo", "age=refused")
+    expect field(enter("", "size=3"), "warnings") == `[{"type":"conflict","check":"everyone"}]`
+    expect field(enter("", "size=2"), "warnings") == "[]"
+  })
+}
+
 test "a refusal only leaves open the comparisons and labels that are inside a count" {
   checks = `
     "checks":[
