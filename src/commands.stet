@@ -18,6 +18,16 @@ import ./state { database, Revision, State }
 // `reserve` waits for memory. It's called before the interview is read, since a crowd of requests
 // that each held a copy while they waited would leave no room for any of them.
 pub fn run(request: Request, reserve: fn(Size) fails listener.EndReason) -> Outcome {
+  claim before perform(performed) { identical(performed, request) }
+  claim if succeeds {
+    any perform(_) returned outcome { identical(outcome, result) }
+  }
+
+  if memory_needed(request) is some(bytes) { reserve(bytes) }
+  perform(request)
+}
+
+fn perform(request: Request) -> Outcome {
   // A request only reaches the interview that it names.
   claim before State.revise(_, id, _) { interview_of(request) == id }
   claim before State.start(_, id, _) { interview_of(request) == id }
@@ -75,7 +85,6 @@ pub fn run(request: Request, reserve: fn(Size) fails listener.EndReason) -> Outc
     case.interview.is_finished and finish_interview called
   }
 
-  if memory_needed(request) is some(bytes) { reserve(bytes) }
   match request {
     :define(define) => {
       checked = compute(() => Frozen.of(Questionnaire(define.definition)))
@@ -282,7 +291,7 @@ fn finish_interview(questionnaire: Questionnaire, edit draft: Interview, force: 
   draft.finish(sheet.codes_of(questionnaire, draft))
 }
 
-// This is inline so that the proofs of `run` can follow each edit into the store.
+// This is inline so that the proofs of `perform` can follow each edit into the store.
 inline fn revise(
   id: Id,
   make_edit: pure fn(Questionnaire, edit Interview) fails Rejection uses nothing,
