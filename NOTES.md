@@ -79,7 +79,7 @@
   memory within 30 more, the reply is `unavailable`, even for a change that was saved.
 - Definitions of over 4 KB take turns, for up to 30 seconds, when there isn't the memory to read
   them all at once. Any request that runs out of memory gets `unavailable`, even before all of its
-  line has arrived.
+  line has arrived. The client then has about 10 seconds to finish sending it.
 - If several clients answer one question, the last answer to arrive wins. Only the client that made
   a change is told what it raised and withdrew, so the others should go by `warnings`.
 - A request with a repeated field, or one that the protocol doesn't have, is rejected. For a

@@ -1,6 +1,7 @@
 // Handles one connection: it reads each request, and sends the reply.
 import error
 import net
+import tasks
 import server/auth_throttle
 import server/config
 import server/listener
@@ -89,7 +90,22 @@ pub fn send_goodbye(socket: net.Conn, reason: listener.EndReason) {
 
     // Any other stop comes as a request is read or worked on. If one ever came partway through a
     // reply, the two together wouldn't be valid JSON, so they couldn't be taken for an answer.
-    :stopped(_) => _ = Net.write(socket, error_line(:unavailable, stopped_message))
+    :stopped(_) => {
+      _ = Net.write(socket, error_line(:unavailable, stopped_message))
+      let_client_finish(socket)
+    }
+  }
+}
+
+// A client that's still sending its line would be reset before it got to read the reply. The
+// listener ends this after about 10 s.
+fn let_client_finish(socket: net.Conn) {
+  Net.shutdown(socket)
+  loop {
+    var discarded = List<u8>()
+    if tasks.limit_waits(2s, () => Net.read(socket, edit discarded, 16 << 10)) is not :ok(_) {
+      return
+    }
   }
 }
 

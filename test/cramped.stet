@@ -91,6 +91,16 @@ fn check_overfull() {
     insist(reply == expected or reply == "unavailable", "defining {id} gets a reply")
   }
 
+  // On a slow line, the server gives up on the request long before all of it has been sent.
+  client = Client()
+  for piece in large_definition("b0").bytes.chunks(20_000) {
+    client.socket.add(piece)
+    _ = tasks.sleep(50ms)
+  }
+
+  slowly = kind_of(client.send_line(""))
+  insist(slowly == "ok" or slowly == "unavailable", "a slow sender gets a reply")
+
   client = Client()
   client.insist_on("ok", request("delete_questionnaire", `"questionnaire":"b1"`))
   kill(server)
