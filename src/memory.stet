@@ -46,7 +46,13 @@ pub fn Reservation.make(edit self, edit connection: listener.Connection, bytes: 
 
   if @is_held or bytes <= max_unreserved { return }
 
-  // A crowd waits here, since the listener's own queue crawls once it has a few hundred in it.
-  in_turn("replies", bytes, () => connection.reserve_memory(min(bytes, largest_share())))
+  // Large requests wait in a queue of ours, since the listener's crawls once it has a few hundred
+  // in it. Ordinary ones go past them.
+  if bytes <= largest_share() / 128 {
+    connection.reserve_memory(bytes)
+  } else {
+    in_turn("replies", bytes, () => connection.reserve_memory(min(bytes, largest_share())))
+  }
+
   @is_held = true
 }
