@@ -9,7 +9,7 @@ A TCP server for household surveys. A call center's software sends it a question
 
 **Memory.** Everything that's stored is also held in memory, whose limit is `STET_MEMORY` (such as `2G`), or else the container's or the machine's. New work is turned away first, by one rule: **the stored data and the reply about the largest interview must fit in 60% of memory,** counting what's being added. Otherwise a `start`, or a `define` of a new questionnaire, gets `full`, unless it has some other fault. Nothing changes and the connection stays open, and deleting finished interviews makes room without a restart.
 
-- Data counts as about 70 bytes for each answer and 100 for each choice ([src/footprint.stet](src/footprint.stet) has the rest), or as what the process measures if that's more. A reply counts as 1 KB for each question and check, times the number of people. So 64 MB holds about 880 interviews of 100 questions and 6 people, and one of 1,000 questions and 50 people needs 80 MB to start.
+- Data counts as about 70 bytes for each answer and 100 for each choice ([src/footprint.stet](src/footprint.stet) has the rest), or as what the process measures if that's more. A reply counts as 1 KB for each question and check, times the number of people. So 64 MB holds about 880 interviews of 100 questions and 6 people, and one of 1,000 questions and 50 people needs a little over 80 MB to start.
 - **The limit:** once new work is refused, the calls that are open can add another 10% of memory between them, and all still be finished and fetched. That's about 90,000 answers in 64 MB. A larger reply counts too, if people join the largest interview. Past that, any request may get `unavailable` until interviews are deleted.
 
 **Upgrading.** Make room in memory first, by deleting finished interviews or raising the limit. A newer version can need more for the same data, and a server that's nearly full may then answer little but deletes. This one takes about 40 bytes more for each interview than the last.
@@ -170,7 +170,7 @@ Most rules are proved of the one step that does the work, which leaves two gaps:
 - A `start` with a new id, a stored questionnaire and a valid list of people is rejected just when the quota of interviews is full or the test for room fails. Which lists are valid, that the quota is 1,000,000, and that the test for room follows the rule under Memory are only tested.
 - A questionnaire is only accepted under a taken id if all of it is the same.
 - No request changes a finished interview's answers, its confirmations or the codes that were kept, except by deleting it. If it finished before records were stored, it's given its codes, once. No request changes or deletes a questionnaire that's in use, or moves an interview to another. These are also checked at run time, on every change.
-- A `progress`, `status`, `records` or `explanation` reply whose estimate is over 64 KB is only made once its request has reserved memory. That it reserved enough is only tested.
+- A `progress`, `status`, `records` or `explanation` reply whose estimate is over 64 KB is only made once memory has been reserved. That each request reserves afresh, and reserves enough, is only tested.
 - A connection's requests are only run once its token has been accepted, and nothing else that a connection does can reach the store.
 
 **Checked at run time:** the four codes differ, no value is written as a reserved code, and only a soft check's confirmation is stored.
