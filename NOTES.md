@@ -9,79 +9,80 @@
    both, and a hard one is never confirmed. Every warning is withdrawn once the answers behind it no
    longer conflict.
 4. A finished interview comes back as one record for each person, with that person's latest answers.
-5. A finished interview's records and its `confirmed` never change until it's deleted, even across
-   an upgrade. README.md gives the one exception, for the very first version's.
-6. An answer or a confirmation that the server has acknowledged is never lost in a crash.
-7. An interview finishes without `force` just when nothing is left to ask and no conflict is
+   Its records and its `confirmed` never change until it's deleted, even across an upgrade.
+   README.md gives the one exception, for the very first version's.
+5. An answer or a confirmation that the server has acknowledged is never lost in a crash.
+6. An interview finishes without `force` just when nothing is left to ask and no conflict is
    flagged, and its records then have no missing code.
-8. An interview follows the same questionnaire until it's deleted.
-9. A count in a check never guesses what a refused or unknown answer would have been.
-10. A confirmation only ever covers the very answers that it was given for.
-11. A copy is made whole or not at all, even if it's rejected or the server crashes.
-12. A copy changes no entered answer but those of the people in `to`, to the questions listed.
-13. A copy never silently leaves out an answer that `from` has given, unless its branch is closed.
-14. A signed-in client that sends a whole request, and reads, gets one reply, even when memory is
+7. An interview follows the same questionnaire until it's deleted.
+8. A count in a check never guesses what a refused or unknown answer would have been.
+9. A confirmation only ever covers the very answers that it was given for.
+10. A copy is made whole or not at all, even if it's rejected or the server crashes. It never
+    silently leaves out an answer that `from` has given, unless its branch is closed.
+11. A copy changes no entered answer but those of the people in `to`, to the questions listed.
+12. A signed-in client that sends a whole request, and reads, gets one reply, even when memory is
     short.
-15. The server refuses new work before it runs out of room to finish or return what it has accepted,
+13. The server refuses new work before it runs out of room to finish or return what it has accepted,
     within the limit that README.md gives.
 
 ## Other rules
-- A question is coded as missing, and not skipped, when the answer that its skip rule needs was
-  never entered. Any answer that it has stays out of the record until the rule can be decided.
-- When that earlier answer was refused or unknown, the question is skipped, unless its rule says
-  otherwise, as in `age >= 15 or age is refused`.
-- A branch that's closed and then opened again isn't asked afresh. Its answers count again, so that
-  a slip of the finger doesn't cost the respondent ten questions.
-- An interview only finishes with warnings when the client insists, as after a hang-up. The answers
-  that conflict then stay in the records, and the warnings are returned beside them.
+
+### Questionnaires
+- The name of a question, a choice or a check is a letter and then up to 31 letters, digits or
+  underscores. A choice can't be called refused, unknown, skipped, missing, answered or not.
+- A number has at most 12 digits.
+- A household question's skip rule can only use people's answers through `member.` in a `count`,
+  and counts can't be nested.
+- A mistake in a condition is reported with its column, and with its line too if there are several.
+
+### Answers and people
+- An answer to a question that isn't being asked is accepted. Any answer that's set aside counts
+  once its branch opens, or opens again, so a slip of the finger doesn't cost ten questions.
 - A question is "missed" when it should be asked and has no answer, and a later question has been
   answered by that person or for the household. One person's answers don't go past another's
   questions, and an answer to a skipped question goes past nothing. Once an interview has finished,
   every question that should have been asked and wasn't is missed.
-- An answer to a question that isn't being asked is accepted, and set aside until its branch opens.
 - A copy goes by the branches that are open for `from` just before it, even if it opens or closes
-  one of them itself, through a count. What it gave the others is their own, so under rule 2 it
-  stays in their records if `from`'s branch is closed later.
-- A confirmation goes by codes. Changing an answer that's set aside doesn't make it lapse, and nor
-  does a missing code that only changes its cause, so long as the check still holds.
+  one of them itself, through a count.
+- Removing a person removes their answers. The last person can't be removed.
+- If several clients answer one question, the last answer to arrive wins. Only the client that made
+  a change is told what it raised and withdrew, so the others should go by `warnings`.
+
+### Confirmations
 - A `confirm` is for the answers as they stand when it arrives, even if another client has changed
   them since the `explain`.
-- A note is any 1 to 500 code points, even blank ones, and is neither trimmed nor normalized.
-- `unconfirm` for a hard check changes nothing, as for any other that isn't confirmed.
+- A note may be blank, and is neither trimmed nor normalized.
+- `unconfirm` for a check that isn't confirmed changes nothing, even if the check is hard.
 - If a `confirm` has several faults, its reason is for the first of these: a bad note, no such
   interview or check, a `person` that's lacking or doesn't belong, no such person, `finished`,
   `not_confirmable`, `full`. `unconfirm` and `explain` go in the same order.
-- Confirmations are only reconsidered when an open interview changes. A version that judges
-  conditions differently must first drop those of open interviews whose answers or checks it would
-  judge differently.
-- Removing a person removes their answers. The last person can't be removed.
+
+### Records and upgrades
 - A household's answers are repeated in each person's record.
-- A household question's skip rule can only use people's answers through `member.` in a `count`,
-  and counts can't be nested.
-- The name of a question, a choice or a check is a letter and then up to 31 letters, digits or
-  underscores. A choice can't be called refused, unknown, skipped, missing, answered or not.
-- A mistake in a condition is reported with its column, and with its line too if there are several.
-- Numbers are whole, with at most 12 digits.
-- Defining the same questionnaire again does nothing. Defining a different one under its id is
-  rejected, and it can only be deleted once its interviews have been.
-- An interview that finished before records were kept gets them when the server starts, before it
-  listens. If a save fails, or 70% of memory is used, the server logs that, works the rest out on
-  each request, and tries again at its next start. A version that judges skip rules differently
-  must go on judging such interviews the old way, or refuse data that still has any.
-- A finished interview's `set_aside` goes by the records that were kept, so an upgrade doesn't
-  change it. Its `warnings` and `next` are worked out afresh, so an upgrade may change those.
-- Interviews are kept until a client deletes them. They're also held in memory, and once three
-  quarters of that is used, a change that needs more gets `unavailable`.
+- After a forced finish, the answers that conflict stay in the records.
+- A finished interview's `set_aside` goes by its final codes, so an upgrade doesn't change it. Its
+  `warnings` and `next` are worked out afresh, so an upgrade may change those.
+- An interview that an old version finished gets its final codes before the server listens. If a
+  save fails, or 70% of memory is used, the server logs that, works the rest out on each request,
+  and tries again at its next start.
+- A version that judges conditions differently must go on judging those interviews' skip rules the
+  old way, or refuse data that still has any. It must also first drop the confirmations of open
+  interviews whose answers or checks it would judge differently, since a confirmation is only
+  reconsidered when its interview changes.
+
+### Memory
+- Once three quarters of memory is used, a change that needs more gets `unavailable`.
 - Adding a person is part of an open call, so it's never `full` for lack of memory.
-- A reply needs 1 KB of spare memory for each question and check, times the number of people, and
-  16 KB for each confirmation. It waits for that, or for two thirds of what the data leaves of 70%
-  of memory if that's less, and is then tried. If its turn doesn't come within 30 seconds, or the
-  memory within 30 more, the reply is `unavailable`, even for a change that was saved.
+- A reply's estimate has 16 KB more for each confirmation. A reply waits until its whole estimate
+  is spare, or two thirds of what the data leaves of 70% of memory if that's less, and is then
+  tried. If its turn doesn't come within 30 seconds, or the memory within 30 more, it's
+  `unavailable`, even for a change that was saved.
 - Definitions of over 4 KB take turns, for up to 30 seconds, when there isn't the memory to read
-  them all at once. Any request that runs out of memory gets `unavailable`, even before all of its
-  line has arrived. The client then has about 10 seconds to finish sending it.
-- If several clients answer one question, the last answer to arrive wins. Only the client that made
-  a change is told what it raised and withdrew, so the others should go by `warnings`.
+  them all at once.
+- A request that runs out of memory gets `unavailable`, even before all of its line has arrived. The
+  client then has about 10 seconds to finish sending it.
+
+### Connections
 - A request with a repeated field, or one that the protocol doesn't have, is rejected. For a
   `sign_in`, the reason is `unauthorized`.
 - The connection is closed after a failed sign-in, a line that's too long or an `unavailable`, and

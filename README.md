@@ -1,5 +1,5 @@
 # Interview answers, checked live
-A TCP server for household surveys. A call center's software sends it a questionnaire, and then each answer as it's entered. It follows the skip rules for each person, flags contradictions and missed questions, reconsiders after every correction, and returns one coded record per person. An answer that's unusual but true can be confirmed, with a note. Interviews are kept on disk.
+A TCP server for household surveys. A call center's software sends it a questionnaire, and then each answer as it's entered. It follows the skip rules for each person, flags contradictions and missed questions, reconsiders after every correction, and returns one coded record per person. An answer that's unusual but true can be confirmed, with a note. Interviews are kept on disk until a client deletes them.
 
 ## Running it
     stet build -o tmp/interviews
@@ -67,7 +67,7 @@ You choose the ids of questionnaires, interviews and people: 1 to 64 ASCII chara
 - **`error`** has a `message`, and a `reason` from [src/rejection.stet](src/rejection.stet). Nothing has changed, unless the reason is `unavailable`. Then the change may have been saved, so connect again and ask for the `status`.
 
 ### Questionnaires
-A definition has `questions`, and optionally `checks` and `codes`. [src/sample.tests](src/sample.tests) has a fuller example.
+A definition has `questions`, and optionally `checks` and `codes`. [src/sample.tests](src/sample.tests) has a fuller example. Defining the same questionnaire again does nothing, and a different one under its id is rejected. It can only be deleted once its interviews have been.
 
 - A question has a `name`, and either a `min` and a `max`, or `choices` such as `{"yes":1,"no":2}`. It's asked of each person, unless its `scope` is `"household"`. Its skip rule, `ask_if`, is a condition on earlier questions.
 - A check has a `name`, and a condition called `conflict_if`. It's made for each person if it names a personal question without `member.`, even inside a `count`, and otherwise once. So `count(member.age > age) == 0` is made for each person, and `count(member.age > 17) == 0` is made once. It's hard unless it has `"soft":true`.
@@ -80,7 +80,7 @@ A definition has `questions`, and optionally `checks` and `codes`. [src/sample.t
 | `count(member.age > age) == 0` | Counts the household's members. `member.age` is each member's answer, and `age` is this person's. |
 | `age < 15 or (age < 25 and works is no)` | `and` binds tighter than `or`. |
 
-A comparison or an `is` is undecided while it turns on a missing answer, and so is the whole condition, unless its other parts settle it. `works is skipped` goes by the skip rule of `works` alone, so it doesn't wait for that answer. An undecided check raises nothing, and a question with an undecided skip rule is coded as missing.
+A comparison or an `is` is undecided while it turns on a missing answer, and so is the whole condition, unless its other parts settle it. `works is skipped` goes by the skip rule of `works` alone, so it doesn't wait for that answer. An undecided check raises nothing, and a question with an undecided skip rule is coded as missing. A refused or unknown answer does decide a skip rule, so `age >= 15` then skips its question. To ask it anyway, write `age >= 15 or age is refused`.
 
 Inside a count in a check, a comparison or a test for a choice's label treats a refused or unknown answer as a missing one, whoever's it is. That member may or may not count, so the check is only flagged if it holds either way, and it doesn't hold up a finish while it's undecided. A comparison with a skipped answer in it is still false. A skip rule's count is different: `member.age > 17` doesn't count someone who refused their age.
 
