@@ -9,7 +9,7 @@ import server/scenarios {
 import ./model { Model, Question, Said, Who }
 import ./sample
 import ./survey { pick, Survey }
-import ./survey_model { Expected, Held, Made, place, places, Spot, SurveyModel }
+import ./survey_model { Expected, Held, Made, places, Spot, SurveyModel }
 
 with scenarios
 
@@ -38,8 +38,24 @@ fn with_server(scenario: fn()) {
   })
 }
 
+// The data folder has these files, and the server hasn't been started yet.
+fn with_data(files: [(Str, [u8])], scenario: fn()) {
+  scenarios.run(main, autostart: false, settings: settings, () => {
+    for (name, contents) in files { scenarios.write_file("data/{name}", contents) }
+    scenario()
+  })
+}
+
 fn sign_in(connection: Str) {
   expect send(`{"type":"sign_in","token":"` + token + `"}`, on: connection) == ok
+}
+
+// Cuts the power, which loses whatever wasn't synced, and then starts and signs in again.
+fn restart() {
+  power_loss()
+  scenarios.close("client")
+  start([])
+  sign_in("client")
 }
 
 // Sends a request on the named connection, which stays open. Returns the reply, which is empty if
@@ -60,10 +76,19 @@ fn start_interview(definition: Str, people: Str = `["ann","bo"]`) {
   )
 }
 
-// `value` is JSON. A question for the household has "" as its person.
+// Whatever is for the household has "" as its person.
+fn whose(person: Str) -> Text {
+  if person.is_empty() { "" } else { ",\"person\":\"{person}\"" }
+}
+
+// `value` is JSON.
 fn answer(person: Str, question: Str, value: Str) -> Text {
-  whose = if person.is_empty() { "" } else { ",\"person\":\"{person}\"" }
-  "\{\"type\":\"answer\",\"interview\":\"h\"{whose},\"question\":\"{question}\",\"value\":{value}}"
+  `{"type":"answer","interview":"h"`
+    + "{whose(person)},\"question\":\"{question}\",\"value\":{value}}"
+}
+
+fn clear(person: Str, question: Str) -> Text {
+  `{"type":"clear","interview":"h"` + "{whose(person)},\"question\":\"{question}\"}"
 }
 
 fn is_progress(reply: Str) -> Bool { reply.starts_with(`{"type":"progress",`) }
@@ -77,11 +102,9 @@ fn reason_of(reply: Str) -> Text { json.parse(reply).at("reason").text() }
 test "a questionnaire can be sent again but not changed, even after a power failure" {
   with_server(() => {
     expect send(define("ages", ages)) == ok
-    power_loss()
-    start([])
-    sign_in("later")
-    expect reason_of(send(define("ages", ages.replace("120", "99")), on: "later")) == "exists"
-    expect send(define("ages", ages), on: "later") == ok
+    restart()
+    expect reason_of(send(define("ages", ages.replace("120", "99")))) == "exists"
+    expect send(define("ages", ages)) == ok
   })
 }
 
@@ -181,7 +204,7 @@ test "a finished interview has a record for each person, with the latest answers
       answer("ann", "income", `"refused"`),
       answer("bo", "age", `"unknown"`),
       answer("bo", "income", "7"),
-      `{"type":"clear","interview":"h","person":"bo","question":"income"}`,
+      clear("bo", "income"),
     ] {
       expect is_progress(send(request))
     }
@@ -273,20 +296,20 @@ test "there can be more interviews than the quota of questionnaires" {
 }
 
 // This runs many times, with a crash, a power loss or a disk fault at each write and sync in turn.
-test "whatever fails, a confirmed correction is kept" {
+test "whatever fails, a correction that was acknowledged is kept" {
   with_server(() => {
     start_interview(ages)
     _ = send(answer("ann", "age", "4"))
     reply = simulate(() => send(answer("ann", "age", "45")))
 
     sign_in("later")
-    is_confirmed = is_progress(reply)
+    is_acknowledged = is_progress(reply)
     records = records_in(send(force_finish, on: "later"))
-    expect records.contains(`"age":45}`) or (records.contains(`"age":4}`) and not is_confirmed)
+    expect records.contains(`"age":45}`) or (records.contains(`"age":4}`) and not is_acknowledged)
   })
 }
 
-// The second of these changes nothing, but mustn't be confirmed before the first is on disk.
+// The second of these changes nothing, but mustn't be acknowledged before the first is on disk.
 test "whatever fails, an answer that two clients send at once is kept if either is told so" {
   with_server(() => {
     start_interview(ages)
@@ -294,12 +317,10 @@ test "whatever fails, an answer that two clients send at once is kept if either 
     replies =
       simulate(() => tasks.map_index(2, i => send(answer("ann", "age", "45"), on: "client-{i}")))
 
-    power_loss()
-    start([])
-    sign_in("later")
-    draft = field(send(status, on: "later"), "draft")
-    is_confirmed = replies.any(reply => is_progress(reply))
-    expect draft.contains(`"age":45}`) or (not draft.contains("45") and not is_confirmed)
+    restart()
+    draft = field(send(status), "draft")
+    is_acknowledged = replies.any(reply => is_progress(reply))
+    expect draft.contains(`"age":45}`) or (not draft.contains("45") and not is_acknowledged)
   })
 }
 
@@ -309,16 +330,13 @@ test "whatever fails, records that were handed over never change" {
     _ = send(answer("ann", "age", "4"))
     reply = simulate(() => send(force_finish))
 
-    power_loss()
-    start([])
-    sign_in("later")
-    correction = send(answer("ann", "age", "45"), on: "later")
+    restart()
+    correction = send(answer("ann", "age", "45"))
     if reply.starts_with(`{"type":"records",`) {
       expect reason_of(correction) == "finished"
-      expect send(finish, on: "later") == reply
+      expect send(finish) == reply
     } else {
-      expect records_in(send(force_finish, on: "later")).contains(`"age":45}`)
-        == is_progress(correction)
+      expect records_in(send(force_finish)).contains(`"age":45}`) == is_progress(correction)
     }
   })
 }
@@ -330,10 +348,8 @@ test "the deepest condition is read back after a restart" {
       + ")".repeat(15)
     definition = ages.replace("]", `,{"name":"b","min":0,"max":1,"ask_if":"` + nested + `"}]`)
     expect send(define("deep", definition)) == ok
-    power_loss()
-    start([])
-    sign_in("later")
-    expect send(define("deep", definition), on: "later") == ok
+    restart()
+    expect send(define("deep", definition)) == ok
   })
 }
 
@@ -356,10 +372,8 @@ test "a contradiction is raised once, and withdrawn when it's corrected, even af
     still = send(answer("ann", "years", "25"))
     expect field(still, "raised") == "[]" and field(still, "warnings") == "[{too_long}]"
 
-    power_loss()
-    start([])
-    sign_in("later")
-    corrected = send(answer("ann", "age", "42"), on: "later")
+    restart()
+    corrected = send(answer("ann", "age", "42"))
     expect field(corrected, "withdrawn") == "[{too_long}]" and field(corrected, "warnings") == "[]"
   })
 }
@@ -500,10 +514,8 @@ test "a forced finish says which answers it leaves out, even after a restart" {
     expect field(finished, "warnings") == `[{"type":"missed","question":"age","person":"bo"}]`
     expect finished.contains(`"set_aside":[{"question":"travel"}]`)
 
-    power_loss()
-    start([])
-    sign_in("later")
-    expect send(finish, on: "later") == finished
+    restart()
+    expect send(finish) == finished
   })
 }
 
@@ -528,10 +540,8 @@ test "the status says whether an interview has finished, even after a restart" {
     expect field(send(status), "finished") == "false"
 
     finished = send(force_finish)
-    power_loss()
-    start([])
-    sign_in("later")
-    seen = send(status, on: "later")
+    restart()
+    seen = send(status)
     expect field(seen, "finished") == "true"
     expect field(seen, "draft") == records_in(finished)
     expect field(seen, "warnings") == field(finished, "warnings")
@@ -621,14 +631,6 @@ const old_records: List<(Text, Text)> = [
   ),
 ]
 
-// The server hasn't been started yet.
-fn with_old_data(scenario: fn()) {
-  scenarios.run(main, autostart: false, settings: settings, () => {
-    for (name, contents) in old_files { scenarios.write_file("data/{name}", contents) }
-    scenario()
-  })
-}
-
 fn expect_old_records(on: Str = "client") {
   sign_in(on)
   for (id, records) in old_records {
@@ -644,7 +646,7 @@ fn interviews_with_kept_codes() -> List<Text> {
 }
 
 test "old interviews give the same records, and an open one can be carried on" {
-  with_old_data(() => {
+  with_data(old_files, () => {
     start([])
     expect_old_records()
     expect field(send(status.replace(`"h"`, `"done"`)), "set_aside")
@@ -657,7 +659,7 @@ test "old interviews give the same records, and an open one can be carried on" {
 }
 
 test "old interviews' records are kept before the next upgrade, though nobody asks for them" {
-  with_old_data(() => {
+  with_data(old_files, () => {
     start([])
     power_loss()
     expect interviews_with_kept_codes() == ["done", "forced"]
@@ -665,7 +667,7 @@ test "old interviews' records are kept before the next upgrade, though nobody as
 }
 
 test "whatever fails while old interviews' records are being kept, they end up the same" {
-  with_old_data(() => {
+  with_data(old_files, () => {
     since = checkpoint()
     simulate(() => start([]))
 
@@ -832,11 +834,8 @@ test "a check is hard whether `soft` is false or left out" {
 
 // ## The answers behind a check
 
-// The members that name a check. One for the household has "" as its person.
-fn topic(check: Str, person: Str) -> Text {
-  whose = if person.is_empty() { "" } else { ",\"person\":\"{person}\"" }
-  "\"check\":\"{check}\"{whose}"
-}
+// The members that name a check.
+fn topic(check: Str, person: Str) -> Text { "\"check\":\"{check}\"{whose(person)}" }
 
 fn explain(check: Str, person: Str) -> Text {
   `{"type":"explain","interview":"h",` + topic(check, person) + "}"
@@ -942,16 +941,14 @@ test "a soft conflict that's confirmed lets a call finish, and a hard one can't 
     expect field(finished, "confirmed")
       == `[{"check":"long_week","person":"ann","note":"Two jobs"}]`
 
-    power_loss()
-    start([])
-    sign_in("later")
+    restart()
     for check in ["long_week", "too_long"] {
       for request in [unconfirm(check, "ann"), confirm(check, "ann", "Farm")] {
-        expect reason_of(send(request, on: "later")) == "finished"
+        expect reason_of(send(request)) == "finished"
       }
     }
 
-    expect send(finish, on: "later") == finished
+    expect send(finish) == finished
   })
 }
 
@@ -1009,11 +1006,8 @@ test "a note has 1 to 500 code points, and comes back as it was sent" {
       expect reason_of(send(confirm("long_week", "ann", character.repeat(size)))) == "bad_request"
     }
 
-    power_loss()
-    start([])
-    sign_in("later")
-    expect json.parse(confirmed(on: "later")).root().item(0).at("note").text()
-      == character.repeat(500)
+    restart()
+    expect json.parse(confirmed()).root().item(0).at("note").text() == character.repeat(500)
   })
 }
 
@@ -1032,10 +1026,8 @@ test "whatever fails, a confirmation that was acknowledged is kept" {
     start_long_week()
     reply = simulate(() => send(confirm("long_week", "ann")))
 
-    power_loss()
-    start([])
-    sign_in("later")
-    seen = send(status, on: "later")
+    restart()
+    seen = send(status)
     if field(seen, "confirmed") == "[]" {
       expect not is_progress(reply) and field(seen, "warnings") == "[{long_week}]"
     } else {
@@ -1064,14 +1056,12 @@ test "a confirmation lasts until an answer behind it changes, and doesn't come b
       expect is_quiet(send(request))
     }
 
-    power_loss()
-    start([])
-    sign_in("later")
-    expect confirmed(on: "later") == "[{noted("long_week", "ann")}]"
-    expect field(send(answer("ann", "hours", "95"), on: "later"), "raised") == "[{long_week}]"
-    expect confirmed(on: "later") == "[]"
+    restart()
+    expect confirmed() == "[{noted("long_week", "ann")}]"
+    expect field(send(answer("ann", "hours", "95")), "raised") == "[{long_week}]"
+    expect confirmed() == "[]"
 
-    restored = send(answer("ann", "hours", "90"), on: "later")
+    restored = send(answer("ann", "hours", "90"))
     expect is_quiet(restored) and field(restored, "warnings") == "[{long_week}]"
   })
 }
@@ -1145,7 +1135,7 @@ test "a confirmation stays with its person when someone before them leaves" {
 
 // Ann is 41 and hasn't said whether she works. Bo has no answers, so `childcare` is undecided.
 test "a confirmation goes by the codes behind it, by its counts, and by whether it still holds" {
-  clear_age = `{"type":"clear","interview":"h","person":"ann","question":"age"}`
+  clear_age = clear("ann", "age")
   (condition, request, is_kept, is_raised): (Text, Text, Bool, Bool) = each(
     ("tenure is own or rent > 0", answer("", "rent", "5"), true, false),
     ("tenure is own or works is yes", clear_age, true, false),
@@ -1195,8 +1185,7 @@ const hard_files = embed "hard_data/"
 test "data from before checks could be soft opens, and its checks are hard" {
   conflict = `[{"type":"conflict","check":"long_week","person":"ann"}]`
   records = `[{"person":"ann","codes":{"age":41,"relation":1,"works":1,"hours":90,"years":20}}]`
-  scenarios.run(main, autostart: false, settings: settings, () => {
-    for (name, contents) in hard_files { scenarios.write_file("data/{name}", contents) }
+  with_data(hard_files, () => {
     start([])
     sign_in("client")
     finished = send(finish.replace(`"h"`, `"done"`))
@@ -1257,14 +1246,12 @@ test "copied answers survive a restart and reach the records, and then can't be 
     copied = send(copy_to("bo cy", all_three))
     expect field(copied, "warnings") == "[]" and field(copied, "next") == "[]"
 
-    power_loss()
-    start([])
-    sign_in("later")
+    restart()
     cy = `{"person":"cy","codes":{"tenure":1,"age":9,"language":2,"born":2,"years_here":5}}`
     ann = cy.replace("cy", "ann").replace("9", "41")
     bo = cy.replace("cy", "bo").replace("9", "40")
-    expect records_in(send(finish, on: "later")) == "[{ann},{bo},{cy}]"
-    expect reason_of(send(copy_to("bo cy", all_three), on: "later")) == "finished"
+    expect records_in(send(finish)) == "[{ann},{bo},{cy}]"
+    expect reason_of(send(copy_to("bo cy", all_three))) == "finished"
   })
 }
 
@@ -1401,7 +1388,7 @@ test "a copy goes through if the undecided answer is closed off, cleared or not 
   (change, questions): (Text, Text) = each(
     (answer("ann", "born", `"here"`), "age years_here"),
     (answer("ann", "born", `"refused"`), "age years_here"),
-    (`{"type":"clear","interview":"h","person":"ann","question":"years_here"}`, "age years_here"),
+    (clear("ann", "years_here"), "age years_here"),
     (status, "age"),
   )
   with_server(() => {
@@ -1423,7 +1410,7 @@ test "after the finish, a copy of an undecided answer is rejected as finished" {
 test "a rejected copy names each undecided answer, in whatever order they're listed" {
   with_server(() => {
     start_family(origins.replace(`"french":2}`, `"french":2},"ask_if":"age > 2"`))
-    _ = send(`{"type":"clear","interview":"h","person":"ann","question":"age"}`)
+    _ = send(clear("ann", "age"))
     _ = enter("ann", "language=french years_here=5")
     reply = send(copy_to("bo", each(all_three, "years_here born language")))
     expect field(reply, "message")
@@ -1435,7 +1422,7 @@ test "a rejected copy names each undecided answer, in whatever order they're lis
 test "an answer that's set aside isn't copied, so it can't reach someone else's record" {
   (correction, is_accepted, codes): (Text, Bool, Text) = each(
     (answer("ann", "born", `"here"`), true, "-1, 30, -9"),
-    (`{"type":"clear","interview":"h","person":"ann","question":"born"}`, false, "-9, 30, -9"),
+    (clear("ann", "born"), false, "-9, 30, -9"),
   )
   with_server(() => {
     start_family()
@@ -1501,14 +1488,12 @@ test "whatever fails, a copy and its lapses are kept whole or not at all" {
     _ = send(confirm("newcomer", "bo"))
     reply = simulate(() => send(copy_to("bo cy", all_three)))
 
-    power_loss()
-    start([])
-    sign_in("later")
-    if confirmed(on: "later") == "[]" {
-      expect codes_for(all_three, on: "later") == "2 2 5, 2 2 5, 2 2 5"
+    restart()
+    if confirmed() == "[]" {
+      expect codes_for(all_three) == "2 2 5, 2 2 5, 2 2 5"
     } else {
       expect not is_progress(reply)
-      expect codes_for(all_three, on: "later") == "2 2 5, 1 2 0, -9 -9 -9"
+      expect codes_for(all_three) == "2 2 5, 1 2 0, -9 -9 -9"
     }
   })
 }
@@ -1560,10 +1545,8 @@ fn Step.request(self) -> Text {
       value = if said.number < 0 { "\"{said.name}\"" } else { "{said.code_for(question)}" }
       answer(if question.is_for_household() { "" } else { who.name }, question.name, value)
     }
-    :clear(who, question) => {
-      whose = if question.is_for_household() { "" } else { ",\"person\":\"{who.name}\"" }
-      "\{\"type\":\"clear\",\"interview\":\"h\"{whose},\"question\":\"{question.name}\"}"
-    }
+    :clear(who, question) =>
+      clear(if question.is_for_household() { "" } else { who.name }, question.name)
     :join(who) => roster("add", who.name)
     :leave(who) => roster("remove", who.name)
   }
@@ -1665,7 +1648,7 @@ fn SurveyModel.change_at_random(edit self, edit rng: Rng) -> Text {
     }
     2 => {
       _ = @answers.swap_remove(spot)
-      "\{\"type\":\"clear\",\"interview\":\"h\",{place(spot)}}"
+      clear(spot.1, "q{spot.0}")
     }
     3..=5 if spot.1 != "" and @people.size > 1 => @copy_at_random(edit rng, spot.1)
     else => @answer_at_random(edit rng, spot)

@@ -316,7 +316,7 @@ fn Sheet.record(self, person: Str) -> Text {
 }
 
 // The members that name a spot, in a request or a reply.
-pub fn place(spot: Spot) -> Text { "\"question\":\"q{spot.0}\"{whose(spot.1)}" }
+fn place(spot: Spot) -> Text { "\"question\":\"q{spot.0}\"{whose(spot.1)}" }
 
 pub fn places(spots: [Spot]) -> Text { "[{spots.map(spot => "\{{place(spot)}}").join(",")}]" }
 
