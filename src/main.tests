@@ -7,31 +7,29 @@ import server/scenarios {
   checkpoint, power_loss, send_sigterm, set_disk_fault, start, stored_rows, wait, write_bytes,
 }
 import ./model { Model, Question, Said, Who }
-import ./sample
 import ./survey { pick, Survey }
 import ./survey_model { Expected, Held, Made, places, Spot, SurveyModel }
+import ./scenes/helpers/client {
+  behind, codes_for, confirmed, enter, restart, send, sign_in, start_interview, token,
+}
+import ./scenes/helpers/replies {
+  field, flagged_in, is_progress, is_quiet, ok, reason_of, records_in, set_in,
+}
+import ./scenes/helpers/requests {
+  answer, clear, confirm, copy_to, define, explain, finish, force_finish, noted, roster, status,
+  topic, unconfirm,
+}
+import ./scenes/helpers/surveys {
+  ages, enter_ann_as_worker, homes, jobs, labor, long_week, start_long_week, too_long,
+  with_soft_check,
+}
 
 with scenarios
 
-const token = "0123456789abcdef0123456789abcdef"
-const ok = `{"type":"ok"}`
-const ages = `{"questions":[{"name":"age","min":0,"max":120}]}`
-
-const homes = `
-  {"questions":[
-    {"name":"tenure","scope":"household","choices":{"own":1,"rent":2}},
-    {"name":"age","min":0,"max":120},
-    {"name":"income","min":0,"max":999999}]}
-  `.replace("\n", "")
-const labor = sample.definition.replace("\n", "")
-const too_long = `{"type":"conflict","check":"worked_too_long","person":"ann"}`
-const finish = `{"type":"finish","interview":"h"}`
-const status = `{"type":"status","interview":"h"}`
-const force_finish = `{"type":"finish","interview":"h","force":true}`
-
 const settings: [Str; _] = ["--listen", "127.0.0.1:8090", "TOKENS=center:{token}"]
 
-fn with_server(scenario: fn()) {
+// The server is running, and the connection "client" has signed in.
+pub fn with_server(scenario: fn()) {
   scenarios.run(main, settings: settings, () => {
     sign_in("client")
     scenario()
@@ -39,65 +37,12 @@ fn with_server(scenario: fn()) {
 }
 
 // The data folder has these files, and the server hasn't been started yet.
-fn with_data(files: [(Str, [u8])], scenario: fn()) {
+pub fn with_data(files: [(Str, [u8])], scenario: fn()) {
   scenarios.run(main, autostart: false, settings: settings, () => {
     for (name, contents) in files { scenarios.write_file("data/{name}", contents) }
     scenario()
   })
 }
-
-fn sign_in(connection: Str) {
-  expect send(`{"type":"sign_in","token":"` + token + `"}`, on: connection) == ok
-}
-
-// Cuts the power, which loses whatever wasn't synced, and then starts and signs in again.
-fn restart() {
-  power_loss()
-  scenarios.close("client")
-  start([])
-  sign_in("client")
-}
-
-// Sends a request on the named connection, which stays open. Returns the reply, which is empty if
-// there wasn't one.
-fn send(request: Str, on: Str = "client") -> Text {
-  write_bytes(on, "{request}\n", 10s).bytes().utf8_lossy().trim_end()
-}
-
-fn define(id: Str, definition: Str) -> Text {
-  `{"type":"define","questionnaire":"` + id + `","definition":` + definition + "}"
-}
-
-// Starts the interview "h". `people` is JSON.
-fn start_interview(definition: Str, people: Str = `["ann","bo"]`) {
-  expect send(define("survey", definition)) == ok
-  expect is_progress(
-    send(`{"type":"start","interview":"h","questionnaire":"survey","people":` + people + "}")
-  )
-}
-
-// Whatever is for the household has "" as its person.
-fn whose(person: Str) -> Text {
-  if person.is_empty() { "" } else { ",\"person\":\"{person}\"" }
-}
-
-// `value` is JSON.
-fn answer(person: Str, question: Str, value: Str) -> Text {
-  `{"type":"answer","interview":"h"`
-    + "{whose(person)},\"question\":\"{question}\",\"value\":{value}}"
-}
-
-fn clear(person: Str, question: Str) -> Text {
-  `{"type":"clear","interview":"h"` + "{whose(person)},\"question\":\"{question}\"}"
-}
-
-fn is_progress(reply: Str) -> Bool { reply.starts_with(`{"type":"progress",`) }
-
-fn field(reply: Str, name: Str) -> Text { json.parse(reply).at(name).json() }
-
-fn records_in(reply: Str) -> Text { field(reply, "records") }
-
-fn reason_of(reply: Str) -> Text { json.parse(reply).at("reason").text() }
 
 test "a questionnaire can be sent again but not changed, even after a power failure" {
   with_server(() => {
@@ -353,16 +298,6 @@ test "the deepest condition is read back after a restart" {
   })
 }
 
-fn enter_ann_as_worker() {
-  for request in [
-    answer("", "tenure", "1"),
-    answer("ann", "age", "24"),
-    answer("ann", "works", "1"),
-  ] {
-    expect is_progress(send(request))
-  }
-}
-
 test "a contradiction is raised once, and withdrawn when it's corrected, even after a restart" {
   with_server(() => {
     start_interview(labor)
@@ -462,10 +397,6 @@ test "a rule on whether a question is skipped doesn't wait for that question's a
     bo = `{"person":"bo","codes":{"age":-9,"works":-9,"hours":-9,"grade":-9}}`
     expect records_in(send(force_finish)) == "[{ann},{bo}]"
   })
-}
-
-fn roster(change: Str, person: Str) -> Text {
-  "\{\"type\":\"{change}_person\",\"interview\":\"h\",\"person\":\"{person}\"}"
 }
 
 test "people can join and leave, and their answers and warnings leave with them" {
@@ -695,16 +626,6 @@ const pensions = `
     {"name":"one_head","conflict_if":"count(member.relation is head) != 1"}]}
   `.replace("\n", "")
 
-// Returns the names of the checks that a reply flags.
-fn flagged_in(reply: Str) -> Text {
-  json.parse(reply)
-    .at("warnings")
-    .items()
-    .filter(warning => warning.at("type").text() == "conflict")
-    .map(warning => warning.at("check").text())
-    .join(" ")
-}
-
 test "someone who doesn't give their age may be an adult, so the call can finish" {
   (word, code) = each((`"refused"`, -7), (`"unknown"`, -8))
   no_adult = `[{"type":"conflict","check":"no_adult"}]`
@@ -778,37 +699,6 @@ test "a refusal only leaves open the comparisons and labels that are inside a co
 
 // ## Soft checks
 
-const jobs = `
-  {"questions":[
-    {"name":"age","min":0,"max":120},
-    {"name":"relation","choices":{"head":1,"other":2}},
-    {"name":"works","choices":{"yes":1,"no":2},"ask_if":"age >= 15"},
-    {"name":"hours","min":1,"max":168,"ask_if":"works is yes"},
-    {"name":"years","min":0,"max":100,"ask_if":"works is yes"}],
-   "checks":[
-    {"name":"too_long","conflict_if":"years > age"},
-    {"name":"long_week","conflict_if":"hours > 80","soft":true},
-    {"name":"two_heads","conflict_if":"count(member.relation is head) > 1","soft":true}]}
-  `.replace("\n", "")
-const long_week = `{"type":"conflict","check":"long_week","person":"ann","soft":true}`
-
-// Enters a person's answers, such as "age=41 works=yes". Returns the last reply.
-fn enter(person: Str, answers: Str) -> Text {
-  var reply = ""
-  for given in answers.words() {
-    (question, some(value)) = given.cut('=') else panic("an answer has an =")
-    reply = send(answer(person, question, if value[0].is_digit() { value } else { "\"{value}\"" }))
-    expect is_progress(reply)
-  }
-
-  reply
-}
-
-fn start_long_week() {
-  start_interview(jobs, `["ann"]`)
-  expect field(enter("ann", "age=41 relation=head works=yes hours=90"), "raised") == "[{long_week}]"
-}
-
 test "a soft check's conflict says so wherever it's listed, and holds up a finish" {
   with_server(() => {
     start_long_week()
@@ -833,25 +723,6 @@ test "a check is hard whether `soft` is false or left out" {
 }
 
 // ## The answers behind a check
-
-// The members that name a check.
-fn topic(check: Str, person: Str) -> Text { "\"check\":\"{check}\"{whose(person)}" }
-
-fn explain(check: Str, person: Str) -> Text {
-  `{"type":"explain","interview":"h",` + topic(check, person) + "}"
-}
-
-// Returns a check's explanation, such as "tenure=1 ann.age=40".
-fn behind(check: Str, person: Str) -> Text {
-  json.parse(send(explain(check, person)))
-    .at("answers")
-    .items()
-    .map(item => {
-      whose = if item.at("person").opt_text() is some(id) { "{id}." } else { "" }
-      "{whose}{item.at("question").text()}={item.at("code").int()}"
-    })
-    .join(" ")
-}
 
 test "a check is explained whether it's hard or soft, holds or not, and after the finish" {
   with_server(() => {
@@ -903,25 +774,6 @@ test "a request about a check has to name one that's made" {
 }
 
 // ## Confirmations
-
-// An item of `confirmed`.
-fn noted(check: Str, person: Str, note: Str = "Two jobs") -> Text {
-  "\{{topic(check, person)},\"note\":{json.quote(note)}}"
-}
-
-fn confirm(check: Str, person: Str, note: Str = "Two jobs") -> Text {
-  `{"type":"confirm","interview":"h",` + noted(check, person, note)[1..]
-}
-
-fn unconfirm(check: Str, person: Str) -> Text {
-  `{"type":"unconfirm","interview":"h",` + topic(check, person) + "}"
-}
-
-fn confirmed(on: Str = "client") -> Text { field(send(status, on), "confirmed") }
-
-fn is_quiet(reply: Str) -> Bool {
-  field(reply, "raised") == "[]" and field(reply, "withdrawn") == "[]"
-}
 
 test "a soft conflict that's confirmed lets a call finish, and a hard one can't be confirmed" {
   with_server(() => {
@@ -1100,12 +952,6 @@ test "a confirmed count lapses when anyone's answer to it changes, or anyone joi
   })
 }
 
-// Returns the questionnaire with one more soft check, which comes first.
-fn with_soft_check(definition: Str, name: Str, condition: Str) -> Text {
-  check = "\{\"name\":\"{name}\",\"conflict_if\":\"{condition}\",\"soft\":true},"
-  definition.replace(`"checks":[`, `"checks":[` + check)
-}
-
 test "one person's confirmation lapses when another's answer behind it changes" {
   condition = "count(relation is other and member.relation is head and member.age < age) > 0"
   older = `[{"type":"conflict","check":"older_than_head","person":"bo","soft":true}]`
@@ -1221,22 +1067,6 @@ fn start_family(definition: Str = origins) {
   start_interview(definition, `["ann","bo","cy"]`)
   _ = enter("", "tenure=own")
   for (person, age) in [("ann", 41), ("bo", 40), ("cy", 9)] { _ = enter(person, "age={age}") }
-}
-
-// Each list has spaces between its names.
-fn copy_to(people: Str, questions: Str, from: Str = "ann") -> Text {
-  to = json.encode(people.words().map(word => Text(word)))
-  names = json.encode(questions.words().map(word => Text(word)))
-  "\{\"type\":\"copy\",\"interview\":\"h\",\"from\":\"{from}\",\"to\":{to},\"questions\":{names}}"
-}
-
-// Returns everyone's codes in the draft, such as "2 1, 2 -9" for two people and two questions.
-fn codes_for(questions: Str, on: Str = "client") -> Text {
-  json.parse(send(status, on))
-    .at("draft")
-    .items()
-    .map(record => questions.words().map(name => record.at("codes").at(name).json()).join(" "))
-    .join(", ")
 }
 
 test "copied answers survive a restart and reach the records, and then can't be copied again" {
@@ -1559,10 +1389,6 @@ fn Step.apply(self, edit expected: Model) -> Bool {
     :join(who) => expected.join(who)
     :leave(who) => expected.leave(who)
   }
-}
-
-fn set_in(reply: Str, name: Str) -> Set<Text> {
-  Set.of(json.parse(reply).at(name).items().map(item => item.json()))
 }
 
 test "any run of answers and corrections agrees with a model" (is_primed: Bool, steps: List<Step>) {
