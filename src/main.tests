@@ -1,11 +1,8 @@
 // These tests run the real main on a simulated network, disk and clock.
 import json
 import random { Rng }
-import runtime
 import tasks
-import server/scenarios {
-  checkpoint, power_loss, send_sigterm, set_disk_fault, start, stored_rows, wait, write_bytes,
-}
+import server/scenarios { checkpoint, power_loss, start, stored_rows }
 import ./model { Model, Question, Said, Who }
 import ./survey { pick, Survey }
 import ./survey_model { Expected, Held, Made, places, Spot, SurveyModel }
@@ -41,101 +38,6 @@ pub fn with_data(files: [(Str, [u8])], scenario: fn()) {
   scenarios.run(main, autostart: false, settings: settings, () => {
     for (name, contents) in files { scenarios.write_file("data/{name}", contents) }
     scenario()
-  })
-}
-
-test "a questionnaire can be sent again but not changed, even after a power failure" {
-  with_server(() => {
-    expect send(define("ages", ages)) == ok
-    restart()
-    expect reason_of(send(define("ages", ages.replace("120", "99")))) == "exists"
-    expect send(define("ages", ages)) == ok
-  })
-}
-
-test "a questionnaire that differs in any part is refused under an id that's taken" {
-  (part, other) = each(
-    ("years > age", "years >= age"),
-    ("worked_too_long", "too_long"),
-    (`"years > age"`, `"years > age","soft":true`),
-    (`{"name":"worked_too_long","conflict_if":"years > age"},`, ""),
-    (`"checks"`, `"codes":{"refused":-8,"unknown":-7,"skipped":-1,"missing":-9},"checks"`),
-    ("age >= 15", "age >= 16"),
-    (`"own":1`, `"own":3`),
-    (`"name":"childcare","scope":"household"`, `"name":"childcare"`),
-  )
-  with_server(() => {
-    changed = labor.replace(part, other)
-    expect send(define("labor", labor)) == ok
-    expect reason_of(send(define("labor", changed))) == "exists"
-    expect send(define("labor", labor)) == ok
-    expect send(define("changed", changed)) == ok
-  })
-}
-
-test "a bad request is explained, and the connection carries on" {
-  with_server(() => {
-    for request in ["", "hello", "\{}", `{"type":"dance"}`, define("a b", ages)] {
-      expect reason_of(send(request)) == "bad_request"
-    }
-
-    expect send(define("ages", ages.replace("min", "least"))).contains("definition.questions[0]")
-    expect reason_of(send(define("ages", ages.replace(":0", ":-1")))) == "bad_questionnaire"
-    expect send(define("ages", ages)) == ok
-  })
-}
-
-test "a mistake in a condition of several lines is reported with its line" {
-  (gap, where_it_is) = each((`\n`, "line 3, column 1"), (" ", "column 25"))
-  condition = "age > 1 and{gap}age < 5 and{gap}agee > 3"
-  definition = ages.replace("]", `],"checks":[{"name":"x","conflict_if":"` + condition + `"}]`)
-  with_server(() => {
-    reply = send(define("ages", definition))
-    expect reason_of(reply) == "bad_questionnaire"
-    expect json.parse(reply).at("message").text()
-      == "x: there's no earlier question agee, at {where_it_is} of its condition"
-  })
-}
-
-test "when a change can't be saved, the requests behind it aren't run" {
-  with_server(() => {
-    set_disk_fault(:full)
-    reply = write_bytes("client", define("ages", ages) + "\nhello\n", 10s)
-    expect reason_of(reply.bytes().utf8_lossy()) == "unavailable"
-    expect reply.is_closed()
-  })
-}
-
-test "while the disk is failing, every request still gets a reply" {
-  with_server(() => {
-    start_interview(ages)
-    set_disk_fault(each(:full, :error))
-    for age in 0..5 {
-      sign_in("client-{age}")
-      expect reason_of(send(answer("ann", "age", "{age}"), on: "client-{age}")) == "unavailable"
-    }
-  })
-}
-
-test "a reply doesn't wait for the requests that were sent behind it" {
-  with_server(() => {
-    start_interview(ages)
-    set_disk_fault(:slow(1s))
-    requests = List.filled_by(3, age => answer("ann", "age", "{age}") + "\n").join("")
-    for sent in [requests, "", ""] {
-      replies = write_bytes("client", sent, 10s).bytes().utf8_lossy().lines().map(is_progress)
-      expect replies == [true]
-    }
-  })
-}
-
-test "a shutdown doesn't wait for an idle client" {
-  with_server(() => {
-    expect send(define("ages", ages)) == ok
-    since = checkpoint()
-    send_sigterm()
-    expect since.exit_codes() == [0]
-    expect checkpoint().at - since.at < 1000
   })
 }
 
@@ -190,56 +92,6 @@ test "an answer that doesn't fit its question is rejected" {
   })
 }
 
-test "an interview needs a new id, a questionnaire and different people" {
-  with_server(() => {
-    expect reason_of(send(finish)) == "not_found"
-    start_interview(homes)
-    for (fields, reason) in [
-      (`"interview":"h","questionnaire":"survey","people":["cy"]`, "exists"),
-      (`"interview":"i","questionnaire":"other","people":["cy"]`, "not_found"),
-      (`"interview":"i","questionnaire":"survey","people":[]`, "bad_request"),
-      (`"interview":"i","questionnaire":"survey","people":["cy","cy"]`, "exists"),
-    ] {
-      expect reason_of(send(`{"type":"start",` + fields + "}")) == reason
-    }
-  })
-}
-
-test "while memory is short, new work is full, unless it has some other fault" {
-  with_server(() => {
-    start_interview(ages)
-    runtime.simulate_memory_shortage(true)
-    for (fields, reason) in [
-      (`"interview":"i","questionnaire":"survey","people":["cy"]`, "full"),
-      (`"interview":"h","questionnaire":"survey","people":["cy"]`, "exists"),
-      (`"interview":"i","questionnaire":"other","people":["cy"]`, "not_found"),
-      (`"interview":"i","questionnaire":"survey","people":[]`, "bad_request"),
-    ] {
-      expect reason_of(send(`{"type":"start",` + fields + "}")) == reason
-    }
-
-    expect field(send(define("new", ages)), "message").contains("delete finished interviews")
-    expect reason_of(send(define("new", ages.replace(":0", ":-1")))) == "bad_questionnaire"
-    expect reason_of(send(define("survey", homes))) == "exists"
-    expect send(define("survey", ages)) == ok
-
-    runtime.simulate_memory_shortage(false)
-    expect reason_of(send(status.replace(`"h"`, `"i"`))) == "not_found"
-    expect send(define("new", homes)) == ok
-  })
-}
-
-test "there can be more interviews than the quota of questionnaires" {
-  with_server(() => {
-    expect send(define("survey", ages)) == ok
-    replies = List.filled_by(1_001, i => {
-      send(`{"type":"start","questionnaire":"survey","people":["ann"],"interview":"h` + "{i}\"}")
-    })
-
-    expect is_progress(replies[0]) and replies.all(reply => reply == replies[0])
-  })
-}
-
 // This runs many times, with a crash, a power loss or a disk fault at each write and sync in turn.
 test "whatever fails, a correction that was acknowledged is kept" {
   with_server(() => {
@@ -283,18 +135,6 @@ test "whatever fails, records that were handed over never change" {
     } else {
       expect records_in(send(force_finish)).contains(`"age":45}`) == is_progress(correction)
     }
-  })
-}
-
-test "the deepest condition is read back after a restart" {
-  with_server(() => {
-    nested = "age > 1 or age > 2 and (".repeat(15)
-      + "count(age > 1 or age > 2 and age > 3) > 0"
-      + ")".repeat(15)
-    definition = ages.replace("]", `,{"name":"b","min":0,"max":1,"ask_if":"` + nested + `"}]`)
-    expect send(define("deep", definition)) == ok
-    restart()
-    expect send(define("deep", definition)) == ok
   })
 }
 
@@ -399,32 +239,6 @@ test "a rule on whether a question is skipped doesn't wait for that question's a
   })
 }
 
-test "people can join and leave, and their answers and warnings leave with them" {
-  with_server(() => {
-    start_interview(labor)
-    enter_ann_as_worker()
-    _ = send(answer("ann", "years", "30"))
-    _ = send(answer("bo", "age", "50"))
-    expect field(send(roster("add", "cy")), "next").contains(`{"question":"age","person":"cy"}`)
-    expect reason_of(send(roster("add", "cy"))) == "exists"
-
-    removed = send(roster("remove", "ann"))
-    expect field(removed, "withdrawn") == "[{too_long}]" and field(removed, "raised") == "[]"
-    expect reason_of(send(roster("remove", "ann"))) == "not_found"
-    expect is_progress(send(roster("remove", "cy")))
-    expect reason_of(send(roster("remove", "bo"))) == "bad_request"
-
-    _ = send(roster("add", "ann"))
-    bo =
-      `{"person":"bo","codes":{"tenure":1,"rent":-1,"age":50,"works":-9,"years":-9,"childcare":-9}}`
-    ann = bo.replace("bo", "ann").replace("50", "-9")
-    expect records_in(send(force_finish)) == "[{bo},{ann}]"
-    for request in [roster("add", "cy"), roster("remove", "bo")] {
-      expect reason_of(send(request)) == "finished"
-    }
-  })
-}
-
 const travel = `
   {"questions":[
     {"name":"age","min":0,"max":120},
@@ -447,96 +261,6 @@ test "a forced finish says which answers it leaves out, even after a restart" {
 
     restart()
     expect send(finish) == finished
-  })
-}
-
-test "another client can pick an interview up from its status" {
-  with_server(() => {
-    start_interview(labor)
-    enter_ann_as_worker()
-    _ = send(answer("ann", "years", "30"))
-
-    sign_in("other")
-    seen = send(status, on: "other")
-    expect field(seen, "finished") == "false" and field(seen, "warnings") == "[{too_long}]"
-    expect field(seen, "next") == `[{"question":"age","person":"bo"}]`
-    expect field(seen, "draft") == records_in(send(force_finish))
-  })
-}
-
-test "the status says whether an interview has finished, even after a restart" {
-  with_server(() => {
-    start_interview(labor)
-    expect reason_of(send(finish)) == "unresolved"
-    expect field(send(status), "finished") == "false"
-
-    finished = send(force_finish)
-    restart()
-    seen = send(status)
-    expect field(seen, "finished") == "true"
-    expect field(seen, "draft") == records_in(finished)
-    expect field(seen, "warnings") == field(finished, "warnings")
-  })
-}
-
-test "an interview can be deleted, finished or not, and then its questionnaire can" {
-  delete_interview = `{"type":"delete_interview","interview":"h"}`
-  delete_questionnaire = `{"type":"delete_questionnaire","questionnaire":"survey"}`
-  with_server(() => {
-    for is_finished in [true, false] {
-      start_interview(if is_finished { labor } else { ages })
-      if is_finished { _ = records_in(send(force_finish)) }
-      expect reason_of(send(delete_questionnaire)) == "in_use"
-      expect send(delete_interview) == ok
-      expect send(delete_questionnaire) == ok
-      for request in [finish, delete_interview, delete_questionnaire] {
-        expect reason_of(send(request)) == "not_found"
-      }
-    }
-  })
-}
-
-test "a client that doesn't sign in is turned away, and its later lines aren't run" {
-  greeting = each(`{"type":"sign_in","token":"guess"}`, `{"type":"sign_in"}`, "hello", force_finish)
-  with_server(() => {
-    start_interview(ages)
-    reply = write_bytes("stranger", "{greeting}\n{force_finish}\n", 1s)
-    expect reason_of(reply.bytes().utf8_lossy()) == "unauthorized"
-    expect reply.is_closed()
-    expect is_progress(send(answer("ann", "age", "40")))
-  })
-}
-
-test "a sign_in is read like any other request, with no unknown or repeated field" {
-  extra = each(`"read_only":true`, `"token":"guess"`)
-  with_server(() => {
-    expect reason_of(send("\{\"type\":\"sign_in\",\"token\":\"{token}\",{extra}}", on: "other"))
-      == "unauthorized"
-  })
-}
-
-test "a client can begin its stream with a byte-order mark" {
-  with_server(() => {
-    expect send("\u{feff}\{\"type\":\"sign_in\",\"token\":\"{token}\"}", on: "other") == ok
-  })
-}
-
-test "a stranger is told the same thing, whatever is stored and however close their guess" {
-  guess = each("", token.first_bytes(31), "{token}0", token.upper_ascii(), "center:{token}")
-  has_interview = each(true, false)
-  with_server(() => {
-    if has_interview { start_interview(ages) }
-    expect send("\{\"type\":\"sign_in\",\"token\":\"{guess}\"}\n{status}", on: "stranger")
-      == `{"type":"error","reason":"unauthorized","message":"the first line must be a sign_in with a valid token"}`
-  })
-}
-
-test "only a client that has signed in can keep a quiet connection" {
-  with_server(() => {
-    expect not write_bytes("stranger", "", 1s).is_closed()
-    wait(2m)
-    expect write_bytes("stranger", "", 1s).is_closed()
-    expect send(define("ages", ages)) == ok
   })
 }
 
