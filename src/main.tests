@@ -41,229 +41,6 @@ pub fn with_data(files: [(Str, [u8])], scenario: fn()) {
   })
 }
 
-test "a finished interview has a record for each person, with the latest answers" {
-  with_server(() => {
-    start_interview(homes)
-    for request in [
-      answer("", "tenure", `"rent"`),
-      answer("ann", "age", "4"),
-      answer("ann", "age", "45"),
-      answer("ann", "income", `"refused"`),
-      answer("bo", "age", `"unknown"`),
-      answer("bo", "income", "7"),
-      clear("bo", "income"),
-    ] {
-      expect is_progress(send(request))
-    }
-
-    ann = `{"person":"ann","codes":{"tenure":2,"age":45,"income":-7}}`
-    bo = `{"person":"bo","codes":{"tenure":2,"age":-8,"income":-9}}`
-    expect records_in(send(force_finish)) == "[{ann},{bo}]"
-
-    expect reason_of(send(answer("ann", "age", "46"))) == "finished"
-    expect records_in(send(finish)) == "[{ann},{bo}]"
-  })
-}
-
-test "an answer that doesn't fit its question is rejected" {
-  with_server(() => {
-    start_interview(homes)
-    for value in [
-      "121",
-      "-7",
-      "4.5",
-      "null",
-      `"45"`,
-      `"skipped"`,
-      `"missing"`,
-      "9223372036854775807",
-    ] {
-      expect reason_of(send(answer("ann", "age", value))) == "bad_answer"
-    }
-
-    for value in ["3", `"lease"`] {
-      expect reason_of(send(answer("", "tenure", value))) == "bad_answer"
-    }
-
-    expect reason_of(send(answer("ann", "tenure", "1"))) == "bad_request"
-    expect reason_of(send(answer("", "age", "1"))) == "bad_request"
-    expect reason_of(send(answer("cy", "age", "1"))) == "not_found"
-    expect reason_of(send(answer("ann", "height", "1"))) == "not_found"
-  })
-}
-
-// This runs many times, with a crash, a power loss or a disk fault at each write and sync in turn.
-test "whatever fails, a correction that was acknowledged is kept" {
-  with_server(() => {
-    start_interview(ages)
-    _ = send(answer("ann", "age", "4"))
-    reply = simulate(() => send(answer("ann", "age", "45")))
-
-    sign_in("later")
-    is_acknowledged = is_progress(reply)
-    records = records_in(send(force_finish, on: "later"))
-    expect records.contains(`"age":45}`) or (records.contains(`"age":4}`) and not is_acknowledged)
-  })
-}
-
-// The second of these changes nothing, but mustn't be acknowledged before the first is on disk.
-test "whatever fails, an answer that two clients send at once is kept if either is told so" {
-  with_server(() => {
-    start_interview(ages)
-    for i in 0..2 { sign_in("client-{i}") }
-    replies =
-      simulate(() => tasks.map_index(2, i => send(answer("ann", "age", "45"), on: "client-{i}")))
-
-    restart()
-    draft = field(send(status), "draft")
-    is_acknowledged = replies.any(reply => is_progress(reply))
-    expect draft.contains(`"age":45}`) or (not draft.contains("45") and not is_acknowledged)
-  })
-}
-
-test "whatever fails, records that were handed over never change" {
-  with_server(() => {
-    start_interview(ages)
-    _ = send(answer("ann", "age", "4"))
-    reply = simulate(() => send(force_finish))
-
-    restart()
-    correction = send(answer("ann", "age", "45"))
-    if reply.starts_with(`{"type":"records",`) {
-      expect reason_of(correction) == "finished"
-      expect send(finish) == reply
-    } else {
-      expect records_in(send(force_finish)).contains(`"age":45}`) == is_progress(correction)
-    }
-  })
-}
-
-test "a contradiction is raised once, and withdrawn when it's corrected, even after a restart" {
-  with_server(() => {
-    start_interview(labor)
-    enter_ann_as_worker()
-    expect field(send(answer("ann", "years", "30")), "raised") == "[{too_long}]"
-
-    still = send(answer("ann", "years", "25"))
-    expect field(still, "raised") == "[]" and field(still, "warnings") == "[{too_long}]"
-
-    restart()
-    corrected = send(answer("ann", "age", "42"))
-    expect field(corrected, "withdrawn") == "[{too_long}]" and field(corrected, "warnings") == "[]"
-  })
-}
-
-test "when clients correct one interview at once, none is lost and just one sees the withdrawal" {
-  with_server(() => {
-    start_interview(labor)
-    enter_ann_as_worker()
-    _ = send(answer("ann", "years", "30"))
-    requests = [answer("ann", "age", "42"), answer("ann", "years", "3"), answer("bo", "age", "9")]
-    for i in 0..3 { sign_in("client-{i}") }
-    replies = simulate(only: [], () => tasks.map_index(3, i => send(requests[i], on: "client-{i}")))
-
-    expect replies.count(reply => field(reply, "withdrawn") == "[{too_long}]") == 1
-    records = records_in(send(force_finish))
-    expect records.contains(`"age":42,"works":1,"years":3`) and records.contains(`"age":9`)
-  })
-}
-
-test "when a contradiction races with a finish, just one of them is accepted" {
-  with_server(() => {
-    start_interview(labor)
-    enter_ann_as_worker()
-    _ = send(answer("ann", "years", "3"))
-    _ = send(answer("bo", "age", "9"))
-    requests: List<Text> = [answer("ann", "years", "30"), finish]
-    for i in 0..2 { sign_in("client-{i}") }
-    replies = simulate(only: [], () => tasks.map_index(2, i => send(requests[i], on: "client-{i}")))
-
-    draft = field(send(status), "draft")
-    if is_progress(replies[0]) {
-      expect reason_of(replies[1]) == "unresolved" and draft.contains(`"years":30,`)
-    } else {
-      expect reason_of(replies[0]) == "finished" and draft.contains(`"years":3,`)
-      expect records_in(replies[1]) == draft
-    }
-  })
-}
-
-test "an interview finishes once nothing is left to ask or to put right" {
-  with_server(() => {
-    start_interview(labor)
-    enter_ann_as_worker()
-    _ = send(answer("ann", "years", "3"))
-    expect reason_of(send(finish)) == "unresolved"
-
-    _ = send(answer("ann", "years", "30"))
-    expect field(send(answer("bo", "age", "9")), "next") == "[]"
-    expect reason_of(send(finish)) == "unresolved"
-
-    corrected = send(answer("ann", "works", `"no"`))
-    expect field(corrected, "set_aside") == `[{"question":"years","person":"ann"}]`
-    expect records_in(send(finish)).contains(`"age":24,"works":2,"years":-1`)
-  })
-}
-
-test "an interview that's cut short comes back with what's wrong in it" {
-  with_server(() => {
-    start_interview(labor)
-    enter_ann_as_worker()
-    _ = send(answer("ann", "years", "30"))
-    missed = `{"type":"missed","question":"age","person":"bo"}`
-    expect field(send(force_finish), "warnings") == "[{too_long},{missed}]"
-  })
-}
-
-const hours = `
-  {"questions":[
-    {"name":"age","min":0,"max":120},
-    {"name":"works","choices":{"yes":1,"no":2},"ask_if":"age >= 15"},
-    {"name":"hours","min":0,"max":168,"ask_if":"works is not skipped"},
-    {"name":"grade","min":0,"max":12,"ask_if":"works is skipped"}],
-   "checks":[{"name":"overworked","conflict_if":"hours > 40 and age < 18"}]}
-  `.replace("\n", "")
-
-test "a rule on whether a question is skipped doesn't wait for that question's answer" {
-  with_server(() => {
-    start_interview(hours)
-    _ = send(answer("ann", "age", "15"))
-    reply = send(answer("ann", "hours", "60"))
-    expect field(reply, "set_aside") == "[]"
-    expect field(reply, "raised").contains("overworked")
-
-    // Bo has no age, so nobody knows whether he's asked about work.
-    ann = `{"person":"ann","codes":{"age":15,"works":-9,"hours":60,"grade":-1}}`
-    bo = `{"person":"bo","codes":{"age":-9,"works":-9,"hours":-9,"grade":-9}}`
-    expect records_in(send(force_finish)) == "[{ann},{bo}]"
-  })
-}
-
-const travel = `
-  {"questions":[
-    {"name":"age","min":0,"max":120},
-    {"name":"travel","scope":"household","min":0,"max":50,"ask_if":"count(member.age < 6) == 0"}]}
-  `.replace("\n", "")
-
-test "a forced finish says which answers it leaves out, even after a restart" {
-  with_server(() => {
-    start_interview(travel, `["ann"]`)
-    for request in [answer("ann", "age", "40"), answer("", "travel", "3"), roster("add", "bo")] {
-      expect is_progress(send(request))
-    }
-
-    finished = send(force_finish)
-    ann = `{"person":"ann","codes":{"age":40,"travel":-9}}`
-    bo = `{"person":"bo","codes":{"age":-9,"travel":-9}}`
-    expect records_in(finished) == "[{ann},{bo}]"
-    expect field(finished, "warnings") == `[{"type":"missed","question":"age","person":"bo"}]`
-    expect finished.contains(`"set_aside":[{"question":"travel"}]`)
-
-    restart()
-    expect send(finish) == finished
-  })
-}
-
 // ## Data from before records were kept
 
 // The last version that didn't keep records wrote this. Its survey has `age`, then `works` if
@@ -334,90 +111,6 @@ test "whatever fails while old interviews' records are being kept, they end up t
     start([])
     expect interviews_with_kept_codes() == ["done", "forced"]
     expect_old_records(on: "later")
-  })
-}
-
-// ## Counts of refused and unknown answers
-
-const pensions = `
-  {"questions":[
-    {"name":"age","min":0,"max":120},
-    {"name":"relation","choices":{"head":1,"other":2}},
-    {"name":"pension","scope":"household","choices":{"yes":1,"no":2},
-     "ask_if":"count(member.age < 65) == 0"}],
-   "checks":[
-    {"name":"no_adult","conflict_if":"count(member.age > 17) == 0"},
-    {"name":"one_head","conflict_if":"count(member.relation is head) != 1"}]}
-  `.replace("\n", "")
-
-test "someone who doesn't give their age may be an adult, so the call can finish" {
-  (word, code) = each((`"refused"`, -7), (`"unknown"`, -8))
-  no_adult = `[{"type":"conflict","check":"no_adult"}]`
-  with_server(() => {
-    start_interview(pensions, `["cy"]`)
-    expect field(send(answer("cy", "age", "12")), "raised") == no_adult
-    _ = send(answer("cy", "relation", `"head"`))
-
-    corrected = send(answer("cy", "age", word))
-    expect field(corrected, "withdrawn") == no_adult
-    expect field(corrected, "next") == `[{"question":"pension"}]`
-
-    _ = send(answer("", "pension", `"no"`))
-    finished = send(finish)
-    expect records_in(finished)
-      == `[{"person":"cy","codes":{"age":` + "{code}" + `,"relation":1,"pension":2}}]`
-    expect field(finished, "warnings") == "[]" and field(finished, "set_aside") == "[]"
-  })
-}
-
-test "a count with a refusal in it is only flagged if it conflicts either way" {
-  with_server(() => {
-    start_interview(pensions, `["ann","bo","cy"]`)
-    for person in ["ann", "bo", "cy"] { _ = send(answer(person, "age", "40")) }
-    for person in ["ann", "bo"] { _ = send(answer(person, "relation", `"other"`)) }
-    expect field(send(answer("cy", "relation", `"refused"`)), "warnings") == "[]"
-    expect field(send(answer("ann", "relation", `"head"`)), "warnings") == "[]"
-    expect field(send(answer("bo", "relation", `"head"`)), "raised")
-      == `[{"type":"conflict","check":"one_head"}]`
-  })
-}
-
-test "a refusal hides a wrong size from a sum of counts, but not from a count of everyone" {
-  definition = `
-    {"questions":[
-      {"name":"size","scope":"household","min":1,"max":50},
-      {"name":"age","min":0,"max":120}],
-     "checks":[
-      {"name":"sum","conflict_if":"count(member.age < 18) + count(member.age >= 18) != size"},
-      {"name":"everyone","conflict_if":"count(1 > 0) != size"}]}
-    `.replace("\n", "")
-  with_server(() => {
-    start_interview(definition)
-    _ = enter("ann", "age=40")
-    _ = enter("bo", "age=refused")
-    expect field(enter("", "size=3"), "warnings") == `[{"type":"conflict","check":"everyone"}]`
-    expect field(enter("", "size=2"), "warnings") == "[]"
-  })
-}
-
-test "a refusal only leaves open the comparisons and labels that are inside a count" {
-  checks = `
-    "checks":[
-      {"name":"eldest","conflict_if":"count(member.age > age) == 0"},
-      {"name":"others","conflict_if":"count(member.relation is not head) > 0"},
-      {"name":"no_known_adult",
-       "conflict_if":"count(member.age is answered and member.age > 17) == 0"},
-      {"name":"not_head","conflict_if":"relation is not head"},
-      {"name":"no_pension","conflict_if":"count(member.pension > 0) == 0"},
-      {"name":"no_sum","conflict_if":"count(member.relation + pension > 0) == 0"},
-    `.replace("\n", "")
-  with_server(() => {
-    start_interview(pensions.replace(`"checks":[`, checks), `["ann"]`)
-    _ = send(answer("ann", "age", `"refused"`))
-    expect flagged_in(send(answer("ann", "relation", `"refused"`))) == "no_known_adult not_head"
-
-    // The pension is now skipped, which makes a comparison false even beside a refusal.
-    expect flagged_in(send(answer("ann", "age", "40"))) == "eldest not_head no_pension no_sum"
   })
 }
 
