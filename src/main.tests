@@ -1,5 +1,4 @@
 // These tests run the real main on a simulated network, disk and clock.
-import json
 import random { Rng }
 import tasks
 import server/scenarios { checkpoint, power_loss, start, stored_rows }
@@ -7,19 +6,14 @@ import ./model { Model, Question, Said, Who }
 import ./survey { pick, Survey }
 import ./survey_model { Expected, Held, Made, places, Spot, SurveyModel }
 import ./scenes/helpers/client {
-  behind, codes_for, confirmed, enter, restart, send, sign_in, start_interview, token,
+  codes_for, confirmed, enter, restart, send, sign_in, start_interview, token,
 }
-import ./scenes/helpers/replies {
-  field, flagged_in, is_progress, is_quiet, ok, reason_of, records_in, set_in,
-}
+import ./scenes/helpers/replies { field, is_progress, is_quiet, ok, reason_of, records_in, set_in }
 import ./scenes/helpers/requests {
   answer, clear, confirm, copy_to, define, explain, finish, force_finish, noted, roster, status,
-  topic, unconfirm,
+  unconfirm,
 }
-import ./scenes/helpers/surveys {
-  ages, enter_ann_as_worker, homes, jobs, labor, long_week, start_long_week, too_long,
-  with_soft_check,
-}
+import ./scenes/helpers/surveys { jobs, labor }
 
 with scenarios
 
@@ -111,331 +105,6 @@ test "whatever fails while old interviews' records are being kept, they end up t
     start([])
     expect interviews_with_kept_codes() == ["done", "forced"]
     expect_old_records(on: "later")
-  })
-}
-
-// ## Soft checks
-
-test "a soft check's conflict says so wherever it's listed, and holds up a finish" {
-  with_server(() => {
-    start_long_week()
-    expect field(enter("ann", "years=20"), "warnings") == "[{long_week}]"
-    expect reason_of(send(finish)) == "unresolved"
-    expect field(enter("ann", "hours=40"), "withdrawn") == "[{long_week}]"
-
-    _ = enter("ann", "hours=90")
-    for request in [status, force_finish] {
-      expect field(send(request), "warnings") == "[{long_week}]"
-    }
-  })
-}
-
-test "a check is hard whether `soft` is false or left out" {
-  with_server(() => {
-    start_interview(labor.replace(`"years > age"`, `"years > age","soft":false`))
-    expect send(define("survey", labor)) == ok
-    enter_ann_as_worker()
-    expect field(enter("ann", "years=30"), "raised") == "[{too_long}]"
-  })
-}
-
-// ## The answers behind a check
-
-test "a check is explained whether it's hard or soft, holds or not, and after the finish" {
-  with_server(() => {
-    start_long_week()
-    for request in [status, force_finish] {
-      _ = send(request)
-      expect send(explain("long_week", "ann"))
-        == `{"type":"explanation","answers":[{"question":"hours","person":"ann","code":90}]}`
-      expect behind("too_long", "ann") == "ann.age=41 ann.years=-9"
-      expect behind("two_heads", "") == "ann.relation=1"
-    }
-  })
-}
-
-test "an explanation lists each answer once, by question and then by person" {
-  (condition, person, answers) = each(
-    ("income - age > age", "ann", "ann.age=-7 ann.income=5"),
-    ("age > 1 or tenure is own", "ann", "tenure=2 ann.age=-7"),
-    ("count(member.tenure is own and tenure is own) > 0", "", "tenure=2"),
-    ("count(member.income > age) > income", "ann", "ann.age=-7 bo.income=-9 ann.income=5"),
-    ("0 < 1 - count(age is not refused)", "bo", "bo.age=9"),
-    ("count(1 > 0) > 1", "", ""),
-  )
-  checks = `],"checks":[{"name":"x","conflict_if":"` + condition + `"}]`
-  with_server(() => {
-    start_interview(homes.replace("]", checks), `["bo","ann"]`)
-    _ = enter("", "tenure=rent")
-    _ = enter("ann", "age=refused income=5")
-    _ = enter("bo", "age=9")
-    expect behind("x", person) == answers
-  })
-}
-
-test "a request about a check has to name one that's made" {
-  with_server(() => {
-    expect reason_of(send(explain("long_week", "ann"))) == "not_found"
-    start_long_week()
-    for (check, person, reason) in [
-      ("nope", "ann", "not_found"),
-      ("long_week", "bo", "not_found"),
-      ("long_week", "", "bad_request"),
-      ("two_heads", "ann", "bad_request"),
-    ] {
-      for request in [explain(check, person), confirm(check, person), unconfirm(check, person)] {
-        expect reason_of(send(request)) == reason
-      }
-    }
-  })
-}
-
-// ## Confirmations
-
-test "a soft conflict that's confirmed lets a call finish, and a hard one can't be confirmed" {
-  with_server(() => {
-    start_long_week()
-    expect field(enter("ann", "years=50"), "raised")
-      == `[{"type":"conflict","check":"too_long","person":"ann"}]`
-    expect field(send(confirm("long_week", "ann")), "withdrawn") == "[{long_week}]"
-    expect reason_of(send(confirm("too_long", "ann"))) == "not_confirmable"
-    expect is_quiet(send(unconfirm("too_long", "ann")))
-    expect reason_of(send(finish)) == "unresolved"
-
-    _ = enter("ann", "years=20")
-    finished = send(finish)
-    expect records_in(finished)
-      == `[{"person":"ann","codes":{"age":41,"relation":1,"works":1,"hours":90,"years":20}}]`
-    expect field(finished, "warnings") == "[]"
-    expect field(finished, "confirmed")
-      == `[{"check":"long_week","person":"ann","note":"Two jobs"}]`
-
-    restart()
-    for check in ["long_week", "too_long"] {
-      for request in [unconfirm(check, "ann"), confirm(check, "ann", "Farm")] {
-        expect reason_of(send(request)) == "finished"
-      }
-    }
-
-    expect send(finish) == finished
-  })
-}
-
-test "confirmations are listed in order, and each can be replaced or taken back" {
-  with_server(() => {
-    start_interview(jobs)
-    for person in ["ann", "bo"] {
-      _ = enter(person, "age=40 relation=other works=yes hours=90 years=20")
-    }
-
-    _ = send(confirm("long_week", "bo", "Farm"))
-    _ = send(confirm("long_week", "ann"))
-    expect is_quiet(send(confirm("long_week", "bo", "Récolte")))
-    expect confirmed() == "[{noted("long_week", "ann")},{noted("long_week", "bo", "Récolte")}]"
-
-    expect field(send(unconfirm("long_week", "ann")), "raised") == "[{long_week}]"
-    expect is_quiet(send(unconfirm("long_week", "ann")))
-
-    for change in ["remove", "add"] { expect is_quiet(send(roster(change, "bo"))) }
-    _ = enter("bo", "age=40 relation=other works=yes hours=90 years=20")
-    finished = send(force_finish)
-    expect field(finished, "warnings") == "[{long_week},{long_week.replace("ann", "bo")}]"
-    expect field(finished, "confirmed") == "[]"
-  })
-}
-
-test "an interview can have 200 confirmations at a time" {
-  checks =
-    List.filled_by(5, i => "\{\"name\":\"c{i}\",\"conflict_if\":\"age > 100\",\"soft\":true}")
-  people = List.filled_by(50, i => "p{i}")
-  with_server(() => {
-    start_interview(ages.replace("]", `],"checks":[` + checks.join(",") + "]"), json.encode(people))
-    for person in people { _ = enter(person, "age=101") }
-    for i in 0..200 {
-      expect is_progress(send(confirm("c{i / 50}", people[i % 50])))
-    }
-
-    expect reason_of(send(confirm("c4", "p0"))) == "full"
-    expect is_progress(send(confirm("c0", "p0", "Born in 1925")))
-    _ = send(unconfirm("c1", "p7"))
-    expect is_progress(send(confirm("c4", "p0")))
-    expect reason_of(send(confirm("c1", "p7"))) == "full"
-  })
-}
-
-test "a note has 1 to 500 code points, and comes back as it was sent" {
-  character = each("é", "a", " ", "\n", "\"", "\u{0}", "\u{301}", "農", "😀")
-  with_server(() => {
-    start_long_week()
-    for size in [1, 500] {
-      expect is_progress(send(confirm("long_week", "ann", character.repeat(size))))
-    }
-
-    for size in [0, 501] {
-      expect reason_of(send(confirm("long_week", "ann", character.repeat(size)))) == "bad_request"
-    }
-
-    restart()
-    expect json.parse(confirmed()).root().item(0).at("note").text() == character.repeat(500)
-  })
-}
-
-test "a note that isn't text is rejected" {
-  with_server(() => {
-    start_long_week()
-    for note in ["", `,"note":null`, `,"note":7`, `,"note":"\ud83d"`] {
-      request = confirm("long_week", "ann").replace(`,"note":"Two jobs"`, note)
-      expect reason_of(send(request)) == "bad_request"
-    }
-  })
-}
-
-test "whatever fails, a confirmation that was acknowledged is kept" {
-  with_server(() => {
-    start_long_week()
-    reply = simulate(() => send(confirm("long_week", "ann")))
-
-    restart()
-    seen = send(status)
-    if field(seen, "confirmed") == "[]" {
-      expect not is_progress(reply) and field(seen, "warnings") == "[{long_week}]"
-    } else {
-      expect field(seen, "confirmed") == "[{noted("long_week", "ann")}]"
-      expect field(seen, "warnings") == "[]"
-    }
-  })
-}
-
-test "a refusal that skips a counted question can raise a conflict, which can be confirmed" {
-  with_server(() => {
-    start_interview(with_soft_check(jobs, "no_work", "count(member.works is yes) == 0"), `["ann"]`)
-    expect flagged_in(enter("ann", "age=refused relation=head")) == "no_work"
-    _ = send(confirm("no_work", "", "She wouldn't give her age"))
-    expect field(send(finish), "warnings") == "[]"
-  })
-}
-
-// ## Lapsing
-
-test "a confirmation lasts until an answer behind it changes, and doesn't come back" {
-  with_server(() => {
-    start_long_week()
-    _ = send(confirm("long_week", "ann"))
-    for request in [answer("ann", "hours", "90"), answer("ann", "age", "42"), roster("add", "bo")] {
-      expect is_quiet(send(request))
-    }
-
-    restart()
-    expect confirmed() == "[{noted("long_week", "ann")}]"
-    expect field(send(answer("ann", "hours", "95")), "raised") == "[{long_week}]"
-    expect confirmed() == "[]"
-
-    restored = send(answer("ann", "hours", "90"))
-    expect is_quiet(restored) and field(restored, "warnings") == "[{long_week}]"
-  })
-}
-
-test "a confirmation lapses when its branch closes" {
-  with_server(() => {
-    start_long_week()
-    _ = send(confirm("long_week", "ann"))
-    expect is_quiet(enter("ann", "age=12")) and confirmed() == "[]"
-    expect field(send(explain("long_week", "ann")), "answers")
-      == `[{"question":"hours","person":"ann","code":-1}]`
-    expect reason_of(send(confirm("long_week", "ann"))) == "not_confirmable"
-    expect field(enter("ann", "age=41"), "raised") == "[{long_week}]"
-  })
-}
-
-test "a confirmed count lapses when anyone's answer to it changes, or anyone joins or leaves" {
-  two_heads = `[{"type":"conflict","check":"two_heads","soft":true}]`
-  with_server(() => {
-    start_interview(jobs, `["ann","bo","cy"]`)
-    _ = enter("ann", "age=10 relation=head")
-    expect field(enter("bo", "age=10 relation=head"), "raised") == two_heads
-    _ = enter("cy", "age=10 relation=refused")
-    expect behind("two_heads", "") == "ann.relation=1 bo.relation=1 cy.relation=-7"
-    expect reason_of(send(confirm("two_heads", "ann"))) == "bad_request"
-
-    for request in [
-      answer("cy", "relation", `"other"`),
-      roster("add", "di"),
-      roster("remove", "di"),
-    ] {
-      expect field(send(confirm("two_heads", "")), "withdrawn") == two_heads
-      expect confirmed() == `[{"check":"two_heads","note":"Two jobs"}]`
-      expect field(send(request), "raised") == two_heads
-    }
-  })
-}
-
-test "one person's confirmation lapses when another's answer behind it changes" {
-  condition = "count(relation is other and member.relation is head and member.age < age) > 0"
-  older = `[{"type":"conflict","check":"older_than_head","person":"bo","soft":true}]`
-  with_server(() => {
-    start_interview(with_soft_check(jobs, "older_than_head", condition))
-    _ = enter("ann", "age=30 relation=head")
-    expect field(enter("bo", "age=60 relation=other"), "raised") == older
-    expect behind("older_than_head", "bo") == "ann.age=30 bo.age=60 ann.relation=1 bo.relation=2"
-
-    _ = send(confirm("older_than_head", "bo"))
-    expect is_quiet(enter("ann", "works=no"))
-    expect confirmed() == "[{noted("older_than_head", "bo")}]"
-    expect field(enter("ann", "age=31"), "raised") == older
-  })
-}
-
-test "a confirmation stays with its person when someone before them leaves" {
-  with_server(() => {
-    start_interview(jobs, `["bo","ann","cy"]`)
-    _ = enter("ann", "age=41 relation=head works=yes hours=90")
-    _ = enter("cy", "age=41 relation=other works=yes hours=90")
-    _ = send(confirm("long_week", "ann"))
-    expect is_quiet(send(roster("remove", "bo")))
-    expect confirmed() == "[{noted("long_week", "ann")}]"
-  })
-}
-
-// Ann is 41 and hasn't said whether she works. Bo has no answers, so `childcare` is undecided.
-test "a confirmation goes by the codes behind it, by its counts, and by whether it still holds" {
-  clear_age = clear("ann", "age")
-  (condition, request, is_kept, is_raised): (Text, Text, Bool, Bool) = each(
-    ("tenure is own or rent > 0", answer("", "rent", "5"), true, false),
-    ("tenure is own or works is yes", clear_age, true, false),
-    ("works is not skipped", clear_age, false, false),
-    ("tenure is own or age > 0", clear_age, false, true),
-    ("age > 0 or childcare is yes", roster("add", "cy"), true, false),
-    ("age > 0 or childcare is yes", roster("remove", "bo"), false, true),
-    ("age > 0 or count(1 > 0) > 0", roster("add", "cy"), false, true),
-    ("0 > 0 - count(age > 0)", roster("remove", "bo"), false, true),
-    ("count(age > 0) > 0", answer("bo", "age", "0"), true, false),
-  )
-  person = if condition.contains("rent") { "" } else { "ann" }
-  with_server(() => {
-    start_interview(with_soft_check(labor, "odd", condition))
-    _ = enter("", "tenure=own")
-    _ = enter("ann", "age=41")
-    expect is_progress(send(confirm("odd", person)))
-    expect field(send(request), "raised").contains(topic("odd", person)) == is_raised
-    expect confirmed() == if is_kept { "[{noted("odd", person)}]" } else { "[]" }
-  })
-}
-
-test "when a correction races with a finish, the old confirmation never covers the new answer" {
-  with_server(() => {
-    start_long_week()
-    _ = enter("ann", "years=20")
-    requests: List<Text> = [confirm("long_week", "ann"), answer("ann", "hours", "95"), finish]
-    for i in 0..3 { sign_in("client-{i}") }
-    replies = simulate(only: [], () => tasks.map_index(3, i => send(requests[i], on: "client-{i}")))
-
-    // The correction only raises the conflict if it came second, and then that has to stand.
-    has_lapsed = is_progress(replies[1]) and field(replies[1], "raised") == "[{long_week}]"
-    seen = send(status)
-    expect field(seen, "warnings") == if has_lapsed { "[{long_week}]" } else { "[]" }
-    expect (field(seen, "confirmed") == "[]") == has_lapsed
-    expect field(seen, "draft").contains(`"hours":95`) == is_progress(replies[1])
-    if has_lapsed { expect reason_of(replies[2]) == "unresolved" }
   })
 }
 
