@@ -182,7 +182,7 @@ Most rules are proved of the one step that does the work, which leaves two gaps:
 - That a `copy` is rejected for an empty list, a repeated name or a `to` that has `from` in it, which is done as it's read. Also that a crash leaves all of a copy or none.
 - The length of a note, and that it comes back as it was sent.
 - That a questionnaire is the same when it's read back from disk. What's proved about a check that's made once, and about the records of an unforced finish, is for a questionnaire as `define` makes it.
-- That data from before records were stored opens, and that the server stores the same records for all of its finished interviews as it starts. src/old_data has a sample. So does src/hard_data, for data from before checks could be soft.
+- That data from before records were stored opens, and that the server stores the same records for all of its finished interviews as it starts. src/scenes/old_data has a sample. So does src/scenes/hard_data, for data from before checks could be soft.
 - The order of the items in `warnings`, `next`, `set_aside`, `confirmed` and `codes`, and the `reason` of each error.
 - Everything under Memory, and that a request gets its reply or `unavailable` when memory is short.
 - That acknowledged answers, confirmations and finished records survive crashes and disk faults, that a reply doesn't wait for later requests, and what happens when clients act at once.
