@@ -1,17 +1,17 @@
 // Checks the built server on data that it had more memory for when it was written.
 import tasks
 import ./harness {
-  about, Client, costly_lines, kind_of, large_definition, request, every_request, roster, insist,
-  kill, numbered, ok, plain_questions, start_server,
+  about, Client, costly_lines, define, delete_questionnaire, every_request, insist, kill, kind_of,
+  large_definition, numbered, ok, plain_questions, promptly, roster, start, start_server,
 }
 
 fn main() {
   roomy = start_server()
   var client = Client()
-  insist(client.define("large", plain_questions(1_000)) == ok, "it's defined")
+  insist(client.send(define("large", plain_questions(1_000))) == ok, "it's defined")
   records = tasks.map(numbered("h", 18), id => {
     var caller = Client()
-    _ = caller.start(id, "large", numbered("p", 50))
+    _ = caller.send(start(id, "large", numbered("p", 50)))
     caller.complete(id, 1_000, 50)
   })
 
@@ -40,13 +40,12 @@ fn main() {
 
 fn check_records(records: [Text]) {
   var client = Client()
-  began = Clock.monotonic()
-  for at, id in numbered("h", 18) {
-    client.insist_on("status", about("status", id))
-    insist(client.send_line(about("finish", id)) == records[at], "{id} has its records")
-  }
-
-  insist(Clock.monotonic() - began < 5s, "nobody waits")
+  promptly("fetching all the records", () => {
+    for at, id in numbered("h", 18) {
+      client.insist_on("status", about("status", id))
+      insist(client.send(about("finish", id)) == records[at], "{id} has its records")
+    }
+  })
 }
 
 // A request that fits beside the data is carried out, and never waits on an idle server.
@@ -58,22 +57,16 @@ fn check_every_request() {
     (about("finish", "h0"), "records"),
   ]
 
-  for (line, kind) in requests {
-    began = Clock.monotonic()
-    client.insist_on(kind, line)
-    insist(Clock.monotonic() - began < 5s, "{line.first_bytes(80)} doesn't wait")
-  }
+  for (line, kind) in requests { promptly(line, () => client.insist_on(kind, line)) }
 }
 
 // A request that doesn't fit is told so at once.
 fn check_too_little_memory() {
   for (line, expected) in every_request("open") + costly_lines() {
     var client = Client()
-    began = Clock.monotonic()
-    reply = kind_of(client.send_line(line))
+    reply = kind_of(promptly(line, () => client.send(line)))
     is_turned_away = reply == "unavailable" or (expected == "ok" and reply == "full")
     insist(reply == expected or is_turned_away, "{line.first_bytes(80)} gets a reply")
-    insist(Clock.monotonic() - began < 5s, "{line.first_bytes(80)} doesn't wait")
   }
 }
 
@@ -87,7 +80,7 @@ fn check_overfull() {
   server = start_server("256M", "overfull")
   for (id, expected) in [("b0", "ok"), ("new", "full")] {
     client = Client()
-    reply = kind_of(client.send_line(large_definition(id)))
+    reply = kind_of(client.send(large_definition(id)))
     insist(reply == expected or reply == "unavailable", "defining {id} gets a reply")
   }
 
@@ -98,10 +91,10 @@ fn check_overfull() {
     _ = tasks.sleep(50ms)
   }
 
-  slowly = kind_of(client.send_line(""))
+  slowly = kind_of(client.send(""))
   insist(slowly == "ok" or slowly == "unavailable", "a slow sender gets a reply")
 
   client = Client()
-  client.insist_on("ok", request("delete_questionnaire", `"questionnaire":"b1"`))
+  client.insist_on("ok", delete_questionnaire("b1"))
   kill(server)
 }

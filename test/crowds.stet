@@ -1,7 +1,7 @@
 // Checks that each of many clients gets its reply, when there's only memory for a few at a time.
 import ./harness {
-  about, Client, costly_lines, large_definition, request, topic, every_request, roster, insist,
-  kill, numbered, ok, plain_questions, send_at_once, start_server,
+  about, Client, confirm, costly_lines, define, every_request, insist, kill, large_definition,
+  numbered, ok, plain_questions, roster, send_at_once, start, start_server,
 }
 
 fn main() {
@@ -18,8 +18,8 @@ fn main() {
 
 fn check_fetches() {
   var client = Client()
-  insist(client.define("large", plain_questions(1_000)) == ok, "it's defined")
-  _ = client.start("done", "large", numbered("p", 50))
+  insist(client.send(define("large", plain_questions(1_000))) == ok, "it's defined")
+  _ = client.send(start("done", "large", numbered("p", 50)))
   _ = client.complete("done", 1_000, 50)
   for (count, kind, expected) in [
     (60, "status", "status"),
@@ -41,8 +41,7 @@ fn check_every_request() {
   }
 
   // Each of these changes what the replies behind it in the queue will take.
-  confirms = numbered("p", 50)
-    .map(person => request("confirm", "{topic("open", person, "odd")},\"note\":\"True\""))
+  confirms = numbered("p", 50).map(person => confirm("open", person, "odd", "True"))
   insist(send_at_once(confirms).all(reply => reply == "progress"), "all get progress for confirm")
   for kind in ["remove_person", "add_person"] {
     replies = send_at_once(numbered("p", 50)[1..].map(person => roster(kind, "open", person)))

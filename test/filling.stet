@@ -1,7 +1,7 @@
 // Checks that the built server turns new work away while it can still finish and return the rest.
 import ./harness {
-  about, Client, fill, insist, kill, kind_of, large_definition, numbered, ok, plain_questions,
-  start_server,
+  about, Client, define, fill, insist, kill, kind_of, large_definition, numbered, ok,
+  plain_questions, promptly, start, start_server,
 }
 
 fn main() {
@@ -12,7 +12,7 @@ fn main() {
 
 // Returns the reply to the `start` if that's refused, and otherwise the records.
 fn interview(edit client: Client, id: Str, questions: Size, people: Size) -> Text {
-  started = client.start(id, "survey", numbered("p", people))
+  started = client.send(start(id, "survey", numbered("p", people)))
   if kind_of(started) == "progress" { client.complete(id, questions, people) } else { started }
 }
 
@@ -20,26 +20,29 @@ fn check_open_calls() {
   server = start_server("64M", "calls")
   var client = Client()
   six = numbered("p", 6)
-  insist(client.define("survey", plain_questions(100)) == ok, "it's defined")
-  for id in numbered("open", 20) { _ = client.start(id, "survey", six) }
+  insist(client.send(define("survey", plain_questions(100))) == ok, "it's defined")
+  for id in numbered("open", 20) { _ = client.send(start(id, "survey", six)) }
   count = fill(i => interview(edit client, "h{i}", 100, 6))
   insist(count >= 800, "800 fit, and not just {count}")
 
   client.insist_on("not_found", about("status", "h{count}"))
-  insist(kind_of(client.start("h0", "survey", six)) == "exists", "a taken id is the reason")
-  insist(client.define("survey", plain_questions(100)) == ok, "it can be defined again")
+  insist(kind_of(client.send(start("h0", "survey", six))) == "exists", "a taken id is the reason")
+  insist(client.send(define("survey", plain_questions(100))) == ok, "it can be defined again")
   for id in numbered("open", 20) { _ = client.complete(id, 100, 6) }
 
   // Deleting every other one frees hardly a page.
   for i in 0..count by 2 { client.insist_on("ok", about("delete_interview", "h{i}")) }
-  insist(kind_of(client.start("h{count}", "survey", six)) == "progress", "deleting makes room")
+  insist(
+    kind_of(client.send(start("h{count}", "survey", six))) == "progress",
+    "deleting makes room",
+  )
   kill(server)
 }
 
 fn check_largest_records() {
   first = start_server("128M", "largest")
   var client = Client()
-  insist(client.define("survey", plain_questions(1_000)) == ok, "it's defined")
+  insist(client.send(define("survey", plain_questions(1_000))) == ok, "it's defined")
   count = fill(i => interview(edit client, "h{i}", 1_000, 50))
   insist(count >= 4, "4 fit, and not just {count}")
   check_records(count)
@@ -54,9 +57,8 @@ fn check_records(count: Size) {
   var client = Client()
   for id in numbered("h", count) {
     for kind in ["status", "finish"] {
-      began = Clock.monotonic()
-      insist(client.send_line(about(kind, id)).count(":1") == 50_000, "{kind} has {id}'s records")
-      insist(Clock.monotonic() - began < 5s, "{kind} doesn't wait")
+      reply = promptly(kind, () => client.send(about(kind, id)))
+      insist(reply.count(":1") == 50_000, "{kind} has {id}'s records")
     }
   }
 }
@@ -64,7 +66,7 @@ fn check_records(count: Size) {
 fn check_definitions() {
   server = start_server("256M", "definitions")
   var client = Client()
-  _ = fill(i => client.send_line(large_definition("b{i}")))
+  _ = fill(i => client.send(large_definition("b{i}")))
   client.insist_on("ok", large_definition("b0"))
   client.insist_on("full", large_definition("new"))
   kill(server)

@@ -1,8 +1,8 @@
 // Checks the limit that README.md gives. Whatever has filled the server, the open calls can add a
 // tenth of its memory, and the largest records can be fetched, before a restart and after it.
 import ./harness {
-  about, Client, fill, household, insist, kill, kind_of, long_name, numbered, ok, plain_questions,
-  question, request, rule, start_server, topic,
+  about, answer, Client, confirm, define, fill, force_finish, household, insist, kill, kind_of,
+  long_id, long_name, numbered, ok, plain_questions, question, rule, soft_rule, start, start_server,
 }
 
 // A list or a map takes the most for its size just after it has doubled, hence 33, 65 and 513.
@@ -22,53 +22,54 @@ fn main() {
 fn check(filler: Filler) {
   first = start_server("64M", filler.data)
   var client = Client()
-  soft = Text(`{"name":"odd","conflict_if":"q0 > 1","soft":true}`)
-  insist(client.define("survey", plain_questions(65), [soft]) == ok, "it's defined")
+  soft = soft_rule("odd", "q0 > 1")
+  insist(client.send(define("survey", plain_questions(65), [soft])) == ok, "it's defined")
 
   // Their 94,250 answers come to a tenth of 64 MB.
   open = numbered("open", 29)
-  for id in open { _ = client.start(id, "survey", numbered("p", 50)) }
+  for id in open { _ = client.send(start(id, "survey", numbered("p", 50))) }
 
   // Every question is missed, so the reply takes nearly all of its estimate.
-  _ = client.define("gaps", List.filled_by(300, i => question(long_name("q", i))))
-  _ = client.start("gaps", "gaps", household())
-  records = client.send("finish", `"interview":"gaps","force":true`)
+  _ = client.send(define("gaps", List.filled_by(300, i => question(long_name("q", i)))))
+  _ = client.send(start("gaps", "gaps", household()))
+  records = client.send(force_finish("gaps"))
   insist(kind_of(records) == "records", "the largest interview finishes")
 
-  count = fill(i => add(edit client, filler, "{i}".pad_end(64, '_')))
+  count = fill(i => add(edit client, filler, long_id(i)))
   insist(count > 1, "there's room for some {filler.name}")
   for id in open[..15] { _ = client.complete(id, 65, 50) }
-  insist(client.send_line(about("finish", "gaps")) == records, "{filler.name} leave room to fetch")
+  insist(client.send(about("finish", "gaps")) == records, "{filler.name} leave room to fetch")
   kill(first)
 
   second = start_server("64M", filler.data)
   client = Client()
   for id in open[15..] { _ = client.complete(id, 65, 50) }
-  insist(client.send_line(about("finish", "gaps")) == records, "they still do after a restart")
+  insist(client.send(about("finish", "gaps")) == records, "they still do after a restart")
   kill(second)
 }
 
 // Returns the reply to the `start` or the `define`.
 fn add(edit client: Client, filler: Filler, id: Str) -> Text {
   match filler {
-    :empty_calls => client.start(id, "survey", numbered("p", 3))
+    :empty_calls => client.send(start(id, "survey", numbered("p", 3)))
     :answers | :notes => {
-      started = client.start(id, "survey", numbered("p", 33))
+      started = client.send(start(id, "survey", numbered("p", 33)))
       if kind_of(started) != "progress" { return started }
       if filler is :notes { confirm_all(edit client, id) } else { _ = client.complete(id, 65, 33) }
       started
     }
-    :questions => client.define(id, List.filled_by(513, i => question(long_name("q", i))))
+    :questions => client.send(define(id, List.filled_by(513, i => question(long_name("q", i)))))
     :choices => {
       choices = List.filled_by(65, i => "\"{long_name("c", i)}\":{i}").join(",")
-      client.define(
-        id,
-        numbered("q", 65).map(name => "\{\"name\":\"{name}\",\"choices\":\{{choices}}}"),
+      client.send(
+        define(id, numbered("q", 65).map(name => "\{\"name\":\"{name}\",\"choices\":\{{choices}}}"))
       )
     }
     :conditions => {
       nested = "{"(q0 is refused or ".repeat(15)}q0 > 0{")".repeat(15)}"
-      client.define(id, plain_questions(1), numbered("c", 129).map(name => rule(name, nested)))
+      client.send(
+        define(id, plain_questions(1), numbered("c", 129).map(name => rule(name, nested)))
+      )
     }
   }
 }
@@ -76,10 +77,7 @@ fn add(edit client: Client, filler: Filler, id: Str) -> Text {
 fn confirm_all(edit client: Client, id: Str) {
   note = "\u{1F4DE}".repeat(500)
   for person in numbered("p", 33) {
-    _ = client.answer(id, person, "q0", 2)
-    client.insist_on(
-      "progress",
-      request("confirm", "{topic(id, person, "odd")},\"note\":\"{note}\""),
-    )
+    _ = client.send(answer(id, person, "q0", "2"))
+    client.insist_on("progress", confirm(id, person, "odd", note))
   }
 }

@@ -1,11 +1,10 @@
 // Checks the built server for what a simulation can't show: real sockets, many clients, the
 // largest sizes, and a kill. It starts in an empty folder, with PROGRAM and PORT set.
-import exec
-import json
 import tasks
 import ./harness {
-  Client, definition, household, insist, is_error, long_id, long_name, ok, place, question, request,
-  rule, size_of, start_server, topic,
+  about, answer, clear, Client, confirm, copy_to_all, define, delete_questionnaire, explain,
+  force_finish, household, insist, kill, kind_of, long_id, long_name, numbered, ok, question,
+  roster, rule, size_of, soft_rule, start, start_server, stops_cleanly, unconfirm,
 }
 
 const max_line_size = 1 << 20
@@ -18,31 +17,40 @@ fn main() {
   records = finish_largest_interview()
   confirmed = confirm_the_most()
   copied = copy_the_most()
-  _ = exec.stop(first, :kill, 10s)
+  kill(first)
 
   second = start_server(memory: "256M")
   var client = Client()
-  insist(client.send("finish", `"interview":"big"`) == records, "the records survive a kill")
-  insist(client.send("status", `"interview":"odd"`) == confirmed, "so do the confirmations")
-  insist(client.send("status", `"interview":"same"`) == copied, "so do the copied answers")
+  insist(client.send(about("finish", "big")) == records, "the records survive a kill")
+  insist(client.send(about("status", "odd")) == confirmed, "so do the confirmations")
+  insist(client.send(about("status", "same")) == copied, "so do the copied answers")
   check_large_replies_at_once()
-  insist(client.send("delete_interview", `"interview":"big"`) == ok, "the interview is deleted")
-  insist(client.send("delete_questionnaire", `"questionnaire":"big"`) == ok, "so is its survey")
-  insist(exec.stop(second, :term, 10s) is :exited(0), "the server stops cleanly")
+  insist(client.send(about("delete_interview", "big")) == ok, "the interview is deleted")
+  insist(client.send(delete_questionnaire("big")) == ok, "so is its survey")
+  insist(stops_cleanly(second), "the server stops cleanly")
 }
 
 fn check_many_clients() {
   _ = tasks.map_index(100, i => {
     var client = Client()
     questions: List<Text> = [question("age"), question("years")]
-    insist(client.define("work", questions, [rule("long", "years > age")]) == ok, "it's defined")
+    insist(
+      client.send(define("work", questions, [rule("long", "years > age")])) == ok,
+      "it's defined",
+    )
 
     id = "call-{i}"
-    _ = client.start(id, "work", ["ann"])
-    _ = client.answer(id, "ann", "age", i)
-    insist(size_of(client.answer(id, "ann", "years", 100), "raised") == 1, "a warning is raised")
-    insist(size_of(client.answer(id, "ann", "years", 0), "withdrawn") == 1, "it's withdrawn")
-    records = client.send("finish", "\"interview\":\"{id}\"")
+    _ = client.send(start(id, "work", ["ann"]))
+    _ = client.send(answer(id, "ann", "age", "{i}"))
+    insist(
+      size_of(client.send(answer(id, "ann", "years", "100")), "raised") == 1,
+      "a warning is raised",
+    )
+    insist(
+      size_of(client.send(answer(id, "ann", "years", "0")), "withdrawn") == 1,
+      "it's withdrawn",
+    )
+    records = client.send(about("finish", id))
     insist(records.contains("\{\"age\":{i},\"years\":0}"), "each call has its own answers")
   })
 }
@@ -50,11 +58,11 @@ fn check_many_clients() {
 fn check_longest_line() {
   choices = List.filled_by(1_000, i => "\"{long_name("choice", i)}\":{i}").join(",")
   questions = List.filled_by(25, i => "\{\"name\":\"q{i}\",\"choices\":\{{choices}}}")
-  longest = definition("choices", questions).pad_end(max_line_size)
+  longest = define("choices", questions).pad_end(max_line_size)
 
   var client = Client()
-  insist(client.send_line(longest) == ok, "the longest line is accepted")
-  insist(is_error(client.send_line("{longest} "), "bad_request"), "a longer one isn't")
+  insist(client.send(longest) == ok, "the longest line is accepted")
+  insist(kind_of(client.send("{longest} ")) == "bad_request", "a longer one isn't")
 }
 
 // Each check costs 50 terms, and is evaluated for each of 50 people.
@@ -62,13 +70,13 @@ fn check_costliest_counts() {
   checks = List.filled_by(1_000, i => rule("c{i}", "count(member.age is refused) > age"))
   var client = Client()
   insist(
-    is_error(client.define("counts", [question("age")], checks), "bad_questionnaire"),
+    kind_of(client.send(define("counts", [question("age")], checks))) == "bad_questionnaire",
     "51,000 terms are too many",
   )
-  insist(client.define("counts", [question("age")], checks[..980]) == ok, "49,980 aren't")
-  _ = client.start("counts", "counts", household())
-  _ = client.answer("counts", long_id(0), "age", 0)
-  refusal = client.send("answer", "{place("counts", long_id(1), "age")},\"value\":\"refused\"")
+  insist(client.send(define("counts", [question("age")], checks[..980])) == ok, "49,980 aren't")
+  _ = client.send(start("counts", "counts", household()))
+  _ = client.send(answer("counts", long_id(0), "age", "0"))
+  refusal = client.send(answer("counts", long_id(1), "age", `"refused"`))
   insist(size_of(refusal, "raised") == 980, "every check is made")
 }
 
@@ -79,22 +87,26 @@ fn finish_largest_interview() -> Text {
   checks = List.filled_by(1_000, i => rule(long_name("c", i), condition))
 
   var client = Client()
-  insist(client.define("big", questions, checks) == ok, "the largest questionnaire is accepted")
-  _ = client.start("big", "big", household())
-  for person in household() { _ = client.answer("big", person, "last", 1) }
+  insist(
+    client.send(define("big", questions, checks)) == ok,
+    "the largest questionnaire is accepted",
+  )
+  _ = client.send(start("big", "big", household()))
+  for person in household() { _ = client.send(answer("big", person, "last", "1")) }
 
   all_warnings = 50 * (999 + 1_000)
-  status = client.send("status", `"interview":"big"`)
+  status = client.send(about("status", "big"))
   insist(size_of(status, "warnings") == all_warnings, "everything is flagged")
-  insist(is_error(client.send("add_person", `"interview":"big","person":"x"`), "full"), "it's full")
+  insist(kind_of(client.send(roster("add_person", "big", "x"))) == "full", "it's full")
 
-  cleared = client.send("clear", place("big", long_id(0), "last"))
+  cleared = client.send(clear("big", long_id(0), "last"))
   insist(size_of(cleared, "withdrawn") == 999 + 1_000, "a person's warnings are withdrawn")
-  member = "\"interview\":\"big\",\"person\":\"{long_id(0)}\""
-  insist(size_of(client.send("remove_person", member), "next") == 49, "a person leaves")
-  insist(size_of(client.send("add_person", member), "next") == 50, "a person joins")
+  left = client.send(roster("remove_person", "big", long_id(0)))
+  insist(size_of(left, "next") == 49, "a person leaves")
+  joined = client.send(roster("add_person", "big", long_id(0)))
+  insist(size_of(joined, "next") == 50, "a person joins")
 
-  records = client.send("finish", `"interview":"big","force":true`)
+  records = client.send(force_finish("big"))
   insist(size_of(records, "records") == 50, "there's a record for each person")
   records
 }
@@ -110,36 +122,31 @@ fn confirm_the_most() -> Text {
     "age > 1",
     "age > 2",
   ]
-  checks = List.filled_by(4, i => rule("c{i}", conditions[i]).replace("}", `,"soft":true}`))
+  checks = List.filled_by(4, i => soft_rule("c{i}", conditions[i]))
 
   var client = Client()
-  _ = client.define("odd", [question("age")] + names.map(name => question(name)), checks)
-  _ = client.start("odd", "odd", household())
-  for person in household() { _ = client.answer("odd", person, "age", 101) }
+  _ = client.send(define("odd", [question("age")] + names.map(name => question(name)), checks))
+  _ = client.send(start("odd", "odd", household()))
+  for person in household() { _ = client.send(answer("odd", person, "age", "101")) }
 
-  note = json.quote("\u{1}".repeat(500))
+  note = "\u{1}".repeat(500)
   for check in reverse 0..4 {
     for person in household() {
-      reply = client.send("confirm", "{topic("odd", person, "c{check}")},\"note\":{note}")
+      reply = client.send(confirm("odd", person, "c{check}", note))
       insist(size_of(reply, "withdrawn") == 1, "a conflict is confirmed")
     }
   }
 
-  explanation = client.send("explain", topic("odd", long_id(0), "c0"))
+  explanation = client.send(explain("odd", long_id(0), "c0"))
   insist(size_of(explanation, "answers") == 1 + 990 * 50, "every answer is listed")
-  insist(size_of(client.send("status", `"interview":"odd"`), "confirmed") == 200, "all are kept")
+  insist(size_of(client.send(about("status", "odd")), "confirmed") == 200, "all are kept")
   insist(
-    size_of(client.answer("odd", long_id(49), names[989], 1), "raised") == 989 + 50,
+    size_of(client.send(answer("odd", long_id(49), names[989], "1")), "raised") == 989 + 50,
     "50 lapse",
   )
-  unconfirmed = client.send("unconfirm", topic("odd", long_id(0), "c3"))
+  unconfirmed = client.send(unconfirm("odd", long_id(0), "c3"))
   insist(size_of(unconfirmed, "raised") == 1, "one is taken back")
-  client.send("status", `"interview":"odd"`)
-}
-
-fn copy_request(interview: Str, to: List<Text>, names: List<Text>) -> Text {
-  lists = "\"to\":{json.encode(to)},\"questions\":{json.encode(names)}"
-  request("copy", "\"interview\":\"{interview}\",\"from\":\"{long_id(0)}\",{lists}")
+  client.send(about("status", "odd"))
 }
 
 // One person's answers to every question are copied to everyone else, which fails every check for
@@ -148,27 +155,30 @@ fn copy_the_most() -> Text {
   names = List.filled_by(999, i => long_name("q", i)) + ["last"]
   condition = List.filled_by(25, _ => "last > 0").join(" and ")
   checks = List.filled_by(1_000, i => rule(long_name("c", i), condition))
-  others = copy household()[1..]
 
   var client = Client()
-  insist(client.define("same", names.map(name => question(name)), checks) == ok, "it's defined")
+  insist(
+    client.send(define("same", names.map(name => question(name)), checks)) == ok,
+    "it's defined",
+  )
 
   // The others join last, since a thousand replies about all of them would take minutes.
-  _ = client.start("same", "same", [long_id(0)])
-  for name in names { _ = client.answer("same", long_id(0), name, 999_999_999_999) }
-  for person in others {
-    _ = client.send("add_person", "\"interview\":\"same\",\"person\":\"{person}\"")
+  _ = client.send(start("same", "same", [long_id(0)]))
+  for name in names {
+    _ = client.send(answer("same", long_id(0), name, "999999999999"))
   }
 
-  strangers = List.filled_by(100_000, i => "p{i}")
-  for longest in [copy_request("same", strangers, names), copy_request("same", others, strangers)] {
-    insist(is_error(client.send_line(longest), "not_found"), "a list that fills the line is read")
-  }
+  for person in household()[1..] { _ = client.send(roster("add_person", "same", person)) }
 
-  copied = client.send_line(copy_request("same", others, names))
+  // A list that fills the line is still read.
+  strangers = numbered("p", 100_000)
+  client.insist_on("not_found", copy_to_all("same", names, [long_id(0)] + strangers))
+  client.insist_on("not_found", copy_to_all("same", strangers, household()))
+
+  copied = client.send(copy_to_all("same", names, household()))
   insist(size_of(copied, "next") == 0, "nothing is left to ask")
   insist(size_of(copied, "raised") == 49 * 1_000, "everyone's answers are checked")
-  status = client.send("status", `"interview":"same"`)
+  status = client.send(about("status", "same"))
   insist(status.count(":999999999999") == 50 * 1_000, "everyone has every answer")
   status
 }
@@ -176,11 +186,11 @@ fn copy_the_most() -> Text {
 // There's only memory for a few of these replies at a time, so the rest have to wait their turn.
 fn check_large_replies_at_once() {
   var first = Client()
-  _ = first.define("crowd", List.filled_by(1_000, i => question(long_name("q", i))))
-  _ = first.start("crowd", "crowd", household())
-  _ = first.send("finish", `"interview":"crowd","force":true`)
-  ask = request("status", `"interview":"crowd"`)
-  status = first.send_line(ask)
+  _ = first.send(define("crowd", List.filled_by(1_000, i => question(long_name("q", i)))))
+  _ = first.send(start("crowd", "crowd", household()))
+  _ = first.send(force_finish("crowd"))
+  ask = about("status", "crowd")
+  status = first.send(ask)
   insist(size_of(status, "draft") == 50, "there's a status")
 
   var clients = List.filled_by(20, _ => Client())
