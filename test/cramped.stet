@@ -1,9 +1,12 @@
 // Checks the built server on data that it had more memory for when it was written.
 import tasks
-import ./harness {
-  about, Client, costly_lines, define, delete_questionnaire, every_request, insist, kill, kind_of,
-  large_definition, numbered, ok, plain_questions, promptly, roster, start, start_server,
+import ./helpers/client { Client, kind_of, ok }
+import ./helpers/expectations { insist, promptly }
+import ./helpers/requests { about, define, delete_questionnaire, roster, start }
+import ./helpers/samples {
+  complete, costly_lines, every_request, large_definition, numbered, open_large, plain_questions,
 }
+import ./helpers/server { kill, start_server }
 
 fn main() {
   roomy = start_server()
@@ -12,10 +15,10 @@ fn main() {
   records = tasks.map(numbered("h", 18), id => {
     var caller = Client()
     _ = caller.send(start(id, "large", numbered("p", 50)))
-    caller.complete(id, 1_000, 50)
+    complete(edit caller, id, 1_000, 50)
   })
 
-  client.open_large("open")
+  open_large(edit client, "open")
   kill(roomy)
 
   // The estimate for one of these replies is more than the data leaves, though it does fit.

@@ -1,8 +1,11 @@
 // Checks that each of many clients gets its reply, when there's only memory for a few at a time.
-import ./harness {
-  about, Client, confirm, costly_lines, define, every_request, insist, kill, large_definition,
-  numbered, ok, plain_questions, roster, send_at_once, start, start_server,
+import ./helpers/client { Client, ok, send_at_once }
+import ./helpers/expectations { insist }
+import ./helpers/requests { about, confirm, define, roster, start }
+import ./helpers/samples {
+  complete, costly_lines, every_request, large_definition, numbered, open_large, plain_questions,
 }
+import ./helpers/server { kill, start_server }
 
 fn main() {
   server = start_server("256M")
@@ -20,7 +23,7 @@ fn check_fetches() {
   var client = Client()
   insist(client.send(define("large", plain_questions(1_000))) == ok, "it's defined")
   _ = client.send(start("done", "large", numbered("p", 50)))
-  _ = client.complete("done", 1_000, 50)
+  _ = complete(edit client, "done", 1_000, 50)
   for (count, kind, expected) in [
     (60, "status", "status"),
     (100, "status", "status"),
@@ -34,7 +37,7 @@ fn check_fetches() {
 // Whatever a crowd asks about the largest interview, each of them is told what one alone would be.
 fn check_every_request() {
   var client = Client()
-  client.open_large("open")
+  open_large(edit client, "open")
   for (line, expected) in every_request("open") {
     replies = send_at_once(List.filled(100, line))
     insist(replies.all(reply => reply == expected), "all get {expected} for {line.first_bytes(80)}")

@@ -1,8 +1,9 @@
 // Checks that the built server turns new work away while it can still finish and return the rest.
-import ./harness {
-  about, Client, define, fill, insist, kill, kind_of, large_definition, numbered, ok,
-  plain_questions, promptly, start, start_server,
-}
+import ./helpers/client { Client, fill, kind_of, ok }
+import ./helpers/expectations { insist, promptly }
+import ./helpers/requests { about, define, start }
+import ./helpers/samples { complete, large_definition, numbered, plain_questions }
+import ./helpers/server { kill, start_server }
 
 fn main() {
   check_open_calls()
@@ -13,7 +14,11 @@ fn main() {
 // Returns the reply to the `start` if that's refused, and otherwise the records.
 fn interview(edit client: Client, id: Str, questions: Size, people: Size) -> Text {
   started = client.send(start(id, "survey", numbered("p", people)))
-  if kind_of(started) == "progress" { client.complete(id, questions, people) } else { started }
+  if kind_of(started) == "progress" {
+    complete(edit client, id, questions, people)
+  } else {
+    started
+  }
 }
 
 fn check_open_calls() {
@@ -28,7 +33,7 @@ fn check_open_calls() {
   client.insist_on("not_found", about("status", "h{count}"))
   insist(kind_of(client.send(start("h0", "survey", six))) == "exists", "a taken id is the reason")
   insist(client.send(define("survey", plain_questions(100))) == ok, "it can be defined again")
-  for id in numbered("open", 20) { _ = client.complete(id, 100, 6) }
+  for id in numbered("open", 20) { _ = complete(edit client, id, 100, 6) }
 
   // Deleting every other one frees hardly a page.
   for i in 0..count by 2 { client.insist_on("ok", about("delete_interview", "h{i}")) }

@@ -1,9 +1,12 @@
 // Checks the limit that README.md gives. Whatever has filled the server, the open calls can add a
 // tenth of its memory, and the largest records can be fetched, before a restart and after it.
-import ./harness {
-  about, answer, Client, confirm, define, fill, force_finish, household, insist, kill, kind_of,
-  long_id, long_name, numbered, ok, plain_questions, question, rule, soft_rule, start, start_server,
+import ./helpers/client { Client, fill, kind_of, ok }
+import ./helpers/expectations { insist }
+import ./helpers/requests {
+  about, answer, confirm, define, force_finish, question, rule, soft_rule, start,
 }
+import ./helpers/samples { complete, household, long_id, long_name, numbered, plain_questions }
+import ./helpers/server { kill, start_server }
 
 // A list or a map takes the most for its size just after it has doubled, hence 33, 65 and 513.
 table Filler  | data: Literal {
@@ -37,13 +40,13 @@ fn check(filler: Filler) {
 
   count = fill(i => add(edit client, filler, long_id(i)))
   insist(count > 1, "there's room for some {filler.name}")
-  for id in open[..15] { _ = client.complete(id, 65, 50) }
+  for id in open[..15] { _ = complete(edit client, id, 65, 50) }
   insist(client.send(about("finish", "gaps")) == records, "{filler.name} leave room to fetch")
   kill(first)
 
   second = start_server("64M", filler.data)
   client = Client()
-  for id in open[15..] { _ = client.complete(id, 65, 50) }
+  for id in open[15..] { _ = complete(edit client, id, 65, 50) }
   insist(client.send(about("finish", "gaps")) == records, "they still do after a restart")
   kill(second)
 }
@@ -55,7 +58,12 @@ fn add(edit client: Client, filler: Filler, id: Str) -> Text {
     :answers | :notes => {
       started = client.send(start(id, "survey", numbered("p", 33)))
       if kind_of(started) != "progress" { return started }
-      if filler is :notes { confirm_all(edit client, id) } else { _ = client.complete(id, 65, 33) }
+      if filler is :notes {
+        confirm_all(edit client, id)
+      } else {
+        _ = complete(edit client, id, 65, 33)
+      }
+
       started
     }
     :questions => client.send(define(id, List.filled_by(513, i => question(long_name("q", i)))))

@@ -1,11 +1,14 @@
 // Checks the built server for what a simulation can't show: real sockets, many clients, the
 // largest sizes, and a kill. It starts in an empty folder, with PROGRAM and PORT set.
 import tasks
-import ./harness {
-  about, answer, clear, Client, confirm, copy_to_all, define, delete_questionnaire, explain,
-  force_finish, household, insist, kill, kind_of, long_id, long_name, numbered, ok, question,
-  roster, rule, size_of, soft_rule, start, start_server, stops_cleanly, unconfirm,
+import ./helpers/client { Client, kind_of, ok, size_of }
+import ./helpers/expectations { insist }
+import ./helpers/requests {
+  about, answer, clear, confirm, copy_to_all, define, delete_questionnaire, explain, force_finish,
+  question, roster, rule, soft_rule, start, unconfirm,
 }
+import ./helpers/samples { household, long_id, long_name, numbered }
+import ./helpers/server { kill, start_server, stops_cleanly }
 
 const max_line_size = 1 << 20
 
