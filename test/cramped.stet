@@ -23,12 +23,12 @@ fn main() {
 
   // The estimate for one of these replies is more than the data leaves, though it does fit.
   cramped = start_server("128M")
-  check_records(records)
+  check_records_are_in_reach(records)
   kill(cramped)
 
   for memory in ["96M", "112M", "128M"] {
     server = start_server(memory)
-    check_every_request()
+    check_no_request_waits()
     kill(server)
   }
 
@@ -41,7 +41,7 @@ fn main() {
   check_overfull()
 }
 
-fn check_records(records: [Text]) {
+fn check_records_are_in_reach(records: [Text]) {
   var client = Client()
   promptly("fetching all the records", () => {
     for at, id in numbered("h", 18) {
@@ -52,7 +52,7 @@ fn check_records(records: [Text]) {
 }
 
 // A request that fits beside the data is carried out, and never waits on an idle server.
-fn check_every_request() {
+fn check_no_request_waits() {
   var client = Client()
   requests = every_request("open") + [
     (roster("remove_person", "open", "p49"), "progress"),

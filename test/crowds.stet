@@ -1,22 +1,25 @@
 // Checks that each of many clients gets its reply, when there's only memory for a few at a time.
-import ./helpers/client { Client, ok, send_at_once }
+import tasks
+import ./helpers/client { Client, ok, send_at_once, size_of }
 import ./helpers/expectations { insist }
-import ./helpers/requests { about, confirm, define, roster, start }
+import ./helpers/requests { about, confirm, define, force_finish, question, roster, start }
 import ./helpers/samples {
-  complete, costly_lines, every_request, large_definition, numbered, open_large, plain_questions,
+  complete, costly_lines, every_request, household, large_definition, long_name, numbered,
+  open_large, plain_questions,
 }
 import ./helpers/server { kill, start_server }
 
 fn main() {
   server = start_server("256M")
   check_fetches()
-  check_every_request()
+  check_each_request_from_a_crowd()
   check_long_queue()
   check_costly_lines()
+  check_late_readers()
   kill(server)
 
-  check_definitions(20, "256M", "twenty")
-  check_definitions(200, "1G", "two-hundred")
+  check_definitions_at_once(20, "256M", "twenty")
+  check_definitions_at_once(200, "1G", "two-hundred")
 }
 
 fn check_fetches() {
@@ -35,7 +38,7 @@ fn check_fetches() {
 }
 
 // Whatever a crowd asks about the largest interview, each of them is told what one alone would be.
-fn check_every_request() {
+fn check_each_request_from_a_crowd() {
   var client = Client()
   open_large(edit client, "open")
   for (line, expected) in every_request("open") {
@@ -69,8 +72,30 @@ fn check_costly_lines() {
   }
 }
 
+// There's only memory for a few of these replies at a time, so the rest have to wait their turn.
+fn check_late_readers() {
+  var first = Client()
+  _ = first.send(define("crowd", List.filled_by(1_000, i => question(long_name("q", i)))))
+  _ = first.send(start("crowd", "crowd", household()))
+  _ = first.send(force_finish("crowd"))
+  ask = about("status", "crowd")
+  status = first.send(ask)
+  insist(size_of(status, "draft") == 50, "there's a status")
+
+  var clients = List.filled_by(20, _ => Client())
+  for edit client in clients { client.socket.add("{ask}\n".bytes) }
+
+  // Replies pile up while nobody reads. The server drops a client that takes over 2 s to start.
+  _ = tasks.sleep(500ms)
+  tasks.each(edit clients, (_, client) => {
+    insist(client.socket.next_line(edit client.lines), "nobody is cut off")
+  })
+
+  insist(clients.all(client => client.lines.line() == status.bytes), "everyone gets the status")
+}
+
 // Clients that define their questionnaire as they connect do this after a restart.
-fn check_definitions(count: Size, memory: Str, data: Literal) {
+fn check_definitions_at_once(count: Size, memory: Str, data: Literal) {
   server = start_server(memory, data)
   replies = send_at_once(List.filled(count, large_definition("b0")))
   insist(replies.all(reply => reply == "ok" or reply == "unavailable"), "each define is answered")

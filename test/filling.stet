@@ -8,7 +8,7 @@ import ./helpers/server { kill, start_server }
 fn main() {
   check_open_calls()
   check_largest_records()
-  check_definitions()
+  check_largest_definitions()
 }
 
 // Returns the reply to the `start` if that's refused, and otherwise the records.
@@ -50,15 +50,15 @@ fn check_largest_records() {
   insist(client.send(define("survey", plain_questions(1_000))) == ok, "it's defined")
   count = fill(i => interview(edit client, "h{i}", 1_000, 50))
   insist(count >= 4, "4 fit, and not just {count}")
-  check_records(count)
+  check_every_fetch_is_whole(count)
   kill(first)
 
   second = start_server("128M", "largest")
-  check_records(count)
+  check_every_fetch_is_whole(count)
   kill(second)
 }
 
-fn check_records(count: Size) {
+fn check_every_fetch_is_whole(count: Size) {
   var client = Client()
   for id in numbered("h", count) {
     for kind in ["status", "finish"] {
@@ -68,7 +68,7 @@ fn check_records(count: Size) {
   }
 }
 
-fn check_definitions() {
+fn check_largest_definitions() {
   server = start_server("256M", "definitions")
   var client = Client()
   _ = fill(i => client.send(large_definition("b{i}")))

@@ -27,7 +27,6 @@ fn main() {
   insist(client.send(about("finish", "big")) == records, "the records survive a kill")
   insist(client.send(about("status", "odd")) == confirmed, "so do the confirmations")
   insist(client.send(about("status", "same")) == copied, "so do the copied answers")
-  check_large_replies_at_once()
   insist(client.send(about("delete_interview", "big")) == ok, "the interview is deleted")
   insist(client.send(delete_questionnaire("big")) == ok, "so is its survey")
   insist(stops_cleanly(second), "the server stops cleanly")
@@ -184,26 +183,4 @@ fn copy_the_most() -> Text {
   status = client.send(about("status", "same"))
   insist(status.count(":999999999999") == 50 * 1_000, "everyone has every answer")
   status
-}
-
-// There's only memory for a few of these replies at a time, so the rest have to wait their turn.
-fn check_large_replies_at_once() {
-  var first = Client()
-  _ = first.send(define("crowd", List.filled_by(1_000, i => question(long_name("q", i)))))
-  _ = first.send(start("crowd", "crowd", household()))
-  _ = first.send(force_finish("crowd"))
-  ask = about("status", "crowd")
-  status = first.send(ask)
-  insist(size_of(status, "draft") == 50, "there's a status")
-
-  var clients = List.filled_by(20, _ => Client())
-  for edit client in clients { client.socket.add("{ask}\n".bytes) }
-
-  // Replies pile up while nobody reads. The server drops a client that takes over 2 s to start.
-  _ = tasks.sleep(500ms)
-  tasks.each(edit clients, (_, client) => {
-    insist(client.socket.next_line(edit client.lines), "nobody is cut off")
-  })
-
-  insist(clients.all(client => client.lines.line() == status.bytes), "everyone gets the status")
 }
