@@ -1,12 +1,13 @@
 // Checks that the built server turns new work away while it can still finish and return the rest.
 import ./helpers/client { Client, fill, kind_of, ok }
 import ./helpers/expectations { insist, promptly }
-import ./helpers/requests { about, define, start }
+import ./helpers/requests { about, define, roster, start }
 import ./helpers/samples { complete, large_definition, numbered, plain_questions }
 import ./helpers/server { kill, start_server }
 
 fn main() {
   check_open_calls()
+  check_joining()
   check_largest_records()
   check_largest_definitions()
 }
@@ -41,6 +42,20 @@ fn check_open_calls() {
     kind_of(client.send(start("h{count}", "survey", six))) == "progress",
     "deleting makes room",
   )
+  kill(server)
+}
+
+// Someone who joins is part of an open call, so only the size of a household can keep them out.
+fn check_joining() {
+  server = start_server("64M", "joining")
+  var client = Client()
+  insist(client.send(define("survey", plain_questions(100))) == ok, "it's defined")
+  _ = fill(i => client.send(start("h{i}", "survey", numbered("p", 49))))
+
+  client.insist_on("progress", roster("add_person", "h0", "p49"))
+  refusal = client.send(roster("add_person", "h0", "p50"))
+  insist(kind_of(refusal) == "full", "the household is full")
+  insist(refusal.contains("a household can have 50 people"), "its size is the reason")
   kill(server)
 }
 

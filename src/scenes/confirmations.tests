@@ -8,7 +8,8 @@ import ./helpers/requests {
   confirm, define, finish, force_finish, noted, roster, status, unconfirm,
 }
 import ./helpers/surveys {
-  ages, enter_ann_as_worker, jobs, labor, long_week, start_long_week, too_long, with_soft_check,
+  ages, enter_ann_as_worker, finish_newcomers, jobs, labor, long_week, start_long_week, too_long,
+  with_soft_check,
 }
 
 with scenarios
@@ -134,6 +135,21 @@ test "a note that isn't text is rejected" {
     for note in ["", `,"note":null`, `,"note":7`, `,"note":"\ud83d"`] {
       request = confirm("long_week", "ann").replace(`,"note":"Two jobs"`, note)
       expect reason_of(send(request)) == "bad_request"
+    }
+  })
+}
+
+test "a confirm with several faults is rejected for the first, in the order that NOTES.md gives" {
+  with_server(() => {
+    finish_newcomers()
+    for (request, reason) in [
+      (confirm("newcomer", "bo", note: "").replace(`"h"`, `"i"`), "bad_request"),
+      (confirm("nope", ""), "not_found"),
+      (confirm("newcomer", ""), "bad_request"),
+      (confirm("newcomer", "zed"), "not_found"),
+      (confirm("newcomer", "bo"), "finished"),
+    ] {
+      expect reason_of(send(request)) == reason
     }
   })
 }

@@ -5,6 +5,7 @@ import /src/main { with_server }
 import ./helpers/client { codes_for, confirmed, enter, restart, send, sign_in, start_interview }
 import ./helpers/replies { field, is_progress, is_quiet, reason_of, records_in }
 import ./helpers/requests { answer, clear, confirm, copy_to, finish, force_finish, noted, status }
+import ./helpers/surveys { start_newcomers }
 
 with scenarios
 
@@ -226,6 +227,21 @@ test "an answer that's copied to a closed branch is set aside until that opens" 
 
     _ = enter("bo", "born=abroad")
     expect codes_for("years_here") == "5, 5, -9"
+  })
+}
+
+test "an answer that's copied to an undecided branch is set aside, and is checked once that opens" {
+  missed = `[{"type":"missed","question":"born","person":"bo"}]`
+  with_server(() => {
+    start_newcomers()
+    copied = send(copy_to("bo", "years_here"))
+    expect is_progress(copied) and field(copied, "raised") == missed
+    expect field(copied, "set_aside") == `[{"question":"years_here","person":"bo"}]`
+
+    opened = enter("bo", "born=abroad")
+    expect field(opened, "withdrawn") == missed and field(opened, "set_aside") == "[]"
+    expect field(opened, "raised")
+      == `[{"type":"conflict","check":"newcomer","person":"bo","soft":true}]`
   })
 }
 

@@ -5,7 +5,9 @@ import /src/main { with_server }
 import ./helpers/client { restart, send, sign_in, start_interview }
 import ./helpers/replies { field, is_progress, ok, reason_of, records_in }
 import ./helpers/requests { answer, define, finish, force_finish, roster, status }
-import ./helpers/surveys { ages, enter_ann_as_worker, homes, labor, too_long }
+import ./helpers/surveys {
+  ages, enter_ann_as_worker, finish_newcomers, homes, labor, newcomers, too_long,
+}
 
 with scenarios
 
@@ -122,9 +124,10 @@ test "the status says whether an interview has finished, even after a restart" {
 
 // ## Deleting
 
+const delete_interview = `{"type":"delete_interview","interview":"h"}`
+const delete_questionnaire = `{"type":"delete_questionnaire","questionnaire":"survey"}`
+
 test "an interview can be deleted, finished or not, and then its questionnaire can" {
-  delete_interview = `{"type":"delete_interview","interview":"h"}`
-  delete_questionnaire = `{"type":"delete_questionnaire","questionnaire":"survey"}`
   with_server(() => {
     for is_finished in [true, false] {
       start_interview(if is_finished { labor } else { ages })
@@ -136,5 +139,19 @@ test "an interview can be deleted, finished or not, and then its questionnaire c
         expect reason_of(send(request)) == "not_found"
       }
     }
+  })
+}
+
+test "an interview that's started under a deleted one's id has nothing of it, even after a restart" {
+  with_server(() => {
+    finish_newcomers()
+    expect send(delete_interview) == ok
+    start_interview(newcomers, `["ann"]`)
+
+    restart()
+    seen = send(status)
+    expect field(seen, "finished") == "false"
+    expect field(seen, "warnings") == "[]" and field(seen, "confirmed") == "[]"
+    expect field(seen, "draft") == `[{"person":"ann","codes":{"age":-9,"born":-9,"years_here":-9}}]`
   })
 }

@@ -2,10 +2,10 @@
 import json
 import server/scenarios
 import /src/main { with_server }
-import ./helpers/client { restart, send }
-import ./helpers/replies { ok, reason_of }
+import ./helpers/client { enter, restart, send, start_interview }
+import ./helpers/replies { field, ok, reason_of }
 import ./helpers/requests { define }
-import ./helpers/surveys { ages, labor }
+import ./helpers/surveys { ages, labor, newcomers }
 
 with scenarios
 
@@ -35,6 +35,34 @@ test "a questionnaire that differs in any part is refused under an id that's tak
     expect reason_of(send(define("labor", changed))) == "exists"
     expect send(define("labor", labor)) == ok
     expect send(define("changed", changed)) == ok
+  })
+}
+
+test "a questionnaire is the same if it's only laid out differently" {
+  age = `{"name":"age","min":0,"max":120},`
+  relaid = newcomers
+    .replace(`"name":"age"`, `"name":"age","scope":"person"`)
+    .replace(`"here":1,"abroad":2`, `"abroad":2,"here":1`)
+    .replace("born is abroad", "( born  is abroad )")
+  born_first = newcomers.replace(age, "").replace(`"abroad":2}},`, `"abroad":2}},` + age)
+  with_server(() => {
+    for same in [newcomers, relaid] { expect send(define("s", same)) == ok }
+    for other in [born_first, newcomers.replace("born is abroad", "born == 2")] {
+      expect reason_of(send(define("s", other))) == "exists"
+    }
+  })
+}
+
+test "questions can be called count and member" {
+  definition = `
+    {"questions":[{"name":"count","min":0,"max":120},{"name":"member","min":0,"max":120}],
+     "checks":[{"name":"x","conflict_if":"count(member.member > count) > 0"}]}
+    `.replace("\n", "")
+  with_server(() => {
+    start_interview(definition)
+    _ = enter("ann", "count=1 member=0")
+    expect field(enter("bo", "count=5 member=3"), "warnings")
+      == `[{"type":"conflict","check":"x","person":"ann"}]`
   })
 }
 

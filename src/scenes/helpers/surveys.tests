@@ -1,8 +1,8 @@
 // The questionnaires that several subjects use, and the calls that their scenes begin with.
 import /src/sample
 import ./client { enter, send, start_interview }
-import ./replies { field, is_progress }
-import ./requests { answer }
+import ./replies { field, is_progress, records_in }
+import ./requests { answer, confirm, copy_to, force_finish }
 
 pub const ages = `{"questions":[{"name":"age","min":0,"max":120}]}`
 
@@ -51,4 +51,33 @@ pub fn start_long_week() {
 pub fn with_soft_check(definition: Str, name: Str, condition: Str) -> Text {
   check = "\{\"name\":\"{name}\",\"conflict_if\":\"{condition}\",\"soft\":true},"
   definition.replace(`"checks":[`, `"checks":[` + check)
+}
+
+pub const newcomers = `
+  {"questions":[
+    {"name":"age","min":0,"max":120},
+    {"name":"born","choices":{"here":1,"abroad":2}},
+    {"name":"years_here","min":0,"max":120,"ask_if":"born is abroad"}],
+   "checks":[{"name":"newcomer","conflict_if":"years_here < 1","soft":true}]}
+  `.replace("\n", "")
+
+// Ann has just arrived from abroad, and Bo hasn't said where he was born.
+pub fn start_newcomers() {
+  start_interview(newcomers)
+  _ = enter("ann", "age=41 born=abroad years_here=0")
+  _ = enter("bo", "age=40")
+}
+
+// Bo turns out to have come with Ann. Only her conflict is confirmed, so the finish is forced.
+pub fn finish_newcomers() {
+  start_newcomers()
+  for request in [
+    copy_to("bo", "years_here"),
+    answer("bo", "born", `"abroad"`),
+    confirm("newcomer", "ann"),
+  ] {
+    expect is_progress(send(request))
+  }
+
+  _ = records_in(send(force_finish))
 }
