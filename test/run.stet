@@ -36,22 +36,16 @@ fn check_many_clients() {
   _ = tasks.map_index(100, i => {
     var client = Client()
     questions: List<Text> = [question("age"), question("years")]
-    insist(
-      client.send(define("work", questions, [rule("long", "years > age")])) == ok,
-      "it's defined",
-    )
+    defined = client.send(define("work", questions, [rule("long", "years > age")]))
+    insist(defined == ok, "it's defined")
 
     id = "call-{i}"
     _ = client.send(start(id, "work", ["ann"]))
     _ = client.send(answer(id, "ann", "age", "{i}"))
-    insist(
-      size_of(client.send(answer(id, "ann", "years", "100")), "raised") == 1,
-      "a warning is raised",
-    )
-    insist(
-      size_of(client.send(answer(id, "ann", "years", "0")), "withdrawn") == 1,
-      "it's withdrawn",
-    )
+    raised = client.send(answer(id, "ann", "years", "100"))
+    insist(size_of(raised, "raised") == 1, "a warning is raised")
+    corrected = client.send(answer(id, "ann", "years", "0"))
+    insist(size_of(corrected, "withdrawn") == 1, "it's withdrawn")
     records = client.send(about("finish", id))
     insist(records.contains("\{\"age\":{i},\"years\":0}"), "each call has its own answers")
   })
@@ -71,10 +65,8 @@ fn check_longest_line() {
 fn check_costliest_counts() {
   checks = List.filled_by(1_000, i => rule("c{i}", "count(member.age is refused) > age"))
   var client = Client()
-  insist(
-    kind_of(client.send(define("counts", [question("age")], checks))) == "bad_questionnaire",
-    "51,000 terms are too many",
-  )
+  too_many = client.send(define("counts", [question("age")], checks))
+  insist(kind_of(too_many) == "bad_questionnaire", "51,000 terms are too many")
   insist(client.send(define("counts", [question("age")], checks[..980])) == ok, "49,980 aren't")
   _ = client.send(start("counts", "counts", household()))
   _ = client.send(answer("counts", long_id(0), "age", "0"))
@@ -89,10 +81,8 @@ fn finish_largest_interview() -> Text {
   checks = List.filled_by(1_000, i => rule(long_name("c", i), condition))
 
   var client = Client()
-  insist(
-    client.send(define("big", questions, checks)) == ok,
-    "the largest questionnaire is accepted",
-  )
+  defined = client.send(define("big", questions, checks))
+  insist(defined == ok, "the largest questionnaire is accepted")
   _ = client.send(start("big", "big", household()))
   for person in household() { _ = client.send(answer("big", person, "last", "1")) }
 
@@ -142,10 +132,8 @@ fn confirm_the_most() -> Text {
   explanation = client.send(explain("odd", long_id(0), "c0"))
   insist(size_of(explanation, "answers") == 1 + 990 * 50, "every answer is listed")
   insist(size_of(client.send(about("status", "odd")), "confirmed") == 200, "all are kept")
-  insist(
-    size_of(client.send(answer("odd", long_id(49), names[989], "1")), "raised") == 989 + 50,
-    "50 lapse",
-  )
+  changed = client.send(answer("odd", long_id(49), names[989], "1"))
+  insist(size_of(changed, "raised") == 989 + 50, "50 lapse")
   unconfirmed = client.send(unconfirm("odd", long_id(0), "c3"))
   insist(size_of(unconfirmed, "raised") == 1, "one is taken back")
   client.send(about("status", "odd"))
@@ -159,10 +147,8 @@ fn copy_the_most() -> Text {
   checks = List.filled_by(1_000, i => rule(long_name("c", i), condition))
 
   var client = Client()
-  insist(
-    client.send(define("same", names.map(name => question(name)), checks)) == ok,
-    "it's defined",
-  )
+  defined = client.send(define("same", names.map(name => question(name)), checks))
+  insist(defined == ok, "it's defined")
 
   // The others join last, since a thousand replies about all of them would take minutes.
   _ = client.send(start("same", "same", [long_id(0)]))
