@@ -1,17 +1,19 @@
-// Carries out requests. A change is on disk before its outcome is returned.
+// Routes each request to the code that does its work. A change is on disk before its outcome is
+// returned.
 import cores
 import server/listener
 import server/rules
+import ./answering
 import ./confirmation
 import ./copying
-import ./interview { Entry, Interview, Slot, Topic }
+import ./finishing
+import ./interview { Interview, Topic }
 import ./memory
 import ./names { Id }
 import ./outcome { Outcome }
-import ./protocol { Answer, Clear, Request }
+import ./protocol { Request }
 import ./questionnaire { Questionnaire }
 import ./rejection { Rejection }
-import ./review { Review }
 import ./sheet
 import ./state { database, Revision, State }
 
@@ -39,13 +41,13 @@ fn perform(request: Request) -> Outcome {
   claim if succeeds and request is :answer(answer) {
     result is :revised(revision)
       and revision.before is some(before)
-      and is_answered(answer, revision.questionnaire, before, revision.after)
+      and answering.is_answered(answer, revision.questionnaire, before, revision.after)
   }
 
   claim if succeeds and request is :clear(clear) {
     result is :revised(revision)
       and revision.before is some(before)
-      and is_cleared(clear, revision.questionnaire, before, revision.after)
+      and answering.is_cleared(clear, revision.questionnaire, before, revision.after)
   }
 
   claim if succeeds and request is :copy_answers(wanted) {
@@ -77,12 +79,12 @@ fn perform(request: Request) -> Outcome {
     }
   }
 
-  claim before finish_interview(_, _, force) {
+  claim before finishing.finish_interview(_, _, force) {
     request is :finish(finish) and force == finish.force
   }
 
   claim if succeeds and result is :finished(case) {
-    case.interview.is_finished and finish_interview called
+    case.interview.is_finished and finishing.finish_interview called
   }
 
   match request {
@@ -110,10 +112,10 @@ fn perform(request: Request) -> Outcome {
     :remove_person(member) =>
       :revised(revise(member.interview, (_, draft) => draft.remove_person(member.person)))
     :answer(answer) => :revised(revise(answer.interview, (questionnaire, draft) => {
-      enter_answer(questionnaire, edit draft, answer)
+      answering.enter_answer(questionnaire, edit draft, answer)
     }))
     :clear(clear) => :revised(revise(clear.interview, (questionnaire, draft) => {
-      clear_answer(questionnaire, edit draft, clear)
+      answering.clear_answer(questionnaire, edit draft, clear)
     }))
     :copy_answers(wanted) => :revised(revise(wanted.interview, (questionnaire, draft) => {
       copying.copy_answers(questionnaire, edit draft, wanted)
@@ -132,7 +134,7 @@ fn perform(request: Request) -> Outcome {
     :status(target) => :inspected(database.state().case(target.interview))
     :finish(finish) => {
       revision = revise(finish.interview, (questionnaire, draft) => {
-        finish_interview(questionnaire, edit draft, finish.force)
+        finishing.finish_interview(questionnaire, edit draft, finish.force)
       })
 
       :finished(revision.case())
@@ -173,122 +175,6 @@ spec fn interview_of(request: Request) -> Id? {
     :finish(finish) => finish.interview
     :status(target) | :delete_interview(target) => target.interview
   }
-}
-
-fn enter_answer(questionnaire: Questionnaire, edit draft: Interview, answer: Answer) {
-  claim if succeeds { is_answered(answer, questionnaire, old draft, draft) }
-
-  // A valid answer is only refused once the interview has finished.
-  claim if answer.given() returns given {
-    every question in questionnaire.questions {
-      every entry: Entry {
-        if question.name == answer.question and given.means(entry, question) {
-          succeeds
-            == (not old draft.is_finished
-              and (old draft).can_ask(questionnaire, answer.question, answer.person))
-        }
-      }
-    }
-  }
-
-  slot = draft.slot(questionnaire, answer.question, answer.person)
-  draft.enter(slot, interview.entry_for(questionnaire.questions[slot.question], answer.given()))
-}
-
-fn clear_answer(questionnaire: Questionnaire, edit draft: Interview, clear: Clear) {
-  claim if succeeds { is_cleared(clear, questionnaire, old draft, draft) }
-  claim succeeds
-    == (not old draft.is_finished
-      and (old draft).can_ask(questionnaire, clear.question, clear.person))
-
-  draft.enter(draft.slot(questionnaire, clear.question, clear.person), none)
-}
-
-// The question and the person that the request names have its answer, and nothing else has changed.
-spec fn is_answered(
-  answer: Answer,
-  questionnaire: Questionnaire,
-  before: Interview,
-  after: Interview,
-) -> Bool {
-  answer.given() returns given
-    and questionnaire.questions.find_where(question => question.name == answer.question) is some(at)
-    and after.entered(at, answer.person) is some(entry)
-    and given.means(entry, questionnaire.questions[at])
-    and differ_only_at(before, after, at, answer.person)
-}
-
-spec fn is_cleared(
-  clear: Clear,
-  questionnaire: Questionnaire,
-  before: Interview,
-  after: Interview,
-) -> Bool {
-  questionnaire.questions.find_where(question => question.name == clear.question) is some(at)
-    and after.entered(at, clear.person) is none
-    and differ_only_at(before, after, at, clear.person)
-}
-
-spec fn differ_only_at(before: Interview, after: Interview, question: Size, person: Id?) -> Bool {
-  after.has_same_roster(before) and every other_question: Size, other_person: Id? {
-    (other_question == question and other_person == person)
-      or after.entered(other_question, other_person) == before.entered(other_question, other_person)
-  }
-}
-
-// This is the last chance to put something right while the respondent is still on the phone.
-fn finish_interview(questionnaire: Questionnaire, edit draft: Interview, force: Bool) {
-  claim if succeeds { draft.is_finished }
-  claim identical(draft.confirmations, old draft.confirmations)
-
-  // The first finish keeps the codes that the interview had, and a later one changes nothing.
-  claim if old draft.is_finished {
-    identical(draft, old draft)
-  } else if succeeds {
-    draft.final_codes() == sheet.codes_of(questionnaire, old draft)
-  }
-
-  // What the records leave out is what was set aside until then.
-  claim if succeeds and not old draft.is_finished {
-    every slot: Slot {
-      review.is_set_aside(slot, questionnaire, draft, sheet.fill(questionnaire, old draft))
-        == review.is_set_aside(slot, questionnaire, old draft, sheet.fill(questionnaire, old draft))
-    }
-  }
-
-  claim if force or old draft.is_finished {
-    succeeds
-  } else {
-    succeeds == review.is_resolved(questionnaire, old draft, sheet.fill(questionnaire, old draft))
-  }
-
-  // Without `force`, nobody is sent a record with a hole or an unconfirmed contradiction in it.
-  claim if succeeds and not force and not old draft.is_finished and questionnaire.is_well_scoped() {
-    if sheet.fill(questionnaire, old draft) returns _
-        and sheet.fill(questionnaire, draft) returns columns {
-      review.passes_every_check(questionnaire, draft, columns)
-        and every record in sheet.records(questionnaire, draft) {
-          every _, code in record.codes { code != questionnaire.codes.missing }
-        }
-    }
-  } by {
-    before = sheet.fill(questionnaire, old draft)
-    review.resolved_is_sound(questionnaire, old draft, before)
-    sheet.closed_answers_have_no_effect(
-      questionnaire,
-      old draft,
-      draft,
-      before,
-      sheet.fill(questionnaire, draft),
-    )
-  }
-
-  if draft.is_finished { return }
-  if not force and not Review(questionnaire, draft).is_clean() {
-    fail Rejection(:unresolved, "there are warnings or unanswered questions")
-  }
-
-  draft.finish(sheet.codes_of(questionnaire, draft))
 }
 
 // This is inline so that the proofs of `perform` can follow each edit into the store.

@@ -18,6 +18,10 @@ pub const definition = `
     {"name":"no_adult","conflict_if":"count(member.age >= 18 or member.age is not answered) == 0"}]}
   `
 
+pub fn questionnaire_of(text: Str) -> Frozen<Questionnaire> {
+  Frozen.of(Questionnaire(json.decode_strict<Definition>(text)))
+}
+
 pub data Call { questionnaire: Questionnaire, interview: Interview }
 
 pub fn call_with(people: [Id]) -> Call {

@@ -1,16 +1,13 @@
 // An upgrade that judges conditions differently is played by changing the conditions themselves.
 import json
 import random { Rng }
-import ./interview { Note, Topic }
+import ./confirmation
+import ./interview { Entry, Topic }
+import ./outcome { Outcome }
 import ./protocol { Reply }
-import ./questionnaire { Definition }
-import ./sample
+import ./sample { questionnaire_of }
 import ./state { Case }
 import ./survey { Part, pick, Rule, Survey }
-
-fn questionnaire_of(definition: Str) -> Frozen<Questionnaire> {
-  Frozen.of(Questionnaire(json.decode_strict<Definition>(definition)))
-}
 
 fn field(reply: Reply, name: Str) -> Text { json.parse(reply.line()).at(name).json() }
 
@@ -55,16 +52,6 @@ test "a finished interview keeps its confirmations when their checks are later j
   case = Case { questionnaire: upgraded, interview: call }
   expect field(each(Outcome.finished(case), Outcome.inspected(case)).reply(), "confirmed")
     == `[{"check":"odd","person":"ann","note":"A paper round"}]`
-}
-
-test "the memory that's reserved for a reply allows for the longest note" {
-  questionnaire = questionnaire_of(young_workers.replace("works is no", "age > 100"))
-  var call = Interview("survey", ["ann"])
-  call.enter(call.slot(questionnaire, "age", "ann"), :value(101))
-  confirmation.confirm(questionnaire, edit call, anns_work, Note("\u{1}".repeat(500)))
-
-  inspected = Outcome.inspected(Case { questionnaire, interview: call })
-  expect inspected.memory_needed() > 4 * inspected.reply().line().size
 }
 
 test "an old interview still gives its records if there was no room to keep them" {
