@@ -5,7 +5,7 @@ import server/store
 import ./codes { Cell, Number }
 import ./limits { max_confirmations, max_note_size, max_people }
 import ./names { Id, Name }
-import ./question { Question }
+import ./question { Question, Scope }
 import ./questionnaire { Questionnaire }
 import ./rejection { Rejection }
 
@@ -115,6 +115,18 @@ pub fn Interview.position_of(self, id: Id) -> Size {
     else fail Rejection(:not_found, "there's no person {id}")
 }
 
+// Finds the person that a request names for the question or check called `name`. Returns none if
+// that's for the household.
+fn Interview.position_for(self, name: Name, scope: Scope, person: Id?) -> Size? {
+  match (scope, person) {
+    (:household, none) => none
+    (:person, some(id)) => @position_of(id)
+    (:household, some(_)) =>
+      fail Rejection(:bad_request, "{name} is for the household, not a person")
+    (:person, none) => fail Rejection(:bad_request, "{name} needs a person")
+  }
+}
+
 pub fn Interview.add_person(edit self, id: Id) {
   claim if succeeds { @people == old @people + [Person { id }] }
   claim identical(self, Interview { ..old self, people: @people })
@@ -182,13 +194,7 @@ pub fn Interview.slot(self, questionnaire: Questionnaire, name: Name, person: Id
   }
 
   question = questionnaire.position_of(name)
-  match (questionnaire.questions[question].scope, person) {
-    (:household, none) => Slot { question, person: none }
-    (:person, some(id)) => Slot { question, person: @position_of(id) }
-    (:household, some(_)) =>
-      fail Rejection(:bad_request, "{name} is for the household, not a person")
-    (:person, none) => fail Rejection(:bad_request, "{name} needs a person")
-  }
+  Slot { question, person: @position_for(name, questionnaire.questions[question].scope, person) }
 }
 
 pub fn Interview.entry(self, slot: Slot) -> Entry? {
@@ -299,12 +305,9 @@ pub fn Interview.site(self, questionnaire: Questionnaire, topic: Topic) -> Site 
   name = topic.check
   check = questionnaire.checks.find_where(each_check => each_check.name == name)
     else fail Rejection(:not_found, "there's no check {name}")
-  match (questionnaire.checks[check].scope, topic.person) {
-    (:household, none) => Site { check, subject: 0 }
-    (:person, some(id)) => Site { check, subject: @position_of(id) }
-    (:household, some(_)) =>
-      fail Rejection(:bad_request, "{name} is for the household, not a person")
-    (:person, none) => fail Rejection(:bad_request, "{name} needs a person")
+  Site {
+    check,
+    subject: @position_for(name, questionnaire.checks[check].scope, topic.person) else 0,
   }
 }
 
