@@ -10,7 +10,7 @@ pub fn finish_interview(questionnaire: Questionnaire, edit draft: Interview, for
   claim if succeeds { draft.is_finished }
   claim identical(draft.confirmations, old draft.confirmations)
 
-  // The first finish keeps the codes that the interview had, and a later one changes nothing.
+  // The first finish makes the codes that the interview had final, and a later one changes nothing.
   claim if old draft.is_finished {
     identical(draft, old draft)
   } else if succeeds {

@@ -54,7 +54,7 @@ test "a finished interview keeps its confirmations when their checks are later j
     == `[{"check":"odd","person":"ann","note":"A paper round"}]`
 }
 
-test "an old interview still gives its records if there was no room to keep them" {
+test "an old interview still gives its records if there was no room to store its final codes" {
   var call = sample.call_with(["ann"])
   call.enter("tenure=own rent=5 ann.age=40")
   finish_interview(call.questionnaire, edit call.interview, force: true)

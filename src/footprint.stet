@@ -39,6 +39,6 @@ pub fn of_interview(interview: Interview) -> Size {
   700
     + interview.people.size * 200
     + interview.entry_count() * 70
-    + interview.packed_size() * 2
+    + interview.final_codes_size() * 2
     + interview.confirmations.map((_, note) => 300 + note.size * 2).sum()
 }

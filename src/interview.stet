@@ -1,5 +1,5 @@
 // One household's interview: who is in it, the latest answer that was entered for each question,
-// what has been confirmed, and the records that it finished with.
+// what has been confirmed, and its final codes once it has finished.
 import bytes { Bytes }
 import server/store
 import ./codes { Cell, Number }
@@ -50,8 +50,8 @@ pub type Interview {
   household: Map<Size, Entry> = Map(),
   pub readonly is_finished: Bool = false,
 
-  // The bytes of a Coded. Even a short call can have 50,000 codes, and most take one byte here,
-  // where a Number takes eight. An earlier version finished interviews without them.
+  // The final codes, as the bytes of a Coded. Even a short call can have 50,000, and most take one
+  // byte here, where a Number takes eight. The saved data has the field under this name.
   packed_codes: Frozen<List<u8>>? = none,
   pub readonly confirmations: Map<Topic, Note> = Map(),
 }
@@ -84,6 +84,8 @@ pub fn Interview.new(questionnaire: Id, people: [Id]) -> Interview fails Rejecti
   interview
 }
 
+// ## Finishing
+
 pub fn Interview.check_not_finished(self) {
   if @is_finished { fail Rejection(:finished, "the interview has finished") }
 }
@@ -97,16 +99,12 @@ pub fn Interview.finish(edit self, final_codes: Coded) {
 }
 
 pub fn Interview.final_codes(self) -> Coded? {
-  packed = try @packed_codes
-  bytes.try_decode<Coded>(packed) else panic("the codes that were kept can be read")
+  encoded = try @packed_codes
+  bytes.try_decode<Coded>(encoded) else panic("the final codes can be read")
 }
 
 // The bytes that the final codes take.
-pub fn Interview.packed_size(self) -> Size { @packed_codes?.size else 0 }
-
-pub fn Interview.lacks_final_codes(self) -> Bool { @is_finished and @packed_codes is none }
-
-pub fn Interview.without_final_codes(self) -> Interview { Interview { ..self, packed_codes: none } }
+pub fn Interview.final_codes_size(self) -> Size { @packed_codes?.size else 0 }
 
 // ## People
 
@@ -327,3 +325,11 @@ pub fn Interview.confirm(edit self, topic: Topic, note: Note) {
 pub fn Interview.retain_confirmations(edit self, is_kept: fn(Topic) -> Bool) {
   @confirmations.retain((topic, _) => is_kept(topic))
 }
+
+// ## Only for old data
+// The first versions finished an interview without storing its final codes. state/upgrade.stet adds
+// them.
+
+pub fn Interview.lacks_final_codes(self) -> Bool { @is_finished and @packed_codes is none }
+
+pub fn Interview.without_final_codes(self) -> Interview { Interview { ..self, packed_codes: none } }

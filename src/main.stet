@@ -2,13 +2,11 @@
 //
 // Checks survey answers as they're entered. README.md describes the protocol.
 import cli
-import error
 import net
 import system
 import tasks
 import server/config
 import server/listener
-import server/rules
 import server/saved_state
 import ./commands
 import ./state { database }
@@ -36,16 +34,6 @@ fn run_listener(address: net.Address, tokens: config.Tokens) {
   if not has_listened { tasks.quit(1) }
 }
 
-// This has to judge skip rules as the versions that didn't keep records did (see NOTES.md). If it
-// can't save them all, the rest are still worked out on each request, and wait for the next start.
-fn keep_old_records() {
-  while database.state().has_unkept_records() {
-    // This stops short of the store's own limit, so that open interviews can still be carried on.
-    if not config.has_memory_for_growth() { fail error.other("memory is short") }
-    database.change(rules.no_caller(), (state, _) => state.keep_some_records())
-  }
-}
-
 // The exit code is 2 for a bad setting, 3 if the data is in use, 4 if it's damaged, and 1 for any
 // other failure.
 fn main() {
@@ -54,7 +42,7 @@ fn main() {
   tokens = config.tokens_from_env("TOKENS")
   data: Path = options.data?.path() else "data"
   with saved_state.Store = database.open_in(data, saved_state.Options {}) {
-    keep_old_records() catch e {
+    state.upgrade_old_interviews() catch e {
       Log.line("can't keep old interviews' records, so don't upgrade again yet: {e}")
     }
 

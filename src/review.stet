@@ -191,8 +191,13 @@ fn slots_in(
       belongs = match listing {
         :unanswered => columns[at][subject] is :missing
         :set_aside => {
-          kept: Number? = if final_codes is some(coded) { coded.rows[subject][at] } else { none }
-          is_left_out(columns[at][subject], kept, questionnaire.codes)
+          final_code: Number? = if final_codes is some(coded) {
+            coded.rows[subject][at]
+          } else {
+            none
+          }
+
+          is_left_out(columns[at][subject], final_code, questionnaire.codes)
             and interview.entry(sheet.slot_of(questionnaire, at, subject)) is not none
         }
       }
@@ -204,9 +209,9 @@ fn slots_in(
   found
 }
 
-// Records that were kept show what they left out, however the skip rules are judged now.
-fn is_left_out(cell: Cell, kept: Number?, codes: Codes) -> Bool {
-  code = kept else return cell is :skipped | :undecided
+// A final code shows whether its answer was left out, however the skip rules are judged now.
+fn is_left_out(cell: Cell, final_code: Number?, codes: Codes) -> Bool {
+  code = final_code else return cell is :skipped | :undecided
   code == codes.skipped or code == codes.missing
 }
 

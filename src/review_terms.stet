@@ -101,7 +101,7 @@ pub spec fn is_set_aside(
     and sheet.entry_at(questionnaire, interview, at, person) is not none
     and match interview.final_codes() {
       none => sheet.should_ask(questionnaire, interview, columns, at, person) is not :yes
-      some(kept) => kept.rows.get(person)?.get(at) is some(code)
+      some(final_codes) => final_codes.rows.get(person)?.get(at) is some(code)
         and (code == questionnaire.codes.skipped or code == questionnaire.codes.missing)
     }
 }

@@ -1,7 +1,7 @@
 // What an interview's entries amount to under the skip rules: a cell for each question and person.
 // Records and warnings are made from these cells, and all of it is worked out afresh after each
 // change, so nothing is left over from an answer that has been corrected. Once an interview has
-// finished, its records come from the codes that were kept then.
+// finished, its records come from its final codes.
 import json { Json }
 import ./codes { Cell, Number }
 import ./condition { Column, Pattern, Reference, Truth }
@@ -289,10 +289,10 @@ pub data Record { person: Id, codes: Map<Name, Number> }
 
 pub Record is Json
 
-// These are the codes that were kept at the finish, or else those that the cells have now.
+// These are the final codes if there are any, or else those that the cells have now.
 pub fn codes_of(questionnaire: Questionnaire, interview: Interview) -> Coded {
   claim match interview.final_codes() {
-    some(kept) => result == kept
+    some(final_codes) => result == final_codes
     none => result.rows.size == interview.people.size and every person, row in result.rows {
       row.size == questionnaire.questions.size and every at, code in row {
         questionnaire.codes.stands_for(code, fill(questionnaire, interview)[at][person])
@@ -300,7 +300,7 @@ pub fn codes_of(questionnaire: Questionnaire, interview: Interview) -> Coded {
     }
   }
 
-  if interview.final_codes() is some(kept) { return kept }
+  if interview.final_codes() is some(final_codes) { return final_codes }
   columns = fill(questionnaire, interview)
   rows = List.filled_by(interview.people.size, person => {
     columns.map(column => questionnaire.codes.encode(column[person]))

@@ -1,6 +1,9 @@
 // The stored data: its tables, and the rules that every change has to keep.
 part state/changes, state/room, state/upgrade
 
+import error
+import server/config
+import server/rules
 import server/saved_state
 import server/store
 import ./confirmation
@@ -26,10 +29,9 @@ QuestionnaireIndexes is store.Indexes<Id, Frozen<Questionnaire>> {
   }
 }
 
-// `unkept` has the interviews that finished before records were kept, until theirs have been.
 data InterviewIndexes {
   questionnaire: store.Index<Id>,
-  unkept: store.Index<Id>,
+  lacking_final_codes: store.Index<Id>,  // only for old data
   memory: store.Index<Int>,
   household_size: store.Index<(Id, Int)>,
 }
@@ -39,7 +41,7 @@ InterviewIndexes is store.Indexes<Id, Interview> {
     @questionnaire.add(row.questionnaire)
     @memory.add_amount(every_row, footprint.of_interview(row))
     @household_size.add((row.questionnaire, row.people.size))
-    if row.lacks_final_codes() { @unkept.add(id) }
+    if row.lacks_final_codes() { @lacking_final_codes.add(id) }
   }
 }
 
@@ -66,7 +68,7 @@ pub State is saved_state.Stored {
       questionnaires_are_fixed,
     )
 
-    // One that finished before records were kept can be given its codes, once.
+    // One that lacks its final codes can be given them, once, as state/upgrade.stet does.
     records_are_fixed = after.interviews.all_changes(before.interviews, (_, earlier, later) => {
       row = later else return true
       not (earlier is some(was) and was.is_finished) or earlier == row.without_final_codes()

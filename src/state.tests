@@ -5,8 +5,8 @@ import ./interview { Coded, Topic }
 import ./sample { call_with }
 import ./sheet
 
-// Has two questionnaires. An open interview, a finished one, and one that finished before records
-// were kept follow the first.
+// Has two questionnaires. An open interview, a finished one, and an old one that lacks its final
+// codes follow the first.
 fn stored() -> State {
   call = call_with(["ann"])
   var state = State {}
@@ -57,7 +57,7 @@ test "a hard check can't be confirmed, and nor can anything once an interview ha
 }
 
 test "an old interview can be given its codes, but nothing else, and none can lose them" {
-  expect rule_broken_by(state => state.keep_some_records()) == "none"
+  expect rule_broken_by(state => state.add_some_final_codes()) == "none"
 
   var other = Interview("survey", ["bo"])
   other.finish(Coded { rows: [[1, 2, 3, 4, 5, 6]] })

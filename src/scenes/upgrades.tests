@@ -8,9 +8,9 @@ import ./helpers/surveys { jobs }
 
 with scenarios
 
-// ## Data from before records were kept
+// ## Data from before final codes were stored
 
-// The last version that didn't keep records wrote this. Its survey has `age`, then `works` if
+// The last version that didn't store them wrote this. Its survey has `age`, then `works` if
 // `age >= 15`, and the household's `travel` if `count(member.age < 6) == 0`. Ann is 15 in "h",
 // which is open.
 const old_files = embed "old_data/"
@@ -38,7 +38,7 @@ fn expect_old_records(on: Str = "client") {
   }
 }
 
-fn interviews_with_kept_codes() -> List<Text> {
+fn interviews_with_final_codes() -> List<Text> {
   stored_rows("interviews")
     .filter(row => row.value.contains(`"packed_codes":[`))
     .map(row => row.key)
@@ -57,15 +57,15 @@ test "old interviews give the same records, and an open one can be carried on" {
   })
 }
 
-test "old interviews' records are kept before the next upgrade, though nobody asks for them" {
+test "old interviews get their final codes before the next upgrade, though nobody asks for them" {
   with_data(old_files, () => {
     start([])
     power_loss()
-    expect interviews_with_kept_codes() == ["done", "forced"]
+    expect interviews_with_final_codes() == ["done", "forced"]
   })
 }
 
-test "whatever fails while old interviews' records are being kept, they end up the same" {
+test "whatever fails while old interviews get their final codes, their records end up the same" {
   with_data(old_files, () => {
     since = checkpoint()
     simulate(() => start([]))
@@ -76,7 +76,7 @@ test "whatever fails while old interviews' records are being kept, they end up t
 
     power_loss()
     start([])
-    expect interviews_with_kept_codes() == ["done", "forced"]
+    expect interviews_with_final_codes() == ["done", "forced"]
     expect_old_records(on: "later")
   })
 }
