@@ -7,6 +7,7 @@ import ./answering
 import ./confirmation
 import ./copying
 import ./finishing
+import ./footprint
 import ./interview { Interview, Topic }
 import ./memory
 import ./names { Id }
@@ -25,7 +26,7 @@ pub fn run(request: Request, reserve: fn(Size) fails listener.EndReason) -> Outc
     any perform(_) returned outcome { identical(outcome, result) }
   }
 
-  if memory_needed(request) is some(bytes) { reserve(bytes) }
+  if footprint.of_reply_before(request, database.state()) is some(bytes) { reserve(bytes) }
   perform(request)
 }
 
@@ -142,23 +143,6 @@ fn perform(request: Request) -> Outcome {
     :delete_interview(target) => delete(state => state.delete_interview(target.interview))
     :delete_questionnaire(target) =>
       delete(state => state.delete_questionnaire(target.questionnaire))
-  }
-}
-
-// Returns none if the request doesn't read an interview.
-fn memory_needed(request: Request) -> Int? {
-  state = database.state()
-  match request {
-    :define(_) | :start(_) | :delete_interview(_) | :delete_questionnaire(_) => none
-    :add_person(member) => state.memory_for_reply(member.interview, more_people: 1)
-    :remove_person(member) => state.memory_for_reply(member.interview)
-    :answer(answer) => state.memory_for_reply(answer.interview)
-    :clear(clear) => state.memory_for_reply(clear.interview)
-    :copy_answers(wanted) => state.memory_for_reply(wanted.interview)
-    :explain(target) | :unconfirm(target) => state.memory_for_reply(target.interview)
-    :confirm(confirm) => state.memory_for_reply(confirm.interview, more_confirmations: 1)
-    :finish(finish) => state.memory_for_reply(finish.interview)
-    :status(target) => state.memory_for_reply(target.interview)
   }
 }
 

@@ -1,6 +1,5 @@
 import ./confirmation
 import ./interview { Note, Topic }
-import ./outcome { Outcome }
 import ./sample { questionnaire_of }
 import ./state { Case }
 
@@ -19,5 +18,5 @@ test "the memory that's reserved for a reply allows for the longest note" {
   confirmation.confirm(questionnaire, edit call, topic, Note("\u{1}".repeat(500)))
 
   inspected = Outcome.inspected(Case { questionnaire, interview: call })
-  expect inspected.memory_needed() > 4 * inspected.reply().line().size
+  expect of_reply_after(inspected) > 4 * inspected.reply().line().size
 }

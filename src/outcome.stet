@@ -1,7 +1,6 @@
 // What came of a request, and the reply that tells the client.
 import ./confirmation
 import ./explanation
-import ./footprint
 import ./interview { Site }
 import ./protocol { Explanation, Progress, Records, Reply, Status }
 import ./rejection { Rejection }
@@ -16,21 +15,6 @@ pub type Outcome =
   | inspected(Case)
   | finished(Case)
   | explained(Case, Site)
-
-// The most that it takes to make the reply, in bytes.
-pub fn Outcome.memory_needed(self) -> Int {
-  match self {
-    :done | :rejected(_) => 0
-    :revised(revision) => memory_for(revision.case())
-    :inspected(case) | :finished(case) | :explained(case, _) => memory_for(case)
-  }
-}
-
-fn memory_for(case: Case) -> Int {
-  footprint.of_reply(
-    case.questionnaire, case.interview.people.size, case.interview.confirmations.size,
-  )
-}
 
 pub fn Outcome.reply(self) -> Reply {
   // The client is told just what the sheet and the review say of the interview as it now stands.

@@ -9,7 +9,7 @@ import server/store
 import ./confirmation
 import ./footprint
 import ./interview { Interview }
-import ./limits { max_interviews, max_people, max_questionnaires }
+import ./limits { max_interviews, max_questionnaires }
 import ./memory { Usage }
 import ./names { Id }
 import ./questionnaire { Questionnaire }
@@ -19,13 +19,12 @@ import ./sheet
 // Every row is in a `memory` index under this key, so that it adds up what they all take.
 const every_row = 0
 
-// `largest_reply` goes by the reply about the largest household that there could be.
 data QuestionnaireIndexes { memory: store.Index<Int>, largest_reply: store.Index<Int> }
 
 QuestionnaireIndexes is store.Indexes<Id, Frozen<Questionnaire>> {
   fn add_keys(edit self, _id: Id, row: Frozen<Questionnaire>) {
     @memory.add_amount(every_row, footprint.of_questionnaire(row))
-    @largest_reply.add(footprint.of_reply(row, max_people))
+    @largest_reply.add(footprint.of_largest_reply(row))
   }
 }
 
@@ -135,22 +134,9 @@ pub fn State.case(self, id: Id) -> Case {
   Case { questionnaire: @questionnaire_of(found), interview: found }
 }
 
-// What a reply about an interview will take, once people or confirmations have been added to it.
-// This doesn't copy the interview, which can take megabytes.
-pub fn State.memory_for_reply(
-  self,
-  id: Id,
-  more_people: Int = 0,
-  more_confirmations: Int = 0,
-) -> Int? {
-  try @interviews.read(
-    id,
-    row => footprint.of_reply(
-      @questionnaire_of(row),
-      row.people.size + more_people,
-      row.confirmations.size + more_confirmations,
-    ),
-  )
+// Unlike `case`, this doesn't copy the interview, which can take megabytes.
+pub fn State.read_case<T: Owned>(self, id: Id, look: fn(Questionnaire, Interview) -> T) -> T? {
+  @interviews.read(id, row => look(@questionnaire_of(row), row))
 }
 
 fn State.questionnaire_of(self, row: Interview) -> Frozen<Questionnaire> {

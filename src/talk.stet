@@ -46,7 +46,7 @@ fn signs_in(edit connection: listener.Connection, tokens: config.Tokens) -> Bool
 fn serve_requests(edit connection: listener.Connection) {
   // A reply waits for its memory, since running out while it's made would end the connection.
   claim before Outcome.reply(outcome) {
-    last Reservation.make(_, _, outcome.memory_needed()) returned _
+    last Reservation.make(_, _, footprint.of_reply_after(outcome)) returned _
   }
 
   loop {
@@ -68,7 +68,7 @@ fn serve_requests(edit connection: listener.Connection) {
     }
 
     // There was nothing to go by earlier, if the interview is new.
-    reservation.make(edit connection, outcome.memory_needed())
+    reservation.make(edit connection, footprint.of_reply_after(outcome))
     connection.send(commands.compute(() => outcome.reply().line()))
   }
 }

@@ -68,7 +68,7 @@ pub fn State.start(edit self, id: Id, started: Interview, usage: Usage?) -> Revi
       and (old self).interviews.size() < max_interviews
       and (old self).has_room_for(
         footprint.of_interview(started),
-        footprint.of_reply(followed, started.people.size),
+        footprint.of_reply(followed, started),
         usage,
       ))
 
@@ -81,7 +81,7 @@ pub fn State.start(edit self, id: Id, started: Interview, usage: Usage?) -> Revi
     fail Rejection(:full, "there are already {max_interviews} interviews")
   }
 
-  reply = footprint.of_reply(questionnaire, started.people.size)
+  reply = footprint.of_reply(questionnaire, started)
   if not @has_room_for(footprint.of_interview(started), reply, usage) { fail no_room() }
   @interviews.insert(id, started)
   Revision { questionnaire, before: none, after: started }

@@ -19,7 +19,9 @@ fn State.every_reply_fits_in(self, bytes: Int) -> Bool {
   in_doubt = @questionnaires.all_by(it => it.largest_reply).after(bytes).keys()
   in_doubt.all(questionnaire => {
     largest = @interviews.all_by(it => it.household_size).under(questionnaire).reversed().limit(1)
-    largest.keys().all(id => @memory_for_reply(id) is some(needed) and needed <= bytes)
+    largest.keys().all(id => {
+      @read_case(id, (followed, row) => footprint.of_reply(followed, row) <= bytes) == true
+    })
   })
 }
 
