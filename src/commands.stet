@@ -7,7 +7,6 @@ import ./answering
 import ./confirmation
 import ./copying
 import ./finishing
-import ./footprint
 import ./interview { Interview, Topic }
 import ./memory
 import ./names { Id }
@@ -18,19 +17,7 @@ import ./rejection { Rejection }
 import ./sheet
 import ./state { database, Revision, State }
 
-// `reserve` waits for memory. It's called before the interview is read, since a crowd of requests
-// that each held a copy while they waited would leave no room for any of them.
-pub fn run(request: Request, reserve: fn(Size) fails listener.EndReason) -> Outcome {
-  claim before perform(performed) { identical(performed, request) }
-  claim if succeeds {
-    any perform(_) returned outcome { identical(outcome, result) }
-  }
-
-  if footprint.of_reply_before(request, database.state()) is some(bytes) { reserve(bytes) }
-  perform(request)
-}
-
-fn perform(request: Request) -> Outcome {
+pub fn perform(request: Request) -> Outcome {
   // A request only reaches the interview that it names.
   claim before State.revise(_, id, _) { interview_of(request) == id }
   claim before State.start(_, id, _) { interview_of(request) == id }

@@ -8,7 +8,6 @@ import tasks
 import server/config
 import server/listener
 import server/saved_state
-import ./commands
 import ./state { database }
 import ./talk
 
@@ -20,8 +19,8 @@ data Options is cli.Cli {
 fn run_listener(address: net.Address, tokens: config.Tokens) {
   // The only way to the data is through a connection's check of its token, so not even a refusal
   // can depend on what's stored.
-  claim never uses saved_state.Store except [commands.run]
-  claim never uses commands.run except [talk.handle_connection]
+  claim never uses saved_state.Store except [talk.reserve_and_perform]
+  claim never uses talk.reserve_and_perform except [talk.handle_connection]
 
   has_listened = listener.serve(
     address.host,

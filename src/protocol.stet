@@ -105,11 +105,9 @@ data Kind { type: Text }
 
 Kind is Json
 
-// Unlike parsing, this takes hardly any memory. A short line isn't worth reading twice.
-pub fn is_long_define(line: [u8]) -> Bool {
-  line.size > 4 << 10
-    and line.utf8() is some(text)
-    and json.try_decode<Kind>(text)?.type == "define"
+// Unlike parsing, this takes hardly any memory.
+pub fn is_define(line: [u8]) -> Bool {
+  line.utf8() is some(text) and json.try_decode<Kind>(text)?.type == "define"
 }
 
 pub fn Answer.given(self) -> Given fails Rejection {

@@ -10,8 +10,9 @@ import ./footprint
 import ./limits { max_line_size, max_sign_in_size }
 import ./memory { Reservation }
 import ./outcome { Outcome }
-import ./protocol { Reply }
+import ./protocol { Reply, Request }
 import ./rejection { Reason, Rejection }
+import ./state { database }
 
 pub const options: listener.Options = listener.Options {
   idle_timeout: 30s,  // until the client has signed in
@@ -25,7 +26,7 @@ const stopped_message =
 
 pub fn handle_connection(edit connection: listener.Connection, tokens: config.Tokens) {
   // Nobody reads or changes anything without a valid token.
-  claim before commands.run(_, _) { auth_throttle.verify_token_text returned :valid(_) }
+  claim before reserve_and_perform(_, _, _) { auth_throttle.verify_token_text returned :valid(_) }
 
   if not signs_in(edit connection, tokens) {
     return connection.send(
@@ -54,7 +55,9 @@ fn serve_requests(edit connection: listener.Connection) {
     connection.mark_idle()  // A shutdown doesn't wait for a connection that is between requests.
     line = connection.read_line(max_line_size)
     var reservation = Reservation()
-    outcome = carry_out(line, bytes => reservation.make(edit connection, bytes)) catch e {
+    outcome = memory.in_turn_to_parse(line, () => {
+      reserve_and_perform(protocol.parse(line), edit reservation, edit connection)
+    }) catch e {
       match e {
         Rejection(rejection) => Outcome.rejected(rejection)
         listener.EndReason(reason) => fail reason
@@ -73,13 +76,23 @@ fn serve_requests(edit connection: listener.Connection) {
   }
 }
 
-// A definition takes many times the size of its line, so only a few are read at once. They can't
-// wait for a Reservation, since the lines that they hold might keep it from ever coming.
-fn carry_out(line: [u8], reserve: fn(Size) fails listener.EndReason) -> Outcome {
-  if not protocol.is_long_define(line) { return commands.run(protocol.parse(line), reserve) }
-  memory.in_turn("definitions", footprint.of_definition(line.size), () => {
-    commands.run(protocol.parse(line), reserve)
-  })
+// The wait for memory comes before the interview is read, since a crowd of requests that each held
+// a copy while they waited would leave no room for any of them.
+pub fn reserve_and_perform(
+  request: Request,
+  edit reservation: Reservation,
+  edit connection: listener.Connection,
+) -> Outcome {
+  claim before commands.perform(performed) { identical(performed, request) }
+  claim if succeeds {
+    any commands.perform(_) returned outcome { identical(outcome, result) }
+  }
+
+  if footprint.of_reply_before(request, database.state()) is some(bytes) {
+    reservation.make(edit connection, bytes)
+  }
+
+  commands.perform(request)
 }
 
 pub fn send_goodbye(socket: net.Conn, reason: listener.EndReason) {

@@ -1,6 +1,13 @@
 // The changes that requests make. Each edits a draft, which is discarded if it fails.
 part of state
 
+fn no_room() -> Rejection {
+  Rejection(
+    :full,
+    "there isn't the memory to take this on, so delete finished interviews or give the server more",
+  )
+}
+
 // ## Questionnaires
 
 // Defining the same thing again does nothing, so a client can send it whenever it connects.
@@ -13,7 +20,7 @@ pub fn State.define(edit self, id: Id, questionnaire: Frozen<Questionnaire>, usa
   claim succeeds == match (old self).questionnaires.row(id) {
     some(existing) => existing == questionnaire
     none => (old self).questionnaires.size() < max_questionnaires
-      and (old self).has_room_for(footprint.of_questionnaire(questionnaire), 0, usage)
+      and memory.has_room_for(old self, footprint.of_questionnaire(questionnaire), 0, usage)
   }
 
   claim @questionnaires.differs_only_at(old @questionnaires, id)
@@ -36,7 +43,10 @@ pub fn State.define(edit self, id: Id, questionnaire: Frozen<Questionnaire>, usa
     fail Rejection(:full, "there are already {max_questionnaires} questionnaires")
   }
 
-  if not @has_room_for(footprint.of_questionnaire(questionnaire), 0, usage) { fail no_room() }
+  if not memory.has_room_for(self, footprint.of_questionnaire(questionnaire), 0, usage) {
+    fail no_room()
+  }
+
   @questionnaires.insert(id, questionnaire)
 }
 
@@ -66,7 +76,8 @@ pub fn State.start(edit self, id: Id, started: Interview, usage: Usage?) -> Revi
     == ((old self).interviews.row(id) is none
       and (old self).questionnaires.row(started.questionnaire) is some(followed)
       and (old self).interviews.size() < max_interviews
-      and (old self).has_room_for(
+      and memory.has_room_for(
+        old self,
         footprint.of_interview(started),
         footprint.of_reply(followed, started),
         usage,
@@ -82,7 +93,7 @@ pub fn State.start(edit self, id: Id, started: Interview, usage: Usage?) -> Revi
   }
 
   reply = footprint.of_reply(questionnaire, started)
-  if not @has_room_for(footprint.of_interview(started), reply, usage) { fail no_room() }
+  if not memory.has_room_for(self, footprint.of_interview(started), reply, usage) { fail no_room() }
   @interviews.insert(id, started)
   Revision { questionnaire, before: none, after: started }
 }
