@@ -1,4 +1,6 @@
 // Entering an answer, correcting it, and taking it back.
+part terms/answering
+
 import ./interview { Entry, Interview }
 import ./names { Id }
 import ./protocol { Answer, Clear }
@@ -31,36 +33,4 @@ pub fn clear_answer(questionnaire: Questionnaire, edit draft: Interview, clear: 
       and (old draft).can_ask(questionnaire, clear.question, clear.person))
 
   draft.enter(draft.slot(questionnaire, clear.question, clear.person), none)
-}
-
-// The question and the person that the request names have its answer, and nothing else has changed.
-pub spec fn is_answered(
-  answer: Answer,
-  questionnaire: Questionnaire,
-  before: Interview,
-  after: Interview,
-) -> Bool {
-  answer.given() returns given
-    and questionnaire.questions.find_where(question => question.name == answer.question) is some(at)
-    and after.entered(at, answer.person) is some(entry)
-    and given.means(entry, questionnaire.questions[at])
-    and differ_only_at(before, after, at, answer.person)
-}
-
-pub spec fn is_cleared(
-  clear: Clear,
-  questionnaire: Questionnaire,
-  before: Interview,
-  after: Interview,
-) -> Bool {
-  questionnaire.questions.find_where(question => question.name == clear.question) is some(at)
-    and after.entered(at, clear.person) is none
-    and differ_only_at(before, after, at, clear.person)
-}
-
-spec fn differ_only_at(before: Interview, after: Interview, question: Size, person: Id?) -> Bool {
-  after.has_same_roster(before) and every other_question: Size, other_person: Id? {
-    (other_question == question and other_person == person)
-      or after.entered(other_question, other_person) == before.entered(other_question, other_person)
-  }
 }

@@ -1,5 +1,5 @@
 // An interviewer's word that the answers behind a soft check are true, though they're unusual.
-part confirmation_terms
+part terms/confirmation
 
 import json { Json }
 import ./codes { Cell, Codes }
@@ -113,21 +113,6 @@ data Change {
   columns_after: List<Column>,
   positions_before: List<Size?>,  // for each person who's there afterward
   has_same_people: Bool,
-}
-
-spec fn Change.is_between(
-  self,
-  before: Interview,
-  after: Interview,
-  questionnaire: Questionnaire,
-) -> Bool {
-  @columns_before == sheet.fill(questionnaire, before)
-    and @columns_after == sheet.fill(questionnaire, after)
-    and @has_same_people == have_same_people(before, after)
-    and @positions_before.size == after.people.size
-    and every at, person in after.people {
-      @positions_before[at] == before.people.find_where(was => was.id == person.id)
-    }
 }
 
 fn Change.new(questionnaire: Questionnaire, before: Interview, after: Interview) -> Change {

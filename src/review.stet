@@ -1,5 +1,5 @@
 // What an interviewer needs to be told about an interview as it stands.
-part review_terms, proofs/review
+part terms/review, proofs/review
 
 import json { Json }
 import ./codes { Cell, Codes, Number }
@@ -215,25 +215,6 @@ fn is_left_out(cell: Cell, final_code: Number?, codes: Codes) -> Bool {
   code == codes.skipped or code == codes.missing
 }
 
-spec fn Listing.has(
-  self,
-  slot: Slot,
-  questionnaire: Questionnaire,
-  interview: Interview,
-  columns: [Column],
-) -> Bool {
-  match self {
-    :unanswered => is_owed(slot, questionnaire, interview, columns)
-    :set_aside => is_set_aside(slot, questionnaire, interview, columns)
-  }
-}
-
-spec fn is_in_order(slots: [Slot]) -> Bool {
-  every later in 0..slots.size {
-    every earlier in 0..later { slots[earlier].question <= slots[later].question }
-  }
-}
-
 fn first_for_each(slots: [Slot]) -> List<Slot> {
   proved require is_in_order(slots)
 
@@ -250,12 +231,6 @@ fn first_for_each(slots: [Slot]) -> List<Slot> {
   }
 
   firsts
-}
-
-spec fn is_first(slot: Slot, slots: [Slot]) -> Bool {
-  slots.has(slot) and every other in slots {
-    other.person != slot.person or other.question >= slot.question
-  }
 }
 
 // A question is missed once the interview has gone past it. One person's answers don't go past

@@ -1,4 +1,4 @@
-// The terms that a review's claims are made in, as NOTES.md gives them.
+// The terms for claims about a review, as NOTES.md gives them.
 part of review
 
 // ## Contradictions
@@ -181,5 +181,32 @@ spec fn passes(check: Check, view: View) -> Bool {
 spec fn counts_doubt(check: Check, view: View) -> Bool {
   any question: Size {
     view.is_in_doubt(question) and meaning.mentions(check.conflict_if, question, :counted, false)
+  }
+}
+
+// ## For the helpers' claims
+
+spec fn Listing.has(
+  self,
+  slot: Slot,
+  questionnaire: Questionnaire,
+  interview: Interview,
+  columns: [Column],
+) -> Bool {
+  match self {
+    :unanswered => is_owed(slot, questionnaire, interview, columns)
+    :set_aside => is_set_aside(slot, questionnaire, interview, columns)
+  }
+}
+
+spec fn is_in_order(slots: [Slot]) -> Bool {
+  every later in 0..slots.size {
+    every earlier in 0..later { slots[earlier].question <= slots[later].question }
+  }
+}
+
+spec fn is_first(slot: Slot, slots: [Slot]) -> Bool {
+  slots.has(slot) and every other in slots {
+    other.person != slot.person or other.question >= slot.question
   }
 }

@@ -1,4 +1,4 @@
-// The terms that claims about confirmations are made in, as README.md gives them.
+// The terms for claims about confirmations, as README.md gives them.
 part of confirmation
 
 // The check is made for this person or the household, and holds.
@@ -76,4 +76,21 @@ spec fn cell_of(
 ) -> Cell {
   view_of(sheet.fill(questionnaire, interview), interview.people.size, person, :check)
     .cell_at(question, person)
+}
+
+// ## For the helpers' claims
+
+spec fn Change.is_between(
+  self,
+  before: Interview,
+  after: Interview,
+  questionnaire: Questionnaire,
+) -> Bool {
+  @columns_before == sheet.fill(questionnaire, before)
+    and @columns_after == sheet.fill(questionnaire, after)
+    and @has_same_people == have_same_people(before, after)
+    and @positions_before.size == after.people.size
+    and every at, person in after.people {
+      @positions_before[at] == before.people.find_where(was => was.id == person.id)
+    }
 }
