@@ -1,4 +1,6 @@
 // What a record can say about one question, and the number that it's written as.
+part terms/codes
+
 import json { Json }
 
 pub const max_number = 999_999_999_999
@@ -12,8 +14,6 @@ pub type Cell =
   | skipped    // The skip rules say that it isn't asked.
   | missing    // It's asked, and has no answer.
   | undecided  // It can't be told whether it's asked. A record codes this as missing too.
-
-pub spec fn Cell.is_gap(self) -> Bool { self is :missing | :undecided }
 
 // The numbers that a questionnaire reserves for cells with no value.
 pub data Codes { refused: Number, unknown: Number, skipped: Number, missing: Number }
@@ -30,17 +30,6 @@ pub const usual: Codes = Codes { refused: -7, unknown: -8, skipped: -1, missing:
 
 pub fn Codes.reserves(self, number: Number) -> Bool {
   number == @refused or number == @unknown or number == @skipped or number == @missing
-}
-
-// Each reserved code has one meaning, and a value is written as itself.
-pub spec fn Codes.stands_for(self, code: Number, cell: Cell) -> Bool {
-  match cell {
-    :value(number) => code == number and not @reserves(code)
-    :refused => code == @refused
-    :unknown => code == @unknown
-    :skipped => code == @skipped
-    :missing | :undecided => code == @missing
-  }
 }
 
 pub fn Codes.encode(self, cell: Cell) -> Number {

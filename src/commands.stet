@@ -1,5 +1,7 @@
 // Routes each request to the code that does its work. A change is on disk before its outcome is
 // returned.
+part terms/commands
+
 import cores
 import server/listener
 import server/rules
@@ -130,21 +132,6 @@ pub fn perform(request: Request) -> Outcome {
     :delete_interview(target) => delete(state => state.delete_interview(target.interview))
     :delete_questionnaire(target) =>
       delete(state => state.delete_questionnaire(target.questionnaire))
-  }
-}
-
-spec fn interview_of(request: Request) -> Id? {
-  match request {
-    :define(_) | :delete_questionnaire(_) => none
-    :start(start) => start.interview
-    :add_person(member) | :remove_person(member) => member.interview
-    :answer(answer) => answer.interview
-    :clear(clear) => clear.interview
-    :copy_answers(wanted) => wanted.interview
-    :explain(target) | :unconfirm(target) => target.interview
-    :confirm(confirm) => confirm.interview
-    :finish(finish) => finish.interview
-    :status(target) | :delete_interview(target) => target.interview
   }
 }
 

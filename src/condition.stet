@@ -1,4 +1,6 @@
 // The conditions that skip rules and checks are made of, and whether they hold.
+part terms/condition
+
 import ./codes { Cell, Number }
 import ./limits { max_people }
 import ./meaning { truth_of, View }
@@ -52,14 +54,6 @@ pub fn Condition.truth(
 }
 
 data Household { columns: [Column], people: Size, purpose: Purpose, is_counting: Bool = false }
-
-spec fn Household.view(self, viewpoint: Viewpoint) -> View {
-  View {
-    ..meaning.view_of(@columns, @people, viewpoint.subject, @purpose),
-    member: viewpoint.member,
-    is_counting: @is_counting,
-  }
-}
 
 fn Household.cell(self, reference: Reference, viewpoint: Viewpoint) -> Cell {
   person = match reference.whose {
@@ -177,26 +171,6 @@ fn Amount.minus(self, other: Amount) -> Amount {
   @plus(if other is :between(low, high) { :between(-high, -low) } else { other })
 }
 
-spec fn Amount.is_total_of(self, added: [Term], subtracted: [Term], view: View) -> Bool {
-  is_absent = added.any(term => meaning.is_absent(term, view))
-    or subtracted.any(term => meaning.is_absent(term, view))
-  is_awaited = added.any(term => meaning.is_awaited(term, view))
-    or subtracted.any(term => meaning.is_awaited(term, view))
-  match self {
-    :absent => is_absent
-    :awaited => is_awaited and not is_absent
-    :between(low, high) => not is_absent
-      and not is_awaited
-      and low <= high
-      and low
-        == added.sum(term => meaning.least_of(term, view))
-          - subtracted.sum(term => meaning.most_of(term, view))
-      and high
-        == added.sum(term => meaning.most_of(term, view))
-          - subtracted.sum(term => meaning.least_of(term, view))
-  }
-}
-
 fn Sum.amount(self, household: Household, viewpoint: Viewpoint) -> Amount {
   claim result.is_total_of(@added, @subtracted, household.view(viewpoint))
 
@@ -271,17 +245,6 @@ fn Operator.truth(self, low: Int, high: Int) -> Truth {
   }
 
   if is_certain { :yes } else if is_impossible { :no } else { :undecided }
-}
-
-spec fn holds(operator: Operator, difference: Int) -> Bool {
-  match operator {
-    :equal => difference == 0
-    :unequal => difference != 0
-    :less => difference < 0
-    :at_most => difference <= 0
-    :greater => difference > 0
-    :at_least => difference >= 0
-  }
 }
 
 // ## What a condition names

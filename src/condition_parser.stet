@@ -6,6 +6,8 @@
 //     sum       = term (("+" | "-") term)*
 //     term      = number | "count(" condition ")" | reference
 //     reference = ["member."] question
+part terms/condition_parser
+
 import scan { ParseError }
 import ./codes { Number }
 import ./condition { Condition, Operator, Pattern, Reference, Sum, Term }
@@ -46,13 +48,6 @@ type Parser {
   scope: Scope = :household,
   nesting: Int = 0,
   is_counting: Bool = false,
-}
-
-// Since `earlier`, the scope has become :person just if something personal was read.
-spec fn Parser.has_read(self, earlier: Parser, is_all_impersonal: Bool) -> Bool {
-  identical(@questions, earlier.questions)
-    and @is_counting == earlier.is_counting
-    and (@scope is :household) == (earlier.scope is :household and is_all_impersonal)
 }
 
 fn Parser.eat_keyword(edit self, keyword: Str) -> Bool { @input.eat_keyword(keyword, name_letters) }

@@ -1,5 +1,7 @@
 // One household's interview: who is in it, the latest answer that was entered for each question,
 // what has been confirmed, and its final codes once it has finished.
+part terms/interview
+
 import bytes { Bytes }
 import server/store
 import ./codes { Cell, Number }
@@ -165,23 +167,6 @@ pub fn Interview.remove_person(edit self, id: Id) {
 
 // ## Entries
 
-// What has been entered for a question, by a person or else for the household. Unlike a Slot, an
-// id still means the same person after others have left.
-pub spec fn Interview.entered(self, question: Size, person: Id?) -> Entry? {
-  id = person else return @household.get(question)
-  try @people.first_where(member => member.id == id)?.entries.get(question)
-}
-
-// The question that's called `name` can be put to this person, or with none, to the household.
-pub spec fn Interview.can_ask(self, questionnaire: Questionnaire, name: Name, person: Id?) -> Bool {
-  questionnaire.questions.any(
-    question => question.name == name and match question.scope {
-      :household => person is none
-      :person => @people.any(member => person == member.id)
-    }
-  )
-}
-
 pub fn Interview.slot(self, questionnaire: Questionnaire, name: Name, person: Id?) -> Slot {
   claim succeeds == @can_ask(questionnaire, name, person)
   claim if succeeds {
@@ -209,14 +194,6 @@ pub fn Interview.entry_count(self) -> Size {
   @household.size + @people.sum(person => person.entries.size)
 }
 
-// Nothing but the entries and the confirmations differs.
-pub spec fn Interview.has_same_roster(self, other: Interview) -> Bool {
-  @questionnaire == other.questionnaire
-    and @is_finished == other.is_finished
-    and @people.size == other.people.size
-    and every at, person in @people { person.id == other.people[at].id }
-}
-
 // Enters or corrects an answer, or with none, takes it back.
 pub fn Interview.enter(edit self, slot: Slot, entry: Entry?) {
   claim succeeds == not old @is_finished
@@ -237,20 +214,6 @@ pub fn Interview.enter(edit self, slot: Slot, entry: Entry?) {
 
 // An answer as the interviewer gave it: a number, a choice's label, "refused" or "unknown".
 pub type Given = number(Int) | word(Text)
-
-pub spec fn Given.means(self, entry: Entry, question: Question) -> Bool {
-  match entry {
-    :refused => self is :word(word) and word == "refused"
-    :unknown => self is :word(word) and word == "unknown"
-    :value(value) => match self {
-      :number(number) => number == value and question.accepts(value)
-      :word(word) => word != "refused"
-        and word != "unknown"
-        and question.values is :choices(choices)
-        and choices.any(choice => choice.label == word and choice.code == value)
-    }
-  }
-}
 
 pub fn entry_for(question: Question, given: Given) -> Entry fails Rejection {
   claim if succeeds { given.means(result, question) }
@@ -307,10 +270,6 @@ pub fn Interview.site(self, questionnaire: Questionnaire, topic: Topic) -> Site 
     check,
     subject: @position_for(name, questionnaire.checks[check].scope, topic.person) else 0,
   }
-}
-
-pub spec fn Interview.differs_only_in_confirmations(self, other: Interview) -> Bool {
-  identical(self, Interview { ..other, confirmations: @confirmations })
 }
 
 // Adds a confirmation, or replaces its note.

@@ -1,5 +1,5 @@
 // The stored data: its tables, and the rules that every change has to keep.
-part state/changes, state/room, state/upgrade
+part state/changes, state/room, state/upgrade, terms/state
 
 import error
 import server/config
@@ -106,25 +106,12 @@ pub State is saved_state.Stored {
   }
 }
 
-// Every interview's questionnaire is stored.
-spec fn State.is_valid(self) -> Bool {
-  every id: Id {
-    if @interviews.row(id) is some(row) { @questionnaires.row(row.questionnaire) is not none }
-  }
-}
-
 pub proof fn new_state_is_valid() { claim State {}.is_valid() }
 
 // ## Reading an interview
 
 // An interview, with the questionnaire that it follows.
 pub data Case { questionnaire: Frozen<Questionnaire>, interview: Interview }
-
-// The case is what's stored under `id`.
-spec fn State.holds(self, id: Id, case: Case) -> Bool {
-  @interviews.row(id) == case.interview
-    and @questionnaires.row(case.interview.questionnaire) == case.questionnaire
-}
 
 pub fn State.case(self, id: Id) -> Case {
   claim succeeds == (@interviews.row(id) is not none)

@@ -34,17 +34,6 @@ fn State.add_some_final_codes(edit self) {
   }
 }
 
-spec fn State.only_adds_final_codes_to(self, earlier: State) -> Bool {
-  identical(@questionnaires, earlier.questionnaires) and every id: Id {
-    identical(@interviews.row(id), earlier.interviews.row(id))
-      or (@interviews.row(id) is some(row)
-        and row.is_finished
-        and not row.lacks_final_codes()
-        and earlier.interviews.row(id) is some(was)
-        and identical(was, row.without_final_codes()))
-  }
-}
-
 fn with_final_codes(case: Case) -> Interview {
   claim result.final_codes() == sheet.codes_of(case.questionnaire, case.interview)
 
