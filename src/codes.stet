@@ -1,5 +1,5 @@
 // What a record can say about one question, and the number that it's written as.
-part terms/codes
+part terms/codes, proofs/codes
 
 import json { Json }
 
@@ -44,11 +44,4 @@ pub fn Codes.encode(self, cell: Cell) -> Number {
     :skipped => @skipped
     :missing | :undecided => @missing
   }
-}
-
-// Whoever reads a record can never take a value, refused, unknown, skipped or a gap for another.
-pub proof fn a_code_has_one_meaning(codes: Codes, code: Number, a: Cell, b: Cell) {
-  require codes.stands_for(code, a), codes.stands_for(code, b)
-
-  claim a == b or (a.is_gap() and b.is_gap())
 }

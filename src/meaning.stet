@@ -254,32 +254,6 @@ pub spec fn View.is_beside(self, other: View, questions: [Question], is_counting
     }
 }
 
-pub proof fn is_same_for_everyone(
-  condition: Condition,
-  view: View,
-  other: View,
-  questions: [Question],
-  is_counting: Bool,
-) {
-  require is_impersonal(condition, questions, is_counting),
-    view.is_beside(other, questions, is_counting)
-
-  claim truth_of(condition, view) == truth_of(condition, other)
-
-  match condition {
-    :all_of(parts) | :any_of(parts) => prove every part in parts {
-      truth_of(part, view) == truth_of(part, other)
-    } by {
-      is_same_for_everyone(part, view, other, questions, is_counting)
-    }
-    :compare(left, _, right) => {
-      sum_is_same(left, view, other, questions, is_counting)
-      sum_is_same(right, view, other, questions, is_counting)
-    }
-    :matches(_, _) | :differs(_, _) => {}
-  }
-}
-
 // ## Answers that aren't known
 
 // `later` is the same, except that some of the gaps may have been filled in. For the questions in
@@ -296,28 +270,6 @@ pub spec fn View.leads_to(self, later: View, told: [Size]) -> Bool {
             and later.columns[at][person] is :value(_))
       }
     }
-}
-
-// There are no false alarms, and nobody is sent down a branch on a guess. Whatever the missing
-// answers turn out to be, they can't overturn a condition that has been decided.
-pub proof fn decided_is_final(condition: Condition, view: View, later: View) {
-  require view.leads_to(later, [])
-
-  claim truth_of(condition, view) is :undecided
-    or truth_of(condition, later) == truth_of(condition, view)
-
-  stays_decided(condition, view, later, [])
-}
-
-// A count in a check never guesses. Whatever the refused and unknown answers would have been, a
-// check that only counts them would have been flagged, or passed, just the same.
-pub proof fn a_count_never_guesses(check: Condition, view: View, later: View, told: [Size]) {
-  require view.purpose is :check and not view.is_counting and view.leads_to(later, told)
-  require every question in told { not mentions(check, question, :otherwise, false) }
-
-  claim truth_of(check, view) is :undecided or truth_of(check, later) == truth_of(check, view)
-
-  stays_decided(check, view, later, told)
 }
 
 // A question is `counted` where it's compared, or tested for a label, inside a count.
@@ -362,30 +314,4 @@ pub spec fn View.is_in_doubt(self, question: Size) -> Bool {
   @purpose is :check
     and @columns.get(question) is some(column)
     and column.any(cell => cell is :refused | :unknown)
-}
-
-// Only a missing answer can leave a condition undecided, unless it's a check that counts a question
-// with a refused or unknown answer.
-pub proof fn is_decided_without_gaps(condition: Condition, view: View) {
-  require has_no_gaps(view.columns)
-  require every question: Size {
-    not (view.is_in_doubt(question) and mentions(condition, question, :counted, view.is_counting))
-  }
-
-  claim truth_of(condition, view) is not :undecided
-
-  match condition {
-    :all_of(parts) | :any_of(parts) => prove every part in parts {
-      truth_of(part, view) is not :undecided
-    } by {
-      is_decided_without_gaps(part, view)
-    }
-    :compare(left, _, right) => {
-      sum_is_exact(left, view)
-
-      // With both sides exact, their difference is one number.
-      sum_is_exact(right, view)
-    }
-    :matches(_, _) | :differs(_, _) => {}
-  }
 }

@@ -1,5 +1,5 @@
 // The stored data: its tables, and the rules that every change has to keep.
-part state/changes, state/room, state/upgrade, terms/state
+part state/changes, state/room, state/upgrade, terms/state, proofs/state
 
 import error
 import server/config
@@ -105,8 +105,6 @@ pub State is saved_state.Stored {
     }
   }
 }
-
-pub proof fn new_state_is_valid() { claim State {}.is_valid() }
 
 // ## Reading an interview
 
