@@ -230,7 +230,7 @@ fn Term.amount(self, household: Household, viewpoint: Viewpoint) -> Amount {
 fn Operator.truth(self, low: Int, high: Int) -> Truth {
   // It's only decided if whatever is answered later couldn't overturn it.
   claim every difference in low..=high {
-    result is :undecided or (result is :yes) == holds(self, difference)
+    result is :undecided or (result is :yes) == is_true_for(self, difference)
   }
 
   claim if low == high { result is not :undecided }

@@ -22,7 +22,7 @@ pub fn confirm(questionnaire: Questionnaire, edit draft: Interview, topic: Topic
   claim succeeds
     == (not old draft.is_finished
       and is_soft(topic, questionnaire)
-      and stands(topic, questionnaire, old draft)
+      and has_conflict(topic, questionnaire, old draft)
       and ((old draft).confirmations.has(topic) or old draft.confirmations.size < 200))
 
   site = draft.site(questionnaire, topic)

@@ -28,7 +28,7 @@ pub fn copy_answers(questionnaire: Questionnaire, edit draft: Interview, wanted:
       given = (old draft).entered(question, wanted.from)
       if is_listed(question, person, wanted, questionnaire) and given is not none {
         draft.entered(question, person) == given
-          or is_asked(question, wanted.from, questionnaire, old draft) == Truth.no
+          or should_ask_by_id(question, wanted.from, questionnaire, old draft) == Truth.no
       }
     }
   }

@@ -142,7 +142,7 @@ fn conflicts(checks: [Check], interview: Interview, columns: [Column]) -> Set<Wa
         found.has(warning)
           == (warning is :conflict(conflict)
             and not is_confirmed(conflict, interview)
-            and (stands(conflict, checks[..at], interview, columns)
+            and (is_found(conflict, checks[..at], interview, columns)
               or is_found_by(conflict, check, interview, columns, subject)))
       }
 

@@ -24,7 +24,7 @@ pub fn fill(questionnaire: Questionnaire, interview: Interview) -> List<Column> 
 
     columns.push(List.filled_by(interview.people.size, person => {
       settle(
-        is_asked(questionnaire, interview, columns, person),
+        evaluate_skip_rule(questionnaire, interview, columns, person),
         interview.entry(slot_of(questionnaire, at, person)),
       )
     }))
@@ -34,7 +34,7 @@ pub fn fill(questionnaire: Questionnaire, interview: Interview) -> List<Column> 
 }
 
 // Says whether a person is asked the question that follows the columns in `earlier`.
-fn is_asked(
+fn evaluate_skip_rule(
   questionnaire: Questionnaire,
   interview: Interview,
   earlier: [Column],

@@ -113,7 +113,7 @@ pub data Case { questionnaire: Frozen<Questionnaire>, interview: Interview }
 
 pub fn State.case(self, id: Id) -> Case {
   claim succeeds == (@interviews.row(id) is not none)
-  claim if succeeds { @holds(id, result) }
+  claim if succeeds { @stores(id, result) }
 
   found = @interviews.get(id) else fail Rejection(:not_found, "there's no interview {id}")
   Case { questionnaire: @questionnaire_of(found), interview: found }

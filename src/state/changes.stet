@@ -68,7 +68,7 @@ pub fn Revision.case(self) -> Case { Case { questionnaire: @questionnaire, inter
 
 pub fn State.start(edit self, id: Id, started: Interview, usage: Usage?) -> Revision {
   claim if succeeds {
-    result.before is none and result.after == started and @holds(id, result.case())
+    result.before is none and result.after == started and @stores(id, result.case())
   }
 
   // Only the quota of interviews, or a lack of room, turns down a new id on a stored questionnaire.
@@ -106,7 +106,7 @@ pub fn State.revise(
   // The reply is made from what was stored and what now is, and no other interview changes.
   claim if succeeds {
     result.before is some(before)
-      and (old self).holds(id, Case { questionnaire: result.questionnaire, interview: before })
+      and (old self).stores(id, Case { questionnaire: result.questionnaire, interview: before })
       and @interviews.row(id) == result.after
   }
 

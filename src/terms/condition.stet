@@ -29,7 +29,8 @@ spec fn Amount.is_total_of(self, added: [Term], subtracted: [Term], view: View) 
   }
 }
 
-spec fn holds(operator: Operator, difference: Int) -> Bool {
+// A comparison's outcome, if its left side minus its right is `difference`.
+spec fn is_true_for(operator: Operator, difference: Int) -> Bool {
   match operator {
     :equal => difference == 0
     :unequal => difference != 0

@@ -2,7 +2,7 @@
 part of confirmation
 
 // The check is made for this person or the household, and holds.
-spec fn stands(topic: Topic, questionnaire: Questionnaire, interview: Interview) -> Bool {
+spec fn has_conflict(topic: Topic, questionnaire: Questionnaire, interview: Interview) -> Bool {
   interview.site(questionnaire, topic) returns site
     and questionnaire.checks.get(site.check) is some(check)
     and truth_of(
@@ -33,7 +33,7 @@ pub spec fn survives(
   after: Interview,
 ) -> Bool {
   opaque
-  stands(topic, questionnaire, after)
+  has_conflict(topic, questionnaire, after)
     and after.site(questionnaire, topic) returns site
     and questionnaire.checks.get(site.check) is some(check)
     and (not meaning.counts(check.conflict_if) or have_same_people(before, after))

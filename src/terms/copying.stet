@@ -39,7 +39,7 @@ spec fn is_listed(
 }
 
 // What a question's skip rule says for a person.
-spec fn is_asked(
+spec fn should_ask_by_id(
   question: Size,
   id: Id,
   questionnaire: Questionnaire,
@@ -57,7 +57,7 @@ spec fn has_undecided_answer(
   any at, question in questionnaire.questions {
     wanted.questions.has(question.name)
       and interview.entered(at, wanted.from) is not none
-      and is_asked(at, wanted.from, questionnaire, interview) == Truth.undecided
+      and should_ask_by_id(at, wanted.from, questionnaire, interview) == Truth.undecided
   }
 }
 

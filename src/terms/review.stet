@@ -9,7 +9,7 @@ spec fn is_flagged(
   interview: Interview,
   columns: [Column],
 ) -> Bool {
-  stands(conflict, checks, interview, columns) and not is_confirmed(conflict, interview)
+  is_found(conflict, checks, interview, columns) and not is_confirmed(conflict, interview)
 }
 
 // Whatever is stored, a hard check's conflict isn't.
@@ -18,7 +18,7 @@ spec fn is_confirmed(conflict: Conflict, interview: Interview) -> Bool {
     and interview.confirmations.has(Topic { check: conflict.check, person: conflict.person })
 }
 
-spec fn stands(
+spec fn is_found(
   conflict: Conflict,
   checks: [Check],
   interview: Interview,

@@ -9,7 +9,7 @@ spec fn State.is_valid(self) -> Bool {
 }
 
 // The case is what's stored under `id`.
-spec fn State.holds(self, id: Id, case: Case) -> Bool {
+spec fn State.stores(self, id: Id, case: Case) -> Bool {
   @interviews.row(id) == case.interview
     and @questionnaires.row(case.interview.questionnaire) == case.questionnaire
 }
