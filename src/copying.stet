@@ -11,16 +11,16 @@ import ./rejection { Rejection }
 import ./sheet
 
 pub fn copy_answers(questionnaire: Questionnaire, edit draft: Interview, wanted: CopyAnswers) {
-  claim if succeeds {
-    is_copied(wanted, questionnaire, old draft, sheet.fill(questionnaire, old draft), draft)
-  }
+  spec cells = sheet.fill(questionnaire, old draft)
 
+  // Nobody else's answer is overwritten, and nobody is left without one that they had.
+  claim if succeeds { is_copied(wanted, questionnaire, old draft, cells, draft) }
   claim if fails { identical(draft, old draft) }
   claim identical(draft.confirmations, old draft.confirmations)  // State.revise drops what lapses.
   claim succeeds
     == (not old draft.is_finished
       and names_exist(wanted, questionnaire, old draft)
-      and not has_undecided_answer(wanted, questionnaire, old draft))
+      and not has_undecided_answer(wanted, questionnaire, old draft, cells))
 
   // The client is never told that it worked if an answer that may yet count was left behind.
   claim if succeeds {
@@ -28,16 +28,9 @@ pub fn copy_answers(questionnaire: Questionnaire, edit draft: Interview, wanted:
       given = (old draft).entered(question, wanted.from)
       if is_listed(question, person, wanted, questionnaire) and given is not none {
         draft.entered(question, person) == given
-          or should_ask_by_id(question, wanted.from, questionnaire, old draft) == Truth.no
+          or should_ask_by_id(question, wanted.from, questionnaire, old draft, cells) == Truth.no
       }
     }
-  }
-
-  // Nobody else's answer is overwritten, and nobody is left without one that they had.
-  claim every question: Size, person: Id? {
-    was = (old draft).entered(question, person)
-    now = draft.entered(question, person)
-    now == was or (now is not none and is_listed(question, person, wanted, questionnaire))
   }
 
   questions =

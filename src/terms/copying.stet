@@ -44,20 +44,22 @@ spec fn should_ask_by_id(
   id: Id,
   questionnaire: Questionnaire,
   interview: Interview,
+  columns: [Column],
 ) -> Truth? {
   at = try interview.people.find_where(person => person.id == id)
-  sheet.should_ask(questionnaire, interview, sheet.fill(questionnaire, interview), question, at)
+  sheet.should_ask(questionnaire, interview, columns, question, at)
 }
 
 spec fn has_undecided_answer(
   wanted: CopyAnswers,
   questionnaire: Questionnaire,
   interview: Interview,
+  columns: [Column],
 ) -> Bool {
   any at, question in questionnaire.questions {
     wanted.questions.has(question.name)
       and interview.entered(at, wanted.from) is not none
-      and should_ask_by_id(at, wanted.from, questionnaire, interview) == Truth.undecided
+      and should_ask_by_id(at, wanted.from, questionnaire, interview, columns) == Truth.undecided
   }
 }
 
@@ -69,9 +71,8 @@ spec fn open_answer(
   interview: Interview,
   columns: [Column],
 ) -> Entry? {
-  at = try interview.people.find_where(person => person.id == id)
   is_open = question < columns.size == questionnaire.questions.size
-    and sheet.should_ask(questionnaire, interview, columns, question, at) is :yes
+    and should_ask_by_id(question, id, questionnaire, interview, columns) == Truth.yes
   if is_open { interview.entered(question, id) } else { none }
 }
 
