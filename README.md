@@ -1,24 +1,15 @@
 # Interview answers, checked live
-A TCP server for household surveys. A call center's software sends it a questionnaire, and then each answer as it's entered. It follows the skip rules for each person, flags contradictions and missed questions, reconsiders after every correction, and returns one coded record per person. An answer that's unusual but true can be confirmed, with a note. Interviews are kept on disk until a client deletes them.
+This is a TCP server that checks a household survey's answers while the respondent is still on the phone, which is when a mistake is cheap to fix.
 
-## Running it
+A call center's software sends it a questionnaire, and then each answer as it's entered. The server follows the skip rules, which say who is asked what. It flags contradictions and missed questions, and reconsiders after every correction. An answer that's unusual but true can be confirmed, with a note. A finished interview comes back as one coded record per person, and stays on disk until a client deletes it.
+
+## A first call
+Build the server, and start it:
+
     stet build -o tmp/interviews
     TOKENS=center:0123456789abcdef tmp/interviews --listen 127.0.0.1:7070 --data data
 
-`TOKENS` has comma-separated `name:token` pairs, so make up your own. Every token gives access to every interview. Connections aren't encrypted, so keep them on a private network or put a TLS proxy in front.
-
-**Memory.** Everything that's stored is also held in memory, whose limit is `STET_MEMORY` (such as `2G`), or else the container's or the machine's. New work is turned away first, by one rule: **the stored data and the reply about the largest interview must fit in 60% of memory,** counting what's being added. Otherwise a `start`, or a `define` of a new questionnaire, gets `full`, unless it has some other fault. Nothing changes and the connection stays open, and deleting finished interviews makes room without a restart.
-
-- Data counts as about 70 bytes for each answer and 100 for each choice ([src/footprint.stet](src/footprint.stet) has the rest), or as what the process measures if that's more. A reply counts as 1 KB for each question and check, times the number of people. So 64 MB holds about 880 interviews of 100 questions and 6 people, and one of 1,000 questions and 50 people needs a little over 80 MB to start.
-- **The limit:** once new work is refused, the calls that are open can add another 10% of memory between them, and all still be finished and fetched. That's about 90,000 answers in 64 MB. A larger reply counts too, if people join the largest interview. Past that, any request may get `unavailable` until interviews are deleted.
-
-**Upgrading.** Make room in memory first, by deleting finished interviews or raising the limit. A newer version can need more for the same data, and a server that's nearly full may then answer little but deletes. This one takes about 40 bytes more for each interview than the last.
-
-**Upgrading from a version that didn't store records.** The first start stores them for every finished interview, which takes a byte or two of memory for a typical code. Take a backup first, since the older version won't open the data afterward. If the log says `can't keep old interviews' records`, make room and restart before you upgrade again. Records that the very first version finished can change once, in that upgrade, where a skip rule tests `is skipped`: a code that was missing may become skipped.
-
-**Upgrading from a version without soft checks.** Its data opens as it is, and its checks are hard. To make one soft, define the questionnaire under a new id. Take a backup first here too, since the older version refuses what this one writes.
-
-Here's a call, for bash in another terminal:
+Then run this in bash, in another terminal. It signs in, defines a questionnaire, and interviews a household of two.
 
 ```bash
 exec 3<>/dev/tcp/127.0.0.1/7070
@@ -37,6 +28,8 @@ END
 Ann's 30 years of work raise `too_long`, and correcting her age withdraws it. Bo is too young to be asked, so the last reply is:
 
     {"type":"records","records":[{"person":"ann","codes":{"age":54,"years":30}},{"person":"bo","codes":{"age":9,"years":-1}}],"warnings":[],"set_aside":[],"confirmed":[]}
+
+Bo's -1 means that the question was skipped by design. A refused answer is -7, an unknown one is -8, and a missing one is -9. To run the call again, use another id in place of `h1`.
 
 ## The protocol
 Each message is one line of JSON with a `type`, and every request gets one reply, in order. A change is on disk before its reply is sent, and a reply never waits for a later request. A connection can carry any number of interviews, and an interview can move between connections.
@@ -119,7 +112,31 @@ A confirmation lapses, with its note, as soon as:
 
 Nothing else makes it lapse, and it doesn't come back with the old answers. If the check still holds, the reply to the change has the conflict in `raised`.
 
-[NOTES.md](NOTES.md) has the finer rules, and [src/limits.stet](src/limits.stet) has the sizes, such as 1,000 questions, 50 people and 1 MiB to a line.
+## Running it for real
+`TOKENS` has comma-separated `name:token` pairs, so make up your own. Every token gives access to every interview. Connections aren't encrypted, so keep them on a private network or put a TLS proxy in front.
+
+A questionnaire can have 1,000 questions, a household 50 people, and a line 1 MiB. [src/limits.stet](src/limits.stet) has the other sizes, and [NOTES.md](NOTES.md) has the finer rules.
+
+Stop the server before you back up or replace its data folder. A partial copy of a running or killed server's folder can pass for a whole one, and only the log says that it was cut short.
+
+### Memory
+Everything that's stored is also held in memory, whose limit is `STET_MEMORY` (such as `2G`), or else the container's or the machine's. New work is turned away first, by one rule: **the stored data and the reply about the largest interview must fit in 60% of memory,** counting what's being added. Otherwise a `start`, or a `define` of a new questionnaire, gets `full`, unless it has some other fault. Nothing changes and the connection stays open, and deleting finished interviews makes room without a restart.
+
+Data counts as about 70 bytes for each answer and 100 for each choice ([src/footprint.stet](src/footprint.stet) has the rest), or as what the process measures if that's more. A reply counts as 1 KB for each question and check, times the number of people. So 64 MB holds about 880 interviews of 100 questions and 6 people, and one of 1,000 questions and 50 people needs a little over 80 MB to start.
+
+There are three limits:
+- Once new work is refused, the calls that are open can add another 10% of memory between them, and all still be finished and fetched. That's about 90,000 answers in 64 MB. A larger reply counts too, if people join the largest interview. Past that, any request may get `unavailable` until interviews are deleted.
+- Clients that ask for large replies and never read them hold up other large replies.
+- When a crowd sends very long lines at once, many of them can wait 30 s and then get `unavailable`.
+
+### Upgrading
+Take a backup first, and make room in memory by deleting finished interviews or raising the limit. A newer version can need more for the same data, and a server that's nearly full may then answer little but deletes.
+
+Versions have no numbers, so they're named here by what they lacked, and by their commits. Follow every point that applies to yours.
+- **A version without the 60% rule (before 34e6bc6)** took about 40 bytes less for each interview than the versions since.
+- **A version without soft checks (before 9ebee97)** refuses the data that later ones write. Its own data opens as it is, and its checks are hard. To make one soft, define the questionnaire under a new id.
+- **A version that didn't store a finished interview's final codes (before c55e1d1)** won't open the data after an upgrade. The first start stores them for every finished interview, which takes a byte or two of memory for a typical code. If the log says `can't keep old interviews' records`, make room and restart before you upgrade again.
+- **The very first version (before 8952d56)** judged `is skipped` differently. Where a skip rule tests that, the records that it finished can change once, when their final codes are stored. A code that was missing may become skipped.
 
 ## What's proved, and what isn't
 The proofs begin once a request has been read from its JSON, and a condition from its text. They end at the reply, before it's written as JSON. They cover the calls that return, so they don't rule out a panic, and they take the store's word for what it holds.
@@ -145,7 +162,7 @@ Most rules are proved of the one step that does the work, which leaves two gaps:
 
 **Records**
 - There's one record for each person, with a code for each question and nothing else. Until the finish, it's that person's or the household's entered answer if the question is asked, skipped if it isn't, and missing if it's unanswered or undecided.
-- The first finish keeps those codes, and every later reply has the ones that were kept, whatever the conditions then say. `set_aside` stays as it was just before the finish.
+- The first finish makes those codes final, and every later reply has the final ones, whatever the conditions then say. `set_aside` stays as it was just before the finish.
 - An answer on a branch that isn't open has no effect on any code. A copy that was made of it earlier is the other person's own answer, and still counts.
 - No question accepts a reserved code as an answer, and a code can only mean one thing.
 
@@ -169,35 +186,45 @@ Most rules are proved of the one step that does the work, which leaves two gaps:
 **Stored data and access**
 - A `start` with a new id, a stored questionnaire and a valid list of people is rejected just when the quota of interviews is full or the test for room fails. Which lists are valid, that the quota is 1,000,000, and that the test for room follows the rule under Memory are only tested.
 - A questionnaire is only accepted under a taken id if all of it is the same.
-- No request changes a finished interview's answers, its confirmations or the codes that were kept, except by deleting it. If it finished before records were stored, it's given its codes, once. No request changes or deletes a questionnaire that's in use, or moves an interview to another. These are also checked at run time, on every change.
+- No request changes a finished interview's answers, its confirmations or its final codes, except by deleting it. If it finished before those were stored, it's given them, once. No request changes or deletes a questionnaire that's in use, or moves an interview to another. These are also checked at run time, on every change.
 - A `progress`, `status`, `records` or `explanation` reply whose estimate is over 64 KB is only made once memory has been reserved. That each request reserves afresh, and reserves enough, is only tested.
 - A connection's requests are only run once its token has been accepted, and nothing else that a connection does can reach the store.
 
-**Checked at run time:** the four codes differ, no value is written as a reserved code, and only a soft check's confirmation is stored.
+**Checked at run time**
+- The four codes differ, no value is written as a reserved code, and only a soft check's confirmation is stored.
 
-**Only tested:**
-- Reading and writing JSON, including an answer's `value`, and reading a condition's text.
-- Turning a definition's ranges and choices into the numbers that a question accepts, and giving each question and check the condition that was written for it. The claims take those as given.
-- That `define`, `start`, `add_person`, `remove_person`, `confirm`, `unconfirm` and `delete_questionnaire` hand the right fields to the proved code, and that `status` and `explain` read the latest state.
-- That a `copy` is rejected for an empty list, a repeated name or a `to` that has `from` in it, which is done as it's read. Also that a crash leaves all of a copy or none.
-- The length of a note, and that it comes back as it was sent.
-- That a questionnaire is the same when it's read back from disk. What's proved about a check that's made once, and about the records of an unforced finish, is for a questionnaire as `define` makes it.
-- That data from before records were stored opens, and that the server stores the same records for all of its finished interviews as it starts. src/scenes/old_data has a sample. So does src/scenes/hard_data, for data from before checks could be soft.
-- The order of the items in `warnings`, `next`, `set_aside`, `confirmed` and `codes`, and the `reason` of each error.
-- Everything under Memory, and that a request gets its reply or `unavailable` when memory is short.
-- That acknowledged answers, confirmations and finished records survive crashes and disk faults, that a reply doesn't wait for later requests, and what happens when clients act at once.
+**Only tested**
+- JSON is read and written correctly, including an answer's `value`, and a condition's text is read correctly.
+- A definition's ranges and choices become the numbers that a question accepts, and each question and check gets the condition that was written for it. The claims take those as given.
+- `define`, `start`, `add_person`, `remove_person`, `confirm`, `unconfirm` and `delete_questionnaire` hand the right fields to the proved code, and `status` and `explain` read the latest state.
+- A `copy` is rejected for an empty list, a repeated name or a `to` that has `from` in it, which is done as it's read. A crash leaves all of a copy or none.
+- A note's length is limited, and it comes back as it was sent.
+- A questionnaire is the same when it's read back from disk. What's proved about a check that's made once, and about the records of an unforced finish, is for a questionnaire as `define` makes it.
+- Data from before final codes were stored opens, and the server stores the same codes for all of its finished interviews as it starts. Data from before checks could be soft opens too.
+- The items in `warnings`, `next`, `set_aside`, `confirmed` and `codes` are in order, and each error has the right `reason`.
+- The 60% rule under Memory is followed, and leaves open calls their 10%. A request gets its reply or `unavailable` when memory is short.
+- Acknowledged answers, confirmations and finished records survive crashes and disk faults. A reply doesn't wait for later requests, and the rules hold when clients act at once.
 
-Random interviews are compared with two models that call none of the server's code. One is of the sample survey, and the other is of made-up questionnaires, with their own codes, counts, checks, copies and confirmations. The scripts in test/ run the built server at its largest sizes (`run`), with crowds of clients (`crowds`), with too little memory for its data (`cramped`), and until it's full (`filling` and `headroom`). No test reaches the quota of interviews. One starts 1,001, and another checks their table's own limit.
+Random interviews are compared with two models that call none of the server's code. One is of the sample survey, and the other is of made-up questionnaires, with their own codes, counts, checks, copies and confirmations. No test reaches the quota of interviews. One starts 1,001, and another checks their table's own limit.
 
 ## The code
-| In src/ | |
+A request goes from `talk` to `commands`, which has one of the edits change the interview in `state`. Then `outcome` makes the reply.
+
+| In src/ | What it has |
 |-|-|
-| `main`, `talk`, `protocol` | Starting, connections, and the messages |
-| `commands`, `state`, `outcome` | Carrying out a request, storing it, and making its reply |
-| `memory`, `footprint` | Taking turns at memory, and what things take of it |
+| `main`, `talk` | Starting the server, and serving a connection |
+| `protocol`, `rejection`, `names`, `limits` | The messages, the reasons for an error, and what names and sizes are allowed |
+| `commands`, `outcome` | Routing a request, and making its reply |
+| `answering`, `copying`, `confirmation`, `finishing` | The edits that requests make, and when a confirmation lapses |
 | `questionnaire`, `question`, `codes`, `condition`, `condition_parser` | What's asked, and of whom |
-| `interview` | What was entered and confirmed, and the codes that it finished with |
-| `copying` | Giving one person's answers to others |
-| `sheet`, `review` | What that amounts to: records and warnings |
-| `explanation`, `confirmation` | The answers behind a check, and when it's confirmed or lapses |
-| `meaning`, `review_terms`, `confirmation_terms`, `proofs/` | The terms that claims are made in, and the steps of their proofs. None of it runs |
+| `interview` | Who is in an interview, what was entered and confirmed, and its final codes |
+| `sheet`, `review`, `explanation` | What that amounts to: records, warnings, and the answers behind a check |
+| `state` | The stored tables and their rules. Its parts in state/ have the `changes`, the `room` that the data takes, and the `upgrade` of old data |
+| `memory`, `footprint` | The whole memory policy with its numbers, and the estimates of what things take |
+| `meaning` | What a condition means, written apart from the code that evaluates it |
+| terms/, proofs/ | The terms that each module's claims are made in, and its lemmas, in parts that are named after it. Like `meaning`, they never run |
+
+To check a change, run `stet prove --thorough`, and then `stet test --thorough --scripts`. The tests are in three places:
+- A module's own tests are beside it, as in src/sheet.tests. `sample` and `survey` give them questionnaires, and `model` and `survey_model` are the two models.
+- src/scenes/ runs the whole server on a simulated network, disk and clock, with a file for each subject. Its old_data/ and hard_data/ are samples of what earlier versions wrote.
+- The scripts in test/ run the built server at its largest sizes (`run`), with crowds of clients (`crowds`), with too little memory for its data (`cramped`), and until it's full (`filling` and `headroom`).
