@@ -117,7 +117,7 @@ Nothing else makes it lapse, and it doesn't come back with the old answers. If t
 
 A questionnaire can have 1,000 questions, a household 50 people, and a line 1 MiB. [src/limits.stet](src/limits.stet) has the other sizes, and [NOTES.md](NOTES.md) has the finer rules.
 
-Stop the server before you back up or replace its data folder. A partial copy of a running or killed server's folder can pass for a whole one, and only the log says that it was cut short.
+Stop the server before you copy or replace its data folder by hand. A partial copy of a running or killed server's folder can pass for a whole one, and only the log says that it was cut short.
 
 ### Memory
 Everything that's stored is also held in memory, whose limit is `STET_MEMORY` (such as `2G`), or else the container's or the machine's. New work is turned away first, by one rule: **the stored data and the reply about the largest interview must fit in 60% of memory,** counting what's being added. Otherwise a `start`, or a `define` of a new questionnaire, gets `full`, unless it has some other fault. Nothing changes and the connection stays open, and deleting finished interviews makes room without a restart.

@@ -142,7 +142,7 @@ test "an interview can be deleted, finished or not, and then its questionnaire c
   })
 }
 
-test "an interview that's started under a deleted one's id has nothing of it, even after a restart" {
+test "an interview that takes a deleted one's id has nothing of it, even after a restart" {
   with_server(() => {
     finish_newcomers()
     expect send(delete_interview) == ok
